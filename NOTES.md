@@ -1,0 +1,52 @@
+# Notes
+
+## Open questions
+- **Who is "everyone else"?** We take it to be every artist, whether or not they drew that week. A
+  writer or a producer who wants to vote can be invited as an artist, and never hand in a sketch.
+- **What if a sketch turns out to have the wrong name on it after the reveal?** It stays, since points
+  are final. Each artist is shown their own number during the vote, so that it's caught before then.
+- **What does "imitates best" mean?** We take the share of colleagues who were fooled, and not their
+  number, so that a character isn't favored for being drawn often or in a busy week.
+
+## Rules that always hold
+Who may see and do what:
+
+| | Artist | Lead designer | Coordinator |
+|-|-|-|-|
+| See each week's pose, past results and the standings | yes | yes | yes |
+| See the sketches, unsigned, once voting opens | yes | yes | yes |
+| See who drew which, before the reveal | only their own | only their own | in a round that they run |
+| See who picked which, before the reveal | only their own | no | no, only who has voted |
+| Vote | yes | never | never |
+| Run rounds, start a season, invite people and give roles | no | no | yes |
+
+Someone who isn't signed in sees nothing.
+
+1. Until the reveal, an artist is told the number of their own sketch and of no other.
+2. Nobody can pick their own sketch.
+3. Coordinators and lead designers never vote. Whoever has run a round, or is its lead, can't vote in
+   it even if they're made an artist afterward.
+4. An artist has one vote in a round. Only they can cast or change it, and only while voting is open.
+5. Each vote awards exactly one point: to the voter if it's right, and otherwise to the artist whose
+   sketch was mistaken for the lead's.
+6. Nobody's pick is shown, and no points are counted, before the reveal.
+7. In a round, no two sketches have the same number or the same artist.
+8. Only a coordinator who runs a round can pin its sketches, and not while people are voting on them.
+9. Voting opens only with the lead's sketch and at least two others, so that everyone has a real choice.
+10. A reveal is final. The round's sketches, votes and points never change, and it can't be deleted.
+
+## Other rules
+- People join by invitation only, since the artwork is unreleased and a spare account is a spare vote.
+- A round goes from drawing, to voting, to revealed, each time when its coordinator says so. There are
+  no deadlines. Several rounds can be under way, so next week's pose can be set early.
+- A round's lead is chosen when it's started, and doesn't change.
+- Another coordinator can join in running a round, unless they drew or voted in it.
+- Sketches are numbered from 1 to 99. If the coordinator gives no number, a free one is drawn at random.
+- A picture is optional, for studios that pin paper to a real wall.
+- To mend a mistake during the vote, the coordinator takes the wall down. That discards every vote.
+- A round can be deleted only while it's being drawn. Its character and pose can be reworded at any time.
+- Names of characters that differ only in case or spacing are the same character. No two people may
+  have such names.
+- The standings list everyone who drew or voted in a revealed round of the season, apart from its lead.
+  People with equal points share a place. Someone who has left keeps their points.
+- A new season can start once this one has a revealed round and none under way. Old seasons stay readable.
