@@ -1,0 +1,27 @@
+// The things that the contest is made of, as they're saved. A form shows the message that follows
+// each `where`.
+
+pub type Character = Text
+  where not it.is_blank() and it.char_count() <= 40, "Name the character, in up to 40 letters."
+
+pub type Pose = Text
+  where not it.is_blank() and it.char_count() <= 200, "Describe the pose, in up to 200 letters."
+
+// What everyone is asked to draw.
+pub data Brief { character: Character, pose: Pose }
+
+pub type Stage = drawing | voting | revealed
+
+// One week's contest. All of this is public within the studio.
+pub data Round {
+  season: Int,
+  week: Int,
+  brief: Brief,
+  lead_id: Text,
+  // Everyone who has been able to see who drew which. Nobody is ever taken off this list.
+  coordinator_ids: List<Text>,
+  started_at: Moment,
+  stage: Stage = :drawing,
+  // This goes up whenever the stage or the wall changes, so that a late decision can be refused.
+  revision: Int = 0,
+}

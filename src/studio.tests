@@ -1,0 +1,39 @@
+// The cast of the scenes, and the steps that bring a round to each stage.
+import server/scenarios { TestClient }
+import ./contest { Brief }
+import ./people { invited }
+import ./roles { Role }
+import ./rounds
+
+pub data Colleague { client: TestClient, id: Text }
+
+// Cleo is the coordinator and Lea the lead designer. The rest are artists.
+pub data Studio {
+  cleo: Colleague,
+  lea: Colleague,
+  ann: Colleague,
+  bo: Colleague,
+  cy: Colleague,
+  di: Colleague,
+}
+
+pub fn hired(name: Str, role: Role = :artist) -> Colleague {
+  (client, id) = invited(name, role)
+  Colleague { client, id }
+}
+
+pub fn Studio.new() -> Studio {
+  Studio {
+    cleo: hired("cleo", :coordinator),
+    lea: hired("lea", :designer),
+    ann: hired("ann"),
+    bo: hired("bo"),
+    cy: hired("cy"),
+    di: hired("di"),
+  }
+}
+
+// Returns the round's id.
+pub fn Studio.start_round(self, character: Str = "Pip") -> Text {
+  @cleo.client.send(Server.rounds.start(Brief { character, pose: "Waving" }, @lea.id))
+}
