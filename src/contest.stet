@@ -25,3 +25,18 @@ pub data Round {
   // This goes up whenever the stage or the wall changes, so that a late decision can be refused.
   revision: Int = 0,
 }
+
+// Whether they know which sketch is the lead's without having to guess.
+pub fn Round.is_insider(self, user_id: Str) -> Bool {
+  // The rules and the mutations both call this, so only this claim would notice a mistake in it.
+  claim result == (user_id == @lead_id or any id in @coordinator_ids { id == user_id })
+
+  user_id == @lead_id or @coordinator_ids.has(user_id)
+}
+
+pub type SketchNumber = Int where 1 <= it <= 99, "Choose a number from 1 to 99."
+
+pub data Sketch { artist_id: Text }
+
+// With fewer, an artist who ruled out their own sketch would be left with the lead's.
+pub const fewest_sketches = 3

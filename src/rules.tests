@@ -1,8 +1,9 @@
 // These tests break each rule on purpose. The mutations never do, so nothing else would notice if a
 // rule were weakened or removed.
-import ./contest { Brief, Stage }
+import ./contest { Brief }
 
-// Cleo runs round "r", whose lead is Lea.
+// Cleo runs round "r", whose lead is Lea. Sketches 1 to 3 are Ann's, Lea's and Bo's. Once voting
+// has opened, Cy has picked number 1.
 fn sample(stage: Stage) -> State {
   var sample = State {}
   round = Round {
@@ -16,7 +17,19 @@ fn sample(stage: Stage) -> State {
   }
 
   sample.rounds.insert("r", round)
+  for i, artist_id in ["ann", "lea", "bo"] {
+    sample.sketches.insert(("r", i + 1), Sketch { artist_id })
+  }
+
+  if stage != :drawing { sample.votes.insert(("r", "cy"), 1) }
   sample
+}
+
+fn change_round(edit db: State, change: fn(edit Round)) { _ = db.rounds.update("r", change) }
+fn move_to(edit db: State, stage: Stage) { change_round(edit db, round => round.stage = stage) }
+
+fn broken_by_cleo(stage: Stage, make_edit: fn(edit State)) -> Text {
+  broken_by("cleo", :coordinator, stage, make_edit)
 }
 
 // Returns the name of the rule that this edit of the sample breaks, or "" if it's allowed.
@@ -41,4 +54,91 @@ test "only a coordinator changes a round or the season" {
   expect broken_by("ann", role, :drawing, db => db.season = 2) == rule
   expect broken_by("ann", role, :drawing, db => db.rounds.remove("r")) == rule
   expect broken_by("cleo", :coordinator, :drawing, db => db.season = 2) == ""
+}
+
+test "a round goes through its stages in order, and a reveal is final" {
+  rule = "a round goes through its stages in order, and a reveal is final"
+  expect broken_by_cleo(:drawing, db => move_to(edit db, :voting)) == ""
+  expect broken_by_cleo(:voting, db => move_to(edit db, :revealed)) == ""
+  expect broken_by_cleo(:drawing, db => move_to(edit db, :revealed)) == rule
+  expect broken_by_cleo(:revealed, db => move_to(edit db, each(:drawing, :voting))) == rule
+  expect broken_by_cleo(each(:voting, :revealed), db => db.rounds.remove("r")) == rule
+}
+
+test "a round keeps its season, its lead and its coordinators" {
+  rule = "a round keeps its season, its lead and its coordinators"
+  expect broken_by_cleo(:revealed, db => change_round(edit db, it => it.season = 2)) == rule
+  expect broken_by_cleo(:revealed, db => change_round(edit db, it => it.lead_id = "ann")) == rule
+  expect broken_by_cleo(:voting, db => change_round(edit db, it => it.coordinator_ids.clear()))
+    == rule
+}
+
+test "nobody who has drawn or voted in a round gets to run it" {
+  for id in ["ann", "lea", "cy", "di"] {
+    broken = broken_by(
+      id,
+      :coordinator,
+      :voting,
+      db => change_round(edit db, it => it.coordinator_ids.push(id)),
+    )
+    expect broken
+      == if id == "di" { "" } else { "nobody who has drawn or voted in a round gets to run it" }
+  }
+}
+
+test "voting opens only with the lead's sketch and two others" {
+  broken = broken_by_cleo(:drawing, db => {
+    if each(true, false) {
+      db.sketches.remove(("r", 1))
+    } else {
+      db.sketches.put(("r", 2), Sketch { artist_id: "di" })
+    }
+
+    move_to(edit db, :voting)
+  })
+
+  expect broken == "voting opens only with the lead's sketch and two others"
+}
+
+test "only a round's coordinator changes its wall, before the vote" {
+  rule = "only a round's coordinator changes its wall, before the vote"
+  expect broken_by_cleo(:drawing, db => db.sketches.remove(("r", 1))) == ""
+  expect broken_by_cleo(each(:voting, :revealed), db => db.sketches.remove(("r", 1))) == rule
+  expect broken_by("cora", :coordinator, :drawing, db => db.sketches.remove(("r", 1))) == rule
+  expect broken_by("cleo", :artist, :drawing, db => db.sketches.remove(("r", 1))) == rule
+}
+
+test "only its voter casts or changes a vote, while voting is open" {
+  rule = "only its voter casts or changes a vote, while voting is open"
+  expect broken_by("cy", :artist, :voting, db => db.votes.put(("r", "cy"), 2)) == ""
+  expect broken_by("bo", :artist, :voting, db => db.votes.put(("r", "cy"), 2)) == rule
+  expect broken_by("cy", :artist, each(:drawing, :revealed), db => db.votes.put(("r", "cy"), 2))
+    == rule
+  expect broken_by_cleo(each(:voting, :revealed), db => db.votes.remove(("r", "cy"))) == rule
+}
+
+test "coordinators and designers never vote" {
+  rule = "coordinators and designers never vote"
+  expect broken_by("di", each(:designer, :coordinator), :voting, db => db.votes.put(("r", "di"), 1))
+    == rule
+  for id in ["cleo", "lea"] {
+    expect broken_by(id, :artist, :voting, db => db.votes.put(("r", id), 1)) == rule
+  }
+}
+
+test "a vote is for someone else's sketch" {
+  expect broken_by("ann", :artist, :voting, db => db.votes.put(("r", "ann"), 3)) == ""
+  expect broken_by("ann", :artist, :voting, db => db.votes.put(("r", "ann"), each(1, 4)))
+    == "a vote is for someone else's sketch"
+}
+
+test "taking a wall down discards its votes" {
+  expect broken_by_cleo(:voting, db => move_to(edit db, :drawing))
+    == "taking a wall down discards its votes"
+  broken = broken_by_cleo(:voting, db => {
+    move_to(edit db, :drawing)
+    db.votes.remove(("r", "cy"))
+  })
+
+  expect broken == ""
 }

@@ -9,7 +9,7 @@ import server/backend { User }
 import server/members
 import server/saved_state
 import server/store
-import ./contest { Round }
+import ./contest { fewest_sketches, Round, Sketch, SketchNumber, Stage }
 import ./roles
 import ./roles { Role }
 
@@ -22,12 +22,27 @@ pub RoundIndexes is store.Indexes<Text, Round> {
   fn add_keys(edit self, _id: Text, round: Round) { @season.add(round.season) }
 }
 
+// A round's id, and a number on its wall.
+pub type Spot = (Text, Int)
+
+pub data SketchIndexes { artist: store.Index<(Text, Text)> }  // by round id and artist id
+
+pub SketchIndexes is store.Indexes<Spot, Sketch> {
+  fn add_keys(edit self, spot: Spot, sketch: Sketch) {
+    @artist.add_unique((spot.0, sketch.artist_id))
+  }
+}
+
 pub type State {
   // By user id. Show these to others, and not email addresses.
   pub names: store.Table<Text, UserName> = store.Table(),
   pub season: Int = 1,  // the one that new rounds belong to
   // By id, which is the order that they were started in.
   pub rounds: store.Table<Text, Round, store.InMemory, RoundIndexes> = store.Table(),
+
+  // These two hold the secrets, so they're private. Other modules read them through access.stet.
+  sketches: store.Table<Spot, Sketch, store.InMemory, SketchIndexes> = store.Table(),
+  votes: store.Table<(Text, Text), SketchNumber> = store.Table(),  // by round id and voter id
 }
 
 pub State is store.Tables
@@ -48,4 +63,16 @@ pub fn State.name_of(self, user_id: Str) -> Text { @names.get(user_id) else "" }
 // Gives a season's rounds with their ids, earliest first.
 pub fn State.rounds_of(self, season: Int) -> List<(Text, Round)> {
   @rounds.all_with_key(it => it.season, season).to_list()
+}
+
+fn State.stage_of(self, round_id: Str) -> Stage? { @rounds.get(round_id)?.stage }
+
+// The number of someone's sketch in a round, if they have one.
+fn State.number_of(self, round_id: Str, artist_id: Str) -> Int? {
+  (spot, _) = try @sketches.find(it => it.artist, (round_id, artist_id))
+  spot.1
+}
+
+fn State.has_played(self, round_id: Str, user_id: Str) -> Bool {
+  @votes.has((round_id, user_id)) or @number_of(round_id, user_id) is not none
 }
