@@ -13,3 +13,5 @@
 .sign-in-again > .row { order: -1 }
 .sign-in-again::backdrop { background: var(--background) }
 fieldset[name=code] { display: contents }
+.eyebrow { display: flex; align-items: center; gap: .6rem; color: var(--muted-foreground); font-size: .85rem; font-weight: 600 }
+.pose { color: var(--foreground); font-size: 1.15rem; overflow-wrap: anywhere }

@@ -35,7 +35,7 @@ const not_for_strangers = """
 
 const not_for_artists = """
   /_calls/* except /_calls/account/* /_calls/reset/* /_calls/session /_calls/sign_out
-  /_calls/rounds/list
+  /_calls/rounds/list /_calls/rounds/characters /_calls/round_page/get
   """
 
 // This is called for each of two names, on one server.

@@ -1,5 +1,6 @@
 // The things that the contest is made of, as they're saved. A form shows the message that follows
 // each `where`.
+import unicode
 
 pub type Character = Text
   where not it.is_blank() and it.char_count() <= 40, "Name the character, in up to 40 letters."
@@ -9,6 +10,9 @@ pub type Pose = Text
 
 // What everyone is asked to draw.
 pub data Brief { character: Character, pose: Pose }
+
+// Two briefs are of the same character if this is equal.
+pub fn Brief.character_key(self) -> Text { unicode.name_key(@character) }
 
 pub type Stage = drawing | voting | revealed
 

@@ -1,5 +1,6 @@
-// Starting a week's round, and listing a season's.
-import calls
+// Starting a week's round, and looking after it.
+import calls { Edit, Seen }
+import unicode
 import server/backend { Tx, User }
 import ./contest { Brief, Round, Stage }
 import ./people
@@ -21,9 +22,40 @@ pub fn heading(db: State, id: Str, round: Round) -> Heading {
   Heading { id, season, week, brief, lead_name: db.name_of(round.lead_id), started_at, stage }
 }
 
+// A round as someone saw it when they decided something. Their screen may be out of date, so the
+// page passes this back in place of an id, and the mutation refuses if the round has moved on.
+pub data Version { round_id: Text, revision: Int }
+
+pub fn check_current(seen: Seen<Version>, round: Round) {
+  current = Version { round_id: seen.value.round_id, revision: round.revision }
+  seen.check_unchanged(
+    current,
+    message: "The wall has changed since you saw it. Have another look.",
+  )
+}
+
+pub fn check_stage(round: Round, needed: Stage) {
+  if round.stage == needed { return }
+  fail calls.invalid(match round.stage {
+    :drawing => "Voting isn't open in this round."
+    :voting => "People are voting on this round. Take the wall down first."
+    :revealed => "This round has already been revealed."
+  })
+}
+
 // Gives this season's rounds, newest first.
 export query list(_user: User, db: State) -> List<Heading> {
   db.rounds_of(db.season).reversed().map(((id, round)) => heading(db, id, round))
+}
+
+// Gives each character that has been drawn, as it was last spelled, with the most recent first.
+export query characters(_user: User, db: State) -> List<Text> {
+  var names = Map<Text, Text>()
+  for round in db.rounds.all().reversed().values() {
+    _ = names.get_or_insert(round.brief.character_key(), unicode.trim(round.brief.character))
+  }
+
+  names.values()
 }
 
 // Returns the new round's id.
@@ -52,4 +84,28 @@ export mutation start(
   id = tx.new_id()
   db.rounds.insert(id, round)
   id
+}
+
+export mutation reword(user: User, edit db: State, id: Text, change: Edit<Brief>) -> Brief {
+  round = db.round_to_run(user, id)
+  brief = change.over(round.brief)
+  db.rounds.put(id, Round { ..round, brief })
+  brief
+}
+
+// Makes the caller one of the round's coordinators.
+export mutation help_run(user: User, edit db: State, id: Text) {
+  var round = db.round(id)
+  if db.help_refusal(user, id, round) is some(reason) { fail calls.forbidden(reason) }
+  if not round.coordinator_ids.has(user.id) { round.coordinator_ids.push(user.id) }
+  db.rounds.put(id, round)
+}
+
+export mutation delete(user: User, edit db: State, seen: Seen<Version>) {
+  id = seen.value.round_id
+  round = db.round_to_run(user, id)
+  check_stage(round, :drawing)
+  check_current(seen, round)
+  db.clear_wall(id)
+  db.rounds.remove(id)
 }

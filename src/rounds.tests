@@ -2,7 +2,7 @@ import test_tabs { css }
 import server/scenarios { kill, start }
 import ./account { signed_in }
 import ./main { play }
-import ./studio { Studio }
+import ./studio { hired, Studio }
 
 with scenarios
 
@@ -53,5 +53,57 @@ test "a round is started once, even if it's sent again after the server is kille
     _ = same_call.send(Server.rounds.start(waving, studio.lea.id))
     _ = studio.start_round("Moss")
     expect studio.ann.client.send(Server.rounds.list()).map(round => round.week) == [2, 1]
+  })
+}
+
+test "earlier characters are offered once each, however they were spelled" with test_tabs {
+  play(() => {
+    studio = Studio()
+    for character in ["pip", "Moss", " Pip "] { _ = studio.start_round(character) }
+    expect studio.cleo.client.send(Server.rounds.characters()) == ["Pip", "Moss"]
+    office = studio.cleo.client.open_tab("/new-round")
+    office.type("Character", "mo")
+    office.click(css("[role=option]", text: "Moss"))
+    office.type("Pose", "Asleep")
+    office.click("Start the round")
+    expect office.texts(css("h1")) == ["Moss"]
+  })
+}
+
+test "a coordinator rewords a round, and then deletes it" with test_tabs {
+  play(() => {
+    studio = Studio()
+    id = studio.start_round()
+    (office, desk) = (studio.cleo.open_round(id), studio.ann.open_round(id))
+    expect not desk.is_visible("More for this round")
+    office.click("More for this round")
+    office.click("Edit character or pose")
+    office.type("Pose", "Sneezing")
+    office.click("Save")
+    expect office.texts(css(".pose")) == ["Sneezing"]
+
+    office.click("More for this round")
+    office.click("Delete round")
+    office.click("Delete")
+    expect office.address() == "/"
+    gone = "There's no such round. It may have been deleted."
+    expect scenarios.becomes_true(10s, () => desk.is_visible(gone))
+  })
+}
+
+test "a second coordinator has to join a round before changing it" with test_tabs {
+  play(() => {
+    (studio, cora) = (Studio(), hired("cora", :coordinator))
+    id = studio.start_round()
+    rewording = Server.rounds.reword(id, Edit.of(waving, Brief { ..waving, pose: "Sneezing" }))
+    expect cora.client.send(rewording) fails e
+      and e.message == "You aren't one of this round's coordinators."
+    expect cora.client.send(Server.rounds.delete(cora.seen(id))) fails e and e.kind is :forbidden
+    expect studio.ann.client.send(Server.rounds.help_run(id)) fails e and e.kind is :forbidden
+
+    tab = cora.open_round(id)
+    tab.click("Help run this round")
+    expect tab.has_text(css(".credits"), "Run by cleo and cora")
+    expect cora.client.send(rewording).pose == "Sneezing"
   })
 }

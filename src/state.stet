@@ -76,3 +76,10 @@ fn State.number_of(self, round_id: Str, artist_id: Str) -> Int? {
 fn State.has_played(self, round_id: Str, user_id: Str) -> Bool {
   @votes.has((round_id, user_id)) or @number_of(round_id, user_id) is not none
 }
+
+// ## Changing the private tables
+// These test nothing themselves. The mutations refuse in their own words, and the rules come last.
+
+pub fn State.clear_wall(edit self, round_id: Str) {
+  for spot in @sketches.keys_in(:under(round_id)) { @sketches.remove(spot) }
+}

@@ -1,9 +1,12 @@
 // The cast of the scenes, and the steps that bring a round to each stage.
+import calls { Seen }
+import test_tabs { BrowserTab }
 import server/scenarios { TestClient }
 import ./contest { Brief }
 import ./people { invited }
 import ./roles { Role }
-import ./rounds
+import ./round_page { RoundPage }
+import ./rounds { Version }
 
 pub data Colleague { client: TestClient, id: Text }
 
@@ -36,4 +39,15 @@ pub fn Studio.new() -> Studio {
 // Returns the round's id.
 pub fn Studio.start_round(self, character: Str = "Pip") -> Text {
   @cleo.client.send(Server.rounds.start(Brief { character, pose: "Waving" }, @lea.id))
+}
+
+pub fn Colleague.page(self, round_id: Str) -> RoundPage {
+  @client.send(Server.round_page.get(round_id))
+}
+
+// What they'd pass to decide something, having just looked at the round.
+pub fn Colleague.seen(self, round_id: Str) -> Seen<Version> { Seen.of(@page(round_id).version) }
+
+pub fn Colleague.open_round(self, round_id: Str) -> BrowserTab {
+  @client.open_tab("/rounds/{round_id}")
 }

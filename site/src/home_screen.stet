@@ -20,7 +20,7 @@ view HomeScreen() at "/" in Shell {
 view RoundCard(heading: Heading) {
   <article class="card round-card">
     <p class="muted">"Week {heading.week}"</p>
-    <h2>{heading.brief.character}</h2>
+    <h2><a href="/rounds/{heading.id}">{heading.brief.character}</a></h2>
     <p>{heading.brief.pose}</p>
   </article>
 }

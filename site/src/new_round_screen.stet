@@ -1,5 +1,7 @@
 // Where a coordinator sets the week's character and pose.
 import router
+import text_search
+import widgets/combobox
 import ../../src/people { Person }
 import ../../src/rounds
 import ./layout { Field, Shell }
@@ -27,11 +29,11 @@ view NewRoundForm(designers: List<Person>) {
   <form
     class="card narrow-form"
     on.submit={
-      _ = await Server.rounds.start(form)
-      router.push("/")
+      id = await Server.rounds.start(form)
+      router.push("/rounds/{id}")
     }
   >
-    <Field label="Character" name="character" autocomplete="off" autofocus/>
+    <CharacterField/>
     <Field label="Pose" name="pose" placeholder="Tiptoeing past a sleeping dog" autocomplete="off"/>
     <label>
       "Lead designer"
@@ -41,4 +43,25 @@ view NewRoundForm(designers: List<Person>) {
     </label>
     <footer><button class="primary">"Start the round"</button></footer>
   </form>
+}
+
+// Earlier characters are offered, since a new spelling would split one's results in two.
+view CharacterField() {
+  var typed = ""
+  live known = Server.rounds.characters()
+  live matches = (@known else []).filter(name => text_search.contains(name, @typed))
+
+  <div>
+    <label for="character">"Character"</label>
+    <combobox.Combobox
+      id="character"
+      name="character"
+      text={@typed}
+      options={@matches}
+      on.input={@typed = value}
+      on.pick={@typed = value}
+    >
+      view row(name) { {name} }
+    </combobox.Combobox>
+  </div>
 }

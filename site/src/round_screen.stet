@@ -1,0 +1,36 @@
+// One round. What's under its heading depends on its stage, and on who is looking.
+import locale
+import ../../src/round_page { RoundPage }
+import ./layout { Shell }
+import ./round_menu { RoundMenu }
+import ./stage_badge { StageBadge }
+import ../../src/rounds
+
+view RoundScreen(id: Text) at "/rounds/{id}" in Shell {
+  live page = await Server.round_page.get(id)
+  live heading = @page.heading
+
+  <title>"Week {@heading.week}: {@heading.brief.character}"</title>
+  <header>
+    <hgroup>
+      <p class="eyebrow">
+        "Season {@heading.season} · Week {@heading.week}"
+        <StageBadge stage={@heading.stage}/>
+      </p>
+      <h1>{@heading.brief.character}</h1>
+      <p class="pose">{@heading.brief.pose}</p>
+    </hgroup>
+    if @page.is_mine_to_run { <RoundMenu page={@page}/> }
+    if @page.may_help {
+      <button on.click={await Server.rounds.help_run(id)}>"Help run this round"</button>
+    }
+  </header>
+  <Credits page={@page}/>
+}
+
+view Credits(page: RoundPage) {
+  <p class="muted credits">
+    "Lead designer: {page.heading.lead_name} · Run by {locale.list(page.coordinator_names)}"
+    " · Started {locale.moment_date(page.heading.started_at)}"
+  </p>
+}

@@ -1,0 +1,26 @@
+// All that one person may see of one round. It's a single query, so that a screen never mixes two
+// stages.
+import server/backend { User }
+import ./rounds
+import ./rounds { Heading, Version }
+import ./state { State }
+
+pub data RoundPage {
+  heading: Heading,
+  version: Version,
+  coordinator_names: List<Text>,
+  is_mine_to_run: Bool,
+  may_help: Bool,
+}
+
+export query get(user: User, db: State, id: Text) -> RoundPage {
+  round = db.round(id)
+  is_mine_to_run = state.runs(user, round)
+  RoundPage {
+    heading: rounds.heading(db, id, round),
+    version: Version { round_id: id, revision: round.revision },
+    coordinator_names: round.coordinator_ids.map(it => db.name_of(it)),
+    is_mine_to_run,
+    may_help: not is_mine_to_run and db.help_refusal(user, id, round) is none,
+  }
+}
