@@ -15,3 +15,55 @@
 fieldset[name=code] { display: contents }
 .eyebrow { display: flex; align-items: center; gap: .6rem; color: var(--muted-foreground); font-size: .85rem; font-weight: 600 }
 .pose { color: var(--foreground); font-size: 1.15rem; overflow-wrap: anywhere }
+
+.with-aside { display: grid; grid-template-columns: minmax(0, 1fr) 22rem; gap: 1.5rem; align-items: start }
+@media (width < 56rem) { .with-aside { grid-template-columns: minmax(0, 1fr) } }
+
+/* ## The wall: sheets of paper on a cork board */
+
+:root { --gold: #f2b824; --ink: #26211b; --pin: #d8402f; --cork: light-dark(#dcbf94, #3d3022) }
+
+.wall {
+  display: grid;
+  grid-template-columns: repeat(auto-fill, minmax(min(13rem, 42%), 1fr));
+  gap: clamp(1.25rem, 2.5vw, 1.75rem) clamp(.75rem, 2vw, 1.5rem);
+  margin: 0;
+  padding: clamp(1.25rem, 2.5vw, 1.75rem) clamp(.75rem, 2vw, 1.5rem);
+  list-style: none;
+  border-radius: var(--radius);
+  background:
+    radial-gradient(#0000001a 1px, transparent 1.4px) 0 0 / 11px 13px,
+    radial-gradient(#ffffff26 1px, transparent 1.4px) 4px 6px / 17px 9px,
+    var(--cork);
+  box-shadow: inset 0 1px 8px #0003;
+}
+.wall > .bare { grid-column: 1 / -1; padding-block: 5rem; text-align: center; font-weight: 600 }
+
+.sketch { position: relative; display: flex; flex-direction: column; margin: 0; border-radius: 4px; background: var(--card); box-shadow: 0 2px 6px #0004 }
+.sketch:nth-child(3n + 1) { rotate: -.6deg }
+.sketch:nth-child(3n) { rotate: .7deg }
+.sketch.is-lead { outline: 4px solid var(--gold) }
+.sketch-number {
+  position: absolute;
+  z-index: 1;
+  inset: -.9rem auto auto calc(50% - 1.1rem);
+  display: grid;
+  place-items: center;
+  width: 2.2rem;
+  height: 2.2rem;
+  border-radius: 50%;
+  background: var(--pin);
+  color: white;
+  font-weight: 700;
+  box-shadow: 0 2px 3px #0006, inset 0 2px 1px #fff5;
+}
+.sheet { display: grid; place-items: center; width: 100%; aspect-ratio: 1; border-radius: 4px 4px 0 0; background: #fffdf8; color: #6f665a }
+.sheet.on-paper { font-size: .85rem; font-style: italic }
+.caption { display: flex; flex: 1; flex-wrap: wrap; align-content: start; align-items: center; gap: .35rem .5rem; min-height: 3.25rem; padding: .6rem .75rem; border-top: 1px solid var(--border); overflow-wrap: anywhere }
+.badge.lead { background: var(--gold); color: var(--ink) }
+
+.to-pin { display: grid; gap: .6rem; margin: 0; padding: 0; list-style: none }
+.to-pin form { display: flex; flex-flow: row wrap; align-items: center; gap: .5rem }
+.to-pin .name { display: grid; flex: 1 1 0; line-height: 1.2; overflow-wrap: anywhere }
+.to-pin input { width: 3.5rem; text-align: center }
+.to-pin :is(.field-error, .form-error) { order: 1; flex-basis: 100% }

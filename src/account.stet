@@ -9,6 +9,11 @@ import ./state { database, State }
 
 pub type UserName = state.UserName
 
+// A colleague, as the page shows them.
+pub data Named { key id: Text, name: Text }
+
+pub fn named(db: State, id: Str) -> Named { Named { id, name: db.name_of(id) } }
+
 pub data Me { name: Text, role: Role }
 
 export query me(user: User, db: State) -> Me {

@@ -1,6 +1,7 @@
 // The things that the contest is made of, as they're saved. A form shows the message that follows
 // each `where`.
 import unicode
+import ../share/limits { highest_number }
 
 pub type Character = Text
   where not it.is_blank() and it.char_count() <= 40, "Name the character, in up to 40 letters."
@@ -38,9 +39,9 @@ pub fn Round.is_insider(self, user_id: Str) -> Bool {
   user_id == @lead_id or @coordinator_ids.has(user_id)
 }
 
-pub type SketchNumber = Int where 1 <= it <= 99, "Choose a number from 1 to 99."
+pub type SketchNumber = Int where 1 <= it <= highest_number, "Choose a number from 1 to 99."
 
 pub data Sketch { artist_id: Text }
 
-// With fewer, an artist who ruled out their own sketch would be left with the lead's.
-pub const fewest_sketches = 3
+// A round's sketches, by number.
+pub type Wall = Map<Int, Sketch>

@@ -2,6 +2,8 @@
 import calls { Edit, Seen }
 import unicode
 import server/backend { Tx, User }
+import ./account
+import ./account { Named }
 import ./contest { Brief, Round, Stage }
 import ./people
 import ./state { State }
@@ -12,14 +14,14 @@ pub data Heading {
   season: Int,
   week: Int,
   brief: Brief,
-  lead_name: Text,
+  lead: Named,
   started_at: Moment,
   stage: Stage,
 }
 
 pub fn heading(db: State, id: Str, round: Round) -> Heading {
   Round { season, week, brief, started_at, stage, .. } = round
-  Heading { id, season, week, brief, lead_name: db.name_of(round.lead_id), started_at, stage }
+  Heading { id, season, week, brief, lead: account.named(db, round.lead_id), started_at, stage }
 }
 
 // A round as someone saw it when they decided something. Their screen may be out of date, so the

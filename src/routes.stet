@@ -4,6 +4,7 @@ import server/http
 import ./account
 import ./account_mail
 import ./people
+import ./pinning
 import ./reset
 import ./round_page
 import ./rounds
@@ -19,6 +20,7 @@ pub fn config() -> http.Config {
 pub fn add(edit router: backend.Router) {
   account.add_routes(edit router)
   people.add_routes(edit router)
+  pinning.add_routes(edit router)
   reset.add_routes(edit router)
   round_page.add_routes(edit router)
   rounds.add_routes(edit router)

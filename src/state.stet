@@ -9,7 +9,8 @@ import server/backend { User }
 import server/members
 import server/saved_state
 import server/store
-import ./contest { fewest_sketches, Round, Sketch, SketchNumber, Stage }
+import ../share/limits { fewest_sketches }
+import ./contest { Round, Sketch, SketchNumber, Stage, Wall }
 import ./roles
 import ./roles { Role }
 
@@ -82,4 +83,9 @@ fn State.has_played(self, round_id: Str, user_id: Str) -> Bool {
 
 pub fn State.clear_wall(edit self, round_id: Str) {
   for spot in @sketches.keys_in(:under(round_id)) { @sketches.remove(spot) }
+}
+
+pub fn State.put_wall(edit self, round_id: Str, wall: Wall) {
+  @clear_wall(round_id)
+  for number, sketch in wall { @sketches.put((round_id, number), sketch) }
 }

@@ -7,6 +7,7 @@ import ./people { invited }
 import ./roles { Role }
 import ./round_page { RoundPage }
 import ./rounds { Version }
+import ./pinning
 
 pub data Colleague { client: TestClient, id: Text }
 
@@ -50,4 +51,23 @@ pub fn Colleague.seen(self, round_id: Str) -> Seen<Version> { Seen.of(@page(roun
 
 pub fn Colleague.open_round(self, round_id: Str) -> BrowserTab {
   @client.open_tab("/rounds/{round_id}")
+}
+
+pub fn Studio.pin(self, round_id: Str, artist: Colleague, number: Int) {
+  @cleo.client.send(Server.pinning.pin(round_id, artist.id, number))
+}
+
+// Sketches 1 to 4 are Bo's, Ann's, Lea's and Cy's. Di hasn't drawn one.
+pub fn Studio.pinned_round(self, character: Str = "Pip") -> Text {
+  id = @start_round(character)
+  @pin(id, @lea, 3)
+  @pin(id, @ann, 2)
+  @pin(id, @bo, 1)
+  @pin(id, @cy, 4)
+  id
+}
+
+// What they're told of each sketch, as in "1 bo", or "1 ?" if it's unsigned.
+pub fn Colleague.wall(self, round_id: Str) -> List<Text> {
+  @page(round_id).wall.map(sketch => "{sketch.number} {sketch.artist?.name else "?"}")
 }

@@ -1,7 +1,9 @@
 // One round. What's under its heading depends on its stage, and on who is looking.
+import icons { Icon }
 import locale
 import ../../src/round_page { RoundPage }
 import ./layout { Shell }
+import ./pinning_desk { PinningDesk }
 import ./round_menu { RoundMenu }
 import ./stage_badge { StageBadge }
 import ../../src/rounds
@@ -25,12 +27,21 @@ view RoundScreen(id: Text) at "/rounds/{id}" in Shell {
       <button on.click={await Server.rounds.help_run(id)}>"Help run this round"</button>
     }
   </header>
+  if @page.is_mine_to_run { <PinningDesk page={@page}/> } else { <StillDrawing/> }
   <Credits page={@page}/>
+}
+
+view StillDrawing() {
+  <div class="empty">
+    <Icon name={icons.pencil}/>
+    <h2>"Pencils out"</h2>
+    <p>"Sketches go to the coordinator, unsigned. They'll be shown here when voting opens."</p>
+  </div>
 }
 
 view Credits(page: RoundPage) {
   <p class="muted credits">
-    "Lead designer: {page.heading.lead_name} · Run by {locale.list(page.coordinator_names)}"
+    "Lead designer: {page.heading.lead.name} · Run by {locale.list(page.coordinator_names)}"
     " · Started {locale.moment_date(page.heading.started_at)}"
   </p>
 }

@@ -1,0 +1,104 @@
+// Where a round's coordinator pins the sketches up, and records who drew which.
+import avatar { Avatar }
+import icons { Icon }
+import widgets/dialog
+import ../../src/account { Named }
+import ../../src/people
+import ../../src/pinning
+import ../../src/round_page { RoundPage, WallSketch }
+import ./sketch_card { SketchCard }
+
+pub view PinningDesk(page: RoundPage) {
+  <div class="with-aside">
+    <div class="stack">
+      <div class="row">
+        <p class="muted">"Only this round's coordinators can see the wall so far."</p>
+        if page.wall.size > 1 { <ShuffleButton round_id={page.heading.id}/> }
+      </div>
+      <ul class="wall" tabindex="-1" aria-label="The wall">
+        for sketch in page.wall { <PinnedSketch page={page} sketch={sketch}/> }
+        if page.wall.is_empty() { <li class="bare">"Nothing is pinned up yet."</li> }
+      </ul>
+    </div>
+    <StillToPin page={page}/>
+  </div>
+}
+
+view ShuffleButton(round_id: Text) {
+  <button
+    class="end"
+    on.click={
+      detail = "They'll be numbered from 1 in a random order. If they're on a real wall too, you'll need to renumber them there."
+      if await dialog.confirm("Shuffle the sketches?", detail: detail, accept: "Shuffle") {
+        await Server.pinning.shuffle(round_id)
+      }
+    }
+  >
+    <Icon name={icons.shuffle}/>
+    "Shuffle numbers"
+  </button>
+}
+
+view PinnedSketch(page: RoundPage, sketch: WallSketch) {
+  artist = sketch.artist else return
+
+  <SketchCard sketch={sketch} class.is-lead={artist.id == page.heading.lead.id}>
+    <strong>{artist.name}</strong>
+    if artist.id == page.heading.lead.id { <span class="badge lead">"Lead"</span> }
+    <button
+      class="ghost icon small end"
+      aria-label="Unpin {artist.name}'s sketch"
+      on.click={await Server.pinning.unpin(page.heading.id, artist.id)}
+    >
+      <Icon name={icons.pin_off}/>
+    </button>
+  </SketchCard>
+}
+
+view StillToPin(page: RoundPage) {
+  live everyone = Server.people.list()
+  live artists = (@everyone else [])
+    .filter(
+      person => person.role is :artist
+        and not person.is_disabled
+        and person.id != page.heading.lead.id
+    )
+    .map(person => Named { id: person.id, name: person.name })
+    .sorted_by(artist => artist.name.lower_ascii())
+  live waiting = ([copy page.heading.lead] + @artists).filter(
+    artist => not page.wall.any(sketch => sketch.artist?.id == artist.id)
+  )
+
+  <aside class="card stack">
+    <h2>"Still to pin"</h2>
+    <ul class="to-pin" tabindex="-1">
+      for artist in @waiting { <PinRow page={page} artist={artist}/> }
+    </ul>
+    <p class="muted">
+      if @waiting.is_empty() {
+        "Everyone's sketch is up."
+      } else {
+        "Leave the number blank to draw one at random."
+      }
+    </p>
+  </aside>
+}
+
+view PinRow(page: RoundPage, artist: Named) {
+  <li>
+    <form on.submit={await Server.pinning.pin(page.heading.id, artist.id, form)}>
+      <Avatar name={artist.name}/>
+      <span class="name">
+        {artist.name}
+        if artist.id == page.heading.lead.id { <small>"Lead designer"</small> }
+      </span>
+      <input
+        name="number"
+        inputmode="numeric"
+        placeholder="No."
+        aria-label="Number for {artist.name}"
+      />
+      <button aria-label="Pin {artist.name}'s sketch">"Pin"</button>
+    </form>
+  </li>
+}

@@ -1,0 +1,10 @@
+// A sheet of paper pinned to the wall. Its children are the caption.
+import ../../src/round_page { WallSketch }
+
+pub view SketchCard(sketch: WallSketch, children: view(), ...li) {
+  <li class="sketch" ...>
+    <span class="sketch-number">{sketch.number}</span>
+    <div class="sheet on-paper">"On the studio wall"</div>
+    <div class="caption">children()</div>
+  </li>
+}

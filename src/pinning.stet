@@ -1,0 +1,98 @@
+// Putting a round's sketches on its wall, and recording who drew which.
+import calls
+import random
+import server/backend { After, Tx, User }
+import ../share/limits { highest_number }
+import ./contest { Round, Sketch, SketchNumber, Wall }
+import ./people
+import ./rounds
+import ./state { State }
+
+// If there's no `number`, a free one is drawn at random.
+export mutation pin(
+  _: User,
+  round_id: Text,
+  artist_id: Text,
+  number: SketchNumber?,
+) -> After<Pin, ()> {
+  After(Pin { round_id, artist_id, number, seed: new_seed() })
+}
+
+data Pin { round_id: Text, artist_id: Text, number: SketchNumber?, seed: Int }
+
+Pin is backend.Change {
+  fn save(self, user: User, edit db: State, edit tx: Tx) {
+    var wall = wall_to_change(db, user, @round_id)
+    check_may_draw(tx, db.round(@round_id), @artist_id)
+    if number_of(wall, @artist_id) is some(number) {
+      fail calls.invalid("{db.name_of(@artist_id)}'s sketch is already up, as number {number}.")
+    }
+
+    number = @number else free_number(wall, people.count_drawing(tx), @seed)
+    if wall.get(number) is some(other) {
+      fail calls.invalid("Number {number} is {db.name_of(other.artist_id)}'s.", field: "number")
+    }
+
+    wall[number] = Sketch { artist_id: @artist_id }
+    save_wall(edit db, @round_id, wall)
+  }
+}
+
+export mutation unpin(user: User, edit db: State, round_id: Text, artist_id: Text) {
+  var wall = wall_to_change(db, user, round_id)
+  wall.retain((_, sketch) => sketch.artist_id != artist_id)
+  save_wall(edit db, round_id, wall)
+}
+
+// Numbers the sketches afresh from 1, in a random order.
+export mutation shuffle(_: User, round_id: Text) -> After<Shuffle, ()> {
+  After(Shuffle { round_id, seed: new_seed() })
+}
+
+data Shuffle { round_id: Text, seed: Int }
+
+Shuffle is backend.Change {
+  fn save(self, user: User, edit db: State, edit _tx: Tx) {
+    save_wall(edit db, @round_id, shuffled(wall_to_change(db, user, @round_id), @seed))
+  }
+}
+
+// A transaction can't draw a random number, so each mutation draws this first.
+fn new_seed() -> Int { Random.below(1 << 62) }
+
+fn wall_to_change(db: State, user: User, round_id: Str) -> Wall {
+  rounds.check_stage(db.round_to_run(user, round_id), :drawing)
+  db.signed_wall(user, round_id)
+}
+
+fn save_wall(edit db: State, round_id: Str, wall: Wall) {
+  db.put_wall(round_id, wall)
+  _ = db.rounds.update(round_id, round => round.revision += 1)
+}
+
+fn check_may_draw(tx: Tx, round: Round, id: Str) {
+  is_artist = people.active_role(tx, id) == :artist and not round.is_insider(id)
+  if not is_artist and id != round.lead_id {
+    fail calls.invalid("Only the artists and this round's lead can have a sketch on the wall.")
+  }
+}
+
+fn number_of(wall: Wall, artist_id: Str) -> Int? {
+  wall.keys().first_where(number => wall.get(number)?.artist_id == artist_id)
+}
+
+// Draws from as many numbers as there are people who may hand in a sketch. Giving out the next
+// number instead would tell everyone who was first.
+fn free_number(wall: Wall, people_count: Int, seed: Int) -> Int {
+  last = max(people_count, wall.size + 1).clamp(1, highest_number)
+  free = List.filled_by(last, i => i + 1).filter(number => not wall.has(number))
+  var rng = random.new(seed)
+  rng.choice(free) else fail calls.invalid("The wall is full.")
+}
+
+fn shuffled(wall: Wall, seed: Int) -> Wall {
+  var sketches = wall.values(), rng = random.new(seed), renumbered = Wall()
+  rng.shuffle(edit sketches)
+  for i, sketch in sketches { renumbered[i + 1] = sketch }
+  renumbered
+}
