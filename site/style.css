@@ -60,6 +60,8 @@ fieldset[name=code] { display: contents }
 .sheet { display: grid; place-items: center; width: 100%; aspect-ratio: 1; border-radius: 4px 4px 0 0; background: #fffdf8; color: #6f665a }
 .sheet.on-paper { font-size: .85rem; font-style: italic }
 .caption { display: flex; flex: 1; flex-wrap: wrap; align-content: start; align-items: center; gap: .35rem .5rem; min-height: 3.25rem; padding: .6rem .75rem; border-top: 1px solid var(--border); overflow-wrap: anywhere }
+.caption .note, .caption .pick { display: flex; align-items: center; justify-content: center; gap: .4rem; width: 100%; min-height: 2.25rem }
+.sketch.is-picked { outline: 4px solid var(--primary) }
 .badge.lead { background: var(--gold); color: var(--ink) }
 
 .to-pin { display: grid; gap: .6rem; margin: 0; padding: 0; list-style: none }
@@ -67,3 +69,7 @@ fieldset[name=code] { display: contents }
 .to-pin .name { display: grid; flex: 1 1 0; line-height: 1.2; overflow-wrap: anywhere }
 .to-pin input { width: 3.5rem; text-align: center }
 .to-pin :is(.field-error, .form-error) { order: 1; flex-basis: 100% }
+
+.prompt { display: flex; flex-wrap: wrap; align-items: end; justify-content: space-between; gap: .75rem 2rem }
+.prompt h2 { margin: 0 0 .2rem; font-size: 1.25rem }
+.prompt p { margin: 0; color: var(--muted-foreground) }

@@ -29,6 +29,15 @@ pub fn State.round_to_run(self, user: User, id: Str) -> Round {
   round
 }
 
+pub fn check_stage(round: Round, needed: Stage) {
+  if round.stage == needed { return }
+  fail calls.invalid(match round.stage {
+    :drawing => "Voting isn't open in this round."
+    :voting => "People are voting on this round. Take the wall down first."
+    :revealed => "This round has already been revealed."
+  })
+}
+
 // Returns why `user` may not become one of this round's coordinators, or none if they may.
 pub fn State.help_refusal(self, user: User, id: Str, round: Round) -> Str? {
   if not is_coordinator(user) { return "Only a coordinator can do that." }
@@ -66,4 +75,56 @@ pub fn State.wall(self, user: User, round_id: Str) -> List<ShownSketch> {
 pub fn State.signed_wall(self, user: User, round_id: Str) -> Wall {
   _ = @round_to_run(user, round_id)
   Map.of(@sketches.all().under(round_id).to_list(), ((spot, sketch)) => (spot.1, copy sketch))
+}
+
+// Tells a coordinator of the round why its wall isn't ready for a vote, or returns none if it is.
+pub fn State.opening_refusal(self, user: User, round_id: Str) -> Str? {
+  round = @round_to_run(user, round_id)
+  if @number_of(round_id, round.lead_id) is none { return "Pin the lead designer's sketch first." }
+  if @sketches.count_under(round_id) < fewest_sketches {
+    return "Pin at least two artists' sketches first."
+  }
+
+  none
+}
+
+// ## Votes
+
+// Returns why `user` has no vote in this round, or none if they have one.
+pub fn voter_refusal(user: User, round: Round) -> Str? {
+  match roles.with_rank(user.role) {
+    :coordinator => "Coordinators don't vote."
+    :designer => "The lead designer doesn't vote."
+    :artist if round.is_insider(user.id) => "You know this round's answer, so you can't vote in it."
+    :artist if user.role != Role.artist.rank() => "Only artists vote."
+    :artist => none
+  }
+}
+
+// The rules would all hold if every vote were refused, so this claims exactly when one is accepted.
+pub fn State.check_vote(self, user: User, round_id: Str, number: SketchNumber) {
+  claim succeeds
+    == (user.role == Role.artist.rank()
+      and @rounds.row(round_id) is some(saved)
+      and saved.stage is :voting
+      and user.id != saved.lead_id
+      and not saved.coordinator_ids.has(user.id)
+      and @sketches.row((round_id, number)) is some(picked)
+      and picked.artist_id != user.id)
+
+  round = @round(round_id)
+  if voter_refusal(user, round) is some(reason) { fail calls.forbidden(reason) }
+  check_stage(round, :voting)
+  sketch =
+    @sketches.get((round_id, number)) else fail calls.invalid("There's no sketch with that number.")
+  if sketch.artist_id == user.id { fail calls.forbidden("You can't pick your own sketch.") }
+}
+
+pub fn State.own_pick(self, user: User, round_id: Str) -> Int? { @votes.get((round_id, user.id)) }
+pub fn State.vote_count(self, round_id: Str) -> Int { @votes.count_under(round_id) }
+
+// A round's coordinators are told who has voted, so that they can remind the rest.
+pub fn State.voter_ids(self, user: User, round_id: Str) -> List<Text> {
+  if not runs(user, @round(round_id)) { return [] }
+  @votes.keys_in(:under(round_id)).map(((_, voter_id)) => copy voter_id)
 }

@@ -33,9 +33,9 @@ const not_for_strangers = """
   /_calls/sign_out
   """
 
-const not_for_artists = """
+const only_for_coordinators = """
   /_calls/* except /_calls/account/* /_calls/reset/* /_calls/session /_calls/sign_out
-  /_calls/rounds/list /_calls/rounds/characters /_calls/round_page/get
+  /_calls/rounds/list /_calls/rounds/characters /_calls/round_page/get /_calls/voting/pick
   """
 
 // This is called for each of two names, on one server.
@@ -46,6 +46,10 @@ fn set_up_users(name: Str) -> Customer {
   _ = coordinator.send(Server.rounds.start(Brief { character: "Pip", pose: "Waving" }, lead_id))
   Customer {
     people: [coordinator, copy artist, copy lead],
-    refused: [(signed_out, not_for_strangers), (artist, not_for_artists), (lead, not_for_artists)],
+    refused: [
+      (signed_out, not_for_strangers),
+      (artist, only_for_coordinators),
+      (lead, only_for_coordinators),
+    ],
   }
 }

@@ -45,3 +45,6 @@ pub data Sketch { artist_id: Text }
 
 // A round's sketches, by number.
 pub type Wall = Map<Int, Sketch>
+
+// With fewer, an artist who ruled out their own sketch would be left with the lead's.
+pub const fewest_sketches = 3

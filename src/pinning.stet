@@ -5,7 +5,6 @@ import server/backend { After, Tx, User }
 import ../share/limits { highest_number }
 import ./contest { Round, Sketch, SketchNumber, Wall }
 import ./people
-import ./rounds
 import ./state { State }
 
 // If there's no `number`, a free one is drawn at random.
@@ -61,7 +60,7 @@ Shuffle is backend.Change {
 fn new_seed() -> Int { Random.below(1 << 62) }
 
 fn wall_to_change(db: State, user: User, round_id: Str) -> Wall {
-  rounds.check_stage(db.round_to_run(user, round_id), :drawing)
+  state.check_stage(db.round_to_run(user, round_id), :drawing)
   db.signed_wall(user, round_id)
 }
 

@@ -3,6 +3,7 @@ import test_tabs { css }
 import server/scenarios
 import ./main { play }
 import ./studio { hired, Studio }
+import ./rounds
 
 with scenarios
 

@@ -13,10 +13,15 @@ pub data WallSketch { key number: Int, artist: Named?, is_mine: Bool }
 pub data RoundPage {
   heading: Heading,
   version: Version,
-  coordinator_names: List<Text>,
+  coordinators: List<Named>,
   is_mine_to_run: Bool,
   may_help: Bool,
   wall: List<WallSketch>,
+  why_not_open: Text?,  // This is only for the round's coordinators, and so is `voter_ids`.
+  why_no_vote: Text?,
+  my_pick: Int?,
+  vote_count: Int,
+  voter_ids: List<Text>,
 }
 
 export query get(user: User, db: State, id: Text) -> RoundPage {
@@ -25,7 +30,7 @@ export query get(user: User, db: State, id: Text) -> RoundPage {
   RoundPage {
     heading: rounds.heading(db, id, round),
     version: Version { round_id: id, revision: round.revision },
-    coordinator_names: round.coordinator_ids.map(it => db.name_of(it)),
+    coordinators: round.coordinator_ids.map(it => account.named(db, it)),
     is_mine_to_run,
     may_help: not is_mine_to_run and db.help_refusal(user, id, round) is none,
     wall: db.wall(user, id).map(sketch => WallSketch {
@@ -33,5 +38,10 @@ export query get(user: User, db: State, id: Text) -> RoundPage {
       artist: sketch.artist_id.map(it => account.named(db, it)),
       is_mine: sketch.artist_id == user.id,
     }),
+    why_not_open: if is_mine_to_run { db.opening_refusal(user, id) } else { none },
+    why_no_vote: state.voter_refusal(user, round),
+    my_pick: db.own_pick(user, id),
+    vote_count: db.vote_count(id),
+    voter_ids: db.voter_ids(user, id),
   }
 }

@@ -36,15 +36,6 @@ pub fn check_current(seen: Seen<Version>, round: Round) {
   )
 }
 
-pub fn check_stage(round: Round, needed: Stage) {
-  if round.stage == needed { return }
-  fail calls.invalid(match round.stage {
-    :drawing => "Voting isn't open in this round."
-    :voting => "People are voting on this round. Take the wall down first."
-    :revealed => "This round has already been revealed."
-  })
-}
-
 // Gives this season's rounds, newest first.
 export query list(_user: User, db: State) -> List<Heading> {
   db.rounds_of(db.season).reversed().map(((id, round)) => heading(db, id, round))
@@ -106,7 +97,7 @@ export mutation help_run(user: User, edit db: State, id: Text) {
 export mutation delete(user: User, edit db: State, seen: Seen<Version>) {
   id = seen.value.round_id
   round = db.round_to_run(user, id)
-  check_stage(round, :drawing)
+  state.check_stage(round, :drawing)
   check_current(seen, round)
   db.clear_wall(id)
   db.rounds.remove(id)

@@ -9,6 +9,7 @@ import ./reset
 import ./round_page
 import ./rounds
 import ./state { database }
+import ./voting
 
 pub fn config() -> http.Config {
   http.Config {
@@ -24,6 +25,7 @@ pub fn add(edit router: backend.Router) {
   reset.add_routes(edit router)
   round_page.add_routes(edit router)
   rounds.add_routes(edit router)
+  voting.add_routes(edit router)
   backend.add_sign_out(edit router, database)
   router.background(() => account_mail.send_codes(database))
   router.background(() => account_mail.send_links(database))

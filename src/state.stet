@@ -9,8 +9,7 @@ import server/backend { User }
 import server/members
 import server/saved_state
 import server/store
-import ../share/limits { fewest_sketches }
-import ./contest { Round, Sketch, SketchNumber, Stage, Wall }
+import ./contest { fewest_sketches, Round, Sketch, SketchNumber, Stage, Wall }
 import ./roles
 import ./roles { Role }
 
@@ -88,4 +87,12 @@ pub fn State.clear_wall(edit self, round_id: Str) {
 pub fn State.put_wall(edit self, round_id: Str, wall: Wall) {
   @clear_wall(round_id)
   for number, sketch in wall { @sketches.put((round_id, number), sketch) }
+}
+
+pub fn State.put_vote(edit self, round_id: Str, voter_id: Str, number: SketchNumber) {
+  @votes.put((round_id, voter_id), number)
+}
+
+pub fn State.clear_votes(edit self, round_id: Str) {
+  for key in @votes.keys_in(:under(round_id)) { @votes.remove(key) }
 }

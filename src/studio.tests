@@ -8,6 +8,7 @@ import ./roles { Role }
 import ./round_page { RoundPage }
 import ./rounds { Version }
 import ./pinning
+import ./voting
 
 pub data Colleague { client: TestClient, id: Text }
 
@@ -70,4 +71,15 @@ pub fn Studio.pinned_round(self, character: Str = "Pip") -> Text {
 // What they're told of each sketch, as in "1 bo", or "1 ?" if it's unsigned.
 pub fn Colleague.wall(self, round_id: Str) -> List<Text> {
   @page(round_id).wall.map(sketch => "{sketch.number} {sketch.artist?.name else "?"}")
+}
+
+// The same round, open for voting.
+pub fn Studio.voting_round(self, character: Str = "Pip") -> Text {
+  id = @pinned_round(character)
+  @cleo.client.send(Server.voting.open(@cleo.seen(id)))
+  id
+}
+
+pub fn Colleague.pick(self, round_id: Str, number: Int) {
+  @client.send(Server.voting.pick(@seen(round_id), number))
 }

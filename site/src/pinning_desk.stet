@@ -1,19 +1,35 @@
 // Where a round's coordinator pins the sketches up, and records who drew which.
 import avatar { Avatar }
+import calls
 import icons { Icon }
 import widgets/dialog
 import ../../src/account { Named }
 import ../../src/people
 import ../../src/pinning
 import ../../src/round_page { RoundPage, WallSketch }
-import ./sketch_card { SketchCard }
+import ../../src/voting
+import ./roster
+import ./sketch_card { Signature, SketchCard }
 
 pub view PinningDesk(page: RoundPage) {
+  live decision = calls.deciding_on(page.version)
+
   <div class="with-aside">
     <div class="stack">
       <div class="row">
-        <p class="muted">"Only this round's coordinators can see the wall so far."</p>
-        if page.wall.size > 1 { <ShuffleButton round_id={page.heading.id}/> }
+        <p class="muted">
+          {page.why_not_open else "Nobody else sees the wall until you open voting."}
+        </p>
+        <div class="row end">
+          if page.wall.size > 1 { <ShuffleButton round_id={page.heading.id}/> }
+          <button
+            class="primary"
+            disabled={page.why_not_open is not none}
+            on.click={await Server.voting.open(@decision.seen)}
+          >
+            "Open voting"
+          </button>
+        </div>
       </div>
       <ul class="wall" tabindex="-1" aria-label="The wall">
         for sketch in page.wall { <PinnedSketch page={page} sketch={sketch}/> }
@@ -26,7 +42,6 @@ pub view PinningDesk(page: RoundPage) {
 
 view ShuffleButton(round_id: Text) {
   <button
-    class="end"
     on.click={
       detail = "They'll be numbered from 1 in a random order. If they're on a real wall too, you'll need to renumber them there."
       if await dialog.confirm("Shuffle the sketches?", detail: detail, accept: "Shuffle") {
@@ -43,8 +58,7 @@ view PinnedSketch(page: RoundPage, sketch: WallSketch) {
   artist = sketch.artist else return
 
   <SketchCard sketch={sketch} class.is-lead={artist.id == page.heading.lead.id}>
-    <strong>{artist.name}</strong>
-    if artist.id == page.heading.lead.id { <span class="badge lead">"Lead"</span> }
+    <Signature sketch={sketch} lead={page.heading.lead}/>
     <button
       class="ghost icon small end"
       aria-label="Unpin {artist.name}'s sketch"
@@ -57,14 +71,7 @@ view PinnedSketch(page: RoundPage, sketch: WallSketch) {
 
 view StillToPin(page: RoundPage) {
   live everyone = Server.people.list()
-  live artists = (@everyone else [])
-    .filter(
-      person => person.role is :artist
-        and not person.is_disabled
-        and person.id != page.heading.lead.id
-    )
-    .map(person => Named { id: person.id, name: person.name })
-    .sorted_by(artist => artist.name.lower_ascii())
+  live artists = roster.artists(@everyone else [], page)
   live waiting = ([copy page.heading.lead] + @artists).filter(
     artist => not page.wall.any(sketch => sketch.artist?.id == artist.id)
   )

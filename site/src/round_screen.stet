@@ -2,10 +2,12 @@
 import icons { Icon }
 import locale
 import ../../src/round_page { RoundPage }
+import ./ballot { Ballot }
 import ./layout { Shell }
 import ./pinning_desk { PinningDesk }
 import ./round_menu { RoundMenu }
 import ./stage_badge { StageBadge }
+import ./voting_desk { VotingDesk }
 import ../../src/rounds
 
 view RoundScreen(id: Text) at "/rounds/{id}" in Shell {
@@ -27,7 +29,12 @@ view RoundScreen(id: Text) at "/rounds/{id}" in Shell {
       <button on.click={await Server.rounds.help_run(id)}>"Help run this round"</button>
     }
   </header>
-  if @page.is_mine_to_run { <PinningDesk page={@page}/> } else { <StillDrawing/> }
+  match (@heading.stage, @page.is_mine_to_run) {
+    (:drawing, true) => <PinningDesk page={@page}/>
+    (:drawing, false) => <StillDrawing/>
+    (_, true) => <VotingDesk page={@page}/>
+    (_, false) => <Ballot page={@page}/>
+  }
   <Credits page={@page}/>
 }
 
@@ -41,7 +48,7 @@ view StillDrawing() {
 
 view Credits(page: RoundPage) {
   <p class="muted credits">
-    "Lead designer: {page.heading.lead.name} · Run by {locale.list(page.coordinator_names)}"
+    "Lead designer: {page.heading.lead.name} · Run by {locale.list(page.coordinators.map(it => copy it.name))}"
     " · Started {locale.moment_date(page.heading.started_at)}"
   </p>
 }

@@ -1,0 +1,78 @@
+// What a round's coordinator sees during the vote: the signed wall, and who is still to vote.
+import avatar { Avatar }
+import calls
+import widgets/dialog
+import ../../src/people
+import ../../src/round_page { RoundPage }
+import ../../src/voting
+import ./roster
+import ./sketch_card { Signature, SketchCard }
+
+pub view VotingDesk(page: RoundPage) {
+  // The coordinator's screen may be in sight of the voters, or on the projector for the reveal.
+  var shows_names = false
+  live decision = calls.deciding_on(page.version)
+
+  action take_down() {
+    skip if running
+
+    detail = "You can then mend it and open voting again. Every vote so far is discarded."
+    if await dialog.confirm(
+      "Take the wall down?",
+      detail: detail,
+      accept: "Take it down",
+      is_destructive: true,
+    ) {
+      await Server.voting.take_down(@decision.seen)
+    }
+  }
+
+  <div class="with-aside">
+    <div class="stack">
+      <div class="row">
+        <label>
+          <input type="checkbox" role="switch" checked={edit @shows_names}/>
+          "Show who drew which"
+        </label>
+        <div class="row end">
+          <button class="ghost" on.click={take_down()}>"Take the wall down"</button>
+        </div>
+      </div>
+      <ul class="wall" aria-label="The wall">
+        for sketch in page.wall {
+          <SketchCard sketch={sketch}>
+            if @shows_names {
+              <Signature sketch={sketch} lead={page.heading.lead}/>
+            } else {
+              <span class="note muted">"Unsigned"</span>
+            }
+          </SketchCard>
+        }
+      </ul>
+    </div>
+    <Turnout page={page}/>
+  </div>
+}
+
+view Turnout(page: RoundPage) {
+  live everyone = Server.people.list()
+  live artists = roster.artists(@everyone else [], page)
+
+  <aside class="card stack">
+    <h2>"{page.vote_count.with_noun("vote", "votes")} in"</h2>
+    <ul class="list turnout">
+      for artist in @artists {
+        <li>
+          <Avatar name={artist.name}/>
+          <div>{artist.name}</div>
+          if page.voter_ids.has(artist.id) {
+            <span class="status success">"Voted"</span>
+          } else {
+            <span class="status">"Not yet"</span>
+          }
+        </li>
+      }
+    </ul>
+    <p class="muted">"Nobody sees the picks until the reveal, not even you."</p>
+  </aside>
+}

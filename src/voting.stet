@@ -1,0 +1,45 @@
+// A round's vote, from its opening to the reveal.
+import calls { Seen }
+import server/backend { User }
+import ./contest { Round, SketchNumber, Stage }
+import ./rounds
+import ./rounds { Version }
+import ./state { State }
+
+export mutation open(user: User, edit db: State, seen: Seen<Version>) {
+  id = seen.value.round_id
+  round = db.round_to_run(user, id)
+  if round.stage is :voting { fail calls.invalid("Voting is already open.") }
+  state.check_stage(round, :drawing)
+  rounds.check_current(seen, round)
+  if db.opening_refusal(user, id) is some(reason) { fail calls.invalid(reason) }
+  move_to(edit db, id, round, :voting)
+}
+
+// Casts the caller's vote, or changes it. `seen` keeps a late one from landing on another sketch,
+// if the wall has been taken down and renumbered meanwhile.
+export mutation pick(user: User, edit db: State, seen: Seen<Version>, number: SketchNumber) {
+  id = seen.value.round_id
+  db.check_vote(user, id, number)
+  rounds.check_current(seen, db.round(id))
+  db.put_vote(id, user.id, number)
+}
+
+// Goes back to pinning, to mend a mistake.
+export mutation take_down(user: User, edit db: State, seen: Seen<Version>) {
+  id = seen.value.round_id
+  round = round_being_voted_on(db, user, seen)
+  db.clear_votes(id)
+  move_to(edit db, id, round, :drawing)
+}
+
+fn round_being_voted_on(db: State, user: User, seen: Seen<Version>) -> Round {
+  round = db.round_to_run(user, seen.value.round_id)
+  state.check_stage(round, :voting)
+  rounds.check_current(seen, round)
+  round
+}
+
+fn move_to(edit db: State, id: Str, round: Round, stage: Stage) {
+  db.rounds.put(id, Round { ..round, stage, revision: round.revision + 1 })
+}

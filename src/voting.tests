@@ -1,0 +1,156 @@
+import test_tabs { css }
+import server/scenarios
+import server/scenarios { becomes_true, wait }
+import ./main { play }
+import ./studio { hired, Studio }
+import ./people
+import ./pinning
+
+with scenarios
+
+test "voting opens once the lead's sketch and two others are up" with test_tabs {
+  play(() => {
+    studio = Studio()
+    id = studio.start_round()
+    (office, desk) = (studio.cleo.open_round(id), studio.ann.open_round(id))
+    office.click("Pin ann's sketch")
+    expect office.is_visible("Pin the lead designer's sketch first.")
+    office.click("Pin lea's sketch")
+    expect office.is_disabled("Open voting")
+    expect studio.cleo.client.send(Server.voting.open(studio.cleo.seen(id))) fails e
+      and e.message == "Pin at least two artists' sketches first."
+    office.click("Pin bo's sketch")
+    expect desk.is_visible("Pencils out")
+    office.click("Open voting")
+    expect becomes_true(10s, () => desk.is_visible("Which one did lea draw?"))
+  })
+}
+
+test "an artist is told only their own number, picks another, and changes their mind"
+    with test_tabs {
+  play(() => {
+    studio = Studio()
+    id = studio.voting_round()
+    desk = studio.ann.open_round(id)
+    expect desk.texts(css(".caption")) == ["Pick No. 1", "Your sketch", "Pick No. 3", "Pick No. 4"]
+    desk.click("Pick No. 4")
+    desk.click("Pick No. 1")
+    expect desk.texts(css(".caption")) == ["Your pick", "Your sketch", "Pick No. 3", "Pick No. 4"]
+    expect desk.is_visible("You picked No. 1")
+    expect desk.texts(css(".prompt .badge")) == ["Yours is No. 2", "1 vote in"]
+
+    expect studio.ann.wall(id) == ["1 ?", "2 ann", "3 ?", "4 ?"]
+    expect studio.lea.wall(id) == ["1 ?", "2 ?", "3 lea", "4 ?"]
+    expect studio.di.wall(id) == ["1 ?", "2 ?", "3 ?", "4 ?"]
+    expect studio.ann.pick(id, 2) fails e and e.message == "You can't pick your own sketch."
+    expect studio.ann.pick(id, 5) fails e and e.message == "There's no sketch with that number."
+  })
+}
+
+test "the coordinator sees who has voted, and the names only when they ask" with test_tabs {
+  play(() => {
+    studio = Studio()
+    id = studio.voting_round()
+    studio.bo.pick(id, 3)
+    studio.di.pick(id, 1)
+    office = studio.cleo.open_round(id)
+    expect office.texts(css(".turnout .status")) == ["Not yet", "Voted", "Not yet", "Voted"]
+    expect office.is_visible("2 votes in") and office.count(css(".caption strong")) == 0
+    office.click("Show who drew which")
+    expect office.texts(css(".caption strong")) == ["bo", "ann", "lea", "cy"]
+    expect studio.ann.page(id).voter_ids.is_empty()
+  })
+}
+
+test "the coordinator and the designer never vote, even if they're made artists" with test_tabs {
+  play(() => {
+    (studio, cora) = (Studio(), hired("cora", :coordinator))
+    id = studio.voting_round()
+    expect studio.lea.open_round(id).count(css(".pick")) == 0
+    expect studio.lea.pick(id, 1) fails e and e.message == "The lead designer doesn't vote."
+    expect studio.cleo.pick(id, 3) fails e and e.message == "Coordinators don't vote."
+    expect cora.pick(id, 3) fails e and e.message == "Coordinators don't vote."
+
+    for insider in [copy studio.cleo, copy studio.lea] {
+      cora.client.send(Server.people.set_role(insider.id, :artist))
+      expect insider.pick(id, 1) fails e and e.message.starts_with("You know this round's answer")
+    }
+
+    expect studio.cleo.wall(id) == ["1 ?", "2 ?", "3 ?", "4 ?"]
+  })
+}
+
+test "someone who has drawn or voted doesn't get the answer by becoming a coordinator" {
+  play(() => {
+    studio = Studio()
+    id = studio.voting_round()
+    studio.di.pick(id, 1)
+    for player in [copy studio.ann, copy studio.di] {
+      studio.cleo.client.send(Server.people.set_role(player.id, :coordinator))
+      expect not player.page(id).may_help and player.wall(id).has("3 ?")
+      expect player.client.send(Server.rounds.help_run(id)) fails e
+        and e.message == "You've drawn or voted in this round, so you can't run it."
+    }
+  })
+}
+
+test "the wall can't be changed during the vote, and nobody votes before it" {
+  play(() => {
+    studio = Studio()
+    expect studio.ann.pick(studio.pinned_round(), each(2, 3, 9)) fails e
+      and e.message == "Voting isn't open in this round."
+    (id, cleo) = (studio.voting_round(), copy studio.cleo.client)
+    busy = "People are voting on this round. Take the wall down first."
+    expect studio.pin(id, studio.di, 5) fails e and e.message == busy
+    expect cleo.send(Server.pinning.unpin(id, studio.bo.id)) fails e and e.message == busy
+    expect cleo.send(Server.pinning.shuffle(id)) fails e and e.message == busy
+    expect cleo.send(Server.rounds.delete(studio.cleo.seen(id))) fails e and e.message == busy
+  })
+}
+
+test "taking the wall down discards its votes, and refuses those from an old screen"
+    with test_tabs {
+  play(() => {
+    studio = Studio()
+    (id, other_id) = (studio.voting_round(), studio.voting_round("Moss"))
+    studio.bo.pick(id, 3)
+    studio.bo.pick(other_id, 4)
+    old_wall = studio.ann.seen(id)
+    expect studio.ann.client.send(Server.voting.take_down(old_wall)) fails e
+      and e.kind is :forbidden
+
+    office = studio.cleo.open_round(id)
+    office.click("Take the wall down")
+    office.click("Take it down")
+    office.click("Open voting")
+    expect office.is_visible("0 votes in")
+    expect studio.bo.page(id).my_pick is none and studio.bo.page(other_id).my_pick == 4
+    expect studio.ann.client.send(Server.voting.pick(old_wall, 3)) fails e
+      and e.message == "The wall has changed since you saw it. Have another look."
+  })
+}
+
+test "voting doesn't open on a wall that its coordinator hasn't seen" {
+  play(() => {
+    studio = Studio()
+    id = studio.pinned_round()
+    old_wall = studio.cleo.seen(id)
+    studio.pin(id, studio.di, 5)
+    expect studio.cleo.client.send(Server.voting.open(old_wall)) fails e
+      and e.code == "changed_elsewhere"
+    expect studio.cleo.client.send(Server.rounds.delete(old_wall)) fails e
+      and e.code == "changed_elsewhere"
+  })
+}
+
+test "a vote counts once, whatever the network does" with test_tabs {
+  play(() => {
+    studio = Studio()
+    id = studio.voting_round()
+    desk = studio.ann.open_round(id)
+    desk.set_network(each(:lost_request(1), :lost_reply(1), :repeat(5s)))
+    desk.click("Pick No. 3")
+    wait(45s)
+    expect desk.is_visible("You picked No. 3") and studio.cleo.page(id).vote_count == 1
+  })
+}
