@@ -73,3 +73,7 @@ fieldset[name=code] { display: contents }
 .prompt { display: flex; flex-wrap: wrap; align-items: end; justify-content: space-between; gap: .75rem 2rem }
 .prompt h2 { margin: 0 0 .2rem; font-size: 1.25rem }
 .prompt p { margin: 0; color: var(--muted-foreground) }
+.prompt .my-result { display: flex; align-items: center; gap: .75rem; padding: .6rem 1rem; border-radius: var(--radius); background: color-mix(in srgb, var(--gold) 22%, var(--card)); color: var(--foreground) }
+.my-result strong { font-size: 1.6rem; line-height: 1 }
+.pickers { flex-basis: 100% }
+.is-me .name { font-weight: 700 }

@@ -128,3 +128,19 @@ pub fn State.voter_ids(self, user: User, round_id: Str) -> List<Text> {
   if not runs(user, @round(round_id)) { return [] }
   @votes.keys_in(:under(round_id)).map(((_, voter_id)) => copy voter_id)
 }
+
+// Returns none until the round has been revealed. It's the only way to anyone else's pick.
+pub fn State.outcome(self, round_id: Str) -> Outcome? {
+  claim (result is not none) == (@rounds.row(round_id)?.stage == :revealed)
+
+  round = try @rounds.get(round_id)
+  if round.stage != :revealed { return none }
+  artist_ids = @sketches.all().under(round_id).values().map(sketch => copy sketch.artist_id)
+  votes = @votes.all().under(round_id).to_list().map((((_, voter_id), number)) => {
+    picked =
+      @sketches.get((round_id, number)) else panic("the rules keep a picked sketch on the wall")
+    Vote { voter_id, artist_id: picked.artist_id, lead_id: round.lead_id }
+  })
+
+  Outcome { round_id, round, artist_ids: artist_ids.filter(id => id != round.lead_id), votes }
+}

@@ -1,5 +1,6 @@
 // Joining, signing in, and a user's own account.
 import calls
+import unicode
 import server/backend { Password, Session, User }
 import ../share/joining { anyone_may_join }
 import ./account_mail
@@ -13,6 +14,8 @@ pub type UserName = state.UserName
 pub data Named { key id: Text, name: Text }
 
 pub fn named(db: State, id: Str) -> Named { Named { id, name: db.name_of(id) } }
+
+pub fn Named.sort_key(self) -> Text { unicode.name_key(@name) }
 
 pub data Me { name: Text, role: Role }
 

@@ -3,6 +3,7 @@
 import server/backend { User }
 import ./account
 import ./account { Named }
+import ./results { Results, results_of }
 import ./rounds
 import ./rounds { Heading, Version }
 import ./state { State }
@@ -22,6 +23,7 @@ pub data RoundPage {
   my_pick: Int?,
   vote_count: Int,
   voter_ids: List<Text>,
+  results: Results?,
 }
 
 export query get(user: User, db: State, id: Text) -> RoundPage {
@@ -43,5 +45,6 @@ export query get(user: User, db: State, id: Text) -> RoundPage {
     my_pick: db.own_pick(user, id),
     vote_count: db.vote_count(id),
     voter_ids: db.voter_ids(user, id),
+    results: db.outcome(id).map(outcome => results_of(db, user.id, outcome)),
   }
 }

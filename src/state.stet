@@ -10,8 +10,10 @@ import server/members
 import server/saved_state
 import server/store
 import ./contest { fewest_sketches, Round, Sketch, SketchNumber, Stage, Wall }
+import ./outcomes { Outcome }
 import ./roles
 import ./roles { Role }
+import ./scoring { Vote }
 
 pub type UserName = Text
   where not it.is_blank() and it.char_count() <= 40, "Enter a name of up to 40 letters."

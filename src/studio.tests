@@ -83,3 +83,18 @@ pub fn Studio.voting_round(self, character: Str = "Pip") -> Text {
 pub fn Colleague.pick(self, round_id: Str, number: Int) {
   @client.send(Server.voting.pick(@seen(round_id), number))
 }
+
+pub fn Studio.show_results(self, round_id: Str) {
+  @cleo.client.send(Server.voting.show_results(@cleo.seen(round_id)))
+}
+
+// Plays a whole round. `picks` are Ann's, Bo's, Cy's and Di's, where 0 is no vote.
+pub fn Studio.played_round(self, character: Str, picks: [Int]) -> Text {
+  id = @voting_round(character)
+  for i, artist in [copy @ann, copy @bo, copy @cy, copy @di] {
+    if picks[i] != 0 { artist.pick(id, picks[i]) }
+  }
+
+  @show_results(id)
+  id
+}

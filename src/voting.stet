@@ -33,6 +33,12 @@ export mutation take_down(user: User, edit db: State, seen: Seen<Version>) {
   move_to(edit db, id, round, :drawing)
 }
 
+// Closes the vote, and shows everyone the names and the picks.
+export mutation show_results(user: User, edit db: State, seen: Seen<Version>) {
+  round = round_being_voted_on(db, user, seen)
+  move_to(edit db, seen.value.round_id, round, :revealed)
+}
+
 fn round_being_voted_on(db: State, user: User, seen: Seen<Version>) -> Round {
   round = db.round_to_run(user, seen.value.round_id)
   state.check_stage(round, :voting)

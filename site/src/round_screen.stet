@@ -5,6 +5,7 @@ import ../../src/round_page { RoundPage }
 import ./ballot { Ballot }
 import ./layout { Shell }
 import ./pinning_desk { PinningDesk }
+import ./revealed_wall { RevealedWall }
 import ./round_menu { RoundMenu }
 import ./stage_badge { StageBadge }
 import ./voting_desk { VotingDesk }
@@ -32,8 +33,9 @@ view RoundScreen(id: Text) at "/rounds/{id}" in Shell {
   match (@heading.stage, @page.is_mine_to_run) {
     (:drawing, true) => <PinningDesk page={@page}/>
     (:drawing, false) => <StillDrawing/>
-    (_, true) => <VotingDesk page={@page}/>
-    (_, false) => <Ballot page={@page}/>
+    (:voting, true) => <VotingDesk page={@page}/>
+    (:voting, false) => <Ballot page={@page}/>
+    (:revealed, _) => <RevealedWall page={@page}/>
   }
   <Credits page={@page}/>
 }

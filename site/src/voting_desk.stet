@@ -27,6 +27,16 @@ pub view VotingDesk(page: RoundPage) {
     }
   }
 
+  action show_results() {
+    skip if running
+
+    title = "Reveal with {page.vote_count.with_noun("vote", "votes")} in?"
+    detail = "Voting closes, everyone sees who drew which, and the points are final."
+    if await dialog.confirm(title, detail: detail, accept: "Reveal now") {
+      await Server.voting.show_results(@decision.seen)
+    }
+  }
+
   <div class="with-aside">
     <div class="stack">
       <div class="row">
@@ -36,6 +46,7 @@ pub view VotingDesk(page: RoundPage) {
         </label>
         <div class="row end">
           <button class="ghost" on.click={take_down()}>"Take the wall down"</button>
+          <button class="primary" on.click={show_results()}>"Reveal"</button>
         </div>
       </div>
       <ul class="wall" aria-label="The wall">

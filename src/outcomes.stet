@@ -1,0 +1,12 @@
+// What happened in a round that has been revealed.
+import ./contest { Round }
+import ./scoring { Vote }
+
+// `artist_ids` has everyone who drew, apart from the lead.
+pub data Outcome { round_id: Text, round: Round, artist_ids: List<Text>, votes: List<Vote> }
+
+// Everyone who drew or voted, apart from the lead.
+pub fn Outcome.player_ids(self) -> List<Text> {
+  voter_ids = @votes.map(vote => copy vote.voter_id)
+  @artist_ids + voter_ids.filter(id => not @artist_ids.has(id))
+}
