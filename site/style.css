@@ -58,6 +58,7 @@ fieldset[name=code] { display: contents }
   box-shadow: 0 2px 3px #0006, inset 0 2px 1px #fff5;
 }
 .sheet { display: grid; place-items: center; width: 100%; aspect-ratio: 1; border-radius: 4px 4px 0 0; background: #fffdf8; color: #6f665a }
+img.sheet { object-fit: contain }
 .sheet.on-paper { font-size: .85rem; font-style: italic }
 .caption { display: flex; flex: 1; flex-wrap: wrap; align-content: start; align-items: center; gap: .35rem .5rem; min-height: 3.25rem; padding: .6rem .75rem; border-top: 1px solid var(--border); overflow-wrap: anywhere }
 .caption .note, .caption .pick { display: flex; align-items: center; justify-content: center; gap: .4rem; width: 100%; min-height: 2.25rem }

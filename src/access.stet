@@ -51,7 +51,7 @@ pub fn State.help_refusal(self, user: User, id: Str, round: Round) -> Str? {
 // ## Sketches
 
 // A sketch as one person may see it. `artist_id` is none if they mayn't know who drew it.
-pub data ShownSketch { number: Int, artist_id: Text? }
+pub data ShownSketch { number: Int, artist_id: Text?, picture_id: Text? }
 
 // Gives a round's sketches in the order of their numbers. Until voting opens, only the round's
 // coordinators get any, since the order that they're pinned in would give them away.
@@ -68,7 +68,15 @@ pub fn State.wall(self, user: User, round_id: Str) -> List<ShownSketch> {
   @sketches.all().under(round_id).to_list().map(((spot, sketch)) => ShownSketch {
     number: spot.1,
     artist_id: if sees_all or sketch.artist_id == user.id { sketch.artist_id } else { none },
+    picture_id: sketch.picture?.id,
   })
+}
+
+// Whoever may see a sketch may see its picture.
+pub fn State.picture_file(self, user: User, round_id: Str, picture_id: Str) -> SavedFile {
+  shown =
+    @wall(user, round_id).first_where(it => it.picture_id == picture_id) else fail calls.not_found()
+  @sketches.get((round_id, shown.number))?.picture?.file else panic("the wall has just shown it")
 }
 
 // Gives the whole wall to a coordinator of its round.

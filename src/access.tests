@@ -6,6 +6,7 @@ import ./contest { Brief }
 import ./main { play }
 import ./people { invited }
 import ./rounds
+import ./studio { attaching }
 
 // The whole studio shares one contest, so this is about roles. It finds each export by itself, and
 // fails if someone can use one that isn't for them.
@@ -43,7 +44,8 @@ fn set_up_users(name: Str) -> Customer {
   (artist, signed_out, coordinator) = (joined(name), joined("old-{name}"), signed_in("admin"))
   expect signed_out.post("/_calls/sign_out", "").status() == 204
   (lead, lead_id) = invited("lead-{name}", :designer)
-  _ = coordinator.send(Server.rounds.start(Brief { character: "Pip", pose: "Waving" }, lead_id))
+  id = coordinator.send(Server.rounds.start(Brief { character: "Pip", pose: "Waving" }, lead_id))
+  coordinator.send(attaching(id, lead_id))
   Customer {
     people: [coordinator, copy artist, copy lead],
     refused: [

@@ -1,6 +1,7 @@
 // The things that the contest is made of, as they're saved. A form shows the message that follows
 // each `where`.
 import unicode
+import server/backend_uploads { SavedFile }
 import ../share/limits { highest_number }
 
 pub type Character = Text
@@ -41,7 +42,10 @@ pub fn Round.is_insider(self, user_id: Str) -> Bool {
 
 pub type SketchNumber = Int where 1 <= it <= highest_number, "Choose a number from 1 to 99."
 
-pub data Sketch { artist_id: Text }
+pub data Picture { id: Text, file: SavedFile }
+
+// A sketch with no picture is on a real wall.
+pub data Sketch { artist_id: Text, picture: Picture? = none }
 
 // A round's sketches, by number.
 pub type Wall = Map<Int, Sketch>

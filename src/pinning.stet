@@ -57,32 +57,32 @@ Shuffle is backend.Change {
 }
 
 // A transaction can't draw a random number, so each mutation draws this first.
-fn new_seed() -> Int { Random.below(1 << 62) }
+pub fn new_seed() -> Int { Random.below(1 << 62) }
 
-fn wall_to_change(db: State, user: User, round_id: Str) -> Wall {
+pub fn wall_to_change(db: State, user: User, round_id: Str) -> Wall {
   state.check_stage(db.round_to_run(user, round_id), :drawing)
   db.signed_wall(user, round_id)
 }
 
-fn save_wall(edit db: State, round_id: Str, wall: Wall) {
+pub fn save_wall(edit db: State, round_id: Str, wall: Wall) {
   db.put_wall(round_id, wall)
   _ = db.rounds.update(round_id, round => round.revision += 1)
 }
 
-fn check_may_draw(tx: Tx, round: Round, id: Str) {
+pub fn check_may_draw(tx: Tx, round: Round, id: Str) {
   is_artist = people.active_role(tx, id) == :artist and not round.is_insider(id)
   if not is_artist and id != round.lead_id {
     fail calls.invalid("Only the artists and this round's lead can have a sketch on the wall.")
   }
 }
 
-fn number_of(wall: Wall, artist_id: Str) -> Int? {
+pub fn number_of(wall: Wall, artist_id: Str) -> Int? {
   wall.keys().first_where(number => wall.get(number)?.artist_id == artist_id)
 }
 
 // Draws from as many numbers as there are people who may hand in a sketch. Giving out the next
 // number instead would tell everyone who was first.
-fn free_number(wall: Wall, people_count: Int, seed: Int) -> Int {
+pub fn free_number(wall: Wall, people_count: Int, seed: Int) -> Int {
   last = max(people_count, wall.size + 1).clamp(1, highest_number)
   free = List.filled_by(last, i => i + 1).filter(number => not wall.has(number))
   var rng = random.new(seed)

@@ -9,7 +9,7 @@ import ./rounds { Heading, Version }
 import ./state { State }
 
 // `artist` is none unless the viewer may know who it is.
-pub data WallSketch { key number: Int, artist: Named?, is_mine: Bool }
+pub data WallSketch { key number: Int, artist: Named?, is_mine: Bool, picture_id: Text? }
 
 pub data RoundPage {
   heading: Heading,
@@ -39,6 +39,7 @@ export query get(user: User, db: State, id: Text) -> RoundPage {
       number: sketch.number,
       artist: sketch.artist_id.map(it => account.named(db, it)),
       is_mine: sketch.artist_id == user.id,
+      picture_id: sketch.picture_id,
     }),
     why_not_open: if is_mine_to_run { db.opening_refusal(user, id) } else { none },
     why_no_vote: state.voter_refusal(user, round),

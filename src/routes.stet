@@ -1,9 +1,11 @@
 // The server's routes.
 import server/backend
 import server/http
+import server/verbs { Verbs }
 import ./account
 import ./account_mail
 import ./people
+import ./pictures
 import ./pinning
 import ./reset
 import ./round_page
@@ -21,11 +23,13 @@ pub fn config() -> http.Config {
 pub fn add(edit router: backend.Router) {
   account.add_routes(edit router)
   people.add_routes(edit router)
+  pictures.add_routes(edit router)
   pinning.add_routes(edit router)
   reset.add_routes(edit router)
   round_page.add_routes(edit router)
   rounds.add_routes(edit router)
   voting.add_routes(edit router)
+  router.stream("GET /pictures/:round_id/:id", pictures.send)
   backend.add_sign_out(edit router, database)
   router.background(() => account_mail.send_codes(database))
   router.background(() => account_mail.send_links(database))

@@ -6,6 +6,7 @@ part rules
 
 import calls
 import server/backend { User }
+import server/backend_uploads { SavedFile }
 import server/members
 import server/saved_state
 import server/store

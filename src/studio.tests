@@ -1,5 +1,5 @@
 // The cast of the scenes, and the steps that bring a round to each stage.
-import calls { Seen }
+import calls { ExportCall, Seen }
 import test_tabs { BrowserTab }
 import server/scenarios { TestClient }
 import ./contest { Brief }
@@ -9,6 +9,7 @@ import ./round_page { RoundPage }
 import ./rounds { Version }
 import ./pinning
 import ./voting
+import ./pictures
 
 pub data Colleague { client: TestClient, id: Text }
 
@@ -97,4 +98,17 @@ pub fn Studio.played_round(self, character: Str, picks: [Int]) -> Text {
 
   @show_results(id)
   id
+}
+
+// A tiny picture, whose metadata says that its author is "Lea Designer".
+pub const signed_png: [u8] = embed "../test/signed_sketch.png"
+
+pub fn attaching(round_id: Str, artist_id: Str, bytes: [u8] = signed_png) -> ExportCall<()> {
+  upload: calls.Upload<5_000_000> = calls.Upload {
+    client_file_name: "by-lea.png",
+    client_content_type: "image/png",
+    bytes,
+  }
+
+  Server.pictures.attach(round_id, artist_id, upload)
 }

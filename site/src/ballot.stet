@@ -12,7 +12,7 @@ pub view Ballot(page: RoundPage) {
   <ul class="wall" aria-label="The wall">
     for sketch in page.wall {
       is_picked = page.my_pick == sketch.number
-      <SketchCard sketch={sketch} class.is-picked={is_picked}>
+      <SketchCard page={page} sketch={sketch} class.is-picked={is_picked}>
         if sketch.is_mine {
           <span class="note"><Icon name={icons.pencil}/>"Your sketch"</span>
         } else if page.why_no_vote is none {

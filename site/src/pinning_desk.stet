@@ -2,12 +2,14 @@
 import avatar { Avatar }
 import calls
 import icons { Icon }
+import uploads
 import widgets/dialog
 import ../../src/account { Named }
 import ../../src/people
 import ../../src/pinning
 import ../../src/round_page { RoundPage, WallSketch }
 import ../../src/voting
+import ./picture_upload { PictureButton, PictureDrop }
 import ./roster
 import ./sketch_card { Signature, SketchCard }
 
@@ -24,13 +26,14 @@ pub view PinningDesk(page: RoundPage) {
           if page.wall.size > 1 { <ShuffleButton round_id={page.heading.id}/> }
           <button
             class="primary"
-            disabled={page.why_not_open is not none}
+            disabled={page.why_not_open is not none or uploads.is_sending()}
             on.click={await Server.voting.open(@decision.seen)}
           >
             "Open voting"
           </button>
         </div>
       </div>
+      <uploads.UploadList/>
       <ul class="wall" tabindex="-1" aria-label="The wall">
         for sketch in page.wall { <PinnedSketch page={page} sketch={sketch}/> }
         if page.wall.is_empty() { <li class="bare">"Nothing is pinned up yet."</li> }
@@ -57,10 +60,11 @@ view ShuffleButton(round_id: Text) {
 view PinnedSketch(page: RoundPage, sketch: WallSketch) {
   artist = sketch.artist else return
 
-  <SketchCard sketch={sketch} class.is-lead={artist.id == page.heading.lead.id}>
+  <SketchCard page={page} sketch={sketch} class.is-lead={artist.id == page.heading.lead.id}>
     <Signature sketch={sketch} lead={page.heading.lead}/>
+    <PictureButton class="ghost icon small end" round_id={page.heading.id} artist={artist}/>
     <button
-      class="ghost icon small end"
+      class="ghost icon small"
       aria-label="Unpin {artist.name}'s sketch"
       on.click={await Server.pinning.unpin(page.heading.id, artist.id)}
     >
@@ -85,7 +89,7 @@ view StillToPin(page: RoundPage) {
       if @waiting.is_empty() {
         "Everyone's sketch is up."
       } else {
-        "Leave the number blank to draw one at random."
+        "For paper on a real wall, enter its number. For a scan, drop the file on its artist. A sketch with no number gets one at random."
       }
     </p>
   </aside>
@@ -93,19 +97,22 @@ view StillToPin(page: RoundPage) {
 
 view PinRow(page: RoundPage, artist: Named) {
   <li>
-    <form on.submit={await Server.pinning.pin(page.heading.id, artist.id, form)}>
-      <Avatar name={artist.name}/>
-      <span class="name">
-        {artist.name}
-        if artist.id == page.heading.lead.id { <small>"Lead designer"</small> }
-      </span>
-      <input
-        name="number"
-        inputmode="numeric"
-        placeholder="No."
-        aria-label="Number for {artist.name}"
-      />
-      <button aria-label="Pin {artist.name}'s sketch">"Pin"</button>
-    </form>
+    <PictureDrop round_id={page.heading.id} artist={artist}>
+      <form on.submit={await Server.pinning.pin(page.heading.id, artist.id, form)}>
+        <Avatar name={artist.name}/>
+        <span class="name">
+          {artist.name}
+          if artist.id == page.heading.lead.id { <small>"Lead designer"</small> }
+        </span>
+        <input
+          name="number"
+          inputmode="numeric"
+          placeholder="No."
+          aria-label="Number for {artist.name}"
+        />
+        <button aria-label="Pin {artist.name}'s sketch">"Pin"</button>
+        <PictureButton class="icon" round_id={page.heading.id} artist={artist}/>
+      </form>
+    </PictureDrop>
   </li>
 }

@@ -63,7 +63,7 @@ view RevealedSketch(page: RoundPage, results: Results, sketch: WallSketch) {
     .filter(pick => sketch.artist?.id == pick.artist_id)
     .map(pick => copy pick.voter.name)
 
-  <SketchCard sketch={sketch} class.is-lead={@is_lead}>
+  <SketchCard page={page} sketch={sketch} class.is-lead={@is_lead}>
     <Signature sketch={sketch} lead={page.heading.lead}/>
     <small class="pickers muted">
       match (@is_lead, @voters.is_empty()) {

@@ -1,11 +1,15 @@
 // A sheet of paper pinned to the wall. Its children are the caption.
 import ../../src/account { Named }
-import ../../src/round_page { WallSketch }
+import ../../src/round_page { RoundPage, WallSketch }
 
-pub view SketchCard(sketch: WallSketch, children: view(), ...li) {
+pub view SketchCard(page: RoundPage, sketch: WallSketch, children: view(), ...li) {
   <li class="sketch" ...>
     <span class="sketch-number">{sketch.number}</span>
-    <div class="sheet on-paper">"On the studio wall"</div>
+    if sketch.picture_id is some(id) {
+      <img class="sheet" src="/pictures/{page.heading.id}/{id}" alt="Sketch {sketch.number}"/>
+    } else {
+      <div class="sheet on-paper">"On the studio wall"</div>
+    }
     <div class="caption">children()</div>
   </li>
 }

@@ -51,7 +51,7 @@ pub view VotingDesk(page: RoundPage) {
       </div>
       <ul class="wall" aria-label="The wall">
         for sketch in page.wall {
-          <SketchCard sketch={sketch}>
+          <SketchCard page={page} sketch={sketch}>
             if @shows_names {
               <Signature sketch={sketch} lead={page.heading.lead}/>
             } else {

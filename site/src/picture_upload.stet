@@ -1,0 +1,55 @@
+// Sending the scan or photo of a sketch.
+import browser
+import calls
+import icons { Icon }
+import uploads
+import ../../src/account { Named }
+import ../../src/pictures
+
+const longest_side = 1600.0
+
+pub view PictureButton(round_id: Text, artist: Named, ...button) {
+  <uploads.FileButton
+    accept="image/*"
+    multiple={false}
+    aria-label="Choose a picture of {artist.name}'s sketch"
+    on.files={upload_picture(value, round_id, artist.id)}
+    ...
+  >
+    <Icon name={icons.image_up}/>
+  </uploads.FileButton>
+}
+
+pub view PictureDrop(round_id: Text, artist: Named, children: view()) {
+  <uploads.DropZone on.files={upload_picture(value, round_id, artist.id)}>
+    children()
+  </uploads.DropZone>
+}
+
+action upload_picture(files: List<File>, round_id: Text, artist_id: Text) {
+  overlap if running
+
+  [file] = files else fail calls.invalid("Each artist has one sketch, so choose one picture.")
+  _ = await uploads.send(file, () => {
+    unsigned = await redrawn(file) catch _ {
+      fail calls.invalid("That file can't be read as a picture. Try a PNG or a JPEG.")
+    }
+
+    await Server.pictures.attach(round_id, artist_id, unsigned)
+  })
+}
+
+// Copies just the pixels to a new JPEG, since a file's metadata and its format can give away who
+// made it. A drawing with a clear background goes on white.
+fn redrawn(file: File) -> File {
+  bitmap = await window.create_image_bitmap(file)
+  scale = longest_side / F64(max(bitmap.width, bitmap.height))
+  (width, height) = ((F64(bitmap.width) * scale).ceil(), (F64(bitmap.height) * scale).ceil())
+  canvas = OffscreenCanvas(width, height)
+  pen = canvas.get_context("2d") else panic("a new canvas has a 2D context")
+  pen.fill_style = "white"
+  pen.fill_rect(0, 0, width, height)
+  pen.image_smoothing_quality = :high
+  pen.draw_image(bitmap, 0, 0, width, height)
+  File([await canvas.convert_to_blob(quality: 0.9, type: "image/jpeg")], "sketch.jpg")
+}

@@ -1,0 +1,61 @@
+// The scans and photos of sketches.
+import calls
+import codec
+import server/backend { After, Request, Tx, User }
+import server/backend_uploads { SavedFile }
+import server/http
+import ./contest { Picture, Sketch }
+import ./people
+import ./pinning
+import ./state { database, State }
+
+// Gives an artist's sketch a picture, in place of any that it had. If the sketch isn't up yet, it's
+// pinned with a random number.
+export mutation attach(
+  _: User,
+  round_id: Text,
+  artist_id: Text,
+  upload: calls.Upload<5_000_000>,
+) -> After<NewPicture, ()> {
+  run in background
+
+  // Voters are sent the file's name and its id, so neither may say whose it is or when it came.
+  unsigned = calls.Upload { ..upload, client_file_name: "sketch" }
+  id = codec.hex(Random.bytes(16))
+  After(NewPicture { round_id, artist_id, id, upload: unsigned, seed: pinning.new_seed() })
+}
+
+data NewPicture {
+  round_id: Text,
+  artist_id: Text,
+  id: Text,
+  upload: calls.Upload<5_000_000>,
+  seed: Int,
+}
+
+NewPicture is backend_uploads.Change {
+  fn save(self, user: User, edit db: State, edit tx: Tx, file: SavedFile) {
+    var wall = pinning.wall_to_change(db, user, @round_id)
+    if not file.is_picture() { fail calls.invalid("That file isn't a picture.") }
+    number = pinning.number_of(wall, @artist_id) else {
+      pinning.check_may_draw(tx, db.round(@round_id), @artist_id)
+      pinning.free_number(wall, people.count_drawing(tx), @seed)
+    }
+
+    wall[number] = Sketch { artist_id: @artist_id, picture: Picture { id: @id, file } }
+    pinning.save_wall(edit db, @round_id, wall)
+  }
+}
+
+pub fn send(
+  caller: http.SignedIn<Text>,
+  edit out: http.Stream,
+  request: Request,
+  round_id: Str,
+  id: Str,
+) {
+  folder = database.upload_folder()
+  backend_uploads.send(request, caller, database.state(), folder, edit out, (db, user) => {
+    db.picture_file(user, round_id, id)
+  })
+}

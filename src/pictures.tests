@@ -1,0 +1,81 @@
+import test_tabs { css }
+import server/scenarios
+import server/scenarios { anonymous, becomes_true, kill, start }
+import ./main { play }
+import ./studio { attaching, signed_png, Studio }
+import ./voting
+
+with scenarios
+
+fn address_of(studio: Studio, round_id: Str, position: Int) -> Text {
+  id = studio.cleo.page(round_id).wall[position].picture_id else panic("it has no picture")
+  "/pictures/{round_id}/{id}"
+}
+
+test "a scan that's dropped on an artist is pinned, without its metadata" with test_tabs {
+  play(() => {
+    studio = Studio()
+    id = studio.start_round()
+    office = studio.cleo.open_round(id)
+    office.add_file("notes.png", "image/png", "not a picture")
+    office.drop_files("Number for lea", ["notes.png"])
+    expect becomes_true(10s, () => office.has_text(css(".uploads"), "can't be read as a picture"))
+
+    office.add_file("by-lea.png", "image/png", signed_png)
+    office.drop_files("Number for lea", ["by-lea.png"])
+    expect becomes_true(10s, () => office.texts(css(".caption strong")) == ["lea"])
+    address = address_of(studio, id, 0)
+    expect office.attribute(css(".sketch img"), "src") == address
+    reply = studio.cleo.client.get(address)
+    expect reply.header("content-type") == "image/jpeg"
+    expect signed_png.contains("Lea Designer") and not reply.bytes().contains("Lea Designer")
+  })
+}
+
+test "a picture is shown to the studio only once voting opens, and under no name" {
+  play(() => {
+    studio = Studio()
+    id = studio.pinned_round()
+    studio.cleo.client.send(attaching(id, studio.lea.id))
+    expect studio.cleo.wall(id) == ["1 bo", "2 ann", "3 lea", "4 cy"]
+    address = address_of(studio, id, 2)
+    expect studio.ann.client.get(address).status() == 404
+
+    studio.cleo.client.send(Server.voting.open(studio.cleo.seen(id)))
+    kill()
+    start([])
+    reply = studio.ann.client.get(address)
+    expect reply.bytes() == signed_png
+    expect reply.header("content-disposition")
+      == `inline; filename="sketch.png"; filename*=UTF-8''sketch.png`
+    expect anonymous().get(address).status() == 401
+  })
+}
+
+test "a picture stays with its artist through a shuffle, and goes when it's replaced" {
+  play(() => {
+    studio = Studio()
+    (id, cleo) = (studio.pinned_round(), copy studio.cleo)
+    cleo.client.send(attaching(id, studio.lea.id))
+    address = address_of(studio, id, 2)
+    cleo.client.send(Server.pinning.shuffle(id))
+    expect cleo.page(id).wall.all(it => (it.picture_id is not none) == (it.artist?.name == "lea"))
+    expect cleo.client.get(address).status() == 200
+    cleo.client.send(attaching(id, studio.lea.id))
+    expect cleo.client.get(address).status() == 404
+  })
+}
+
+test "only a round's coordinator adds a picture, before the vote, and it has to be one" {
+  play(() => {
+    studio = Studio()
+    (id, cleo) = (studio.pinned_round(), copy studio.cleo)
+    expect studio.ann.client.send(attaching(id, studio.ann.id)) fails e and e.kind is :forbidden
+    expect cleo.client.send(attaching(id, studio.ann.id, "<svg/>")) fails e
+      and e.message == "That file isn't a picture."
+    expect cleo.client.send(attaching(id, cleo.id)) fails e
+      and e.message.starts_with("Only the artists")
+    expect cleo.client.send(attaching(studio.voting_round(), studio.ann.id)) fails e
+      and e.message.starts_with("People are voting")
+  })
+}
