@@ -3,6 +3,10 @@
 /* An animator's blue pencil, on warm paper. */
 @palette { color: #2457c5; gray: warm }
 
+:root { --font-heading: ui-rounded, "Arial Rounded MT Bold", var(--font-sans) }
+h1 { font-size: 2.1rem; overflow-wrap: anywhere }
+main > hgroup { margin-block-end: 1.5rem }
+.list > li { align-items: center; gap: .6rem }
 .me { display: flex; align-items: center; gap: .5rem; color: inherit; text-decoration: none }
 .narrow-form { max-width: 32rem }
 
@@ -13,7 +17,8 @@
 .sign-in-again > .row { order: -1 }
 .sign-in-again::backdrop { background: var(--background) }
 fieldset[name=code] { display: contents }
-.eyebrow { display: flex; align-items: center; gap: .6rem; color: var(--muted-foreground); font-size: .85rem; font-weight: 600 }
+.credits { margin-block-start: 1.25rem }
+.eyebrow { display: flex; margin-block-end: .3rem; align-items: center; gap: .6rem; color: var(--muted-foreground); font-size: .85rem; font-weight: 600 }
 .pose { color: var(--foreground); font-size: 1.15rem; overflow-wrap: anywhere }
 
 .with-aside { display: grid; grid-template-columns: minmax(0, 1fr) 22rem; gap: 1.5rem; align-items: start }
@@ -46,7 +51,7 @@ fieldset[name=code] { display: contents }
 .sketch-number {
   position: absolute;
   z-index: 1;
-  inset: -.9rem auto auto calc(50% - 1.1rem);
+  inset: -.7rem auto auto -.5rem;
   display: grid;
   place-items: center;
   width: 2.2rem;
@@ -76,5 +81,7 @@ img.sheet { object-fit: contain }
 .prompt p { margin: 0; color: var(--muted-foreground) }
 .prompt .my-result { display: flex; align-items: center; gap: .75rem; padding: .6rem 1rem; border-radius: var(--radius); background: color-mix(in srgb, var(--gold) 22%, var(--card)); color: var(--foreground) }
 .my-result strong { font-size: 1.6rem; line-height: 1 }
+.uploads:empty { display: none }
+.caption .tools { display: flex; flex-basis: 100%; justify-content: space-between }
 .pickers { flex-basis: 100% }
 .is-me .name { font-weight: 700 }

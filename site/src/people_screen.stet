@@ -17,8 +17,8 @@ view PeopleScreen() at "/people" in Shell {
     <h1>"People"</h1>
     <p>"Artists draw and vote. The lead designer only draws, and coordinators run the rounds."</p>
   </hgroup>
-  <div class="columns">
-    <ul class="list wide">
+  <div class="with-aside">
+    <ul class="list">
       for person in @in_order { <PersonRow person={person}/> }
     </ul>
     <InviteForm/>

@@ -62,14 +62,17 @@ view PinnedSketch(page: RoundPage, sketch: WallSketch) {
 
   <SketchCard page={page} sketch={sketch} class.is-lead={artist.id == page.heading.lead.id}>
     <Signature sketch={sketch} lead={page.heading.lead}/>
-    <PictureButton class="ghost icon small end" round_id={page.heading.id} artist={artist}/>
-    <button
-      class="ghost icon small"
-      aria-label="Unpin {artist.name}'s sketch"
-      on.click={await Server.pinning.unpin(page.heading.id, artist.id)}
-    >
-      <Icon name={icons.pin_off}/>
-    </button>
+    <div class="tools">
+      <PictureButton class="ghost icon small" round_id={page.heading.id} artist={artist}/>
+      <button
+        class="ghost small"
+        aria-label="Unpin {artist.name}'s sketch"
+        on.click={await Server.pinning.unpin(page.heading.id, artist.id)}
+      >
+        <Icon name={icons.pin_off}/>
+        "Unpin"
+      </button>
+    </div>
   </SketchCard>
 }
 
@@ -98,6 +101,7 @@ view StillToPin(page: RoundPage) {
 view PinRow(page: RoundPage, artist: Named) {
   <li>
     <PictureDrop round_id={page.heading.id} artist={artist}>
+      // allow(unchecked-edit): the number starts blank, and the server refuses a second pin.
       <form on.submit={await Server.pinning.pin(page.heading.id, artist.id, form)}>
         <Avatar name={artist.name}/>
         <span class="name">
