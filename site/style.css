@@ -85,3 +85,17 @@ img.sheet { object-fit: contain }
 .caption .tools { display: flex; flex-basis: 100%; justify-content: space-between }
 .pickers { flex-basis: 100% }
 .is-me .name { font-weight: 700 }
+
+/* ## The light table */
+
+.enlarge { display: block; width: 100%; padding: 0; cursor: zoom-in }
+.light-table { width: min(46rem, 96vw); max-width: none }
+.light-table[open] { display: grid; gap: .75rem }
+.light-table h2 { flex: 1 1 0; margin: 0 }
+.layers { position: relative; width: 100%; height: min(66dvh, 90vw); background: white }
+.layers img { display: block; width: 100%; height: 100%; object-fit: contain }
+
+/* The first blend turns the lead's lines red, and the second lets the sketch show through its paper. */
+.overlay { position: absolute; inset: 0; background: #f03020; mix-blend-mode: multiply }
+.overlay img { background: white; filter: grayscale(1); mix-blend-mode: screen }
+.overlay-control { grid-template-columns: auto 1fr; align-items: center; gap: 1rem }

@@ -79,3 +79,29 @@ test "only a round's coordinator adds a picture, before the vote, and it has to 
       and e.message.starts_with("People are voting")
   })
 }
+
+test "the light table turns through the pictures, and has the lead's on top only after the reveal"
+    with test_tabs {
+  play(() => {
+    studio = Studio()
+    id = studio.pinned_round()
+    for artist in [studio.bo.id, studio.lea.id, studio.cy.id] {
+      studio.cleo.client.send(attaching(id, artist))
+    }
+
+    studio.cleo.client.send(Server.voting.open(studio.cleo.seen(id)))
+    office = studio.cleo.open_round(id)
+    office.click("Enlarge sketch 1")
+    office.click("Next sketch")
+    expect office.texts(css(".light-table h2")) == ["No. 3"]
+    office.click("Next sketch")
+    expect office.is_disabled("Next sketch") and office.count(css(".overlay")) == 0
+
+    studio.show_results(id)
+    desk = studio.ann.open_round(id)
+    desk.click("Enlarge sketch 4")
+    expect desk.texts(css(".light-table h2")) == ["No. 4 by cy"]
+    expect desk.attribute(css(".layers > img"), "src") == address_of(studio, id, 3)
+    expect desk.attribute(css(".overlay img"), "src") == address_of(studio, id, 2)
+  })
+}
