@@ -99,3 +99,15 @@ img.sheet { object-fit: contain }
 .overlay { position: absolute; inset: 0; background: #f03020; mix-blend-mode: multiply }
 .overlay img { background: white; filter: grayscale(1); mix-blend-mode: screen }
 .overlay-control { grid-template-columns: auto 1fr; align-items: center; gap: 1rem }
+
+/* ## Standings */
+
+.season-picker { width: auto }
+.artist { display: inline-flex; align-items: center; gap: .6rem }
+.place { display: inline-grid; flex: none; place-items: center; width: 1.75rem; height: 1.75rem; border-radius: 50%; font-weight: 700 }
+.place.is-first { background: var(--gold); color: var(--ink) }
+.points { font-size: 1.1rem }
+.standings tr:has(.is-me) { --row-background: color-mix(in srgb, var(--primary) 7%, var(--card)) }
+.week-bars { display: flex; align-items: end; gap: 2px; max-width: 14rem; height: 1.75rem }
+.week-bars > span { flex: 0 1 .7rem; min-height: 2px; border-radius: 2px 2px 0 0; background: var(--primary) }
+.week-bars > .is-blank { background: var(--border) }

@@ -2,7 +2,6 @@
 import ./account
 import ./account { Named }
 import ./outcomes { Outcome }
-import ./scoring
 import ./state { State }
 
 // `artist_id` is whoever drew the sketch that they picked.
@@ -19,7 +18,7 @@ pub fn results_of(db: State, user_id: Str, outcome: Outcome) -> Results {
     artist_id: vote.artist_id,
   })
 
-  earned = scoring.tally(outcome.player_ids(), outcome.votes).map((id, score) => Earned {
+  earned = outcome.scores().map((id, score) => Earned {
     person: account.named(db, id),
     spotted: score.spotted,
     fooled: score.fooled,
@@ -29,7 +28,7 @@ pub fn results_of(db: State, user_id: Str, outcome: Outcome) -> Results {
 
   Results {
     picks: picks.sorted_by(pick => pick.voter.sort_key()),
-    right_count: outcome.votes.count(vote => vote.is_right()),
+    right_count: outcome.right_count(),
     earned: earned.sorted_by(it => (-it.points, it.person.sort_key())),
   }
 }

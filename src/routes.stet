@@ -10,6 +10,8 @@ import ./pinning
 import ./reset
 import ./round_page
 import ./rounds
+import ./seasons
+import ./standings
 import ./state { database }
 import ./voting
 
@@ -28,6 +30,8 @@ pub fn add(edit router: backend.Router) {
   reset.add_routes(edit router)
   round_page.add_routes(edit router)
   rounds.add_routes(edit router)
+  seasons.add_routes(edit router)
+  standings.add_routes(edit router)
   voting.add_routes(edit router)
   router.stream("GET /pictures/:round_id/:id", pictures.send)
   backend.add_sign_out(edit router, database)

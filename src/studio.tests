@@ -112,3 +112,16 @@ pub fn attaching(round_id: Str, artist_id: Str, bytes: [u8] = signed_png) -> Exp
 
   Server.pictures.attach(round_id, artist_id, upload)
 }
+
+// Three revealed rounds, and a fourth that has votes but mustn't count yet. The points are:
+//
+//     Week | Character | Ann               | Bo       | Cy       | Di
+//     1    | Pip       | spotted, fooled 2 | fooled 1 |          |
+//     2    | Moss      |                   | spotted  | fooled 1 | sat out
+//     3    | pip       | spotted           |          | fooled 1 | spotted
+pub fn Studio.play_season(self) {
+  _ = @played_round("Pip", [3, 2, 1, 2])
+  _ = @played_round("Moss", [4, 3, 0, 0])
+  _ = @played_round("pip", [3, 4, 0, 3])
+  @di.pick(@voting_round("Moss"), 1)
+}

@@ -9,6 +9,7 @@ import ./people_screen
 import ./reset_screens
 import ./round_screen
 import ./sign_in { SignInForm }
+import ./standings_screen
 
 const config = site.Config {}
 

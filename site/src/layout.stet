@@ -39,6 +39,10 @@ pub view Shell(children: view()) in Layout {
           <Icon name={icons.pin}/>
           "Rounds"
         </a>
+        <a href="/standings" aria-current={if @section == "standings" { "page" }}>
+          <Icon name={icons.trophy}/>
+          "Standings"
+        </a>
         if @me.role is :coordinator {
           <a href="/people" aria-current={if @section == "people" { "page" }}>
             <Icon name={icons.users}/>

@@ -1,0 +1,73 @@
+import calls { Seen }
+import test_tabs { css }
+import server/scenarios
+import ./main { play }
+import ./people
+import ./studio { Studio }
+
+with scenarios
+
+test "the standings add up the revealed rounds, and equal points share a place" with test_tabs {
+  play(() => {
+    studio = Studio()
+    studio.play_season()
+    tab = studio.bo.client.open_tab("/standings")
+    expect tab.texts(css(".standings .name")) == ["ann", "bo", "cy", "di"]
+    expect tab.texts(css(".place")) == ["1", "2", "2", "4"]
+    expect tab.texts(css(".points")) == ["4", "2", "2", "1"]
+    expect tab.texts(css(".spotted")) == ["2 of 3", "1 of 3", "0 of 1", "1 of 2"]
+    expect tab.texts(css(".fooled")) == ["2", "1", "2", "0"]
+    expect tab.texts(css(".is-me .name")) == ["bo"]
+    expect tab.texts(css(".stats dd")) == ["ann", "3", "4 of 9"]
+    expect tab.count(css(`[aria-label="Week 1: 3 points, Week 2: 0 points, Week 3: 1 point"]`)) == 1
+    expect tab.count(css(`[aria-label="Week 1: 0 points, Week 2: sat out, Week 3: 1 point"]`)) == 1
+    expect tab.attribute(css(`[title="Week 1: 1 point"]`), "style")?.contains("33%") == true
+  })
+}
+
+test "someone who has left keeps their points" {
+  play(() => {
+    studio = Studio()
+    studio.play_season()
+    before = studio.bo.client.send(Server.standings.get(none))
+    studio.cleo.client.send(Server.people.set_disabled(studio.ann.id, true))
+    studio.cleo.client.send(Server.people.set_role(studio.cy.id, :designer))
+    expect studio.bo.client.send(Server.standings.get(none)) == before
+  })
+}
+
+test "a new season starts from nothing, and the last one can still be read" with test_tabs {
+  play(() => {
+    studio = Studio()
+    _ = studio.played_round("Pip", [3, 3, 0, 0])
+    expect not studio.ann.client.open_tab("/standings").is_visible("End the season")
+    office = studio.cleo.client.open_tab("/standings")
+    office.click("End the season")
+    office.click("Start season 2")
+    expect office.is_visible("The standings start with the season's first reveal.")
+
+    id = studio.played_round("Pip", [0, 0, 3, 0])
+    expect studio.ann.page(id).heading.week == 1
+    office.reload()
+    expect office.texts(css(".stats dd")) == ["cy", "1", "1 of 1"]
+    office.type("Season", "Season 1")
+    expect office.is_visible("Won by")
+      and office.texts(css(".stats dd")) == ["ann and bo", "1", "2 of 2"]
+    office.visit("/standings?season=3")
+    expect office.is_visible("There's no such season.")
+  })
+}
+
+test "a coordinator ends a season once, and not while it's empty or a round is under way" {
+  play(() => {
+    studio = Studio()
+    (cleo, ending) = (copy studio.cleo.client, Server.seasons.start_next(Seen.of(1)))
+    expect cleo.send(ending) fails e and e.message == "No round has been played this season."
+    id = studio.voting_round()
+    expect cleo.send(ending) fails e and e.message.starts_with("Week 1 is still under way.")
+    studio.show_results(id)
+    expect studio.ann.client.send(ending) fails e and e.kind is :forbidden
+    cleo.send(ending)
+    expect cleo.send(ending) fails e and e.message == "The next season has already been started."
+  })
+}
