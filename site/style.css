@@ -111,3 +111,19 @@ img.sheet { object-fit: contain }
 .week-bars { display: flex; align-items: end; gap: 2px; max-width: 14rem; height: 1.75rem }
 .week-bars > span { flex: 0 1 .7rem; min-height: 2px; border-radius: 2px 2px 0 0; background: var(--primary) }
 .week-bars > .is-blank { background: var(--border) }
+
+/* ## Characters */
+
+.cast { display: grid; grid-template-columns: repeat(auto-fill, minmax(min(28rem, 100%), 1fr)); gap: 1.25rem }
+.character { display: grid; grid-template-columns: min(10rem, 28%) minmax(0, 1fr); gap: 1.25rem; align-items: start }
+.character h2 { font-size: 1.25rem; overflow-wrap: anywhere }
+.portrait { display: grid; place-items: center; aspect-ratio: 1; overflow: hidden; border: 1px solid var(--border); border-radius: 6px; background: white; color: #a39a8c }
+.portrait img { width: 100%; aspect-ratio: 1; object-fit: contain }
+.portrait svg { width: 30%; height: 30% }
+.shares { display: grid; gap: .75rem; margin: 0; padding: 0; list-style: none }
+.share { display: grid; grid-template-columns: minmax(0, 1fr) auto 2.6rem; gap: .25rem .5rem; align-items: baseline; margin: 0 }
+.share strong { text-align: end }
+.share .track { grid-column: 1 / -1; height: .4rem; border-radius: 1rem; background: var(--muted) }
+.share .track > span { display: block; height: 100%; border-radius: inherit; background: var(--primary) }
+.share.is-best .name { font-weight: 700 }
+.share.is-best .track > span { background: var(--gold) }

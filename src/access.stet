@@ -143,12 +143,18 @@ pub fn State.outcome(self, round_id: Str) -> Outcome? {
 
   round = try @rounds.get(round_id)
   if round.stage != :revealed { return none }
-  artist_ids = @sketches.all().under(round_id).values().map(sketch => copy sketch.artist_id)
+  drawn = @sketches.all().under(round_id).values()
+  artist_ids = drawn.map(sketch => copy sketch.artist_id).filter(id => id != round.lead_id)
+  var picture_ids = Map<Text, Text>()
+  for sketch in drawn {
+    if sketch.picture is some(picture) { picture_ids[sketch.artist_id] = picture.id }
+  }
+
   votes = @votes.all().under(round_id).to_list().map((((_, voter_id), number)) => {
     picked =
       @sketches.get((round_id, number)) else panic("the rules keep a picked sketch on the wall")
     Vote { voter_id, artist_id: picked.artist_id, lead_id: round.lead_id }
   })
 
-  Outcome { round_id, round, artist_ids: artist_ids.filter(id => id != round.lead_id), votes }
+  Outcome { round_id, round, artist_ids, picture_ids, votes }
 }

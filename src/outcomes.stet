@@ -3,8 +3,13 @@ import ./contest { Round }
 import ./scoring
 import ./scoring { Score, Vote }
 
-// `artist_ids` has everyone who drew, apart from the lead.
-pub data Outcome { round_id: Text, round: Round, artist_ids: List<Text>, votes: List<Vote> }
+pub data Outcome {
+  round_id: Text,
+  round: Round,
+  artist_ids: List<Text>,        // everyone who drew, apart from the lead
+  picture_ids: Map<Text, Text>,  // by artist id, including the lead's
+  votes: List<Vote>,
+}
 
 // Everyone who drew or voted, apart from the lead.
 pub fn Outcome.player_ids(self) -> List<Text> {

@@ -4,6 +4,7 @@ import server/http
 import server/verbs { Verbs }
 import ./account
 import ./account_mail
+import ./characters
 import ./people
 import ./pictures
 import ./pinning
@@ -24,6 +25,7 @@ pub fn config() -> http.Config {
 // A file's add_routes serves its queries and mutations.
 pub fn add(edit router: backend.Router) {
   account.add_routes(edit router)
+  characters.add_routes(edit router)
   people.add_routes(edit router)
   pictures.add_routes(edit router)
   pinning.add_routes(edit router)

@@ -2,6 +2,7 @@
 import server/backend { User }
 import ./account
 import ./account { Named }
+import ./imitation
 import ./outcomes { Outcome }
 import ./scoring
 import ./seasons
@@ -19,6 +20,7 @@ pub data Standing {
   fooled: Int,
   vote_count: Int,
   weeks: List<WeekPoints>,
+  best_characters: List<Text>,
   is_me: Bool,
 }
 
@@ -48,6 +50,7 @@ pub fn rows_of(db: State, user_id: Str, played: [Outcome]) -> List<Standing> {
   scores = scoring.tally(played.flat_map(outcome => outcome.player_ids()), votes)
   everyones_points = scores.map((_, score) => score.points())
   weeks = played.map(outcome => (outcome.round.week, outcome.scores()))
+  records = imitation.imitations(played)
   rows = scores.map((id, score) => Standing {
     person: account.named(db, id),
     place: scoring.place_of(score.points(), everyones_points),
@@ -56,6 +59,7 @@ pub fn rows_of(db: State, user_id: Str, played: [Outcome]) -> List<Standing> {
     fooled: score.fooled,
     vote_count: votes.count(vote => vote.voter_id == id),
     weeks: weeks.map(((week, earned)) => WeekPoints { week, points: earned.get(id)?.points() }),
+    best_characters: imitation.best_characters(records, id),
     is_me: id == user_id,
   })
 

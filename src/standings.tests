@@ -17,6 +17,7 @@ test "the standings add up the revealed rounds, and equal points share a place" 
     expect tab.texts(css(".points")) == ["4", "2", "2", "1"]
     expect tab.texts(css(".spotted")) == ["2 of 3", "1 of 3", "0 of 1", "1 of 2"]
     expect tab.texts(css(".fooled")) == ["2", "1", "2", "0"]
+    expect tab.texts(css(".best")) == ["pip", "pip", "Moss", "–"]
     expect tab.texts(css(".is-me .name")) == ["bo"]
     expect tab.texts(css(".stats dd")) == ["ann", "3", "4 of 9"]
     expect tab.count(css(`[aria-label="Week 1: 3 points, Week 2: 0 points, Week 3: 1 point"]`)) == 1

@@ -43,6 +43,10 @@ pub view Shell(children: view()) in Layout {
           <Icon name={icons.trophy}/>
           "Standings"
         </a>
+        <a href="/characters" aria-current={if @section == "characters" { "page" }}>
+          <Icon name={icons.rabbit}/>
+          "Characters"
+        </a>
         if @me.role is :coordinator {
           <a href="/people" aria-current={if @section == "people" { "page" }}>
             <Icon name={icons.users}/>

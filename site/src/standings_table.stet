@@ -13,6 +13,7 @@ pub view StandingsTable(shown: Standings) {
   live columns = [
     data_table.column("place", "Place", width: 80),
     data_table.column("name", "Artist"),
+    data_table.column("best", "Imitates best", sortable: false, has_data: false),
     data_table.column("weeks", "Week by week", sortable: false, has_data: false),
     data_table.column("spotted", "Spotted", numeric: true),
     data_table.column("fooled", "Fooled", numeric: true),
@@ -34,6 +35,9 @@ pub view StandingsTable(shown: Standings) {
         "place" => <Place row={row}/>
         "name" => <span class="artist" class.is-me={row.is_me}>
           <Avatar name={line.name}/><span class="name">{line.name}</span>
+        </span>
+        "best" => <span class="best">
+          if row.best_characters.is_empty() { "–" } else { {row.best_characters.join(", ")} }
         </span>
         "weeks" => <WeekBars weeks={row.weeks} tallest={@best_week}/>
         "spotted" => <span class="spotted">
