@@ -127,3 +127,21 @@ img.sheet { object-fit: contain }
 .share .track > span { display: block; height: 100%; border-radius: inherit; background: var(--primary) }
 .share.is-best .name { font-weight: 700 }
 .share.is-best .track > span { background: var(--gold) }
+
+/* ## Rounds at a glance */
+
+.round-card { display: flex; align-items: center; justify-content: space-between; gap: 1.5rem }
+.round-card.is-voting { border-color: var(--primary) }
+.round-card h2 { font-size: 1.6rem; overflow-wrap: anywhere }
+.fan { display: flex; flex: none; padding-inline-end: .5rem }
+.fan img { width: 7rem; aspect-ratio: 1; object-fit: contain; border-radius: 3px; background: white; box-shadow: 0 1px 5px #0005; rotate: -6deg }
+.fan img + img { margin-inline-start: -1.5rem; rotate: 1deg }
+.fan img + img + img { rotate: 7deg }
+.part-title { margin-block-start: 1rem }
+.tiles { display: grid; grid-template-columns: repeat(auto-fill, minmax(min(13rem, 45%), 1fr)); gap: 1rem; margin: 0; padding: 0; list-style: none }
+.tiles > li { display: grid; margin: 0 }
+.tile { display: grid; align-content: start; gap: .1rem; padding: .75rem; color: inherit; text-decoration: none; overflow-wrap: anywhere }
+.tile:hover { border-color: var(--primary) }
+.tile .portrait { margin-block-end: .5rem }
+.tile .row { --gap: .25rem; min-height: 1.5rem }
+.how-to-play { display: grid; gap: .5rem; margin: 0; color: var(--muted-foreground) }

@@ -26,7 +26,9 @@ pub data RoundPage {
   results: Results?,
 }
 
-export query get(user: User, db: State, id: Text) -> RoundPage {
+export query get(user: User, db: State, id: Text) -> RoundPage { page_of(db, user, id) }
+
+pub fn page_of(db: State, user: User, id: Str) -> RoundPage {
   round = db.round(id)
   is_mine_to_run = state.runs(user, round)
   RoundPage {

@@ -36,11 +36,6 @@ pub fn check_current(seen: Seen<Version>, round: Round) {
   )
 }
 
-// Gives this season's rounds, newest first.
-export query list(_user: User, db: State) -> List<Heading> {
-  db.rounds_of(db.season).reversed().map(((id, round)) => heading(db, id, round))
-}
-
 // Gives each character that has been drawn, as it was last spelled, with the most recent first.
 export query characters(_user: User, db: State) -> List<Text> {
   var names = Map<Text, Text>()

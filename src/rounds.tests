@@ -3,6 +3,7 @@ import server/scenarios { kill, start }
 import ./account { signed_in }
 import ./main { play }
 import ./studio { hired, Studio }
+import ./home
 
 with scenarios
 
@@ -52,7 +53,8 @@ test "a round is started once, even if it's sent again after the server is kille
     start([])
     _ = same_call.send(Server.rounds.start(waving, studio.lea.id))
     _ = studio.start_round("Moss")
-    expect studio.ann.client.send(Server.rounds.list()).map(round => round.week) == [2, 1]
+    expect studio.ann.client.send(Server.home.overview(none)).under_way.map(it => it.heading.week)
+      == [1, 2]
   })
 }
 

@@ -5,6 +5,7 @@ import server/verbs { Verbs }
 import ./account
 import ./account_mail
 import ./characters
+import ./home
 import ./people
 import ./pictures
 import ./pinning
@@ -26,6 +27,7 @@ pub fn config() -> http.Config {
 pub fn add(edit router: backend.Router) {
   account.add_routes(edit router)
   characters.add_routes(edit router)
+  home.add_routes(edit router)
   people.add_routes(edit router)
   pictures.add_routes(edit router)
   pinning.add_routes(edit router)

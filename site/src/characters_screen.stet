@@ -2,6 +2,7 @@
 import icons { Icon }
 import ../../src/characters { CharacterSheet }
 import ./layout { Shell }
+import ./round_tile { Portrait }
 import ./season_picker { SeasonPicker }
 import ./share_bar { ShareBar }
 
@@ -29,17 +30,10 @@ view CharactersScreen(edit season: Int? = none) at "/characters" in Shell {
 
 view CharacterCard(character: CharacterSheet) {
   <article class="card character">
-    <div class="portrait">
-      if character.portrait is some(portrait) {
-        <img
-          src="/pictures/{portrait.round_id}/{portrait.picture_id}"
-          alt="{character.name}, by the lead"
-          loading="lazy"
-        />
-      } else {
-        <Icon name={icons.pencil}/>
-      }
-    </div>
+    <Portrait
+      round_id={character.portrait?.round_id else ""}
+      picture_id={character.portrait?.picture_id}
+    />
     <div class="stack">
       <hgroup>
         <h2>{character.name}</h2>

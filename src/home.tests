@@ -1,0 +1,48 @@
+import test_tabs { css }
+import server/scenarios
+import ./main { play }
+import ./studio { Colleague, Studio }
+
+with scenarios, test_tabs
+
+fn notes_for(person: Colleague) -> List<Text> {
+  person.client.open_tab("/").texts(css(".progress"))
+}
+
+test "the first screen tells each person what the rounds need from them" {
+  play(() => {
+    studio = Studio()
+    expect studio.ann.client.open_tab("/").is_visible("The wall is bare")
+    _ = studio.pinned_round("Moss")
+    studio.bo.pick(studio.voting_round("Pip"), 4)
+
+    expect studio.ann.client.open_tab("/").texts(css(".round-card h2")) == ["Pip", "Moss"]
+    expect notes_for(studio.ann) == ["You haven't voted yet", "Sketches are being collected"]
+    expect notes_for(studio.bo) == ["You picked No. 4", "Sketches are being collected"]
+    expect notes_for(studio.lea) == ["1 vote in", "Sketches are being collected"]
+    expect notes_for(studio.cleo) == ["1 vote in", "4 pinned so far"]
+  })
+}
+
+test "the first screen has the revealed rounds, newest first, and the leaders" {
+  play(() => {
+    studio = Studio()
+    studio.play_season()
+    tab = studio.ann.client.open_tab("/")
+    expect tab.texts(css(".tile strong")) == ["pip", "Moss", "Pip"]
+    expect tab.texts(css(".tile .result"))
+      == ["2 of 3 spotted it", "1 of 2 spotted it", "1 of 4 spotted it"]
+    expect tab.texts(css(".tile .badge")) == ["You +1", "You +3"]
+    expect tab.texts(css(".leaders .name")) == ["ann", "bo", "cy", "di"]
+    expect tab.texts(css(".leaders .points")) == ["4", "2", "2", "1"]
+  })
+}
+
+test "someone with no points sees their own place among the leaders, and nobody else does" {
+  play(() => {
+    studio = Studio()
+    _ = studio.played_round("Pip", [3, 0, 0, 0])
+    expect studio.cy.client.open_tab("/").texts(css(".leaders .name")) == ["ann", "cy"]
+    expect studio.lea.client.open_tab("/").texts(css(".leaders .name")) == ["ann"]
+  })
+}
