@@ -104,6 +104,8 @@ img.sheet { object-fit: contain }
 
 .season-picker { width: auto }
 .artist { display: inline-flex; align-items: center; gap: .6rem }
+.artist-link { color: inherit; text-decoration: none }
+.artist-link:hover { color: var(--primary-text); text-decoration: underline }
 .place { display: inline-grid; flex: none; place-items: center; width: 1.75rem; height: 1.75rem; border-radius: 50%; font-weight: 700 }
 .place.is-first { background: var(--gold); color: var(--ink) }
 .points { font-size: 1.1rem }

@@ -37,7 +37,7 @@ const not_for_strangers = """
 const only_for_coordinators = """
   /_calls/* except /_calls/account/* /_calls/reset/* /_calls/session /_calls/sign_out
   /_calls/home/overview /_calls/rounds/characters /_calls/round_page/get /_calls/voting/pick
-  /_calls/standings/get /_calls/characters/cast
+  /_calls/standings/get /_calls/characters/cast /_calls/artists/portfolio
   """
 
 // This is called for each of two names, on one server.

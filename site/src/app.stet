@@ -3,6 +3,7 @@ import calls { CallError }
 import site
 import ./layout { Layout }
 import ./account_screen
+import ./artist_screen
 import ./characters_screen
 import ./home_screen
 import ./new_round_screen

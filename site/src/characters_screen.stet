@@ -1,6 +1,7 @@
 // Each of a season's characters, with the artists who imitate it best.
 import icons { Icon }
 import ../../src/characters { CharacterSheet }
+import ./artist_link { ArtistLink }
 import ./layout { Shell }
 import ./round_tile { Portrait }
 import ./season_picker { SeasonPicker }
@@ -24,11 +25,13 @@ view CharactersScreen(edit season: Int? = none) at "/characters" in Shell {
     </div>
   }
   <div class="cast">
-    for character in @cast.characters { <CharacterCard character={character}/> }
+    for character in @cast.characters {
+      <CharacterCard character={character} season={@cast.season.number}/>
+    }
   </div>
 }
 
-view CharacterCard(character: CharacterSheet) {
+view CharacterCard(character: CharacterSheet, season: Int) {
   <article class="card character">
     <Portrait
       round_id={character.portrait?.round_id else ""}
@@ -41,7 +44,9 @@ view CharacterCard(character: CharacterSheet) {
       </hgroup>
       <ol class="shares">
         for imitator in character.imitators key imitator.artist.id {
-          <ShareBar share={imitator.share}>{imitator.artist.name}</ShareBar>
+          <ShareBar share={imitator.share}>
+            <ArtistLink artist={imitator.artist} season={season}/>
+          </ShareBar>
         }
       </ol>
       if character.imitators.is_empty() {

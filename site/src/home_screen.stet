@@ -2,6 +2,7 @@
 import icons { Icon }
 import ../../src/account
 import ../../src/home { Overview, PastRound }
+import ./artist_link { ArtistLink }
 import ./layout { Shell }
 import ./round_card { RoundCard }
 import ./round_tile { RoundTile }
@@ -74,7 +75,7 @@ view Leaders(overview: Overview) {
       for row in overview.leaders key row.person.id {
         <li class.is-me={row.is_me}>
           <Place row={row}/>
-          <div class="name">{row.person.name}</div>
+          <div class="name"><ArtistLink artist={row.person} season={overview.season.number}/></div>
           <strong class="points number">{row.points}</strong>
         </li>
       }

@@ -39,7 +39,7 @@ pub view Shell(children: view()) in Layout {
           <Icon name={icons.pin}/>
           "Rounds"
         </a>
-        <a href="/standings" aria-current={if @section == "standings" { "page" }}>
+        <a href="/standings" aria-current={if ["standings", "artists"].has(@section) { "page" }}>
           <Icon name={icons.trophy}/>
           "Standings"
         </a>

@@ -3,6 +3,7 @@ import avatar { Avatar }
 import fields
 import extra/data_table
 import ../../src/standings { Standing, Standings, WeekPoints }
+import ./artist_link { ArtistLink }
 
 // What the table sorts by. The cells are drawn from the Standing with the same id.
 data Line { id: Text, place: Int, name: Text, spotted: Int, fooled: Int, points: Int }
@@ -34,7 +35,8 @@ pub view StandingsTable(shown: Standings) {
       match field {
         "place" => <Place row={row}/>
         "name" => <span class="artist" class.is-me={row.is_me}>
-          <Avatar name={line.name}/><span class="name">{line.name}</span>
+          <Avatar name={line.name}/>
+          <span class="name"><ArtistLink artist={row.person} season={shown.season.number}/></span>
         </span>
         "best" => <span class="best">
           if row.best_characters.is_empty() { "–" } else { {row.best_characters.join(", ")} }

@@ -1,0 +1,49 @@
+// One artist's season.
+import calls
+import server/backend { User }
+import ./characters
+import ./characters { Share }
+import ./imitation
+import ./outcomes { Outcome }
+import ./rounds
+import ./rounds { Heading }
+import ./seasons
+import ./seasons { Season }
+import ./standings
+import ./standings { Standing }
+import ./state { State }
+
+pub data Repertoire { key character: Text, share: Share }
+pub data Drawing { heading: Heading, picture_id: Text?, fooled: Int }
+
+pub data Portfolio {
+  name: Text,
+  season: Season,
+  standing: Standing?,           // none if they haven't played this season
+  repertoire: List<Repertoire>,  // best first
+  drawings: List<Drawing>,       // newest first
+}
+
+export query portfolio(user: User, db: State, id: Text, season: Int?) -> Portfolio {
+  name = db.names.get(id) else fail calls.not_found("There's no such artist.")
+  chosen = seasons.chosen(db, season)
+  played = seasons.outcomes_of(db, chosen)
+  records = imitation.imitations(played).filter(it => it.artist_id == id)
+  Portfolio {
+    name,
+    season: chosen,
+    standing: copy standings.rows_of(db, user.id, played).first_where(row => row.person.id == id),
+    repertoire: imitation.ranked(records)
+      .map(it => Repertoire { character: it.character, share: characters.share_of(it, records) }),
+    drawings: played.filter_map(outcome => drawing_in(db, outcome, id)).reversed(),
+  }
+}
+
+fn drawing_in(db: State, outcome: Outcome, artist_id: Text) -> Drawing? {
+  if not outcome.artist_ids.has(artist_id) { return none }
+  Drawing {
+    heading: rounds.heading(db, outcome.round_id, outcome.round),
+    picture_id: outcome.picture_ids.get(artist_id),
+    fooled: outcome.votes.count(vote => vote.artist_id == artist_id),
+  }
+}
