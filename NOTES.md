@@ -45,8 +45,9 @@ Someone who isn't signed in sees nothing.
 - A picture is optional, for studios that pin paper to a real wall.
 - To mend a mistake during the vote, the coordinator takes the wall down. That discards every vote.
 - A round can be deleted only while it's being drawn. Its character and pose can be reworded at any time.
-- Names of characters that differ only in case or spacing are the same character. No two people may
-  have such names.
+- Names that differ only in case, or in the spaces around them, count as the same. That makes two
+  rounds of one character, and no two people may have the same name. Everyone can change their own.
+- Someone can be pinned before they've accepted their invitation, which then can't be withdrawn.
 - The standings list everyone who drew or voted in a revealed round of the season, apart from its lead.
   People with equal points share a place. Someone who has left keeps their points.
 - A new season can start once this one has a revealed round and none under way. Old seasons stay readable.

@@ -1,5 +1,5 @@
 // Joining, signing in, and a user's own account.
-import calls
+import calls { Edit }
 import unicode
 import server/backend { Password, Session, User }
 import ../share/joining { anyone_may_join }
@@ -17,10 +17,34 @@ pub fn named(db: State, id: Str) -> Named { Named { id, name: db.name_of(id) } }
 
 pub fn Named.sort_key(self) -> Text { unicode.name_key(@name) }
 
-pub data Me { name: Text, role: Role }
+pub data Me { name: UserName, role: Role }
 
 export query me(user: User, db: State) -> Me {
-  Me { name: db.name_of(user.id), role: roles.with_rank(user.role) }
+  Me { name: own_name(db, user), role: roles.with_rank(user.role) }
+}
+
+fn own_name(db: State, user: User) -> UserName {
+  db.names.get(user.id) else panic("every account has a name")
+}
+
+export mutation rename(user: User, edit db: State, change: Edit<UserName>) -> UserName {
+  name = change.over(own_name(db, user))
+  set_name(edit db, user.id, name)
+  name
+}
+
+// Sketches are recorded by name, so two alike would put one artist's points in another's hands.
+pub fn set_name(edit db: State, user_id: Str, name: UserName) {
+  if holder_of(db, name) is some(id) and id != user_id {
+    fail calls.invalid("Someone here already has that name.", field: "name")
+  }
+
+  db.names.put(user_id, name)
+}
+
+fn holder_of(db: State, name: Str) -> Text? {
+  key = unicode.name_key(name)
+  db.names.all().to_list().first_where(((_, other)) => unicode.name_key(other) == key)?.0
 }
 
 // The page calls this twice: the first call mails a code, and the second brings it. Without that, a

@@ -1,5 +1,5 @@
 // Scenes get their users from `joined`, `signed_in` and `join_by_form`, and from people.tests.
-import test_tabs { BrowserTab, open_tab }
+import test_tabs { BrowserTab, css, open_tab }
 import server/scenarios {
   Checkpoint, Reply, TestClient, anonymous, as_user, becomes_true, checkpoint, last_as_reply,
 }
@@ -78,5 +78,19 @@ test "nobody joins without the code that was mailed to their address" with scena
     refusal = if anyone_may_join { "That code is wrong" } else { "You need an invitation" }
     expect post_join("bo", code).contains(refusal)
     expect anonymous().send(Server.account.sign_in("bo@example.com", "a-password")) fails _
+  })
+}
+
+test "someone changes their name, but not to a colleague's" with scenarios, test_tabs {
+  play(() => {
+    (tab, _) = (joined("ann").open_tab("/account"), joined("bo"))
+    tab.type("Your name", " BO")
+    tab.click("Change name")
+    expect tab.has_text(css("body"), "Someone here already has that name.")
+    tab.type("Your name", "Ann")
+    tab.click("Change name")
+    expect tab.texts(css(".me .wide-only")) == ["Ann"]
+    expect signed_in("admin").send(Server.people.invite("ann", "amy@example.com", :artist)) fails e
+      and e.message == "Someone here already has that name."
   })
 }

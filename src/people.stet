@@ -3,9 +3,12 @@
 //
 // Nothing here sets a password or an address, since whoever can do that can sign in as anyone, and
 // vote for them. People choose their own passwords, by a link that's mailed to them.
+import calls
+import unicode
 import server/backend { After, Staff, Tx }
 import server/members
 import server/password_reset
+import ./account
 import ./account { UserName }
 import ./account_mail
 import ./roles
@@ -20,8 +23,21 @@ pub fn add_first_coordinator() {
     "ADMIN_PASSWORD",
     database,
     Role.coordinator.rank(),
-    (draft, member) => { draft.state.names.insert(member.id, "Coordinator") },
+    (draft, member) => {
+      draft.state.names.insert(member.id, stand_in_name(draft.state.names.all().values()))
+    },
   )
+}
+
+// They can change this on their account's screen.
+fn stand_in_name(taken: [UserName]) -> UserName {
+  var name: Text = "Coordinator", number = 1
+  while taken.any(it => unicode.name_key(it) == unicode.name_key(name)) {
+    number += 1
+    name = "Coordinator {number}"
+  }
+
+  UserName.of(name) else panic("that's short enough")
 }
 
 // Returns none if there's no such person, or if they've left.
@@ -71,12 +87,16 @@ Invitation is backend.Change {
   fn save(self, staff: Staff, edit db: State, edit tx: Tx) {
     member = password_reset.invite(edit tx, @email, members.as_staff(staff), database)
     members.set_role(edit tx, member.id, @role.rank(), members.as_staff(staff), database)
-    db.names.put(member.id, @name)
+    account.set_name(edit db, member.id, @name)
   }
 }
 
 // Removes someone who hasn't accepted, which ends their link and frees their address.
 export mutation withdraw(staff: Staff, edit db: State, edit tx: Tx, id: Text) {
+  if tx.members.get(id)?.invited == true and db.is_in_a_round(id) {
+    fail calls.invalid("They're already part of a round, so disable their account instead.")
+  }
+
   members.withdraw_invitation(edit tx, id, members.as_staff(staff), database)
   db.names.remove(id)
 }

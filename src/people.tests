@@ -5,6 +5,8 @@ import ./main { play }
 import ./people
 import ./reset
 import ./roles { Role }
+import ./studio { Studio }
+import ./pinning
 
 // Returns someone whom the first coordinator has invited, and their account's id.
 pub fn invited(name: Str, role: Role = :artist) -> (TestClient, Text) {
@@ -59,4 +61,25 @@ test "a coordinator can disable another, even the first, but not themselves" wit
     expect ann.send(Server.people.set_disabled(ann_id, true)) fails e and e.kind is :forbidden
     expect ann.send(Server.people.set_role(ann_id, :artist)) fails e and e.kind is :forbidden
   })
+}
+
+test "an invitation can be withdrawn, unless a round needs its name" with scenarios {
+  play(() => {
+    studio = Studio()
+    cleo = copy studio.cleo.client
+    for name in ["ed", "flo"] {
+      cleo.send(Server.people.invite(name, "{name}@example.com", :artist))
+    }
+
+    cleo.send(Server.pinning.pin(studio.start_round(), id_of(cleo, "ed"), 1))
+    expect cleo.send(Server.people.withdraw(id_of(cleo, "ed"))) fails e
+      and e.message == "They're already part of a round, so disable their account instead."
+    cleo.send(Server.people.withdraw(id_of(cleo, "flo")))
+    cleo.send(Server.people.invite("flo", "florence@example.com", :artist))
+  })
+}
+
+test "a coordinator from the settings doesn't get a name that's taken" {
+  expect stand_in_name([]) == "Coordinator"
+  expect stand_in_name(["ann", "coordinator"]) == "Coordinator 2"
 }

@@ -80,6 +80,13 @@ fn State.has_played(self, round_id: Str, user_id: Str) -> Bool {
   @votes.has((round_id, user_id)) or @number_of(round_id, user_id) is not none
 }
 
+// Whether a round needs this person's name.
+pub fn State.is_in_a_round(self, user_id: Str) -> Bool {
+  @rounds.all()
+    .to_list()
+    .any(((id, round)) => round.is_insider(user_id) or @has_played(id, user_id))
+}
+
 // ## Changing the private tables
 // These test nothing themselves. The mutations refuse in their own words, and the rules come last.
 
