@@ -16,7 +16,9 @@ main > hgroup { margin-block-end: 1.5rem }
 .sign-in-again[open] { display: grid; gap: 1rem }
 .sign-in-again > .row { order: -1 }
 .sign-in-again::backdrop { background: var(--background) }
-fieldset[name=code] { display: contents }
+.welcome { display: flex; flex-wrap: wrap; align-items: center; align-content: center; gap: 2rem 4rem; max-width: 62rem; min-height: 100dvh; margin-inline: auto; padding: 1.5rem }
+.welcome > .stack:first-child { flex: 1 1 22rem }
+.welcome .wall { grid-template-columns: repeat(3, 1fr) }
 .credits { margin-block-start: 1.25rem }
 .eyebrow { display: flex; margin-block-end: .3rem; align-items: center; gap: .6rem; color: var(--muted-foreground); font-size: .85rem; font-weight: 600 }
 .pose { color: var(--foreground); font-size: 1.15rem; overflow-wrap: anywhere }

@@ -30,7 +30,7 @@ test "only a coordinator can tell what someone's email address is" with scenario
 
 // These list what a role may use after `except`, so that a route that's added later is refused too.
 const not_for_strangers = """
-  /_calls/* except /_calls/account/join /_calls/account/sign_in /_calls/reset/* /_calls/session
+  /_calls/* except /_calls/account/sign_in /_calls/reset/* /_calls/session
   /_calls/sign_out
   """
 

@@ -41,7 +41,6 @@ pub fn add(edit router: backend.Router) {
   voting.add_routes(edit router)
   router.stream("GET /pictures/:round_id/:id", pictures.send)
   backend.add_sign_out(edit router, database)
-  router.background(() => account_mail.send_codes(database))
   router.background(() => account_mail.send_links(database))
 }
 
