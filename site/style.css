@@ -8,6 +8,7 @@ h1 { font-size: 2.1rem; overflow-wrap: anywhere }
 main > hgroup { margin-block-end: 1.5rem }
 .list > li { align-items: center; gap: .6rem }
 .me { display: flex; align-items: center; gap: .5rem; color: inherit; text-decoration: none }
+.labeled { display: grid; gap: .375rem }
 .narrow-form { max-width: 32rem }
 
 .sign-in { width: 100%; max-width: 24rem; margin-inline: auto }
@@ -16,14 +17,37 @@ main > hgroup { margin-block-end: 1.5rem }
 .sign-in-again[open] { display: grid; gap: 1rem }
 .sign-in-again > .row { order: -1 }
 .sign-in-again::backdrop { background: var(--background) }
-.welcome { display: flex; flex-wrap: wrap; align-items: center; align-content: center; gap: 2rem 4rem; max-width: 62rem; min-height: 100dvh; margin-inline: auto; padding: 1.5rem }
+.welcome {
+  display: flex;
+  flex-wrap: wrap;
+  align-items: center;
+  align-content: center;
+  gap: 2rem 4rem;
+  max-width: 62rem;
+  min-height: 100dvh;
+  margin-inline: auto;
+  padding: 1.5rem;
+}
 .welcome > .stack:first-child { flex: 1 1 22rem }
 .welcome .wall { grid-template-columns: repeat(3, 1fr) }
 .credits { margin-block-start: 1.25rem }
-.eyebrow { display: flex; margin-block-end: .3rem; align-items: center; gap: .6rem; color: var(--muted-foreground); font-size: .85rem; font-weight: 600 }
+.eyebrow {
+  display: flex;
+  margin-block-end: .3rem;
+  align-items: center;
+  gap: .6rem;
+  color: var(--muted-foreground);
+  font-size: .85rem;
+  font-weight: 600;
+}
 .pose { color: var(--foreground); font-size: 1.15rem; overflow-wrap: anywhere }
 
-.with-aside { display: grid; grid-template-columns: minmax(0, 1fr) 22rem; gap: 1.5rem; align-items: start }
+.with-aside {
+  display: grid;
+  grid-template-columns: minmax(0, 1fr) 22rem;
+  gap: 1.5rem;
+  align-items: start;
+}
 @media (width < 56rem) { .with-aside { grid-template-columns: minmax(0, 1fr) } }
 
 /* ## The wall: sheets of paper on a cork board */
@@ -46,7 +70,15 @@ main > hgroup { margin-block-end: 1.5rem }
 }
 .wall > .bare { grid-column: 1 / -1; padding-block: 5rem; text-align: center; font-weight: 600 }
 
-.sketch { position: relative; display: flex; flex-direction: column; margin: 0; border-radius: 4px; background: var(--card); box-shadow: 0 2px 6px #0004 }
+.sketch {
+  position: relative;
+  display: flex;
+  flex-direction: column;
+  margin: 0;
+  border-radius: 4px;
+  background: var(--card);
+  box-shadow: 0 2px 6px #0004;
+}
 .sketch:nth-child(3n + 1) { rotate: -.6deg }
 .sketch:nth-child(3n) { rotate: .7deg }
 .sketch.is-lead { outline: 4px solid var(--gold) }
@@ -64,11 +96,38 @@ main > hgroup { margin-block-end: 1.5rem }
   font-weight: 700;
   box-shadow: 0 2px 3px #0006, inset 0 2px 1px #fff5;
 }
-.sheet { display: grid; place-items: center; width: 100%; aspect-ratio: 1; border-radius: 4px 4px 0 0; background: #fffdf8; color: #6f665a }
+.sheet {
+  display: grid;
+  place-items: center;
+  width: 100%;
+  aspect-ratio: 1;
+  border-radius: 4px 4px 0 0;
+  background: #fffdf8;
+  color: #6f665a;
+}
 img.sheet { object-fit: contain }
 .sheet.on-paper { font-size: .85rem; font-style: italic }
-.caption { display: flex; flex: 1; flex-wrap: wrap; align-content: start; align-items: center; gap: .35rem .5rem; min-height: 3.25rem; padding: .6rem .75rem; border-top: 1px solid var(--border); overflow-wrap: anywhere }
-.caption .note, .caption .pick { display: flex; align-items: center; justify-content: center; gap: .4rem; width: 100%; min-height: 2.25rem }
+.wall:not(:has(img)) .on-paper { aspect-ratio: 3 }
+.caption {
+  display: flex;
+  flex: 1;
+  flex-wrap: wrap;
+  align-content: start;
+  align-items: center;
+  gap: .35rem .5rem;
+  min-height: 3.25rem;
+  padding: .6rem .75rem;
+  border-top: 1px solid var(--border);
+  overflow-wrap: anywhere;
+}
+.caption .note, .caption .pick {
+  display: flex;
+  align-items: center;
+  justify-content: center;
+  gap: .4rem;
+  width: 100%;
+  min-height: 2.25rem;
+}
 .sketch.is-picked { outline: 4px solid var(--primary) }
 .badge.lead { background: var(--gold); color: var(--ink) }
 
@@ -78,10 +137,24 @@ img.sheet { object-fit: contain }
 .to-pin input { width: 3.5rem; text-align: center }
 .to-pin :is(.field-error, .form-error) { order: 1; flex-basis: 100% }
 
-.prompt { display: flex; flex-wrap: wrap; align-items: end; justify-content: space-between; gap: .75rem 2rem }
+.prompt {
+  display: flex;
+  flex-wrap: wrap;
+  align-items: end;
+  justify-content: space-between;
+  gap: .75rem 2rem;
+}
 .prompt h2 { margin: 0 0 .2rem; font-size: 1.25rem }
 .prompt p { margin: 0; color: var(--muted-foreground) }
-.prompt .my-result { display: flex; align-items: center; gap: .75rem; padding: .6rem 1rem; border-radius: var(--radius); background: color-mix(in srgb, var(--gold) 22%, var(--card)); color: var(--foreground) }
+.prompt .my-result {
+  display: flex;
+  align-items: center;
+  gap: .75rem;
+  padding: .6rem 1rem;
+  border-radius: var(--radius);
+  background: color-mix(in srgb, var(--gold) 22%, var(--card));
+  color: var(--foreground);
+}
 .my-result strong { font-size: 1.6rem; line-height: 1 }
 .uploads:empty { display: none }
 .caption .tools { display: flex; flex-basis: 100%; justify-content: space-between }
@@ -100,51 +173,132 @@ img.sheet { object-fit: contain }
 /* The first blend turns the lead's lines red, and the second lets the sketch show through its paper. */
 .overlay { position: absolute; inset: 0; background: #f03020; mix-blend-mode: multiply }
 .overlay img { background: white; filter: grayscale(1); mix-blend-mode: screen }
-.overlay-control { grid-template-columns: auto 1fr; align-items: center; gap: 1rem }
 
 /* ## Standings */
 
+.stats { margin-block-end: 2rem }
 .season-picker { width: auto }
 .artist { display: inline-flex; align-items: center; gap: .6rem }
 .artist-link { color: inherit; text-decoration: none }
 .artist-link:hover { color: var(--primary-text); text-decoration: underline }
-.place { display: inline-grid; flex: none; place-items: center; width: 1.75rem; height: 1.75rem; border-radius: 50%; font-weight: 700 }
+.place {
+  display: inline-grid;
+  flex: none;
+  place-items: center;
+  width: 1.75rem;
+  height: 1.75rem;
+  border-radius: 50%;
+  font-weight: 700;
+}
 .place.is-first { background: var(--gold); color: var(--ink) }
 .points { font-size: 1.1rem }
 .standings tr:has(.is-me) { --row-background: color-mix(in srgb, var(--primary) 7%, var(--card)) }
+.standings td { padding-block: .6rem }
+.best { white-space: normal }
 .week-bars { display: flex; align-items: end; gap: 2px; max-width: 14rem; height: 1.75rem }
-.week-bars > span { flex: 0 1 .7rem; min-height: 2px; border-radius: 2px 2px 0 0; background: var(--primary) }
+.week-bars > span {
+  flex: 0 1 .7rem;
+  min-height: 2px;
+  border-radius: 2px 2px 0 0;
+  background: var(--primary);
+}
 .week-bars > .is-blank { background: var(--border) }
+
+/* A phone has room for just the place, the artist and the points. An artist's page has the rest. */
+@media (width < 48rem) {
+  .standings :is(th, td):nth-child(n + 3):not(:last-child) { display: none }
+  .standings .name { white-space: normal }
+}
 
 /* ## Characters */
 
-.cast { display: grid; grid-template-columns: repeat(auto-fill, minmax(min(28rem, 100%), 1fr)); gap: 1.25rem }
-.character { display: grid; grid-template-columns: min(10rem, 28%) minmax(0, 1fr); gap: 1.25rem; align-items: start }
+.cast {
+  display: grid;
+  grid-template-columns: repeat(auto-fill, minmax(min(28rem, 100%), 1fr));
+  gap: 1.25rem;
+}
+.character {
+  display: grid;
+  grid-template-columns: min(10rem, 28%) minmax(0, 1fr);
+  grid-template-rows: auto 1fr;
+  gap: 1rem 1.25rem;
+  align-items: start;
+}
+.character > * { margin: 0 }
+@media (width >= 40rem) { .character > .portrait { grid-row: span 2 } }
+@media (width < 40rem) { .character > :is(.shares, p) { grid-column: 1 / -1 } }
 .character h2 { font-size: 1.25rem; overflow-wrap: anywhere }
-.portrait { display: grid; place-items: center; aspect-ratio: 1; overflow: hidden; border: 1px solid var(--border); border-radius: 6px; background: white; color: #a39a8c }
+.portrait {
+  display: grid;
+  place-items: center;
+  aspect-ratio: 1;
+  overflow: hidden;
+  border: 1px solid var(--border);
+  border-radius: 6px;
+  background: white;
+  color: #a39a8c;
+}
 .portrait img { width: 100%; aspect-ratio: 1; object-fit: contain }
 .portrait svg { width: 30%; height: 30% }
 .shares { display: grid; gap: .75rem; margin: 0; padding: 0; list-style: none }
-.share { display: grid; grid-template-columns: minmax(0, 1fr) auto 2.6rem; gap: .25rem .5rem; align-items: baseline; margin: 0 }
+.shares:empty { display: none }
+.share {
+  display: grid;
+  grid-template-columns: minmax(0, 1fr) auto 2.6rem;
+  gap: .25rem .5rem;
+  align-items: baseline;
+  margin: 0;
+}
 .share strong { text-align: end }
 .share .track { grid-column: 1 / -1; height: .4rem; border-radius: 1rem; background: var(--muted) }
-.share .track > span { display: block; height: 100%; border-radius: inherit; background: var(--primary) }
+.share .track > span {
+  display: block;
+  height: 100%;
+  border-radius: inherit;
+  background: var(--primary);
+}
 .share.is-best .name { font-weight: 700 }
 .share.is-best .track > span { background: var(--gold) }
 
 /* ## Rounds at a glance */
 
 .round-card { display: flex; align-items: center; justify-content: space-between; gap: 1.5rem }
+.round-card > * { margin: 0 }
 .round-card.is-voting { border-color: var(--primary) }
 .round-card h2 { font-size: 1.6rem; overflow-wrap: anywhere }
-.fan { display: flex; flex: none; padding-inline-end: .5rem }
-.fan img { width: 7rem; aspect-ratio: 1; object-fit: contain; border-radius: 3px; background: white; box-shadow: 0 1px 5px #0005; rotate: -6deg }
+.fan { display: flex; flex: none; align-self: center; padding-inline-end: .5rem }
+.fan img {
+  width: 7rem;
+  aspect-ratio: 1;
+  object-fit: contain;
+  border-radius: 3px;
+  background: white;
+  box-shadow: 0 1px 5px #0005;
+  rotate: -6deg;
+}
 .fan img + img { margin-inline-start: -1.5rem; rotate: 1deg }
 .fan img + img + img { rotate: 7deg }
+@media (width < 40rem) { .fan { display: none } }
 .part-title { margin-block-start: 1rem }
-.tiles { display: grid; grid-template-columns: repeat(auto-fill, minmax(min(13rem, 45%), 1fr)); gap: 1rem; margin: 0; padding: 0; list-style: none }
+.tiles {
+  display: grid;
+  grid-template-columns: repeat(auto-fill, minmax(min(13rem, 45%), 1fr));
+  gap: 1rem;
+  margin: 0;
+  padding: 0;
+  list-style: none;
+}
 .tiles > li { display: grid; margin: 0 }
-.tile { display: grid; align-content: start; gap: .1rem; padding: .75rem; color: inherit; text-decoration: none; overflow-wrap: anywhere }
+.tile {
+  display: grid;
+  align-content: start;
+  gap: .1rem;
+  padding: .75rem;
+  color: inherit;
+  text-decoration: none;
+  overflow-wrap: anywhere;
+}
+.tile .result { flex: none }
 .tile:hover { border-color: var(--primary) }
 .tile .portrait { margin-block-end: .5rem }
 .tile .row { --gap: .25rem; min-height: 1.5rem }

@@ -46,3 +46,28 @@ test "someone with no points sees their own place among the leaders, and nobody 
     expect studio.lea.client.open_tab("/").texts(css(".leaders .name")) == ["ann"]
   })
 }
+
+test "the screens fit a phone" {
+  set_time_limit(2m)
+  play(() => {
+    studio = Studio()
+    studio.play_season()
+    (pinned, revealed) = (studio.pinned_round(), studio.played_round("Moss", [3, 2, 1, 2]))
+    tab = studio.cleo.client.open_tab("/")
+    tab.resize(390, 800)
+    addresses: List<Text> = [
+      "/",
+      "/rounds/{pinned}",
+      "/rounds/{revealed}",
+      "/characters",
+      "/people",
+      "/standings",
+    ]
+    for address in addresses {
+      tab.visit(address)
+      expect not tab.overflows_horizontally(css("html"))
+    }
+
+    expect tab.bounding_boxes(css(".points")).all(box => 0.0 < box.x < 390.0 - box.width)
+  })
+}

@@ -19,7 +19,7 @@ view CharactersScreen(edit season: Int? = none) at "/characters" in Shell {
     <SeasonPicker season={@cast.season} on.choose={@season = value}/>
   </header>
   if @cast.characters.is_empty() {
-    <div class="empty">
+    <div class="card empty">
       <Icon name={icons.rabbit}/>
       <p>"A character is shown here once one of its rounds has been revealed."</p>
     </div>
@@ -37,21 +37,19 @@ view CharacterCard(character: CharacterSheet, season: Int) {
       round_id={character.portrait?.round_id else ""}
       picture_id={character.portrait?.picture_id}
     />
-    <div class="stack">
-      <hgroup>
-        <h2>{character.name}</h2>
-        <p>{character.round_count.with_noun("round", "rounds")}</p>
-      </hgroup>
-      <ol class="shares">
-        for imitator in character.imitators key imitator.artist.id {
-          <ShareBar share={imitator.share}>
-            <ArtistLink artist={imitator.artist} season={season}/>
-          </ShareBar>
-        }
-      </ol>
-      if character.imitators.is_empty() {
-        <p class="muted">"Nobody has passed for the lead yet."</p>
+    <hgroup>
+      <h2>{character.name}</h2>
+      <p>{character.round_count.with_noun("round", "rounds")}</p>
+    </hgroup>
+    <ol class="shares">
+      for imitator in character.imitators key imitator.artist.id {
+        <ShareBar share={imitator.share}>
+          <ArtistLink artist={imitator.artist} season={season}/>
+        </ShareBar>
       }
-    </div>
+    </ol>
+    if character.imitators.is_empty() {
+      <p class="muted">"Nobody has passed for the lead yet."</p>
+    }
   </article>
 }

@@ -65,8 +65,8 @@ pub view LightTable(page: RoundPage, first_number: Int, on.close) {
       </div>
     </Zoomable>
     if @lead_picture_id is some(id) {
-      <label class="overlay-control">
-        "Lay the lead's over it"
+      <label>
+        "The lead's sketch, on top in red"
         <input
           type="range"
           min="0"

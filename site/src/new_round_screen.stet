@@ -16,7 +16,7 @@ view NewRoundScreen() at "/new-round" in Shell {
     <p>"Everyone sees the character and the pose at once, so that they can start drawing."</p>
   </hgroup>
   if @designers.is_empty() {
-    <div class="empty">
+    <div class="card empty">
       <p>"A round needs a lead designer for the artists to imitate."</p>
       <a class="button primary" href="/people">"Invite the lead designer"</a>
     </div>
@@ -51,7 +51,7 @@ view CharacterField() {
   live known = Server.rounds.characters()
   live matches = (@known else []).filter(name => text_search.contains(name, @typed))
 
-  <div>
+  <div class="labeled">
     <label for="character">"Character"</label>
     <combobox.Combobox
       id="character"

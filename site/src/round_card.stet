@@ -26,7 +26,7 @@ pub view RoundCard(page: RoundPage) {
       </div>
     </div>
     if not @picture_ids.is_empty() {
-      <div class="fan wide-only">
+      <div class="fan">
         for id in @picture_ids[..min(3, @picture_ids.size)] {
           <img src="/pictures/{@heading.id}/{id}" alt=""/>
         }

@@ -41,7 +41,7 @@ view RoundScreen(id: Text) at "/rounds/{id}" in Shell {
 }
 
 view StillDrawing() {
-  <div class="empty">
+  <div class="card empty">
     <Icon name={icons.pencil}/>
     <h2>"Pencils out"</h2>
     <p>"Sketches go to the coordinator, unsigned. They'll be shown here when voting opens."</p>

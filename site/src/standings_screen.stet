@@ -1,5 +1,5 @@
 // A season's standings.
-import calls { Seen }
+import calls
 import icons { Icon }
 import locale
 import widgets/dialog
@@ -29,7 +29,7 @@ view StandingsScreen(edit season: Int? = none) at "/standings" in Shell {
     }
   </header>
   if @shown.rows.is_empty() {
-    <div class="empty">
+    <div class="card empty">
       <Icon name={icons.trophy}/>
       <p>"The standings start with the season's first reveal."</p>
     </div>
@@ -60,18 +60,20 @@ view Highlights(shown: Standings, is_current: Bool) {
 }
 
 view EndSeasonButton(number: Int) {
-  action end_season(ending: Int) {
+  live decision = calls.deciding_on(number)
+
+  action end_season() {
     skip if running
 
-    detail = "Its standings become final, and everyone starts season {ending + 1} on no points."
+    detail = "Its standings become final, and everyone starts season {number + 1} on no points."
     if await dialog.confirm(
-      "End season {ending}?",
+      "End season {number}?",
       detail: detail,
-      accept: "Start season {ending + 1}",
+      accept: "Start season {number + 1}",
     ) {
-      await Server.seasons.start_next(Seen.of(ending))
+      await Server.seasons.start_next(@decision.seen)
     }
   }
 
-  <button on.click={end_season(number)}>"End the season"</button>
+  <button on.click={end_season()}>"End the season"</button>
 }

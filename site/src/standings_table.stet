@@ -12,7 +12,7 @@ Line is fields.Fields
 
 pub view StandingsTable(shown: Standings) {
   live columns = [
-    data_table.column("place", "Place", width: 80),
+    data_table.column("place", "Place"),
     data_table.column("name", "Artist"),
     data_table.column("best", "Imitates best", sortable: false, has_data: false),
     data_table.column("weeks", "Week by week", sortable: false, has_data: false),
@@ -20,13 +20,8 @@ pub view StandingsTable(shown: Standings) {
     data_table.column("fooled", "Fooled", numeric: true),
     data_table.column("points", "Points", numeric: true),
   ]
-  live table = data_table.table(
-    shown.rows.map(line_of),
-    line => line.id,
-    @columns,
-    default_sort: "place",
-    is_paged: false,
-  )
+  live table =
+    data_table.table(shown.rows.map(line_of), line => line.id, @columns, default_sort: "place")
   live best_week = shown.rows.flat_map(row => row.weeks.filter_map(it => it.points)).max() else 0
 
   <data_table.Table table={@table} label="Standings" class="standings" cards={false}>
@@ -43,13 +38,14 @@ pub view StandingsTable(shown: Standings) {
         </span>
         "weeks" => <WeekBars weeks={row.weeks} tallest={@best_week}/>
         "spotted" => <span class="spotted">
-          {row.spotted} <small class="muted">" of {row.vote_count}"</small>
+          {row.spotted} <span class="muted">" of {row.vote_count}"</span>
         </span>
         "fooled" => <span class="fooled">{row.fooled}</span>
         else => <strong class="points">{row.points}</strong>
       }
     }
   </data_table.Table>
+  if @table.page_count > 1 { <data_table.Footer table={@table}/> }
 }
 
 fn line_of(row: Standing) -> Line {
