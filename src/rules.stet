@@ -15,19 +15,24 @@ pub State is saved_state.Stored {
     is_by_coordinator = tx.role >= Role.coordinator.rank()
 
     only_own_name = names.all_changes(before.names, (id, _, _) => id == tx.user_id)
-    tx.guard_rule("only a coordinator names someone else", is_by_coordinator or only_own_name)
+    kept_names =
+      tx.keeps_rule("only a coordinator names someone else", is_by_coordinator or only_own_name)
+    proved require kept_names
 
     // ## Rounds
 
     leaves_rounds =
       season == before.season and rounds.all_changes(before.rounds, (_, _, _) => false)
-    tx.guard_rule(
+    kept_rounds = tx.keeps_rule(
       "only a coordinator changes a round or the season",
       is_by_coordinator or leaves_rounds,
     )
+    proved require kept_rounds
 
     in_order = rounds.all_changes(before.rounds, (_, was, now) => may_move(was?.stage, now?.stage))
-    tx.guard_rule("a round goes through its stages in order, and a reveal is final", in_order)
+    kept_in_order =
+      tx.keeps_rule("a round goes through its stages in order, and a reveal is final", in_order)
+    proved require kept_in_order
 
     insiders_stay = rounds.all_changes(before.rounds, (_, was, now) => {
       (some(earlier), some(later)) = (was, now) else return true
@@ -35,7 +40,9 @@ pub State is saved_state.Stored {
         and earlier.coordinator_ids.all(id => later.coordinator_ids.has(id))
     })
 
-    tx.guard_rule("a round keeps its season, its lead and its coordinators", insiders_stay)
+    kept_insiders_stay =
+      tx.keeps_rule("a round keeps its season, its lead and its coordinators", insiders_stay)
+    proved require kept_insiders_stay
 
     no_peeking = rounds.all_changes(before.rounds, (round_id, was, now) => {
       (some(earlier), some(later)) = (was, now) else return true
@@ -45,7 +52,9 @@ pub State is saved_state.Stored {
       })
     })
 
-    tx.guard_rule("nobody who has drawn or voted in a round gets to run it", no_peeking)
+    kept_no_peeking =
+      tx.keeps_rule("nobody who has drawn or voted in a round gets to run it", no_peeking)
+    proved require kept_no_peeking
 
     is_real_choice = rounds.all_changes(before.rounds, (id, was, now) => {
       if was?.stage == :drawing and now is some(round) and round.stage is :voting {
@@ -56,7 +65,9 @@ pub State is saved_state.Stored {
       }
     })
 
-    tx.guard_rule("voting opens only with the lead's sketch and two others", is_real_choice)
+    kept_is_real_choice =
+      tx.keeps_rule("voting opens only with the lead's sketch and two others", is_real_choice)
+    proved require kept_is_real_choice
 
     // ## Sketches
 
@@ -65,7 +76,9 @@ pub State is saved_state.Stored {
       round.stage is :drawing and is_by_coordinator and round.coordinator_ids.has(tx.user_id)
     })
 
-    tx.guard_rule("only a round's coordinator changes its wall, before the vote", pinned_in_time)
+    kept_pinned_in_time =
+      tx.keeps_rule("only a round's coordinator changes its wall, before the vote", pinned_in_time)
+    proved require kept_pinned_in_time
 
     // ## Votes
 
@@ -77,7 +90,9 @@ pub State is saved_state.Stored {
       }
     })
 
-    tx.guard_rule("only its voter casts or changes a vote, while voting is open", only_own_vote)
+    kept_only_own_vote =
+      tx.keeps_rule("only its voter casts or changes a vote, while voting is open", only_own_vote)
+    proved require kept_only_own_vote
 
     only_artists = votes.all_changes(before.votes, ((round_id, voter_id), _, pick) => {
       if pick is none { return true }
@@ -85,21 +100,24 @@ pub State is saved_state.Stored {
       tx.role == Role.artist.rank() and not round.is_insider(voter_id)
     })
 
-    tx.guard_rule("coordinators and designers never vote", only_artists)
+    kept_only_artists = tx.keeps_rule("coordinators and designers never vote", only_artists)
+    proved require kept_only_artists
 
     not_own_sketch = votes.all_changes(before.votes, ((round_id, voter_id), _, pick) => {
       number = pick else return true
       sketches.get((round_id, number)) is some(sketch) and sketch.artist_id != voter_id
     })
 
-    tx.guard_rule("a vote is for someone else's sketch", not_own_sketch)
+    kept_not_own_sketch = tx.keeps_rule("a vote is for someone else's sketch", not_own_sketch)
+    proved require kept_not_own_sketch
 
     // A vote that outlived its wall might be for the voter's own sketch on the next one.
     no_votes_left = rounds.all_changes(before.rounds, (id, was, now) => {
       (was?.stage, now?.stage) != (some(:voting), some(:drawing)) or votes.count_under(id) == 0
     })
 
-    tx.guard_rule("taking a wall down discards its votes", no_votes_left)
+    kept_no_votes_left = tx.keeps_rule("taking a wall down discards its votes", no_votes_left)
+    proved require kept_no_votes_left
   }
 }
 

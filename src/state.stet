@@ -103,6 +103,4 @@ pub fn State.put_vote(edit self, round_id: Str, voter_id: Str, number: SketchNum
   @votes.put((round_id, voter_id), number)
 }
 
-pub fn State.clear_votes(edit self, round_id: Str) {
-  for key in @votes.keys_in(:under(round_id)) { @votes.remove(key) }
-}
+pub fn State.clear_votes(edit self, round_id: Str) { _ = @votes.remove_range(:under(round_id)) }
