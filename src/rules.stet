@@ -11,15 +11,13 @@ pub State is saved_state.Stored {
 
   fn rules(before: State, after: State, edit tx: saved_state.Tx) {
     // A new table won't compile until it's listed here.
-    State { names, season, rounds, sketches, votes } = after
+    State { names, season, rounds, sketches: _, votes: _ } = after
     is_by_coordinator = tx.role >= Role.coordinator.rank()
 
     only_own_name = names.all_changes(before.names, (id, _, _) => id == tx.user_id)
     kept_names =
       tx.keeps_rule("only a coordinator names someone else", is_by_coordinator or only_own_name)
     proved require kept_names
-
-    // ## Rounds
 
     leaves_rounds =
       season == before.season and rounds.all_changes(before.rounds, (_, _, _) => false)
@@ -29,96 +27,27 @@ pub State is saved_state.Stored {
     )
     proved require kept_rounds
 
-    in_order = rounds.all_changes(before.rounds, (_, was, now) => may_move(was?.stage, now?.stage))
-    kept_in_order =
-      tx.keeps_rule("a round goes through its stages in order, and a reveal is final", in_order)
-    proved require kept_in_order
-
-    insiders_stay = rounds.all_changes(before.rounds, (_, was, now) => {
-      (some(earlier), some(later)) = (was, now) else return true
-      (later.season, later.lead_id) == (earlier.season, earlier.lead_id)
-        and earlier.coordinator_ids.all(id => later.coordinator_ids.has(id))
-    })
-
-    kept_insiders_stay =
-      tx.keeps_rule("a round keeps its season, its lead and its coordinators", insiders_stay)
-    proved require kept_insiders_stay
-
-    no_peeking = rounds.all_changes(before.rounds, (round_id, was, now) => {
-      (some(earlier), some(later)) = (was, now) else return true
-      later.coordinator_ids.all(id => {
-        earlier.coordinator_ids.has(id)
-          or (id != later.lead_id and not after.has_played(round_id, id))
-      })
-    })
-
-    kept_no_peeking =
-      tx.keeps_rule("nobody who has drawn or voted in a round gets to run it", no_peeking)
-    proved require kept_no_peeking
-
-    is_real_choice = rounds.all_changes(before.rounds, (id, was, now) => {
-      if was?.stage == :drawing and now is some(round) and round.stage is :voting {
-        after.number_of(id, round.lead_id) is not none
-          and sketches.count_under(id) >= fewest_sketches
-      } else {
-        true
-      }
-    })
-
-    kept_is_real_choice =
-      tx.keeps_rule("voting opens only with the lead's sketch and two others", is_real_choice)
-    proved require kept_is_real_choice
-
-    // ## Sketches
-
-    pinned_in_time = sketches.all_changes(before.sketches, (spot, _, _) => {
-      round = before.rounds.get(spot.0) else return false
-      round.stage is :drawing and is_by_coordinator and round.coordinator_ids.has(tx.user_id)
-    })
-
-    kept_pinned_in_time =
-      tx.keeps_rule("only a round's coordinator changes its wall, before the vote", pinned_in_time)
-    proved require kept_pinned_in_time
-
-    // ## Votes
-
-    only_own_vote = votes.all_changes(before.votes, ((round_id, voter_id), _, pick) => {
-      match (before.stage_of(round_id), after.stage_of(round_id)) {
-        (some(:voting), some(:voting)) => voter_id == tx.user_id
-        (_, some(:drawing)) => pick is none
-        else => false
-      }
-    })
-
-    kept_only_own_vote =
-      tx.keeps_rule("only its voter casts or changes a vote, while voting is open", only_own_vote)
-    proved require kept_only_own_vote
-
-    only_artists = votes.all_changes(before.votes, ((round_id, voter_id), _, pick) => {
-      if pick is none { return true }
-      round = rounds.get(round_id) else return false
-      tx.role == Role.artist.rank() and not round.is_insider(voter_id)
-    })
-
-    kept_only_artists = tx.keeps_rule("coordinators and designers never vote", only_artists)
-    proved require kept_only_artists
-
-    not_own_sketch = votes.all_changes(before.votes, ((round_id, voter_id), _, pick) => {
-      number = pick else return true
-      sketches.get((round_id, number)) is some(sketch) and sketch.artist_id != voter_id
-    })
-
-    kept_not_own_sketch = tx.keeps_rule("a vote is for someone else's sketch", not_own_sketch)
-    proved require kept_not_own_sketch
-
-    // A vote that outlived its wall might be for the voter's own sketch on the next one.
-    no_votes_left = rounds.all_changes(before.rounds, (id, was, now) => {
-      (was?.stage, now?.stage) != (some(:voting), some(:drawing)) or votes.count_under(id) == 0
-    })
-
-    kept_no_votes_left = tx.keeps_rule("taking a wall down discards its votes", no_votes_left)
-    proved require kept_no_votes_left
+    keep_stage_rules(before, after, edit tx)
+    keep_insider_rules(before, after, edit tx)
+    keep_wall_rules(before, after, edit tx)
+    keep_vote_rules(before, after, edit tx)
   }
+}
+
+fn keep_stage_rules(before: State, after: State, edit tx: saved_state.Tx) {
+  in_order =
+    after.rounds.all_changes(before.rounds, (_, was, now) => may_move(was?.stage, now?.stage))
+  kept_in_order =
+    tx.keeps_rule("a round goes through its stages in order, and a reveal is final", in_order)
+  proved require kept_in_order
+
+  // A vote that outlived its wall might be for the voter's own sketch on the next one.
+  no_votes_left = after.rounds.all_changes(before.rounds, (id, was, now) => {
+    (was?.stage, now?.stage) != (some(:voting), some(:drawing)) or after.votes.count_under(id) == 0
+  })
+
+  kept_no_votes_left = tx.keeps_rule("taking a wall down discards its votes", no_votes_left)
+  proved require kept_no_votes_left
 }
 
 // A round has no stage before it's started, or after it's deleted.
@@ -129,4 +58,85 @@ table may_move(from: Stage?, to: Stage?) -> Bool {
   some(:voting)   | some(_)         => true
   some(:revealed) | some(:revealed) => true
   _               | _               => false
+}
+
+fn keep_insider_rules(before: State, after: State, edit tx: saved_state.Tx) {
+  insiders_stay = after.rounds.all_changes(before.rounds, (_, was, now) => {
+    (some(earlier), some(later)) = (was, now) else return true
+    (later.season, later.lead_id) == (earlier.season, earlier.lead_id)
+      and earlier.coordinator_ids.all(id => later.coordinator_ids.has(id))
+  })
+
+  kept_insiders_stay =
+    tx.keeps_rule("a round keeps its season, its lead and its coordinators", insiders_stay)
+  proved require kept_insiders_stay
+
+  no_peeking = after.rounds.all_changes(before.rounds, (round_id, was, now) => {
+    (some(earlier), some(later)) = (was, now) else return true
+    later.coordinator_ids.all(id => {
+      earlier.coordinator_ids.has(id)
+        or (id != later.lead_id and not after.has_played(round_id, id))
+    })
+  })
+
+  kept_no_peeking =
+    tx.keeps_rule("nobody who has drawn or voted in a round gets to run it", no_peeking)
+  proved require kept_no_peeking
+}
+
+fn keep_wall_rules(before: State, after: State, edit tx: saved_state.Tx) {
+  is_real_choice = after.rounds.all_changes(before.rounds, (id, was, now) => {
+    if was?.stage == :drawing and now is some(round) and round.stage is :voting {
+      after.number_of(id, round.lead_id) is not none
+        and after.sketches.count_under(id) >= fewest_sketches
+    } else {
+      true
+    }
+  })
+
+  kept_is_real_choice =
+    tx.keeps_rule("voting opens only with the lead's sketch and two others", is_real_choice)
+  proved require kept_is_real_choice
+
+  pinned_in_time = after.sketches.all_changes(before.sketches, (spot, _, _) => {
+    round = before.rounds.get(spot.0) else return false
+    round.stage is :drawing
+      and tx.role >= Role.coordinator.rank()
+      and round.coordinator_ids.has(tx.user_id)
+  })
+
+  kept_pinned_in_time =
+    tx.keeps_rule("only a round's coordinator changes its wall, before the vote", pinned_in_time)
+  proved require kept_pinned_in_time
+}
+
+fn keep_vote_rules(before: State, after: State, edit tx: saved_state.Tx) {
+  only_own_vote = after.votes.all_changes(before.votes, ((round_id, voter_id), _, pick) => {
+    match (before.stage_of(round_id), after.stage_of(round_id)) {
+      (some(:voting), some(:voting)) => voter_id == tx.user_id
+      (_, some(:drawing)) => pick is none
+      else => false
+    }
+  })
+
+  kept_only_own_vote =
+    tx.keeps_rule("only its voter casts or changes a vote, while voting is open", only_own_vote)
+  proved require kept_only_own_vote
+
+  only_artists = after.votes.all_changes(before.votes, ((round_id, voter_id), _, pick) => {
+    if pick is none { return true }
+    round = after.rounds.get(round_id) else return false
+    tx.role == Role.artist.rank() and not round.is_insider(voter_id)
+  })
+
+  kept_only_artists = tx.keeps_rule("coordinators and designers never vote", only_artists)
+  proved require kept_only_artists
+
+  not_own_sketch = after.votes.all_changes(before.votes, ((round_id, voter_id), _, pick) => {
+    number = pick else return true
+    after.sketches.get((round_id, number)) is some(sketch) and sketch.artist_id != voter_id
+  })
+
+  kept_not_own_sketch = tx.keeps_rule("a vote is for someone else's sketch", not_own_sketch)
+  proved require kept_not_own_sketch
 }
