@@ -48,6 +48,13 @@ pub fn best(candidates: [Imitation]) -> List<Imitation> {
     }
   }
 
+  // One that has fooled anyone is left out only if another does better.
+  claim every candidate in candidates {
+    candidate.fooled == 0 or result.has(candidate) or any other in candidates {
+      other.fooled * candidate.chances > candidate.fooled * other.chances
+    }
+  }
+
   candidates.filter(it => it.fooled > 0 and not candidates.any(other => other.beats(it)))
 }
 
