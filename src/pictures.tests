@@ -105,3 +105,21 @@ test "the light table turns through the pictures, and has the lead's on top only
     expect desk.attribute(css(".overlay img"), "src") == address_of(studio, id, 2)
   })
 }
+
+test "a revealed round is shown by the lead's picture, and on an artist's page by their own"
+    with test_tabs {
+  play(() => {
+    studio = Studio()
+    id = studio.pinned_round()
+    for artist in [studio.bo.id, studio.ann.id, studio.lea.id] {
+      studio.cleo.client.send(attaching(id, artist))
+    }
+
+    studio.cleo.client.send(Server.voting.open(studio.cleo.seen(id)))
+    studio.show_results(id)
+    tab = studio.ann.client.open_tab("/")
+    expect tab.attribute(css(".tile img"), "src") == address_of(studio, id, 2)
+    tab.visit("/artists/{studio.bo.id}")
+    expect tab.attribute(css(".tile img"), "src") == address_of(studio, id, 0)
+  })
+}

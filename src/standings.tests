@@ -23,6 +23,11 @@ test "the standings add up the revealed rounds, and equal points share a place" 
     expect tab.count(css(`[aria-label="Week 1: 3 points, Week 2: 0 points, Week 3: 1 point"]`)) == 1
     expect tab.count(css(`[aria-label="Week 1: 0 points, Week 2: sat out, Week 3: 1 point"]`)) == 1
     expect tab.attribute(css(`[title="Week 1: 1 point"]`), "style")?.contains("33%") == true
+
+    tab.click(css("th button", text: "Fooled"))
+    expect tab.texts(css(".fooled")) == ["0", "1", "2", "2"]
+    tab.click(css("th button", text: "Spotted"))
+    expect tab.texts(css(".standings .name")) == ["cy", "bo", "di", "ann"]
   })
 }
 
