@@ -41,7 +41,7 @@ view Verdict(page: RoundPage, results: Results) {
   </div>
 }
 
-pub fn spotted_by(right_count: Int, vote_count: Int) -> Text {
+fn spotted_by(right_count: Int, vote_count: Int) -> Text {
   if vote_count == 0 { "Nobody voted." } else { "{right_count} of {vote_count} spotted it." }
 }
 
