@@ -53,10 +53,9 @@ For the functions that decide:
 src/ is the server: start at contest.stet, state.stet, rules.stet and access.stet. site/ is the page,
 with a file for each screen. The .tests files are the tests, and src/studio.tests has their cast.
 
-The page uses Stet's look, data_table, zoomable, uploads, combobox, dialog, menus and toasts. It leaves
-extra/sortable, since a sketch's number has to match the paper or be random, and not follow an order
-that someone chose. It leaves tooltips for the small week-by-week bars, which aren't controls, and have
-a plain `title`.
+The page uses Stet's look, data_table, zoomable, uploads, combobox, dialog, menus, toasts and tooltips.
+It leaves extra/sortable, since a sketch's number has to match the paper or be random, and not follow
+an order that someone chose.
 
 ## Putting it online
 Stet's pages are experimental.

@@ -22,7 +22,7 @@ test "the standings add up the revealed rounds, and equal points share a place" 
     expect tab.texts(css(".stats dd")) == ["ann", "3", "4 of 9"]
     expect tab.count(css(`[aria-label="Week 1: 3 points, Week 2: 0 points, Week 3: 1 point"]`)) == 1
     expect tab.count(css(`[aria-label="Week 1: 0 points, Week 2: sat out, Week 3: 1 point"]`)) == 1
-    expect tab.attribute(css(`[title="Week 1: 1 point"]`), "style")?.contains("33%") == true
+    expect tab.attribute(css(`[data-tip="Week 1: 1 point"]`), "style")?.contains("33%") == true
 
     tab.click(css("th button", text: "Fooled"))
     expect tab.texts(css(".fooled")) == ["0", "1", "2", "2"]

@@ -2,6 +2,7 @@
 import avatar { Avatar }
 import fields
 import extra/data_table
+import widgets/tooltips
 import ../../src/standings { Standing, Standings, WeekPoints }
 import ./artist_link { ArtistLink }
 
@@ -46,6 +47,7 @@ pub view StandingsTable(shown: Standings) {
     }
   </data_table.Table>
   if @table.page_count > 1 { <data_table.Footer table={@table}/> }
+  <tooltips.Tooltips/>
 }
 
 fn line_of(row: Standing) -> Line {
@@ -61,7 +63,7 @@ view WeekBars(weeks: List<WeekPoints>, tallest: Int) {
   <span class="week-bars" role="img" aria-label={weeks.map(describe).join(", ")}>
     for week in weeks {
       <span
-        title={describe(week)}
+        data-tip={describe(week)}
         class.is-blank={(week.points else 0) == 0}
         style.height="{100 * (week.points else 0) / max(tallest, 1)}%"
       ></span>
