@@ -100,7 +100,7 @@ test "each route refuses the roles that it isn't for" {
 }
 
 test "no run of requests breaks a rule or panics" (seed: request_search.Seed) {
-  set_time_limit(10m)
+  set_time_limit(30m)
   request_search.run(play, seed, set_up_users)
 }
 

@@ -3,7 +3,6 @@ import test_tabs { css }
 import server/scenarios
 import ./main { play }
 import ./studio { hired, Studio }
-import ./rounds
 
 with scenarios
 
@@ -63,12 +62,10 @@ test "only the artists and the round's lead have sketches, and one each" {
 
 test "of several sketches that race for one number, one gets it" {
   play(() => {
+    studio = Studio()
+    (id, cleo) = (studio.start_round(), copy studio.cleo)
+    ids = [copy studio.lea.id, copy studio.ann.id, copy studio.bo.id]
     simulate(only: [], () => {
-      Studio { cleo, lea, ann, bo, .. } = Studio()
-      id = cleo.client.send(
-        Server.rounds.start(contest.Brief { character: "Pip", pose: "Waving" }, lea.id)
-      )
-      ids = [lea.id, ann.id, bo.id]
       replies = tasks.map_index(3, i => cleo.client.post_call(Server.pinning.pin(id, ids[i], 1)))
       expect replies.count(reply => reply.status() == 200) == 1 and cleo.wall(id).size == 1
     })

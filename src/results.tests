@@ -94,11 +94,11 @@ test "an artist whose vote arrives just after the reveal is told so" with test_t
 
 test "when votes race the reveal, there's a point for each one that was accepted" {
   play(() => {
+    studio = Studio()
+    id = studio.voting_round()
+    seen = studio.cleo.seen(id)
+    voters = [copy studio.ann, copy studio.bo, copy studio.cy, copy studio.di]
     simulate(only: [], () => {
-      studio = Studio()
-      id = studio.voting_round()
-      seen = studio.cleo.seen(id)
-      voters = [copy studio.ann, copy studio.bo, copy studio.cy, copy studio.di]
       replies = tasks.map_index(5, i => match voters.get(i) {
         some(voter) => voter.client.post_call(Server.voting.pick(seen, [3, 2, 1, 3][i]))
         none => studio.cleo.client.post_call(Server.voting.show_results(seen))
@@ -107,5 +107,22 @@ test "when votes race the reveal, there's a point for each one that was accepted
       results = studio.cleo.page(id).results else panic("it wasn't revealed")
       expect results.earned.sum(it => it.points) == replies[..4].count(it => it.status() == 200)
     })
+  })
+}
+
+test "a vote is counted once, even if the server crashes or its disk fails" {
+  set_time_limit(5m)
+  play(() => {
+    studio = Studio()
+    id = studio.voting_round()
+    (same_call, picking) = (
+      studio.ann.client.with_header("idempotency-key", "k1"),
+      Server.voting.pick(studio.ann.seen(id), 3),
+    )
+    _ = simulate(() => same_call.post_call(picking))
+    same_call.send(picking)
+    studio.show_results(id)
+    results = studio.ann.page(id).results else panic("it wasn't revealed")
+    expect results.earned.map(it => it.points) == [1, 0, 0]
   })
 }
