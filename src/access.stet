@@ -62,10 +62,40 @@ pub fn State.wall(self, user: User, round_id: Str) -> List<ShownSketch> {
       or every shown in result { shown.artist_id is none or shown.artist_id == user.id }
   }
 
+  // It's empty for someone who mayn't see it yet. Anyone else gets every sketch, once.
+  claim succeeds == (@rounds.row(round_id) is not none)
+  claim if succeeds {
+    every number: Int {
+      (any shown in result { shown.number == number })
+        == (@may_see_wall(user, round_id) and @saved_sketch(round_id, number) is not none)
+    }
+  }
+
+  claim if succeeds {
+    every i in 1..result.size { result[i - 1].number < result[i].number }
+  }
+
+  // Each has its own picture, and its true artist if that's the viewer or they may know them all.
+  claim if succeeds {
+    every shown in result {
+      @saved_sketch(round_id, shown.number) is some(sketch)
+        and shown.picture_id == sketch.picture?.id
+        and if sketch.artist_id == user.id or @may_know_artists(user, round_id) {
+          shown.artist_id == sketch.artist_id
+        } else {
+          shown.artist_id is none
+        }
+    }
+  }
+
   round = @round(round_id)
   sees_all = round.stage is :revealed or runs(user, round)
   if round.stage is :drawing and not sees_all { return [] }
-  @sketches.all().under(round_id).to_list().map(((spot, sketch)) => ShownSketch {
+  pinned = @sketches.all().under(round_id).to_list()
+  prove sees_all == @may_know_artists(user, round_id)
+  prove every (spot, sketch) in pinned { identical(@saved_sketch(round_id, spot.1), some(sketch)) }
+  prove every i in 1..pinned.size { pinned[i - 1].0.1 < pinned[i].0.1 }
+  pinned.map(((spot, sketch)) => ShownSketch {
     number: spot.1,
     artist_id: if sees_all or sketch.artist_id == user.id { sketch.artist_id } else { none },
     picture_id: sketch.picture?.id,
@@ -74,6 +104,15 @@ pub fn State.wall(self, user: User, round_id: Str) -> List<ShownSketch> {
 
 // Whoever may see a sketch may see its picture.
 pub fn State.picture_file(self, user: User, round_id: Str, picture_id: Str) -> SavedFile {
+  claim if succeeds { @may_see_wall(user, round_id) }
+  claim if succeeds {
+    any number: Int {
+      @saved_sketch(round_id, number)?.picture is some(picture)
+        and picture.id == picture_id
+        and identical(picture.file, result)
+    }
+  }
+
   shown =
     @wall(user, round_id).first_where(it => it.picture_id == picture_id) else fail calls.not_found()
   @sketches.get((round_id, shown.number))?.picture?.file else panic("the wall has just shown it")
@@ -81,12 +120,16 @@ pub fn State.picture_file(self, user: User, round_id: Str, picture_id: Str) -> S
 
 // Gives the whole wall to a coordinator of its round.
 pub fn State.signed_wall(self, user: User, round_id: Str) -> Wall {
+  claim succeeds == @is_run_by(round_id, user)
+
   _ = @round_to_run(user, round_id)
   Map.of(@sketches.all().under(round_id).to_list(), ((spot, sketch)) => (spot.1, copy sketch))
 }
 
 // Tells a coordinator of the round why its wall isn't ready for a vote, or returns none if it is.
 pub fn State.opening_refusal(self, user: User, round_id: Str) -> Str? {
+  claim succeeds == @is_run_by(round_id, user)
+
   round = @round_to_run(user, round_id)
   if @number_of(round_id, round.lead_id) is none { return "Pin the lead designer's sketch first." }
   if @sketches.count_under(round_id) < fewest_sketches {

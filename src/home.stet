@@ -34,7 +34,7 @@ export query overview(user: User, db: State, season: Int?) -> Overview {
   played = seasons.outcomes_of(db, chosen)
   under_way = db.rounds_of(chosen.number)
     .filter(((_, round)) => round.stage != :revealed)
-    .map(((id, _)) => round_page.page_of(db, user, id))
+    .map(((id, _)) => round_page.get(user, db, id))
   Overview {
     season: chosen,
     under_way: under_way.sorted_by(page => page.heading.stage != :voting),

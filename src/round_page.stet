@@ -26,9 +26,33 @@ pub data RoundPage {
   results: Results?,
 }
 
-export query get(user: User, db: State, id: Text) -> RoundPage { page_of(db, user, id) }
+export query get(user: User, db: State, id: Text) -> RoundPage {
+  claim succeeds == (db.rounds.row(id) is not none)
 
-pub fn page_of(db: State, user: User, id: Str) -> RoundPage {
+  // The wall is the one that this viewer may see, and "mine" is just the sketch that they drew.
+  claim if succeeds {
+    result.wall.map(it => (it.number, it.artist?.id, it.picture_id))
+      == db.wall(user, id).map(it => (it.number, it.artist_id, it.picture_id))
+  }
+
+  claim if succeeds {
+    every shown in result.wall {
+      shown.is_mine == (db.saved_sketch(id, shown.number)?.artist_id == user.id)
+        and if shown.artist is some(artist) { artist.name == (db.names.row(artist.id) else "") }
+    }
+  }
+
+  // Until the reveal, the only pick on it is the viewer's own.
+  claim if succeeds { result.my_pick == db.saved_pick(id, user.id) }
+  claim if succeeds {
+    (result.results is not none) == (db.rounds.row(id)?.stage == :revealed)
+  }
+
+  // Only the round's coordinators are told who has voted, or what the wall still needs.
+  claim if succeeds and not db.is_run_by(id, user) {
+    result.voter_ids.is_empty() and result.why_not_open is none
+  }
+
   round = db.round(id)
   is_mine_to_run = state.runs(user, round)
   RoundPage {

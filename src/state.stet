@@ -3,6 +3,7 @@
 // and do what.
 part access
 part rules
+part terms
 
 import calls
 import server/backend { User }

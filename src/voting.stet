@@ -19,6 +19,8 @@ export mutation open(user: User, edit db: State, seen: Seen<Version>) {
 // Casts the caller's vote, or changes it. `seen` keeps a late one from landing on another sketch,
 // if the wall has been taken down and renumbered meanwhile.
 export mutation pick(user: User, edit db: State, seen: Seen<Version>, number: SketchNumber) {
+  claim if succeeds { db.saved_pick(seen.value.round_id, user.id) == number }
+
   id = seen.value.round_id
   db.check_vote(user, id, number)
   rounds.check_current(seen, db.round(id))

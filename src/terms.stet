@@ -1,0 +1,26 @@
+// The words that claims use, taken from NOTES.md. They read the saved rows directly, and call none
+// of the code that they judge. None of this is built, so no query can get at a secret through it.
+part of state
+
+pub spec fn State.saved_sketch(self, round_id: Str, number: Int) -> Sketch? {
+  @sketches.row((round_id, number))
+}
+
+pub spec fn State.saved_pick(self, round_id: Str, voter_id: Str) -> Int? {
+  @votes.row((round_id, voter_id))
+}
+
+pub spec fn State.is_run_by(self, round_id: Str, user: User) -> Bool {
+  user.role == Role.coordinator.rank()
+    and @rounds.row(round_id) is some(round)
+    and round.coordinator_ids.has(user.id)
+}
+
+// Whether they may know who drew every sketch.
+pub spec fn State.may_know_artists(self, user: User, round_id: Str) -> Bool {
+  @rounds.row(round_id)?.stage == :revealed or @is_run_by(round_id, user)
+}
+
+pub spec fn State.may_see_wall(self, user: User, round_id: Str) -> Bool {
+  @rounds.row(round_id)?.stage == :voting or @may_know_artists(user, round_id)
+}
