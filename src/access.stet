@@ -183,21 +183,58 @@ pub fn State.voter_ids(self, user: User, round_id: Str) -> List<Text> {
 // Returns none until the round has been revealed. It's the only way to anyone else's pick.
 pub fn State.outcome(self, round_id: Str) -> Outcome? {
   claim (result is not none) == (@rounds.row(round_id)?.stage == :revealed)
+  claim if result is some(outcome) {
+    outcome.round_id == round_id and @rounds.row(round_id) == outcome.round
+  }
+
+  // It has each saved vote once, with the artist whose sketch was picked and the round's lead.
+  claim if result is some(outcome) { outcome.votes == @saved_votes(round_id) }
+
+  // It has everyone who drew, apart from the lead, and nobody else.
+  claim if result is some(outcome) {
+    every id: Text {
+      outcome.artist_ids.has(id) == (@has_drawn(round_id, id) and id != outcome.round.lead_id)
+    }
+  }
 
   round = try @rounds.get(round_id)
   if round.stage != :revealed { return none }
-  drawn = @sketches.all().under(round_id).values()
+  drawn = @sketches_in(round_id)
   artist_ids = drawn.map(sketch => copy sketch.artist_id).filter(id => id != round.lead_id)
   var picture_ids = Map<Text, Text>()
   for sketch in drawn {
     if sketch.picture is some(picture) { picture_ids[sketch.artist_id] = picture.id }
   }
 
-  votes = @votes.all().under(round_id).to_list().map((((_, voter_id), number)) => {
+  votes = @picks_in(round_id).map((((_, voter_id), number)) => {
     picked =
       @sketches.get((round_id, number)) else panic("the rules keep a picked sketch on the wall")
     Vote { voter_id, artist_id: picked.artist_id, lead_id: round.lead_id }
   })
 
   Outcome { round_id, round, artist_ids, picture_ids, votes }
+}
+
+fn State.sketches_in(self, round_id: Str) -> List<Sketch> {
+  claim every id: Text {
+    (any it in result { it.artist_id == id }) == @has_drawn(round_id, id)
+  }
+
+  pinned = @sketches.all().under(round_id).to_list()
+  prove every (spot, sketch) in pinned { identical(@saved_sketch(round_id, spot.1), some(sketch)) }
+  pinned.map(((_, sketch)) => copy sketch)
+}
+
+fn State.picks_in(self, round_id: Str) -> List<((Text, Text), SketchNumber)> {
+  claim result == @votes.entries().filter(((key, _)) => key.0 == round_id)
+
+  picks = @votes.all().under(round_id).to_list()
+  spec saved = @votes.entries().filter(((key, _)) => key.0 == round_id)
+  prove every pick in picks { @votes.row(pick.0) == pick.1 and pick.0.0 == round_id }
+  prove every pick in picks { @votes.entries().has(pick) }
+  prove every pick in picks { saved.has(pick) }
+  prove every pick in saved { @votes.row(pick.0) == pick.1 and pick.0.0 == round_id }
+  prove every pick in saved { picks.has(pick) }
+  proof same_members_sorted(picks, saved, (a, b) => a.0 < b.0)
+  picks
 }

@@ -16,7 +16,12 @@ pub fn chosen(db: State, number: Int?) -> Season {
 
 // Gives the season's revealed rounds, earliest first.
 pub fn outcomes_of(db: State, season: Season) -> List<Outcome> {
-  db.rounds_of(season.number).filter_map(((id, _)) => db.outcome(id))
+  claim result.map(outcome => outcome.round_id) == db.revealed_ids(season.number)
+  claim every outcome in result { outcome.votes == db.saved_votes(outcome.round_id) }
+
+  revealed = db.rounds_of(season.number).filter(((_, round)) => round.stage is :revealed)
+  prove revealed.map(((id, _)) => id) == db.revealed_ids(season.number)
+  revealed.map(((id, _)) => db.outcome(id) else panic("a revealed round has an outcome"))
 }
 
 // `seen` is the season that the coordinator means to end.

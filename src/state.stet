@@ -66,7 +66,16 @@ pub fn State.name_of(self, user_id: Str) -> Text { @names.get(user_id) else "" }
 
 // Gives a season's rounds with their ids, earliest first.
 pub fn State.rounds_of(self, season: Int) -> List<(Text, Round)> {
-  @rounds.all_with_key(it => it.season, season).to_list()
+  claim result == @rounds.entries().filter(((_, round)) => round.season == season)
+
+  found = @rounds.all_with_key(it => it.season, season).to_list()
+  spec saved = @rounds.entries().filter(((_, round)) => round.season == season)
+  prove every entry in found { saved.has(entry) }
+  prove every entry in saved { found.has(entry) }
+  prove found.strictly_sorted((a, b) => a.0 < b.0)
+  prove saved.strictly_sorted((a, b) => a.0 < b.0)
+  proof same_members_sorted(found, saved, (a, b) => a.0 < b.0)
+  found
 }
 
 fn State.stage_of(self, round_id: Str) -> Stage? { @rounds.get(round_id)?.stage }

@@ -6,6 +6,10 @@ pub spec fn State.saved_sketch(self, round_id: Str, number: Int) -> Sketch? {
   @sketches.row((round_id, number))
 }
 
+pub spec fn State.has_drawn(self, round_id: Str, artist_id: Str) -> Bool {
+  any number: Int { @saved_sketch(round_id, number)?.artist_id == artist_id }
+}
+
 pub spec fn State.saved_pick(self, round_id: Str, voter_id: Str) -> Int? {
   @votes.row((round_id, voter_id))
 }
@@ -23,4 +27,25 @@ pub spec fn State.may_know_artists(self, user: User, round_id: Str) -> Bool {
 
 pub spec fn State.may_see_wall(self, user: User, round_id: Str) -> Bool {
   @rounds.row(round_id)?.stage == :voting or @may_know_artists(user, round_id)
+}
+
+// Each vote that's saved in a round, with the artist whose sketch has its number.
+pub spec fn State.saved_votes(self, round_id: Str) -> [Vote] {
+  @votes.entries().filter(((key, _)) => key.0 == round_id).map(((key, number)) => Vote {
+    voter_id: key.1,
+    artist_id: @saved_sketch(round_id, number)?.artist_id else "",
+    lead_id: @rounds.row(round_id)?.lead_id else "",
+  })
+}
+
+// The ids of a season's revealed rounds, earliest first.
+pub spec fn State.revealed_ids(self, season: Int) -> [Text] {
+  @rounds.entries()
+    .filter(((_, round)) => round.season == season)
+    .filter(((_, round)) => round.stage is :revealed)
+    .map(((id, _)) => id)
+}
+
+pub spec fn State.season_votes(self, season: Int) -> [Vote] {
+  @revealed_ids(season).flat_map(id => @saved_votes(id))
 }
