@@ -25,6 +25,10 @@ pub data Portfolio {
 }
 
 export query portfolio(user: User, db: State, id: Text, season: Int?) -> Portfolio {
+  claim if succeeds and result.standing is some(row) {
+    row.person.id == id and row.agrees_with(db.season_votes(season else db.season))
+  }
+
   name = db.names.get(id) else fail calls.not_found("There's no such artist.")
   chosen = seasons.chosen(db, season)
   played = seasons.outcomes_of(db, chosen)

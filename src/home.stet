@@ -5,6 +5,7 @@ import ./round_page
 import ./round_page { RoundPage }
 import ./rounds
 import ./rounds { Heading }
+import ./scoring { points_for }
 import ./seasons
 import ./seasons { Season }
 import ./standings
@@ -30,8 +31,27 @@ pub data Overview {
 const places_shown = 5
 
 export query overview(user: User, db: State, season: Int?) -> Overview {
+  // The points here are counted from the saved votes, as those of the standings are.
+  spec number = season else db.season
+  claim if succeeds {
+    every row in result.leaders { row.agrees_with(db.season_votes(number)) }
+  }
+
+  claim if succeeds {
+    every past in result.past {
+      db.rounds.row(past.heading.id)?.stage == :revealed
+        and (past.my_points else 0) == points_for(user.id, db.saved_votes(past.heading.id))
+    }
+  }
+
+  // A round that's under way is shown just as this viewer's own page of it is.
+  claim if succeeds {
+    every page in result.under_way { page == round_page.get(user, db, page.heading.id) }
+  }
+
   chosen = seasons.chosen(db, season)
   played = seasons.outcomes_of(db, chosen)
+  prove every outcome in played { db.rounds.row(outcome.round_id)?.stage == :revealed }
   under_way = db.rounds_of(chosen.number)
     .filter(((_, round)) => round.stage != :revealed)
     .map(((id, _)) => round_page.get(user, db, id))
@@ -45,6 +65,9 @@ export query overview(user: User, db: State, season: Int?) -> Overview {
 }
 
 fn past_round(db: State, user_id: Str, outcome: Outcome) -> PastRound {
+  claim result.heading.id == outcome.round_id
+  claim (result.my_points else 0) == points_for(user_id, outcome.votes)
+
   PastRound {
     heading: rounds.heading(db, outcome.round_id, outcome.round),
     lead_picture_id: outcome.picture_ids.get(outcome.round.lead_id),

@@ -48,6 +48,11 @@ export query get(user: User, db: State, id: Text) -> RoundPage {
     (result.results is not none) == (db.rounds.row(id)?.stage == :revealed)
   }
 
+  // The results are those of the votes that are saved.
+  claim if succeeds and result.results is some(shown) {
+    shown.awards(db.saved_votes(id)) and shown.lists(db.saved_votes(id))
+  }
+
   // Only the round's coordinators are told who has voted, or what the wall still needs.
   claim if succeeds and not db.is_run_by(id, user) {
     result.voter_ids.is_empty() and result.why_not_open is none

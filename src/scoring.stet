@@ -52,12 +52,16 @@ pub fn tally(player_ids: [Text], votes: [Vote]) -> Map<Text, Score> {
   scores
 }
 
-spec fn right_votes_by(id: Str, votes: [Vote]) -> Int {
+pub spec fn right_votes_by(id: Str, votes: [Vote]) -> Int {
   votes.count(vote => vote.voter_id == id and vote.artist_id == vote.lead_id)
 }
 
-spec fn wrong_votes_for(id: Str, votes: [Vote]) -> Int {
+pub spec fn wrong_votes_for(id: Str, votes: [Vote]) -> Int {
   votes.count(vote => vote.artist_id == id and vote.artist_id != vote.lead_id)
+}
+
+pub spec fn points_for(id: Str, votes: [Vote]) -> Int {
+  right_votes_by(id, votes) + wrong_votes_for(id, votes)
 }
 
 // The lead gains nothing by being spotted, and nobody gains by guessing wrong.

@@ -17,7 +17,12 @@ pub fn chosen(db: State, number: Int?) -> Season {
 // Gives the season's revealed rounds, earliest first.
 pub fn outcomes_of(db: State, season: Season) -> List<Outcome> {
   claim result.map(outcome => outcome.round_id) == db.revealed_ids(season.number)
-  claim every outcome in result { outcome.votes == db.saved_votes(outcome.round_id) }
+  claim every outcome in result {
+    outcome.votes == db.saved_votes(outcome.round_id)
+      and db.rounds.row(outcome.round_id) == outcome.round
+  }
+
+  claim result.flat_map(outcome => outcome.votes) == db.season_votes(season.number)
 
   revealed = db.rounds_of(season.number).filter(((_, round)) => round.stage is :revealed)
   prove revealed.map(((id, _)) => id) == db.revealed_ids(season.number)
