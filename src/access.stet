@@ -121,6 +121,11 @@ pub fn State.picture_file(self, user: User, round_id: Str, picture_id: Str) -> S
 // Gives the whole wall to a coordinator of its round.
 pub fn State.signed_wall(self, user: User, round_id: Str) -> Wall {
   claim succeeds == @is_run_by(round_id, user)
+  claim if succeeds {
+    every number: Int {
+      identical(result.get(number), @saved_sketch(round_id, number))
+    }
+  }
 
   _ = @round_to_run(user, round_id)
   Map.of(@sketches.all().under(round_id).to_list(), ((spot, sketch)) => (spot.1, copy sketch))

@@ -90,8 +90,16 @@ pub fn free_number(wall: Wall, people_count: Int, seed: Int) -> Int {
 }
 
 fn shuffled(wall: Wall, seed: Int) -> Wall {
+  claim is_permutation(result.values(), wall.values())
+
   var sketches = wall.values(), rng = random.new(seed), renumbered = Wall()
   rng.shuffle(edit sketches)
-  for i, sketch in sketches { renumbered[i + 1] = sketch }
+  for i, sketch in sketches {
+    invariant identical(renumbered.values(), sketches[..i])
+    invariant every number, _ in renumbered { number <= i }
+
+    renumbered[i + 1] = sketch
+  }
+
   renumbered
 }

@@ -2,7 +2,8 @@ import tasks
 import test_tabs { css }
 import server/scenarios
 import ./main { play }
-import ./studio { hired, Studio }
+import ./studio { attaching, hired, Studio }
+import ./rounds
 
 with scenarios
 
@@ -57,6 +58,20 @@ test "only the artists and the round's lead have sketches, and one each" {
     for outsider in [copy studio.cleo, copy studio.di, other_designer] {
       expect studio.pin(id, outsider, 9) fails e and e.message.starts_with("Only the artists")
     }
+  })
+}
+
+test "someone who has run a round can't be given a sketch in it, even as an artist" {
+  play(() => {
+    (studio, cora) = (Studio(), hired("cora", :coordinator))
+    (id, other_id) = (studio.pinned_round(), studio.start_round("Moss"))
+    cora.client.send(Server.rounds.help_run(id))
+    studio.cleo.client.send(Server.people.set_role(cora.id, :artist))
+    expect studio.pin(id, cora, 9) fails e and e.message.starts_with("Only the artists")
+    expect studio.cleo.client.send(attaching(id, cora.id)) fails e
+      and e.message.starts_with("Only the artists")
+    studio.pin(other_id, cora, 9)
+    expect studio.cleo.wall(other_id) == ["9 cora"]
   })
 }
 

@@ -55,7 +55,9 @@ export mutation start(
   lead_id: Text,
 ) -> Text {
   state.check_is_coordinator(user)
-  if people.active_role(tx, lead_id) != :designer {
+
+  // A coordinator isn't a designer, but a proof doesn't know that the two roles come from one row.
+  if people.active_role(tx, lead_id) != :designer or lead_id == user.id {
     fail calls.invalid("Choose one of the studio's lead designers.", field: "lead_id")
   }
 

@@ -31,6 +31,41 @@ pub State is saved_state.Stored {
     keep_insider_rules(before, after, edit tx)
     keep_wall_rules(before, after, edit tx)
     keep_vote_rules(before, after, edit tx)
+
+    // No change breaks what invariants.stet says of all the rows.
+    if not tx.skips_proof {
+      proved require if before.is_valid() { after.is_valid() }
+    }
+  }
+
+  fn invariants(before: State, after: State, edit checks: saved_state.Checks) {
+    leads = leads_run_no_round(before, after)
+    insiders = insiders_sit_out(before, after)
+    leftovers = nothing_is_left_behind(before, after)
+    sketches = new_sketches_are_fair(before, after)
+    picked = picked_sketches_stay(before, after)
+    votes = new_votes_are_fair(before, after)
+    checks.guard_rule("a round's lead doesn't run it", leads)
+    checks.guard_rule(
+      "a round's coordinators don't play in it, and its lead doesn't vote",
+      insiders,
+    )
+    checks.guard_rule("no sketch outlasts its round, and no vote its wall", leftovers)
+    checks.guard_rule("a sketch is in a round that its artist doesn't run", sketches)
+    checks.guard_rule("a sketch stays as it is while its round has votes", picked)
+    checks.guard_rule("a vote is an outsider's, for another's sketch on a wall that's up", votes)
+
+    // These guards are enough to show that the rows are valid, even those that a start finds.
+    proved require if before.is_valid()
+        and checks.have_passed()
+        and leads
+        and insiders
+        and leftovers
+        and sketches
+        and picked
+        and votes {
+      after.is_valid()
+    }
   }
 }
 

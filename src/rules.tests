@@ -142,3 +142,32 @@ test "taking a wall down discards its votes" {
 
   expect broken == ""
 }
+
+// ## Invariants
+
+test "nobody who runs a round has a sketch in it" {
+  expect broken_by_cleo(:drawing, db => db.sketches.put(("r", 4), Sketch { artist_id: "di" })) == ""
+  expect broken_by_cleo(:drawing, db => db.sketches.put(("r", each(1, 4)), Sketch {
+    artist_id: "cleo",
+  })) == "a sketch is in a round that its artist doesn't run"
+}
+
+test "a round can't be started with its coordinator as its lead" {
+  broken = broken_by_cleo(:drawing, db => {
+    round = db.rounds.get("r") else panic("the sample has it")
+    db.rounds.insert("s", Round { ..round, lead_id: "cleo" })
+  })
+
+  expect broken == "a round's lead doesn't run it"
+}
+
+test "a deleted round leaves no sketches behind" {
+  expect broken_by_cleo(:drawing, db => db.rounds.remove("r"))
+    == "no sketch outlasts its round, and no vote its wall"
+  broken = broken_by_cleo(:drawing, db => {
+    db.clear_wall("r")
+    db.rounds.remove("r")
+  })
+
+  expect broken == ""
+}

@@ -2,6 +2,7 @@
 // the reply is sent. rules.stet has the rules for every change, and access.stet says who may see
 // and do what.
 part access
+part invariants
 part rules
 part terms
 
@@ -15,6 +16,7 @@ import ./contest { fewest_sketches, Round, Sketch, SketchNumber, Stage, Wall }
 import ./outcomes { Outcome }
 import ./roles
 import ./roles { Role }
+import ./scoring
 import ./scoring { Vote }
 
 pub type UserName = Text
@@ -101,12 +103,50 @@ pub fn State.is_in_a_round(self, user_id: Str) -> Bool {
 // These test nothing themselves. The mutations refuse in their own words, and the rules come last.
 
 pub fn State.clear_wall(edit self, round_id: Str) {
-  for spot in @sketches.keys_in(:under(round_id)) { @sketches.remove(spot) }
+  claim every spot: Spot {
+    identical(
+      @sketches.row(spot),
+      if spot.0 == round_id { none } else { (old @sketches).row(spot) },
+    )
+  }
+
+  spots = @sketches.keys_in(:under(round_id))
+  for done, gone in spots {
+    invariant every i in 0..done { @sketches.row(spots[i]) is none }
+    invariant every spot: Spot {
+      identical(@sketches.row(spot), (old @sketches).row(spot))
+        or (spot.0 == round_id and @sketches.row(spot) is none)
+    }
+
+    @sketches.remove(gone)
+  }
 }
 
 pub fn State.put_wall(edit self, round_id: Str, wall: Wall) {
+  claim every spot: Spot {
+    identical(
+      @sketches.row(spot),
+      if spot.0 == round_id { wall.get(spot.1) } else { (old @sketches).row(spot) },
+    )
+  }
+
   @clear_wall(round_id)
-  for number, sketch in wall { @sketches.put((round_id, number), sketch) }
+  for number, sketch in wall {
+    invariant every spot: Spot {
+      identical(
+        @sketches.row(spot),
+        if spot.0 != round_id {
+          (old @sketches).row(spot)
+        } else if _rest.has(spot.1) {
+          none
+        } else {
+          wall.get(spot.1)
+        },
+      )
+    }
+
+    @sketches.put((round_id, number), sketch)
+  }
 }
 
 pub fn State.put_vote(edit self, round_id: Str, voter_id: Str, number: SketchNumber) {
