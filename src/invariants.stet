@@ -37,7 +37,22 @@ spec fn State.votes_are_valid(self) -> Bool {
   }
 }
 
-pub proof fn new_state_is_valid() { claim State {}.is_valid() }
+// No two sketches in a round have the same artist. This needs no guard here, since the index on
+// `sketches` is unique, and the store won't save or start on rows that break it. Nor can two have
+// the same number, which is their key.
+spec fn State.each_drew_once(self) -> Bool {
+  every round_id: Text {
+    every number: Int {
+      every other: Int {
+        if number != other and @sketches.row((round_id, number)) is some(sketch) {
+          @sketches.row((round_id, other))?.artist_id != sketch.artist_id
+        }
+      }
+    }
+  }
+}
+
+pub proof fn new_state_is_valid() { claim State {}.is_valid() and State {}.each_drew_once() }
 
 // Nobody gets a point from a round whose answer they know.
 pub proof fn insiders_earn_nothing(db: State, round_id: Text, id: Text) {

@@ -35,6 +35,7 @@ pub State is saved_state.Stored {
     // No change breaks what invariants.stet says of all the rows.
     if not tx.skips_proof {
       proved require if before.is_valid() { after.is_valid() }
+      proved require if before.each_drew_once() { after.each_drew_once() }
     }
   }
 

@@ -152,6 +152,13 @@ test "nobody who runs a round has a sketch in it" {
   })) == "a sketch is in a round that its artist doesn't run"
 }
 
+test "the store refuses a second sketch by one artist, but only in the same round" {
+  (db, by_ann) = (sample(:drawing), Sketch { artist_id: "ann" })
+  expect db.sketches.has_conflict(("r", each(3, 4)), by_ann)
+  expect not db.sketches.has_conflict(("r", 1), by_ann)
+  expect not db.sketches.has_conflict(("s", 4), by_ann)
+}
+
 test "a round can't be started with its coordinator as its lead" {
   broken = broken_by_cleo(:drawing, db => {
     round = db.rounds.get("r") else panic("the sample has it")
