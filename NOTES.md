@@ -40,7 +40,8 @@ Someone who isn't signed in sees nothing.
 - A round goes from drawing, to voting, to revealed, each time when its coordinator says so. There are
   no deadlines. Several rounds can be under way, so next week's pose can be set early.
 - A round's lead is chosen when it's started, and doesn't change.
-- Another coordinator can join in running a round, unless they drew or voted in it.
+- Another coordinator can join in running a round, unless they're its lead, or have a sketch or a vote
+  in it now. They can once that sketch is unpinned, or that vote is discarded with the wall.
 - Sketches are numbered from 1 to 99. If the coordinator gives no number, a free one is drawn at random.
 - A picture is optional, for studios that pin paper to a real wall.
 - To mend a mistake during the vote, the coordinator takes the wall down. That discards every vote.

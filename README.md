@@ -26,7 +26,8 @@ For every mutation, including any that's added later (src/rules.stet):
 - Only an artist casts or changes a vote, only their own, and only while voting is open. A round's
   lead and its coordinators never vote in it, even if their role changes.
 - A vote is for a sketch on the wall that isn't the voter's. Taking the wall down discards the votes.
-- Nobody who has drawn or voted in a round can join its coordinators.
+- A round's lead can't join its coordinators, and nor can anyone who has a sketch or a vote in it at
+  the time. A sketch that was unpinned, or a vote that was discarded, doesn't count.
 - Only a round's coordinators change its wall, and not during the vote. Voting opens only with the
   lead's sketch and two others.
 - Once a round is revealed, its sketches, its votes, its lead and its season never change.

@@ -116,7 +116,7 @@ fn keep_insider_rules(before: State, after: State, edit tx: saved_state.Tx) {
   })
 
   kept_no_peeking =
-    tx.keeps_rule("nobody who has drawn or voted in a round gets to run it", no_peeking)
+    tx.keeps_rule("nobody with a sketch or a vote in a round gets to run it", no_peeking)
   proved require kept_no_peeking
 }
 

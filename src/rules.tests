@@ -73,7 +73,7 @@ test "a round keeps its season, its lead and its coordinators" {
     == rule
 }
 
-test "nobody who has drawn or voted in a round gets to run it" {
+test "nobody with a sketch or a vote in a round gets to run it" {
   for id in ["ann", "lea", "cy", "di"] {
     broken = broken_by(
       id,
@@ -82,7 +82,7 @@ test "nobody who has drawn or voted in a round gets to run it" {
       db => change_round(edit db, it => it.coordinator_ids.push(id)),
     )
     expect broken
-      == if id == "di" { "" } else { "nobody who has drawn or voted in a round gets to run it" }
+      == if id == "di" { "" } else { "nobody with a sketch or a vote in a round gets to run it" }
   }
 }
 

@@ -88,6 +88,7 @@ fn State.number_of(self, round_id: Str, artist_id: Str) -> Int? {
   spot.1
 }
 
+// Whether they have a sketch or a vote in it now. One that was unpinned or discarded doesn't count.
 fn State.has_played(self, round_id: Str, user_id: Str) -> Bool {
   @votes.has((round_id, user_id)) or @number_of(round_id, user_id) is not none
 }

@@ -94,6 +94,27 @@ test "someone who has drawn or voted doesn't get the answer by becoming a coordi
   })
 }
 
+test "a discarded vote or an unpinned sketch no longer keeps someone from running the round" {
+  play(() => {
+    studio = Studio()
+    (id, cleo) = (studio.voting_round(), copy studio.cleo)
+    studio.di.pick(id, 1)
+    cleo.client.send(Server.voting.take_down(cleo.seen(id)))
+    cleo.client.send(Server.pinning.unpin(id, studio.ann.id))
+    cleo.client.send(Server.pinning.unpin(id, studio.lea.id))
+    for player in [copy studio.ann, copy studio.di, copy studio.bo, copy studio.lea] {
+      cleo.client.send(Server.people.set_role(player.id, :coordinator))
+    }
+
+    joining = Server.rounds.help_run(id)
+    studio.ann.client.send(joining)
+    studio.di.client.send(joining)
+    expect studio.bo.client.send(joining) fails e and e.kind is :forbidden
+    expect studio.lea.client.send(joining) fails e and e.kind is :forbidden
+    expect cleo.page(id).coordinators.map(it => copy it.name) == ["cleo", "ann", "di"]
+  })
+}
+
 test "the wall can't be changed during the vote, and nobody votes before it" {
   play(() => {
     studio = Studio()
