@@ -77,6 +77,16 @@ fn keep_stage_rules(before: State, after: State, edit tx: saved_state.Tx) {
     tx.keeps_rule("a round goes through its stages in order, and a reveal is final", in_order)
   proved require kept_in_order
 
+  // Otherwise a coordinator who has a sketch or a vote in a round could choose when it ends.
+  moved_by_its_own = after.rounds.all_changes(before.rounds, (_, was, now) => {
+    earlier = was else return true
+    now?.stage == earlier.stage or earlier.coordinator_ids.has(tx.user_id)
+  })
+
+  kept_moved_by_its_own =
+    tx.keeps_rule("only a round's coordinator moves it on or deletes it", moved_by_its_own)
+  proved require kept_moved_by_its_own
+
   // A vote that outlived its wall might be for the voter's own sketch on the next one.
   no_votes_left = after.rounds.all_changes(before.rounds, (id, was, now) => {
     (was?.stage, now?.stage) != (some(:voting), some(:drawing)) or after.votes.count_under(id) == 0

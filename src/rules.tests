@@ -65,6 +65,14 @@ test "a round goes through its stages in order, and a reveal is final" {
   expect broken_by_cleo(each(:voting, :revealed), db => db.rounds.remove("r")) == rule
 }
 
+test "only a round's coordinator moves it on or deletes it" {
+  rule = "only a round's coordinator moves it on or deletes it"
+  expect broken_by("cora", :coordinator, :drawing, db => move_to(edit db, :voting)) == rule
+  expect broken_by("cora", :coordinator, :voting, db => move_to(edit db, each(:drawing, :revealed)))
+    == rule
+  expect broken_by("cora", :coordinator, :drawing, db => db.rounds.remove("r")) == rule
+}
+
 test "a round keeps its season, its lead and its coordinators" {
   rule = "a round keeps its season, its lead and its coordinators"
   expect broken_by_cleo(:revealed, db => change_round(edit db, it => it.season = 2)) == rule
