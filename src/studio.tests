@@ -39,6 +39,8 @@ pub fn Studio.new() -> Studio {
   }
 }
 
+pub const waving = Brief { character: "Pip", pose: "Waving" }
+
 // Returns the round's id.
 pub fn Studio.start_round(self, character: Str = "Pip") -> Text {
   @cleo.client.send(Server.rounds.start(Brief { character, pose: "Waving" }, @lea.id))
