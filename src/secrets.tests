@@ -7,9 +7,11 @@ import server/two_worlds
 import ./account
 import ./main { play }
 import ./people
+import ./pinning
+import ./round_page { RoundPage }
 import ./rounds
 import ./seasons
-import ./studio { attaching, Colleague, Studio, waving }
+import ./studio { attaching, Colleague, hired, signed_png, Studio, waving }
 import ./voting
 
 with scenarios
@@ -37,6 +39,125 @@ fn pin_and_open(studio: Studio, id: Str, first: Colleague, third: Colleague) -> 
   studio.pin(id, first, 1)
   studio.pin(id, third, 3)
   studio.cleo.client.post_call(Server.voting.open(studio.cleo.seen(id)))
+}
+
+type Swap = lead_and_artist | two_artists
+
+test "during the vote, nothing tells anyone else who drew which scan" {
+  set_time_limit(10m)
+  swap_in_secret(each(Swap.all), (studio, id, outsiders) => open_and_vote(studio, id, outsiders))
+}
+
+test "a shuffle doesn't give away who drew which" {
+  set_time_limit(10m)
+  swap_in_secret(each(Swap.all), (studio, id, outsiders) => {
+    studio.cleo.client.send(Server.pinning.shuffle(id))
+    open_and_vote(studio, id, outsiders)
+  })
+}
+
+test "taking the wall down doesn't give away who drew which" {
+  set_time_limit(10m)
+  swap_in_secret(each(Swap.all), (studio, id, outsiders) => {
+    open_and_vote(studio, id, outsiders)
+    studio.cleo.client.send(Server.voting.take_down(studio.cleo.seen(id)))
+  })
+}
+
+// Two people's sketches change places, on a wall of scans with drawn numbers, and then the round
+// goes on. The outsiders are everyone else, and Cora, a coordinator who doesn't run it. The season
+// has a revealed round of the same character, so its standings and its characters have rows.
+fn swap_in_secret(swap: Swap, go_on: concurrent fn(Studio, Str, [Colleague])) {
+  two_worlds.run(
+    play,
+    worlds => {
+      (studio, cora) = (Studio(), hired("cora", :coordinator))
+      _ = studio.played_round("Pip", [3, 2, 1, 2])
+      id = studio.start_round("Pip")
+      Studio { cleo, lea, ann, bo, cy, di } = copy studio
+      (one, other, onlooker) = match swap {
+        :lead_and_artist => (lea, bo, cy)
+        :two_artists => (cy, bo, lea)
+      }
+
+      outsiders = [copy onlooker, copy ann, copy di, copy cora]
+      _ = worlds.secretly_either(
+        owner: cleo.client,
+        outsiders: outsiders.map(it => copy it.client) + [anonymous()],
+        () => hand_in(cleo, id, [copy one, copy onlooker, copy other, copy ann]),
+        () => hand_in(cleo, id, [copy other, copy onlooker, copy one, copy ann]),
+      )
+      go_on(studio, id, outsiders)
+      for outsider in outsiders {
+        fetch_pictures(outsider, id, cleo.page(id))
+        try_the_rest(outsider, id, lea.id)
+        if outsider.id != cora.id { _ = outsider.client.post_call(Server.rounds.help_run(id)) }
+      }
+    },
+    // Cora may join the round's coordinators, which is meant to tell her. The rest try it above.
+    except: ["POST /_calls/rounds/help_run"],
+  )
+}
+
+// The first three hand in scans, which differ, and the last is on paper. Each number is drawn.
+fn hand_in(coordinator: Colleague, id: Str, artists: [Colleague]) -> Reply {
+  for i, artist in artists[..3] {
+    coordinator.client.send(attaching(id, artist.id, concat([signed_png, "scan {i}"])))
+  }
+
+  coordinator.client.post_call(Server.pinning.pin(id, artists[3].id, none))
+}
+
+// Each outsider tries to pick every sketch, since a refusal could give one away too.
+fn open_and_vote(studio: Studio, id: Str, outsiders: [Colleague]) {
+  studio.cleo.client.send(Server.voting.open(studio.cleo.seen(id)))
+  for outsider in outsiders {
+    page = outsider.page(id)
+    expect page.wall.size == 4
+    for sketch in page.wall {
+      _ = outsider.client.post_call(Server.voting.pick(Seen.of(page.version), sketch.number))
+    }
+  }
+
+  expect studio.cleo.page(id).vote_count >= 2
+}
+
+// They ask for each picture at its true address, even if they haven't been told it.
+fn fetch_pictures(outsider: Colleague, id: Str, coordinators_page: RoundPage) {
+  for picture_id in coordinators_page.wall.filter_map(it => copy it.picture_id) {
+    status = outsider.client.get("/pictures/{id}/{picture_id}").status()
+    expect status == if coordinators_page.heading.stage is :voting { 200 } else { 404 }
+  }
+}
+
+// Both walls take three scans and a pin, since a round's revision and later ids show how many
+// changes there have been. That says nothing of whose they were, or of their numbers.
+test "while the wall is being pinned, nobody else can tell what's on it, even of their own" {
+  set_time_limit(10m)
+  two_worlds.run(
+    play,
+    worlds => {
+      (studio, cora) = (Studio(), hired("cora", :coordinator))
+      _ = studio.played_round("Pip", [3, 2, 1, 2])
+      id = studio.start_round("Pip")
+      Studio { cleo, lea, ann, bo, cy, di } = copy studio
+      outsiders = [copy lea, copy ann, copy di, cora]
+      _ = worlds.secretly_either(
+        owner: cleo.client,
+        outsiders: outsiders.map(it => copy it.client) + [anonymous()],
+        () => hand_in(cleo, id, [copy lea, copy bo, copy cy, copy ann]),
+        () => hand_in(cleo, id, [copy ann, copy cy, copy di, copy bo]),
+      )
+      for outsider in outsiders {
+        fetch_pictures(outsider, id, cleo.page(id))
+        try_the_rest(outsider, id, lea.id)
+        for number in 1..=5 {
+          _ = outsider.client.post_call(Server.voting.pick(outsider.seen(id), number))
+        }
+      }
+    },
+    except: ["POST /_calls/rounds/help_run"],
+  )
 }
 
 // The test can't make up these calls' arguments by itself.
