@@ -205,3 +205,66 @@ test "only a coordinator can tell what someone's email address is" {
     try_the_rest(studio.bo, id, studio.lea.id)
   })
 }
+
+// ## Order
+// Both worlds draw the same numbers and pin in the same order, so they wouldn't notice if either
+// gave the lead away. She's at the top of the list to pin, and so is often the first up.
+
+test "the first sketch up may be given any number, whether it's on paper or a scan" {
+  is_scan = each(false, true)
+  play(() => {
+    studio = Studio()
+    (id, cleo, lea_id) = (studio.start_round(), copy studio.cleo, copy studio.lea.id)
+    var numbers = Set<Int>()
+    for _ in 0..50 {
+      cleo.client.send(
+        if is_scan { attaching(id, lea_id) } else { Server.pinning.pin(id, lea_id, none) }
+      )
+      numbers.add(cleo.page(id).wall[0].number)
+      cleo.client.send(Server.pinning.unpin(id, lea_id))
+    }
+
+    expect numbers == Set.of([1, 2, 3, 4, 5])
+  })
+}
+
+test "shuffles of the same wall may put the lead's sketch anywhere" {
+  play(() => {
+    studio = Studio()
+    var places = Set<Int?>()
+    for _ in 0..30 {
+      id = studio.pinned_round()
+      studio.cleo.client.send(Server.pinning.shuffle(id))
+      places.add(studio.cleo.wall(id).find_where(it => it.ends_with("lea")))
+    }
+
+    expect places.size == 4
+  })
+}
+
+test "neither a picture's address nor its headers say when it came" {
+  play(() => {
+    studio = Studio()
+    (id, cleo) = (studio.pinned_round(), copy studio.cleo)
+    var picture_ids = List<Text>(), etags = List<Text>(), other_headers = Set<Text>()
+    for _ in 0..12 {
+      cleo.client.send(attaching(id, studio.bo.id))
+      picture_id = cleo.page(id).wall[0].picture_id else panic("it was just attached")
+      reply = cleo.client.get("/pictures/{id}/{picture_id}")
+      (etag, sent_at) = (reply.header("etag"), reply.header("date"))
+      other_headers.add(
+        reply.header_text.replace("etag: {etag}", "").replace("date: {sent_at}", "")
+      )
+      etags.push(etag)
+      picture_ids.push(picture_id)
+      scenarios.wait(1h)
+    }
+
+    expect not is_in_order(picture_ids) and not is_in_order(etags)
+    expect other_headers.size == 1
+  })
+}
+
+fn is_in_order(texts: [Text]) -> Bool {
+  texts == texts.sorted() or texts == texts.sorted().reversed()
+}
