@@ -181,8 +181,13 @@ pub fn State.vote_count(self, round_id: Str) -> Int { @votes.count_under(round_i
 
 // A round's coordinators are told who has voted, so that they can remind the rest.
 pub fn State.voter_ids(self, user: User, round_id: Str) -> List<Text> {
+  claim succeeds == (@rounds.row(round_id) is not none)
+  claim if succeeds {
+    result == if @is_run_by(round_id, user) { @saved_voter_ids(round_id) } else { [] }
+  }
+
   if not runs(user, @round(round_id)) { return [] }
-  @votes.keys_in(:under(round_id)).map(((_, voter_id)) => copy voter_id)
+  @picks_in(round_id).map((((_, voter_id), _)) => copy voter_id)
 }
 
 // Returns none until the round has been revealed. It's the only way to anyone else's pick.

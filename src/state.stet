@@ -90,6 +90,8 @@ fn State.number_of(self, round_id: Str, artist_id: Str) -> Int? {
 
 // Whether they have a sketch or a vote in it now. One that was unpinned or discarded doesn't count.
 fn State.has_played(self, round_id: Str, user_id: Str) -> Bool {
+  claim result == (@saved_pick(round_id, user_id) is not none or @has_drawn(round_id, user_id))
+
   @votes.has((round_id, user_id)) or @number_of(round_id, user_id) is not none
 }
 

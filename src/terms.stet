@@ -14,6 +14,16 @@ pub spec fn State.saved_pick(self, round_id: Str, voter_id: Str) -> Int? {
   @votes.row((round_id, voter_id))
 }
 
+pub spec fn State.saved_vote_count(self, round_id: Str) -> Int { @votes.count_in(:under(round_id)) }
+
+pub spec fn State.saved_voter_ids(self, round_id: Str) -> [Text] {
+  @votes.entries().filter(((key, _)) => key.0 == round_id).map(((key, _)) => key.1)
+}
+
+pub spec fn State.has_same_sketches(self, other: State) -> Bool {
+  identical(@sketches, other.sketches)
+}
+
 pub spec fn State.is_run_by(self, round_id: Str, user: User) -> Bool {
   user.role == Role.coordinator.rank()
     and @rounds.row(round_id) is some(round)

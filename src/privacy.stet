@@ -1,0 +1,78 @@
+// Proves that a round's page is the same whoever drew the other sketches, and whatever anyone else
+// picked. Nothing calls this code. secrets.tests tries the same on every route.
+import server/backend { User }
+import ./round_page
+import ./state { State }
+
+// Two versions of the data that agree on all that this viewer may know of a round before its
+// reveal. Anyone may know which numbers and pictures are up, which is theirs, how many have voted
+// and their own pick. Its coordinators may also know who drew which, and who has voted.
+spec fn look_alike(a: State, b: State, user: User, id: Str) -> Bool {
+  identical(a.rounds, b.rounds)
+    and identical(a.names, b.names)
+    and a.rounds.row(id)?.stage is some(:drawing | :voting)
+    and a.saved_vote_count(id) == b.saved_vote_count(id)
+    and a.saved_pick(id, user.id) == b.saved_pick(id, user.id)
+    and (if a.is_run_by(id, user) {
+      a.has_same_sketches(b) and a.saved_voter_ids(id) == b.saved_voter_ids(id)
+    })
+    and every number: Int {
+      (a.saved_sketch(id, number) is none) == (b.saved_sketch(id, number) is none)
+        and a.saved_sketch(id, number)?.picture?.id == b.saved_sketch(id, number)?.picture?.id
+        and (a.saved_sketch(id, number)?.artist_id == user.id)
+          == (b.saved_sketch(id, number)?.artist_id == user.id)
+    }
+}
+
+// The query's own claims say that it isn't refused, since the round exists.
+pub proof fn secrets_change_no_page(a: State, b: State, user: User, id: Text) {
+  require look_alike(a, b, user, id)
+  claim if round_page.get(user, a, id) returns one and round_page.get(user, b, id) returns other {
+    one == other
+  }
+
+  same_wall(a, b, user, id)
+  prove a.has_drawn(id, user.id) == b.has_drawn(id, user.id)
+  prove if round_page.get(user, a, id) returns one and round_page.get(user, b, id) returns other {
+    one.heading == other.heading
+  }
+
+  prove if round_page.get(user, a, id) returns one and round_page.get(user, b, id) returns other {
+    one.may_help == other.may_help
+  }
+
+  prove if round_page.get(user, a, id) returns one and round_page.get(user, b, id) returns other {
+    one.coordinators == other.coordinators
+  }
+
+  prove if round_page.get(user, a, id) returns one and round_page.get(user, b, id) returns other {
+    one.wall == other.wall
+  }
+
+  prove if round_page.get(user, a, id) returns one and round_page.get(user, b, id) returns other {
+    one.voter_ids == other.voter_ids
+  }
+
+  prove if round_page.get(user, a, id) returns one and round_page.get(user, b, id) returns other {
+    one.why_not_open == other.why_not_open
+  }
+}
+
+proof fn same_wall(a: State, b: State, user: User, id: Text) {
+  require look_alike(a, b, user, id)
+  claim identical(a.wall(user, id), b.wall(user, id))
+
+  spec one = a.wall(user, id)
+  spec other = b.wall(user, id)
+  prove every shown in one {
+    any it in other { it.number == shown.number }
+  }
+
+  prove every shown in other {
+    any it in one { it.number == shown.number }
+  }
+
+  prove every shown in one { other.has(shown) }
+  prove every shown in other { one.has(shown) }
+  same_members_sorted(one, other, (x, y) => x.number < y.number)
+}
