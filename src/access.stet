@@ -92,7 +92,6 @@ pub fn State.wall(self, user: User, round_id: Str) -> List<ShownSketch> {
   sees_all = round.stage is :revealed or runs(user, round)
   if round.stage is :drawing and not sees_all { return [] }
   pinned = @sketches.all().under(round_id).to_list()
-  prove sees_all == @may_know_artists(user, round_id)
   prove every (spot, sketch) in pinned { identical(@saved_sketch(round_id, spot.1), some(sketch)) }
   prove every i in 1..pinned.size { pinned[i - 1].0.1 < pinned[i].0.1 }
   pinned.map(((spot, sketch)) => ShownSketch {
@@ -241,7 +240,6 @@ fn State.picks_in(self, round_id: Str) -> List<((Text, Text), SketchNumber)> {
   picks = @votes.all().under(round_id).to_list()
   spec saved = @votes.entries().filter(((key, _)) => key.0 == round_id)
   prove every pick in picks { @votes.row(pick.0) == pick.1 and pick.0.0 == round_id }
-  prove every pick in picks { @votes.entries().has(pick) }
   prove every pick in picks { saved.has(pick) }
   prove every pick in saved { @votes.row(pick.0) == pick.1 and pick.0.0 == round_id }
   prove every pick in saved { picks.has(pick) }

@@ -31,8 +31,8 @@ pub proof fn secrets_change_no_page(a: State, b: State, user: User, id: Text) {
     one == other
   }
 
+  // These are the fields that take more than a glance.
   same_wall(a, b, user, id)
-  prove a.has_drawn(id, user.id) == b.has_drawn(id, user.id)
   prove if round_page.get(user, a, id) returns one and round_page.get(user, b, id) returns other {
     one.heading == other.heading
   }
@@ -50,10 +50,6 @@ pub proof fn secrets_change_no_page(a: State, b: State, user: User, id: Text) {
   }
 
   prove if round_page.get(user, a, id) returns one and round_page.get(user, b, id) returns other {
-    one.voter_ids == other.voter_ids
-  }
-
-  prove if round_page.get(user, a, id) returns one and round_page.get(user, b, id) returns other {
     one.why_not_open == other.why_not_open
   }
 }
@@ -62,17 +58,5 @@ proof fn same_wall(a: State, b: State, user: User, id: Text) {
   require look_alike(a, b, user, id)
   claim identical(a.wall(user, id), b.wall(user, id))
 
-  spec one = a.wall(user, id)
-  spec other = b.wall(user, id)
-  prove every shown in one {
-    any it in other { it.number == shown.number }
-  }
-
-  prove every shown in other {
-    any it in one { it.number == shown.number }
-  }
-
-  prove every shown in one { other.has(shown) }
-  prove every shown in other { one.has(shown) }
-  same_members_sorted(one, other, (x, y) => x.number < y.number)
+  same_members_sorted(a.wall(user, id), b.wall(user, id), (x, y) => x.number < y.number)
 }

@@ -113,9 +113,7 @@ pub fn State.clear_wall(edit self, round_id: Str) {
     )
   }
 
-  spots = @sketches.keys_in(:under(round_id))
-  for done, gone in spots {
-    invariant every i in 0..done { @sketches.row(spots[i]) is none }
+  for gone in @sketches.keys_in(:under(round_id)) {
     invariant every spot: Spot {
       identical(@sketches.row(spot), (old @sketches).row(spot))
         or (spot.0 == round_id and @sketches.row(spot) is none)
