@@ -34,6 +34,7 @@ Someone who isn't signed in sees nothing.
 8. Only a coordinator who runs a round can pin its sketches, and not while people are voting on them.
 9. Voting opens only with the lead's sketch and at least two others, so that everyone has a real choice.
 10. A reveal is final. The round's sketches, votes and points never change, and it can't be deleted.
+11. A round's coordinators never have a sketch in it. Neither they nor its lead get a point from it.
 
 ## Other rules
 - People join by invitation only, since the artwork is unreleased and a spare account is a spare vote.

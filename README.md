@@ -22,37 +22,66 @@ Coordinators are trusted. They see the answers to the rounds that they run, can 
 can demote or disable each other.
 
 ## What's proved
-For every mutation, including any that's added later (src/rules.stet):
+The numbers are those of the rules in NOTES.md. Every proof takes Stet's store and sign-in on trust.
+Those about replies stop at what a query returns, and the page that draws it is only tested.
+
+For every mutation, including any that's added later (src/rules.stet and src/invariants.stet):
 - Only an artist casts or changes a vote, only their own, and only while voting is open. A round's
-  lead and its coordinators never vote in it, even if their role changes.
-- A vote is for a sketch on the wall that isn't the voter's. Taking the wall down discards the votes.
+  lead and its coordinators never vote in it, even if their role changes (3, 4).
+- A vote is for a sketch on the wall that isn't the voter's. Taking the wall down discards the votes (2).
+- A round's coordinators never have a sketch in it. Neither they nor its lead get a point from it (11).
 - A round's lead can't join its coordinators, and nor can anyone who has a sketch or a vote in it at
   the time. A sketch that was unpinned, or a vote that was discarded, doesn't count.
-- Only a round's coordinators change its wall, and not during the vote. Voting opens only with the
-  lead's sketch and two others.
-- Once a round is revealed, its sketches, its votes, its lead and its season never change.
+- No artist has two sketches in a round. No two can have one number, since that's a sketch's key (7).
+- Only a round's coordinators change its wall, and not during the vote. Only they open it, take it
+  down, reveal it or delete it. Voting opens only with the lead's sketch and two others (8, 9).
+- Once a round is revealed, it can't be deleted, and its sketches, its votes, its lead and its season
+  never change (10).
 
-For the functions that decide:
-- Each vote awards exactly one point, to the voter if it's right and otherwise to the picked sketch's
-  artist (`tally`). Gathering a season's votes for it, and ranking people, are only tested.
-- An artist is allowed any vote that those rules allow (`check_vote`). That it's then saved is only tested.
-- Before the reveal, the wall that someone is given has no name on it but their own, unless they run
-  the round (`wall`), and the round has no results (`outcome`).
-- An artist's best characters are just those with the highest share of colleagues fooled, if that's
-  above zero (`best`). Counting those shares is only tested.
+For what people are shown (src/access.stet, src/round_page.stet and src/privacy.stet):
+- Until voting opens, the wall is empty and its pictures are refused, except to the round's
+  coordinators. After that, everyone gets every sketch once, under its true number.
+- Before the reveal, the wall tells someone who doesn't run the round which sketch is theirs, if they
+  have one, and names no other. Its coordinators get all the true names, as everyone does afterward (1).
+- Before the reveal, a round's page is the same whatever anyone else has picked, and unless the viewer
+  runs the round, whoever drew the other sketches. It has no results (1, 6).
+
+For the points (src/scoring.stet, src/results.stet and src/standings.stet):
+- A week's results and a season's standings count each saved vote once, and only from revealed
+  rounds. It gives one point to the voter if it's right, and otherwise to the artist of the sketch
+  with that number. Each person is listed once, and nobody with a point is left out (5, 6).
+- So do the week-by-week points, and any that the first screen or an artist's page shows.
+- The standings are in order of points, and equal points share a place.
+- An artist is allowed any vote that the rules allow (`check_vote`), and one that's accepted is saved
+  as it was given. That a vote from an up-to-date screen is then accepted is only tested.
+- `best` gives just the characters with the highest share of colleagues fooled, if that's above zero.
+  Counting those shares is only tested.
+
+## What's checked at run time
+- The store tests the rules for mutations again at each change, and saves nothing if one fails. For
+  rule 7, that's the unique index on each round's artists, in src/state.stet.
+- The proofs about all the rows start from an empty server. Rows that an earlier release saved are
+  tested when this one first starts on them, by `State.invariants` and that index, and it doesn't
+  start if they fail.
 
 ## What's only tested
-- That no reply gives away the lead's sketch or anyone's pick in some other way. Those two tables are
-  private to src/state.stet and its parts, and src/access.tests plays a scene twice with only the
-  secret changed, and compares what outsiders are sent. Timing isn't compared.
-- Everything on the page, the accounts, the pictures and the seasons. The scenes include old screens,
-  lost replies, races and restarts.
+- That no other route or refusal gives away who drew which, or anyone's pick. Those two tables are
+  private to src/state.stet and its parts, and src/secrets.tests plays each scene twice with only the
+  secret changed, and compares what outsiders are sent. It covers scans, drawn and shuffled numbers,
+  and a wall that's being pinned, voted on or taken down, with the lead and another coordinator among
+  the outsiders. Timing isn't compared, and how many times a wall has been changed isn't hidden.
+- That drawn numbers and shuffles are random, and that a picture doesn't say when it was uploaded.
+- That a fair pin is accepted and saved with the artist and number that were given, who is listed with
+  no points, and a season's totals. src/season_model.tests compares generated seasons with a plain count.
+- Everything on the page, the accounts, the pictures and the seasons, and that a visitor sees nothing.
+  The scenes include old screens, lost replies, races and restarts.
 - The page redraws each picture before sending it, which drops its metadata. The server only replaces
   the file's name, so a coordinator who uploads by script has to strip the rest.
 
 ## The code
-src/ is the server: start at contest.stet, state.stet, rules.stet and access.stet. site/ is the page,
-with a file for each screen. The .tests files are the tests, and src/studio.tests has their cast.
+src/ is the server: start at contest.stet, state.stet, rules.stet and access.stet. terms.stet has the
+words that the claims use. site/ is the page, with a file for each screen. The .tests files are the
+tests, and src/studio.tests has their cast.
 
 The page uses Stet's look, data_table, zoomable, uploads, combobox, dialog, menus, toasts and tooltips.
 It leaves extra/sortable, since a sketch's number has to match the paper or be random, and not follow
