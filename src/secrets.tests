@@ -228,6 +228,27 @@ test "the first sketch up may be given any number, whether it's on paper or a sc
   })
 }
 
+test "the lead's sketch may be anywhere, even if it was pinned before the artists were invited" {
+  play(() => {
+    (cleo, lea) = (hired("cleo", :coordinator), hired("lea", :designer))
+    ids = List.filled_by(30, _ => cleo.client.send(Server.rounds.start(waving, lea.id)))
+    pin_in_each(cleo, ids, lea)
+    for name in ["ann", "bo"] { pin_in_each(cleo, ids, hired(name)) }
+    expect places_of(lea, ids.map(id => cleo.page(id))).size == 3
+  })
+}
+
+fn pin_in_each(coordinator: Colleague, round_ids: [Text], artist: Colleague) {
+  for id in round_ids {
+    coordinator.client.send(Server.pinning.pin(id, artist.id, none))
+  }
+}
+
+// The positions that their sketches have on these walls.
+fn places_of(artist: Colleague, pages: [RoundPage]) -> Set<Int> {
+  Set.of(pages.filter_map(page => page.wall.find_where(it => it.artist?.id == artist.id)))
+}
+
 test "shuffles of the same wall may put the lead's sketch anywhere" {
   play(() => {
     studio = Studio()
