@@ -238,6 +238,35 @@ test "the lead's sketch may be anywhere, even if it was pinned before the artist
   })
 }
 
+// Whether Cy and Di, who hand nothing in, are at the studio when a sketch is pinned.
+data Turn { has_cy: Bool, has_di: Bool }
+
+test "whoever comes and goes meanwhile, each sketch may be anywhere on the wall" (
+  turns: [Turn; 3],
+) {
+  set_time_limit(5m)
+  play(() => {
+    studio = Studio()
+    Studio { cleo, lea, ann, bo, cy, di } = copy studio
+    ids = List.filled_by(40, _ => studio.start_round())
+    for artist in [copy ann, copy bo] { set_present(cleo, artist, false) }
+    artists = [lea, ann, bo]
+    for i, turn in turns {
+      set_present(cleo, artists[i], true)
+      set_present(cleo, cy, turn.has_cy)
+      set_present(cleo, di, turn.has_di)
+      pin_in_each(cleo, ids, artists[i])
+    }
+
+    pages = ids.map(id => cleo.page(id))
+    for artist in artists { expect places_of(artist, pages).size == 3 }
+  })
+}
+
+fn set_present(coordinator: Colleague, artist: Colleague, is_present: Bool) {
+  coordinator.client.send(Server.people.set_disabled(artist.id, not is_present))
+}
+
 fn pin_in_each(coordinator: Colleague, round_ids: [Text], artist: Colleague) {
   for id in round_ids {
     coordinator.client.send(Server.pinning.pin(id, artist.id, none))
