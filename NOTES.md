@@ -43,7 +43,8 @@ Someone who isn't signed in sees nothing.
 - A round's lead is chosen when it's started, and doesn't change.
 - Another coordinator can join in running a round, unless they're its lead, or have a sketch or a vote
   in it now. They can once that sketch is unpinned, or that vote is discarded with the wall.
-- Sketches are numbered from 1 to 99. If the coordinator gives no number, a free one is drawn at random.
+- Sketches are numbered from 1 to 99. If the coordinator gives no number, it's drawn from all that are
+  free, so that it can't show who was first. A shuffle numbers the wall afresh from 1.
 - A picture is optional, for studios that pin paper to a real wall.
 - To mend a mistake during the vote, the coordinator takes the wall down. That discards every vote.
 - A round can be deleted only while it's being drawn. Its character and pose can be reworded at any time.

@@ -46,11 +46,6 @@ pub fn active_role(tx: Tx, id: Str) -> Role? {
   if member.disabled { none } else { roles.with_rank(member.role) }
 }
 
-// How many people may hand in a sketch, which is the artists and one lead.
-pub fn count_drawing(tx: Tx) -> Int {
-  1 + tx.members.list().items.count(it => it.role == Role.artist.rank() and not it.disabled)
-}
-
 pub data Person {
   key id: Text,
   name: Text,

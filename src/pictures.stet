@@ -5,7 +5,6 @@ import server/backend { After, Request, Tx, User }
 import server/backend_uploads { SavedFile }
 import server/http
 import ./contest { Picture, Sketch }
-import ./people
 import ./pinning
 import ./state { database, State }
 
@@ -39,7 +38,7 @@ NewPicture is backend_uploads.Change {
     if not file.is_picture() { fail calls.invalid("That file isn't a picture.") }
     number = pinning.number_of(wall, @artist_id) else {
       pinning.check_may_draw(tx, db.round(@round_id), @artist_id)
-      pinning.free_number(wall, people.count_drawing(tx), @seed)
+      pinning.free_number(wall, @seed)
     }
 
     wall[number] = Sketch { artist_id: @artist_id, picture: Picture { id: @id, file } }

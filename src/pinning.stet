@@ -27,7 +27,7 @@ Pin is backend.Change {
       fail calls.invalid("{db.name_of(@artist_id)}'s sketch is already up, as number {number}.")
     }
 
-    number = @number else free_number(wall, people.count_drawing(tx), @seed)
+    number = @number else free_number(wall, @seed)
     if wall.get(number) is some(other) {
       fail calls.invalid("Number {number} is {db.name_of(other.artist_id)}'s.", field: "number")
     }
@@ -80,11 +80,10 @@ pub fn number_of(wall: Wall, artist_id: Str) -> Int? {
   wall.keys().first_where(number => wall.get(number)?.artist_id == artist_id)
 }
 
-// Draws from as many numbers as there are people who may hand in a sketch. Giving out the next
-// number instead would tell everyone who was first.
-pub fn free_number(wall: Wall, people_count: Int, seed: Int) -> Int {
-  last = max(people_count, wall.size + 1).clamp(1, highest_number)
-  free = List.filled_by(last, i => i + 1).filter(number => not wall.has(number))
+// Draws from every number that's free. A range that grew with the wall, or with the studio, would
+// give the low numbers to those who were first.
+pub fn free_number(wall: Wall, seed: Int) -> Int {
+  free = List.filled_by(highest_number, i => i + 1).filter(number => not wall.has(number))
   var rng = random.new(seed)
   rng.choice(free) else fail calls.invalid("The wall is full.")
 }

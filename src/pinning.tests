@@ -87,12 +87,12 @@ test "of several sketches that race for one number, one gets it" {
   })
 }
 
-test "blank numbers fill the wall from 1, and a shuffle closes its gaps" with test_tabs {
+test "blank numbers are drawn, and a shuffle closes the gaps between them" with test_tabs {
   play(() => {
     studio = Studio()
     office = studio.cleo.open_round(studio.start_round())
     for name in ["lea", "ann", "bo", "cy", "di"] { office.click("Pin {name}'s sketch") }
-    expect office.texts(css(".sketch-number")) == ["1", "2", "3", "4", "5"]
+    expect Set.of(office.texts(css(".sketch-number"))).size == 5
     office.click("Unpin {office.texts(css(".caption strong"))[1]}'s sketch")
     office.click("Shuffle numbers")
     office.click("Shuffle")
@@ -105,11 +105,11 @@ fn wall_of(numbers: [Int]) -> Wall {
 }
 
 test "a drawn number may be any that's free" {
-  drawn = Set.of(List.filled_by(200, seed => free_number(wall_of([2, 40]), 5, seed)))
-  expect drawn == Set.of([1, 3, 4, 5])
-  expect free_number(wall_of([1, 2]), 2, 0) == 3
-  expect free_number(wall_of(List.filled_by(99, i => i + 1)), 120, 0) fails e
-    and e.message == "The wall is full."
+  numbers = List.filled_by(99, i => i + 1)
+  drawn = Set.of(List.filled_by(2000, seed => free_number(wall_of([2, 40]), seed)))
+  expect drawn == Set.of(numbers.filter(it => it != 2 and it != 40))
+  expect free_number(wall_of(numbers.filter(it => it != 3)), 0) == 3
+  expect free_number(wall_of(numbers), 0) fails e and e.message == "The wall is full."
 }
 
 test "a shuffle keeps every sketch, and may put them in any order" {

@@ -151,7 +151,7 @@ test "while the wall is being pinned, nobody else can tell what's on it, even of
       for outsider in outsiders {
         fetch_pictures(outsider, id, cleo.page(id))
         try_the_rest(outsider, id, lea.id)
-        for number in 1..=5 {
+        for number in cleo.page(id).wall.map(it => it.number) + [1, 2, 3, 4, 5] {
           _ = outsider.client.post_call(Server.voting.pick(outsider.seen(id), number))
         }
       }
@@ -210,21 +210,21 @@ test "only a coordinator can tell what someone's email address is" {
 // Both worlds draw the same numbers and pin in the same order, so they wouldn't notice if either
 // gave the lead away. She's at the top of the list to pin, and so is often the first up.
 
-test "the first sketch up may be given any number, whether it's on paper or a scan" {
+test "the first sketch up may get a low, middle or high number, whether it's on paper or a scan" {
   is_scan = each(false, true)
   play(() => {
     studio = Studio()
     (id, cleo, lea_id) = (studio.start_round(), copy studio.cleo, copy studio.lea.id)
-    var numbers = Set<Int>()
+    var thirds = Set<Int>()
     for _ in 0..50 {
       cleo.client.send(
         if is_scan { attaching(id, lea_id) } else { Server.pinning.pin(id, lea_id, none) }
       )
-      numbers.add(cleo.page(id).wall[0].number)
+      thirds.add((cleo.page(id).wall[0].number - 1) / 33)
       cleo.client.send(Server.pinning.unpin(id, lea_id))
     }
 
-    expect numbers == Set.of([1, 2, 3, 4, 5])
+    expect thirds == Set.of([0, 1, 2])
   })
 }
 
