@@ -32,6 +32,17 @@ test "a scan that's dropped on an artist is pinned, without its metadata" with t
   })
 }
 
+test "a scan that's sent by a script doesn't tell the voters its author either" {
+  play(() => {
+    studio = Studio()
+    id = studio.pinned_round()
+    studio.cleo.client.send(attaching(id, studio.lea.id))
+    studio.cleo.client.send(Server.voting.open(studio.cleo.seen(id)))
+    reply = studio.ann.client.get(address_of(studio, id, 2))
+    expect reply.status() == 200 and not reply.bytes().contains("Lea Designer")
+  })
+}
+
 test "a picture is shown to the studio only once voting opens, and under no name" {
   play(() => {
     studio = Studio()
