@@ -2,7 +2,7 @@ import test_tabs { css }
 import server/scenarios
 import server/scenarios { anonymous, becomes_true, kill, start }
 import ./main { play }
-import ./studio { attaching, signed_png, Studio }
+import ./studio { attaching, plain_png, png_chunk, signed_png, Studio }
 import ./voting
 
 with scenarios
@@ -42,6 +42,75 @@ test "a scan that's sent by a script doesn't tell the voters its author either" 
     expect reply.status() == 200 and not reply.bytes().contains("Lea Designer")
   })
 }
+
+// ## Notes in a file
+// A format has several places where a scanner or a drawing program can write whose picture it is.
+
+const plain_jpeg: [u8] = embed "../test/plain_sketch.jpg"
+
+type Note = List<u8> where it.size <= 200
+
+type Hiding =
+  | png_chunk(name: PngChunk, is_after_pixels: Bool)
+  | jpeg_segment(kind: Application, is_after_pixels: Bool)
+  | jpeg_comment(is_after_pixels: Bool)
+  | after_png
+  | after_jpeg
+
+type Application = u8 where it <= 15
+
+table PngChunk | code: Str {
+  text         | "tEXt"
+  packed_text  | "zTXt"
+  unicode_text | "iTXt"
+  exif         | "eXIf"
+  time         | "tIME"
+  profile      | "iCCP"
+  resolution   | "pHYs"
+  private      | "mkTS"
+}
+
+// Gives a picture, and the same picture with the note in it.
+fn with_note(hiding: Hiding, note: [u8]) -> (List<u8>, List<u8>) {
+  match hiding {
+    :png_chunk(name, is_after_pixels) =>
+      inserted(plain_png(), png_chunk(name.code, note), if is_after_pixels { -12 } else { 33 })
+    :jpeg_segment(kind, is_after_pixels) =>
+      inserted(plain_jpeg, jpeg_segment(0xe0 + kind, note), if is_after_pixels { -2 } else { 2 })
+    :jpeg_comment(is_after_pixels) =>
+      inserted(plain_jpeg, jpeg_segment(0xfe, note), if is_after_pixels { -2 } else { 2 })
+    :after_png => (plain_png(), concat([plain_png(), note]))
+    :after_jpeg => (copy plain_jpeg, concat([plain_jpeg, note]))
+  }
+}
+
+// A negative `offset` counts from the end.
+fn inserted(file: [u8], part: [u8], offset: Int) -> (List<u8>, List<u8>) {
+  at = offset.floor_mod(file.size)
+  (copy file, concat([file[..at], part, file[at..]]))
+}
+
+fn jpeg_segment(marker: u8, body: [u8]) -> List<u8> {
+  var segment: List<u8> = [0xff, marker]
+  segment.put_be16(u16(body.size + 2))
+  segment.extend(body)
+  segment
+}
+
+test "a picture is sent with all its pixels and nothing else, whatever was written in its file" (
+  hiding: Hiding,
+  note: Note,
+) {
+  (plain, signed) = with_note(hiding, note)
+  play(() => {
+    studio = Studio()
+    id = studio.start_round()
+    studio.cleo.client.send(attaching(id, studio.lea.id, signed))
+    expect studio.cleo.client.get(address_of(studio, id, 0)).bytes() == plain
+  })
+}
+
+// ## Showing them
 
 test "a picture is shown to the studio only once voting opens, and under no name" {
   play(() => {

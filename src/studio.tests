@@ -1,5 +1,6 @@
 // The cast of the scenes, and the steps that bring a round to each stage.
 import calls { ExportCall, Seen }
+import crc
 import test_tabs { BrowserTab }
 import server/scenarios { TestClient }
 import ./contest { Brief }
@@ -104,6 +105,17 @@ pub fn Studio.played_round(self, character: Str, picks: [Int]) -> Text {
 
 // A tiny picture, whose metadata says that its author is "Lea Designer".
 pub const signed_png: [u8] = embed "../test/signed_sketch.png"
+
+// That picture, without the chunk that has its author.
+pub fn plain_png() -> List<u8> { concat([signed_png[..33], signed_png[64..]]) }
+
+pub fn png_chunk(name: Str, body: [u8]) -> List<u8> {
+  var chunk = List<u8>()
+  chunk.put_be32(u32(body.size))
+  chunk.extend(concat([name, body]))
+  chunk.put_be32(crc.crc32(0, chunk[4..]))
+  chunk
+}
 
 pub fn attaching(round_id: Str, artist_id: Str, bytes: [u8] = signed_png) -> ExportCall<()> {
   upload: calls.Upload<5_000_000> = calls.Upload {
