@@ -45,7 +45,8 @@ Someone who isn't signed in sees nothing.
   in it now. They can once that sketch is unpinned, or that vote is discarded with the wall.
 - Sketches are numbered from 1 to 99. If the coordinator gives no number, it's drawn from all that are
   free, so that it can't show who was first. A shuffle numbers the wall afresh from 1.
-- A picture is optional, for studios that pin paper to a real wall.
+- A picture is optional, for studios that pin paper to a real wall. The page takes any that the browser
+  can read. A script has to send a PNG or a JPEG, the right way up, since its metadata is dropped.
 - To mend a mistake during the vote, the coordinator takes the wall down. That discards every vote.
 - A round can be deleted only while it's being drawn. Its character and pose can be reworded at any time.
 - Names that differ only in case, or in the spaces around them, count as the same. That makes two

@@ -75,8 +75,9 @@ For the points (src/scoring.stet, src/results.stet and src/standings.stet):
   no points, and a season's totals. src/season_model.tests compares generated seasons with a plain count.
 - Everything on the page, the accounts, the pictures and the seasons, and that a visitor sees nothing.
   The scenes include old screens, lost replies, races and restarts.
-- The page redraws each picture before sending it, which drops its metadata. The server only replaces
-  the file's name, so a coordinator who uploads by script has to strip the rest.
+- That a picture's file doesn't name its artist. The page redraws each as a JPEG of one size, and the
+  server keeps only a file's pixels, however it's sent. A script's files keep their format and their
+  size, so it should send them all alike.
 
 ## The code
 src/ is the server: start at contest.stet, state.stet, rules.stet and access.stet. terms.stet has the

@@ -5,21 +5,26 @@ import server/backend { After, Request, Tx, User }
 import server/backend_uploads { SavedFile }
 import server/http
 import ./contest { Picture, Sketch }
+import ./metadata
 import ./pinning
 import ./state { database, State }
 
 // Gives an artist's sketch a picture, in place of any that it had. If the sketch isn't up yet, it's
 // pinned with a random number.
 export mutation attach(
-  _: User,
+  user: User,
   round_id: Text,
   artist_id: Text,
   upload: calls.Upload<5_000_000>,
 ) -> After<NewPicture, ()> {
   run in background
 
-  // Voters are sent the file's name and its id, so neither may say whose it is or when it came.
-  unsigned = calls.Upload { ..upload, client_file_name: "sketch" }
+  state.check_is_coordinator(user)
+
+  // Voters are sent the file, its name and its id, so none may say whose it is or when it came.
+  bytes =
+    metadata.stripped(upload.bytes) else fail calls.invalid("That file isn't a PNG or a JPEG.")
+  unsigned = calls.Upload { ..upload, client_file_name: "sketch", bytes }
   id = codec.hex(Random.bytes(16))
   After(NewPicture { round_id, artist_id, id, upload: unsigned, seed: pinning.new_seed() })
 }
@@ -35,7 +40,6 @@ data NewPicture {
 NewPicture is backend_uploads.Change {
   fn save(self, user: User, edit db: State, edit tx: Tx, file: SavedFile) {
     var wall = pinning.wall_to_change(db, user, @round_id)
-    if not file.is_picture() { fail calls.invalid("That file isn't a picture.") }
     number = pinning.number_of(wall, @artist_id) else {
       pinning.check_may_draw(tx, db.round(@round_id), @artist_id)
       pinning.free_number(wall, @seed)

@@ -2,7 +2,7 @@ import test_tabs { css }
 import server/scenarios
 import server/scenarios { anonymous, becomes_true, kill, start }
 import ./main { play }
-import ./studio { attaching, plain_png, png_chunk, signed_png, Studio }
+import ./studio { attaching, plain_jpeg, plain_png, png_chunk, signed_png, Studio }
 import ./voting
 
 with scenarios
@@ -45,8 +45,6 @@ test "a scan that's sent by a script doesn't tell the voters its author either" 
 
 // ## Notes in a file
 // A format has several places where a scanner or a drawing program can write whose picture it is.
-
-const plain_jpeg: [u8] = embed "../test/plain_sketch.jpg"
 
 type Note = List<u8> where it.size <= 200
 
@@ -125,7 +123,7 @@ test "a picture is shown to the studio only once voting opens, and under no name
     kill()
     start([])
     reply = studio.ann.client.get(address)
-    expect reply.bytes() == signed_png
+    expect reply.bytes() == plain_png()
     expect reply.header("content-disposition")
       == `inline; filename="sketch.png"; filename*=UTF-8''sketch.png`
     expect anonymous().get(address).status() == 401
@@ -151,8 +149,11 @@ test "only a round's coordinator adds a picture, before the vote, and it has to 
     studio = Studio()
     (id, cleo) = (studio.pinned_round(), copy studio.cleo)
     expect studio.ann.client.send(attaching(id, studio.ann.id)) fails e and e.kind is :forbidden
-    expect cleo.client.send(attaching(id, studio.ann.id, "<svg/>")) fails e
-      and e.message == "That file isn't a picture."
+    for other_file in ["<svg/>", "GIF89a"] {
+      expect cleo.client.send(attaching(id, studio.ann.id, other_file)) fails e
+        and e.message == "That file isn't a PNG or a JPEG."
+    }
+
     expect cleo.client.send(attaching(id, cleo.id)) fails e
       and e.message.starts_with("Only the artists")
     expect cleo.client.send(attaching(studio.voting_round(), studio.ann.id)) fails e

@@ -11,7 +11,7 @@ import ./pinning
 import ./round_page { RoundPage }
 import ./rounds
 import ./seasons
-import ./studio { attaching, Colleague, hired, signed_png, Studio, waving }
+import ./studio { attaching, Colleague, hired, png_chunk, signed_png, Studio, waving }
 import ./voting
 
 with scenarios
@@ -102,7 +102,9 @@ fn swap_in_secret(swap: Swap, go_on: concurrent fn(Studio, Str, [Colleague])) {
 // The first three hand in scans, which differ, and the last is on paper. Each number is drawn.
 fn hand_in(coordinator: Colleague, id: Str, artists: [Colleague]) -> Reply {
   for i, artist in artists[..3] {
-    coordinator.client.send(attaching(id, artist.id, concat([signed_png, "scan {i}"])))
+    clear_shade = png_chunk("tRNS", [0, u8(i)])
+    scan = concat([signed_png[..33], clear_shade, signed_png[33..]])
+    coordinator.client.send(attaching(id, artist.id, scan))
   }
 
   coordinator.client.post_call(Server.pinning.pin(id, artists[3].id, none))

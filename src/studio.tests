@@ -109,6 +109,8 @@ pub const signed_png: [u8] = embed "../test/signed_sketch.png"
 // That picture, without the chunk that has its author.
 pub fn plain_png() -> List<u8> { concat([signed_png[..33], signed_png[64..]]) }
 
+pub const plain_jpeg: [u8] = embed "../test/plain_sketch.jpg"
+
 pub fn png_chunk(name: Str, body: [u8]) -> List<u8> {
   var chunk = List<u8>()
   chunk.put_be32(u32(body.size))
