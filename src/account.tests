@@ -64,3 +64,20 @@ test "someone changes their name, but not to a colleague's" with scenarios, test
       and e.message == "Someone here already has that name."
   })
 }
+
+test "nobody takes a colleague's name by adding what can't be seen" with scenarios {
+  play(() => {
+    (ann, admin) = (joined("ann"), signed_in("admin"))
+    admin.send(Server.people.invite("Ed Lee", "ed@example.com", :artist))
+    for name in ["Ed  Lee", "Ed\u{a0}Lee", "Ed Lee\u{200b}"] {
+      expect ann.send(Server.account.rename(Edit.of("ann", name))) fails e
+        and e.message == "Someone here already has that name."
+    }
+
+    // The first shows as nothing, and the second from right to left, as "Ed Lee".
+    for name in ["\u{200e}", "\u{202e}eeL dE"] {
+      expect ann.send(Server.account.rename(Edit.of("ann", name))) fails e
+        and e.message == "Enter a name that can be read."
+    }
+  })
+}

@@ -41,3 +41,12 @@ test "a character's portrait is the lead's picture, from a round that has been r
     expect tab.is_visible("Nobody has passed for the lead yet.")
   })
 }
+
+test "a stray space doesn't split a character's results in two" {
+  play(() => {
+    studio = Studio()
+    for character in ["Old  Moss", "Old Moss"] { _ = studio.played_round(character, [3, 2, 0, 0]) }
+    cast = studio.ann.client.send(Server.characters.cast(none))
+    expect cast.characters.map(it => (copy it.name, it.round_count)) == [("Old Moss", 2)]
+  })
+}
