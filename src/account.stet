@@ -1,7 +1,7 @@
 // Signing in, and a user's own account.
 import calls { Edit }
-import unicode
 import server/backend { Password, Session, User }
+import ./names
 import ./roles
 import ./roles { Role }
 import ./state { database, State }
@@ -13,7 +13,7 @@ pub data Named { key id: Text, name: Text }
 
 pub fn named(db: State, id: Str) -> Named { Named { id, name: db.name_of(id) } }
 
-pub fn Named.sort_key(self) -> Text { unicode.name_key(@name) }
+pub fn Named.sort_key(self) -> Text { names.key(@name) }
 
 pub data Me { name: UserName, role: Role }
 
@@ -41,8 +41,8 @@ pub fn set_name(edit db: State, user_id: Str, name: UserName) {
 }
 
 fn holder_of(db: State, name: Str) -> Text? {
-  key = unicode.name_key(name)
-  db.names.all().to_list().first_where(((_, other)) => unicode.name_key(other) == key)?.0
+  key = names.key(name)
+  db.names.all().to_list().first_where(((_, other)) => names.key(other) == key)?.0
 }
 
 export mutation sign_in(edit session: Session, email: Text, password: Password) by anyone {

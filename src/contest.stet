@@ -1,8 +1,8 @@
 // The things that the contest is made of, as they're saved. A form shows the message that follows
 // each `where`.
-import unicode
 import server/backend_uploads { SavedFile }
 import ../share/limits { highest_number }
+import ./names
 
 pub type Character = Text
   where not it.is_blank() and it.char_count() <= 40, "Name the character, in up to 40 letters."
@@ -14,7 +14,7 @@ pub type Pose = Text
 pub data Brief { character: Character, pose: Pose }
 
 // Two briefs are of the same character if this is equal.
-pub fn Brief.character_key(self) -> Text { unicode.name_key(@character) }
+pub fn Brief.character_key(self) -> Text { names.key(@character) }
 
 pub type Stage = drawing | voting | revealed
 

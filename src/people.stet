@@ -4,13 +4,13 @@
 // Nothing here sets a password or an address, since whoever can do that can sign in as anyone, and
 // vote for them. People choose their own passwords, by a link that's mailed to them.
 import calls
-import unicode
 import server/backend { After, Staff, Tx }
 import server/members
 import server/password_reset
 import ./account
 import ./account { UserName }
 import ./account_mail
+import ./names
 import ./roles
 import ./roles { Role }
 import ./state { database, State }
@@ -32,7 +32,7 @@ pub fn add_first_coordinator() {
 // They can change this on their account's screen.
 fn stand_in_name(taken: [UserName]) -> UserName {
   var name: Text = "Coordinator", number = 1
-  while taken.any(it => unicode.name_key(it) == unicode.name_key(name)) {
+  while taken.any(it => names.key(it) == names.key(name)) {
     number += 1
     name = "Coordinator {number}"
   }
