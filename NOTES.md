@@ -49,8 +49,9 @@ Someone who isn't signed in sees nothing.
   can read. A script has to send a PNG or a JPEG, the right way up, since its metadata is dropped.
 - To mend a mistake during the vote, the coordinator takes the wall down. That discards every vote.
 - A round can be deleted only while it's being drawn. Its character and pose can be reworded at any time.
-- Names that differ only in case, or in the spaces around them, count as the same. That makes two
-  rounds of one character, and no two people may have the same name. Everyone can change their own.
+- Names that differ only in case, in extra spaces or in invisible characters count as the same. That
+  makes two rounds of one character, and no two people may have the same name. Everyone can change
+  their own, but not to one that shows as nothing, or backward.
 - Someone can be pinned before they've accepted their invitation, which then can't be withdrawn.
 - The standings list everyone who drew or voted in a revealed round of the season, apart from its lead.
   People with equal points share a place. Someone who has left keeps their points.
