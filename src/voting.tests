@@ -151,6 +151,18 @@ test "taking the wall down discards its votes, and refuses those from an old scr
   })
 }
 
+test "a screen that's showing the vote doesn't show the names when the wall is taken down elsewhere"
+    with test_tabs {
+  play(() => {
+    studio = Studio()
+    id = studio.voting_round()
+    projector = studio.cleo.open_round(id)
+    studio.cleo.client.send(Server.voting.take_down(studio.cleo.seen(id)))
+    expect becomes_true(10s, () => projector.is_visible("Drawing"))
+    expect projector.count(css(".caption strong")) == 0
+  })
+}
+
 test "voting doesn't open on a wall that its coordinator hasn't seen" {
   play(() => {
     studio = Studio()
