@@ -48,6 +48,8 @@ Someone who isn't signed in sees nothing.
 - A picture is optional, for studios that pin paper to a real wall. The page takes any that the browser
   can read. A script has to send a PNG or a JPEG, the right way up, since its metadata is dropped.
 - To mend a mistake during the vote, the coordinator takes the wall down. That discards every vote.
+- A coordinator's screen may be in sight of the voters. So during the vote it hides the names until
+  it's asked, and if the wall is taken down or they join a round, it stays covered until it's asked.
 - A round can be deleted only while it's being drawn. Its character and pose can be reworded at any time.
 - Names that differ only in case, in extra spaces or in invisible characters count as the same. That
   makes two rounds of one character, and no two people may have the same name. Everyone can change

@@ -143,6 +143,7 @@ test "taking the wall down discards its votes, and refuses those from an old scr
     office = studio.cleo.open_round(id)
     office.click("Take the wall down")
     office.click("Take it down")
+    office.click("Pin the sketches")
     office.click("Open voting")
     expect office.is_visible("0 votes in")
     expect studio.bo.page(id).my_pick is none and studio.bo.page(other_id).my_pick == 4
@@ -160,6 +161,8 @@ test "a screen that's showing the vote doesn't show the names when the wall is t
     studio.cleo.client.send(Server.voting.take_down(studio.cleo.seen(id)))
     expect becomes_true(10s, () => projector.is_visible("Drawing"))
     expect projector.count(css(".caption strong")) == 0
+    projector.click("Pin the sketches")
+    expect projector.texts(css(".caption strong")) == ["bo", "ann", "lea", "cy"]
   })
 }
 

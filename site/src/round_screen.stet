@@ -14,6 +14,17 @@ import ../../src/rounds
 view RoundScreen(id: Text) at "/rounds/{id}" in Shell {
   live page = await Server.round_page.get(id)
   live heading = @page.heading
+  live is_pinning = @heading.stage is :drawing and @page.is_mine_to_run
+
+  // The pinning desk shows who drew which, and this screen may be in sight of the voters. So if the
+  // round comes to that while it's open, the desk waits to be asked for.
+  var shows_desk = @is_pinning
+
+  task cover_desk {
+    run while not @is_pinning
+
+    @shows_desk = false
+  }
 
   <title>"Week {@heading.week}: {@heading.brief.character}"</title>
   <header>
@@ -31,13 +42,23 @@ view RoundScreen(id: Text) at "/rounds/{id}" in Shell {
     }
   </header>
   match (@heading.stage, @page.is_mine_to_run) {
-    (:drawing, true) => <PinningDesk page={@page}/>
+    (:drawing, true) if @shows_desk => <PinningDesk page={@page}/>
+    (:drawing, true) => <CoveredDesk on.uncover={@shows_desk = true}/>
     (:drawing, false) => <StillDrawing/>
     (:voting, true) => <VotingDesk page={@page}/>
     (:voting, false) => <Ballot page={@page}/>
     (:revealed, _) => <RevealedWall page={@page}/>
   }
   <Credits page={@page}/>
+}
+
+view CoveredDesk(on.uncover) {
+  <div class="card empty">
+    <Icon name={icons.eye_off}/>
+    <h2>"The wall is covered"</h2>
+    <p>"Pinning shows who drew which, so make sure that no artist can see this screen."</p>
+    <button class="primary" on.click={on.uncover()}>"Pin the sketches"</button>
+  </div>
 }
 
 view StillDrawing() {

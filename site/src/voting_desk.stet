@@ -16,7 +16,7 @@ pub view VotingDesk(page: RoundPage) {
   action take_down() {
     skip if running
 
-    detail = "Every vote so far is discarded, and this screen will show who drew which. You can then mend the wall and open voting again."
+    detail = "Every vote so far is discarded. You can then mend the wall and open voting again."
     if await dialog.confirm(
       "Take the wall down?",
       detail: detail,
