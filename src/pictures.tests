@@ -32,6 +32,19 @@ test "a scan that's dropped on an artist is pinned, without its metadata" with t
   })
 }
 
+test "a photo of a paper sketch is pinned under the number that was typed for it" with test_tabs {
+  play(() => {
+    studio = Studio()
+    id = studio.start_round()
+    office = studio.cleo.open_round(id)
+    office.add_file("photo.png", "image/png", signed_png)
+    office.type("Number for lea", "17")
+    office.drop_files("Number for lea", ["photo.png"])
+    expect becomes_true(10s, () => office.count(css(".sketch img")) == 1)
+    expect studio.cleo.wall(id) == ["17 lea"]
+  })
+}
+
 test "a scan that's sent by a script doesn't tell the voters its author either" {
   play(() => {
     studio = Studio()
