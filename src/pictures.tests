@@ -45,6 +45,37 @@ test "a photo of a paper sketch is pinned under the number that was typed for it
   })
 }
 
+type Way = pin_button | drop | picture_button
+
+test "however a sketch is pinned, a typed number is used or else refused" with test_tabs {
+  way = each(Way.all)
+  (typed, refusal) = each(
+    ("99", none),
+    ("3", some("Number 3 is lea's.")),
+    ("100", some("Choose a number from 1 to 99.")),
+  )
+  play(() => {
+    studio = Studio()
+    id = studio.start_round()
+    studio.pin(id, studio.lea, 3)
+    office = studio.cleo.open_round(id)
+    office.add_file("photo.png", "image/png", signed_png)
+    office.type("Number for bo", typed)
+    match way {
+      :pin_button => office.click("Pin bo's sketch")
+      :drop => office.drop_files("Number for bo", ["photo.png"])
+      :picture_button => office.type("Choose a picture of bo's sketch", "photo.png")
+    }
+
+    if refusal is some(message) {
+      expect becomes_true(10s, () => office.has_text(css("body"), message))
+      expect studio.cleo.wall(id) == ["3 lea"] and office.value("Number for bo") == typed
+    } else {
+      expect becomes_true(10s, () => studio.cleo.wall(id) == ["3 lea", "99 bo"])
+    }
+  })
+}
+
 test "a scan that's sent by a script doesn't tell the voters its author either" {
   play(() => {
     studio = Studio()
