@@ -4,17 +4,18 @@ import codec
 import server/backend { After, Request, Tx, User }
 import server/backend_uploads { SavedFile }
 import server/http
-import ./contest { Picture, Sketch }
+import ./contest { Picture, Sketch, SketchNumber }
 import ./metadata
 import ./pinning
 import ./state { database, State }
 
 // Gives an artist's sketch a picture, in place of any that it had. If the sketch isn't up yet, it's
-// pinned with a random number.
+// pinned under `number`, or with none, under a random one.
 export mutation attach(
   user: User,
   round_id: Text,
   artist_id: Text,
+  number: SketchNumber?,
   upload: calls.Upload<5_000_000>,
 ) -> After<NewPicture, ()> {
   run in background
@@ -26,12 +27,13 @@ export mutation attach(
     metadata.stripped(upload.bytes) else fail calls.invalid("That file isn't a PNG or a JPEG.")
   unsigned = calls.Upload { ..upload, client_file_name: "sketch", bytes }
   id = codec.hex(Random.bytes(16))
-  After(NewPicture { round_id, artist_id, id, upload: unsigned, seed: pinning.new_seed() })
+  After(NewPicture { round_id, artist_id, number, id, upload: unsigned, seed: pinning.new_seed() })
 }
 
 data NewPicture {
   round_id: Text,
   artist_id: Text,
+  number: SketchNumber?,
   id: Text,
   upload: calls.Upload<5_000_000>,
   seed: Int,
@@ -40,9 +42,12 @@ data NewPicture {
 NewPicture is backend_uploads.Change {
   fn save(self, user: User, edit db: State, edit tx: Tx, file: SavedFile) {
     var wall = pinning.wall_to_change(db, user, @round_id)
-    number = pinning.number_of(wall, @artist_id) else {
-      pinning.check_may_draw(tx, db.round(@round_id), @artist_id)
-      pinning.free_number(wall, @seed)
+    number = match pinning.number_of(wall, @artist_id) {
+      some(pinned) if @number is none or @number == pinned => pinned
+      else => {
+        pinning.check_may_draw(tx, db.round(@round_id), @artist_id)
+        pinning.number_for_new(db, wall, @artist_id, @number, @seed)
+      }
     }
 
     wall[number] = Sketch { artist_id: @artist_id, picture: Picture { id: @id, file } }

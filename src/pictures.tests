@@ -76,6 +76,17 @@ test "however a sketch is pinned, a typed number is used or else refused" with t
   })
 }
 
+test "a picture that comes with a number doesn't move a sketch that has been pinned meanwhile" {
+  play(() => {
+    studio = Studio()
+    (id, cleo) = (studio.pinned_round(), copy studio.cleo)
+    expect cleo.client.send(attaching(id, studio.lea.id, number: 9)) fails e
+      and e.message == "lea's sketch is already up, as number 3."
+    cleo.client.send(attaching(id, studio.lea.id, number: 3))
+    expect cleo.page(id).wall.filter(it => it.picture_id is not none).map(it => it.number) == [3]
+  })
+}
+
 test "a scan that's sent by a script doesn't tell the voters its author either" {
   play(() => {
     studio = Studio()

@@ -23,15 +23,7 @@ Pin is backend.Change {
   fn save(self, user: User, edit db: State, edit tx: Tx) {
     var wall = wall_to_change(db, user, @round_id)
     check_may_draw(tx, db.round(@round_id), @artist_id)
-    if number_of(wall, @artist_id) is some(number) {
-      fail calls.invalid("{db.name_of(@artist_id)}'s sketch is already up, as number {number}.")
-    }
-
-    number = @number else free_number(wall, @seed)
-    if wall.get(number) is some(other) {
-      fail calls.invalid("Number {number} is {db.name_of(other.artist_id)}'s.", field: "number")
-    }
-
+    number = number_for_new(db, wall, @artist_id, @number, @seed)
     wall[number] = Sketch { artist_id: @artist_id }
     save_wall(edit db, @round_id, wall)
   }
@@ -80,9 +72,24 @@ pub fn number_of(wall: Wall, artist_id: Str) -> Int? {
   wall.keys().first_where(number => wall.get(number)?.artist_id == artist_id)
 }
 
+// Gives the number that an artist's sketch is to be pinned under, which is `wanted` if that's
+// given.
+pub fn number_for_new(db: State, wall: Wall, artist_id: Str, wanted: Int?, seed: Int) -> Int {
+  if number_of(wall, artist_id) is some(number) {
+    fail calls.invalid("{db.name_of(artist_id)}'s sketch is already up, as number {number}.")
+  }
+
+  number = wanted else free_number(wall, seed)
+  if wall.get(number) is some(other) {
+    fail calls.invalid("Number {number} is {db.name_of(other.artist_id)}'s.", field: "number")
+  }
+
+  number
+}
+
 // Draws from every number that's free. A range that grew with the wall, or with the studio, would
 // give the low numbers to those who were first.
-pub fn free_number(wall: Wall, seed: Int) -> Int {
+fn free_number(wall: Wall, seed: Int) -> Int {
   free = List.filled_by(highest_number, i => i + 1).filter(number => not wall.has(number))
   var rng = random.new(seed)
   rng.choice(free) else fail calls.invalid("The wall is full.")

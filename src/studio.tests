@@ -119,14 +119,19 @@ pub fn png_chunk(name: Str, body: [u8]) -> List<u8> {
   chunk
 }
 
-pub fn attaching(round_id: Str, artist_id: Str, bytes: [u8] = signed_png) -> ExportCall<()> {
+pub fn attaching(
+  round_id: Str,
+  artist_id: Str,
+  bytes: [u8] = signed_png,
+  number: Int? = none,
+) -> ExportCall<()> {
   upload: calls.Upload<5_000_000> = calls.Upload {
     client_file_name: "by-lea.png",
     client_content_type: "image/png",
     bytes,
   }
 
-  Server.pictures.attach(round_id, artist_id, upload)
+  Server.pictures.attach(round_id, artist_id, number, upload)
 }
 
 // Three revealed rounds, and a fourth that has votes but mustn't count yet. The points are:

@@ -4,39 +4,48 @@ import calls
 import icons { Icon }
 import uploads
 import ../../src/account { Named }
+import ../../src/contest { SketchNumber }
 import ../../src/pictures
 
 const longest_side = 1600.0
 
-pub view PictureButton(round_id: Text, artist: Named, ...button) {
+// `typed_number` is what's in the field for the sketch's number, if it has one.
+pub view PictureButton(round_id: Text, artist: Named, typed_number: Text = "", ...button) {
   <uploads.FileButton
     accept="image/*"
     multiple={false}
     aria-label="Choose a picture of {artist.name}'s sketch"
-    on.files={upload_picture(value, round_id, artist.id)}
+    on.files={upload_picture(value, round_id, artist.id, typed_number)}
     ...
   >
     <Icon name={icons.image_up}/>
   </uploads.FileButton>
 }
 
-pub view PictureDrop(round_id: Text, artist: Named, children: view()) {
-  <uploads.DropZone on.files={upload_picture(value, round_id, artist.id)}>
+pub view PictureDrop(round_id: Text, artist: Named, typed_number: Text, children: view()) {
+  <uploads.DropZone on.files={upload_picture(value, round_id, artist.id, typed_number)}>
     children()
   </uploads.DropZone>
 }
 
-action upload_picture(files: List<File>, round_id: Text, artist_id: Text) {
+action upload_picture(files: List<File>, round_id: Text, artist_id: Text, typed_number: Text) {
   overlap if running
 
   [file] = files else fail calls.invalid("Each artist has one sketch, so choose one picture.")
+  number = number_in(typed_number)
   _ = await uploads.send(file, () => {
     unsigned = await redrawn(file) catch _ {
       fail calls.invalid("That file can't be read as a picture. Try a PNG or a JPEG.")
     }
 
-    await Server.pictures.attach(round_id, artist_id, unsigned)
+    await Server.pictures.attach(round_id, artist_id, number, unsigned)
   })
+}
+
+fn number_in(typed: Str) -> SketchNumber? {
+  if typed.is_blank() { return none }
+  SketchNumber.of(typed.trim().to_int() else 0)
+    else fail calls.invalid("Choose a number from 1 to 99.")
 }
 
 // Copies just the pixels to a new JPEG, since a file's metadata and its format can give away who

@@ -99,8 +99,10 @@ view StillToPin(page: RoundPage) {
 }
 
 view PinRow(page: RoundPage, artist: Named) {
+  var typed_number = ""
+
   <li>
-    <PictureDrop round_id={page.heading.id} artist={artist}>
+    <PictureDrop round_id={page.heading.id} artist={artist} typed_number={@typed_number}>
       // allow(unchecked-edit): the number starts blank, and the server refuses a second pin.
       <form on.submit={await Server.pinning.pin(page.heading.id, artist.id, form)}>
         <Avatar name={artist.name}/>
@@ -110,12 +112,18 @@ view PinRow(page: RoundPage, artist: Named) {
         </span>
         <input
           name="number"
+          value={edit @typed_number}
           inputmode="numeric"
           placeholder="No."
           aria-label="Number for {artist.name}"
         />
         <button aria-label="Pin {artist.name}'s sketch">"Pin"</button>
-        <PictureButton class="icon" round_id={page.heading.id} artist={artist}/>
+        <PictureButton
+          class="icon"
+          round_id={page.heading.id}
+          artist={artist}
+          typed_number={@typed_number}
+        />
       </form>
     </PictureDrop>
   </li>
