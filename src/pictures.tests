@@ -87,6 +87,35 @@ test "a picture that comes with a number doesn't move a sketch that has been pin
   })
 }
 
+test "a slow upload doesn't undo what the coordinator did after it" with test_tabs {
+  is_unpinned = each(true, false)
+  play(() => {
+    studio = Studio()
+    id = studio.pinned_round()
+    office = studio.cleo.open_round(id)
+    office.add_file("wrong.png", "image/png", signed_png)
+    office.add_file("right.jpg", "image/jpeg", plain_jpeg)
+    office.type("Choose a picture of lea's sketch", "right.jpg")
+    expect becomes_true(10s, () => office.count(css(".sketch img")) == 1)
+    right = studio.cleo.client.get(address_of(studio, id, 2)).bytes()
+
+    office.set_network(:late_request(5s), only: "pictures/attach")
+    office.type("Choose a picture of lea's sketch", "wrong.png")
+    scenarios.wait(1s)
+    office.set_network(:ok)
+    if is_unpinned {
+      expect becomes_true(10s, () => not office.is_disabled("Unpin lea's sketch"))
+      office.click("Unpin lea's sketch")
+      scenarios.wait(20s)
+      expect studio.cleo.wall(id) == ["1 bo", "2 ann", "4 cy"]
+    } else {
+      office.type("Choose a picture of lea's sketch", "right.jpg")
+      scenarios.wait(20s)
+      expect studio.cleo.client.get(address_of(studio, id, 2)).bytes() == right
+    }
+  })
+}
+
 test "a scan that's sent by a script doesn't tell the voters its author either" {
   play(() => {
     studio = Studio()
