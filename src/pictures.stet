@@ -10,7 +10,8 @@ import ./pinning
 import ./state { database, State }
 
 // Gives an artist's sketch a picture, in place of any that it had. If the sketch isn't up yet, it's
-// pinned under `number`, or with none, under a random one.
+// pinned under `number`, or with none, under a random one. This doesn't `run in background`, since
+// it could then land after a later picture of the same sketch.
 export mutation attach(
   user: User,
   round_id: Text,
@@ -18,8 +19,6 @@ export mutation attach(
   number: SketchNumber?,
   upload: calls.Upload<5_000_000>,
 ) -> After<NewPicture, ()> {
-  run in background
-
   state.check_is_coordinator(user)
 
   // Voters are sent the file, its name and its id, so none may say whose it is or when it came.

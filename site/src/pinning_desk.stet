@@ -67,6 +67,7 @@ view PinnedSketch(page: RoundPage, sketch: WallSketch) {
       <button
         class="ghost small"
         aria-label="Unpin {artist.name}'s sketch"
+        disabled={uploads.is_sending()}
         on.click={await Server.pinning.unpin(page.heading.id, artist.id)}
       >
         <Icon name={icons.pin_off}/>
