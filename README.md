@@ -53,7 +53,8 @@ For the points (src/scoring.stet, src/results.stet and src/standings.stet):
 - So do the week-by-week points, and any that the first screen or an artist's page shows.
 - The standings are in order of points, and equal points share a place.
 - An artist is allowed any vote that the rules allow (`check_vote`), and one that's accepted is saved
-  as it was given. That a vote from an up-to-date screen is then accepted is only tested.
+  as it was given. One from a screen that shows an earlier wall is refused. That a vote from an
+  up-to-date screen is accepted is only tested.
 - `best` gives just the characters with the highest share of colleagues fooled, if that's above zero.
   Counting those shares is only tested.
 

@@ -45,7 +45,7 @@ fn set_up_users(name: Str) -> Customer {
     id = coordinator.send(Server.rounds.start(waving, lead.id))
     coordinator.send(Server.pinning.pin(id, artist.id, 1))
     coordinator.send(Server.pinning.pin(id, other.id, 2))
-    coordinator.send(attaching(id, lead.id))
+    coordinator.send(attaching(id, lead.id, number: 3))
     if stage is :drawing { continue }
     coordinator.send(Server.voting.open(artist.seen(id)))
     artist.pick(id, 2)

@@ -87,6 +87,16 @@ fn keep_stage_rules(before: State, after: State, edit tx: saved_state.Tx) {
     tx.keeps_rule("only a round's coordinator moves it on or deletes it", moved_by_its_own)
   proved require kept_moved_by_its_own
 
+  // A wall only changes between votes, so with this, a revision stands for one wall in one vote.
+  counts_moves = after.rounds.all_changes(before.rounds, (_, was, now) => {
+    (some(earlier), some(later)) = (was, now) else return true
+    later.revision > earlier.revision
+      or (later.revision == earlier.revision and later.stage == earlier.stage)
+  })
+
+  kept_counts_moves = tx.keeps_rule("each stage of a round has a higher revision", counts_moves)
+  proved require kept_counts_moves
+
   // A vote that outlived its wall might be for the voter's own sketch on the next one.
   no_votes_left = after.rounds.all_changes(before.rounds, (id, was, now) => {
     (was?.stage, now?.stage) != (some(:voting), some(:drawing)) or after.votes.count_under(id) == 0
@@ -131,10 +141,10 @@ fn keep_insider_rules(before: State, after: State, edit tx: saved_state.Tx) {
 }
 
 fn keep_wall_rules(before: State, after: State, edit tx: saved_state.Tx) {
+  // This doesn't use `fewest_sketches`, or a mistake in that would change the rule too.
   is_real_choice = after.rounds.all_changes(before.rounds, (id, was, now) => {
     if was?.stage == :drawing and now is some(round) and round.stage is :voting {
-      after.number_of(id, round.lead_id) is not none
-        and after.sketches.count_under(id) >= fewest_sketches
+      after.number_of(id, round.lead_id) is not none and after.sketches.count_under(id) >= 3
     } else {
       true
     }

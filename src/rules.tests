@@ -26,7 +26,10 @@ fn sample(stage: Stage) -> State {
 }
 
 fn change_round(edit db: State, change: fn(edit Round)) { _ = db.rounds.update("r", change) }
-fn move_to(edit db: State, stage: Stage) { change_round(edit db, round => round.stage = stage) }
+
+fn move_to(edit db: State, stage: Stage) {
+  change_round(edit db, round => round = Round { ..round, stage, revision: round.revision + 1 })
+}
 
 fn broken_by_cleo(stage: Stage, make_edit: fn(edit State)) -> Text {
   broken_by("cleo", :coordinator, stage, make_edit)
@@ -71,6 +74,12 @@ test "only a round's coordinator moves it on or deletes it" {
   expect broken_by("cora", :coordinator, :voting, db => move_to(edit db, each(:drawing, :revealed)))
     == rule
   expect broken_by("cora", :coordinator, :drawing, db => db.rounds.remove("r")) == rule
+}
+
+test "each stage of a round has a higher revision" {
+  rule = "each stage of a round has a higher revision"
+  expect broken_by_cleo(:drawing, db => change_round(edit db, it => it.stage = :voting)) == rule
+  expect broken_by_cleo(:drawing, db => change_round(edit db, it => it.revision -= 1)) == rule
 }
 
 test "a round keeps its season, its lead and its coordinators" {
