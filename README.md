@@ -50,7 +50,8 @@ For the points (src/scoring.stet, src/results.stet and src/standings.stet):
 - A week's results and a season's standings count each saved vote once, and only from revealed
   rounds. It gives one point to the voter if it's right, and otherwise to the artist of the sketch
   with that number. Each person is listed once, and nobody with a point is left out (5, 6).
-- So do the week-by-week points, and any that the first screen or an artist's page shows.
+- The week-by-week points are counted in the same way. So are any points or places that the first
+  screen or an artist's page shows, but which leaders and sketches those list is only tested.
 - The standings are in order of points, and equal points share a place.
 - An artist is allowed any vote that the rules allow (`check_vote`), and one that's accepted is saved
   as it was given. One from a screen that shows an earlier wall is refused. That a vote from an

@@ -37,6 +37,11 @@ export query overview(user: User, db: State, season: Int?) -> Overview {
     every row in result.leaders { row.agrees_with(db.season_votes(number)) }
   }
 
+  // Their places are those in the standings.
+  claim if succeeds and standings.get(user, db, season) returns table {
+    every row in result.leaders { table.rows.has(row) }
+  }
+
   claim if succeeds {
     every past in result.past {
       db.rounds.row(past.heading.id)?.stage == :revealed

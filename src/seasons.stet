@@ -20,6 +20,7 @@ pub fn outcomes_of(db: State, season: Season) -> List<Outcome> {
   claim every outcome in result {
     outcome.votes == db.saved_votes(outcome.round_id)
       and db.rounds.row(outcome.round_id) == outcome.round
+      and not outcome.artist_ids.has(outcome.round.lead_id)
   }
 
   claim result.flat_map(outcome => outcome.votes) == db.season_votes(season.number)

@@ -20,7 +20,9 @@ export mutation open(user: User, edit db: State, seen: Seen<Version>) {
 // if the wall has been taken down and renumbered meanwhile.
 export mutation pick(user: User, edit db: State, seen: Seen<Version>, number: SketchNumber) {
   claim if succeeds { db.saved_pick(seen.value.round_id, user.id) == number }
-  claim if succeeds { db.rounds.row(seen.value.round_id)?.revision == seen.value.revision }
+  claim if succeeds {
+    db.rounds.row(seen.value.round_id)?.revision == seen.value.revision
+  }
 
   id = seen.value.round_id
   db.check_vote(user, id, number)
