@@ -42,6 +42,11 @@ export query get(user: User, db: State, id: Text) -> RoundPage {
     }
   }
 
+  // A vote from this page will say which wall it's for.
+  claim if succeeds {
+    result.version.round_id == id and db.rounds.row(id)?.revision == result.version.revision
+  }
+
   // Until the reveal, the only pick on it is the viewer's own.
   claim if succeeds { result.my_pick == db.saved_pick(id, user.id) }
   claim if succeeds {
