@@ -34,8 +34,7 @@ export query portfolio(user: User, db: State, id: Text, season: Int?) -> Portfol
     result.standing == table.rows.first_where(row => row.person.id == id)
   }
 
-  // Each sketch is from a revealed round that they didn't lead, and has a point for each pick of
-  // it.
+  // Each sketch is from a revealed round that they didn't lead, and has a point for each pick.
   claim if succeeds {
     every drawing in result.drawings {
       db.rounds.row(drawing.heading.id)?.stage == :revealed

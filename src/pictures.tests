@@ -192,7 +192,7 @@ test "a picture is sent with all its pixels and nothing else, whatever was writt
   })
 }
 
-// ## Showing them
+// ## Adding and showing them
 
 test "a picture is shown to the studio only once voting opens, and under no name" {
   play(() => {

@@ -44,8 +44,11 @@ action upload_picture(files: List<File>, round_id: Text, artist_id: Text, typed_
 
 fn number_in(typed: Str) -> SketchNumber? {
   if typed.is_blank() { return none }
-  SketchNumber.of(typed.trim().to_int() else 0)
-    else fail calls.invalid("Choose a number from 1 to 99.")
+  if typed.trim().to_int() is some(whole) and SketchNumber.of(whole) is some(number) {
+    return number
+  }
+
+  fail calls.invalid("Choose a number from 1 to 99.")
 }
 
 // Copies just the pixels to a new JPEG, since a file's metadata and its format can give away who
