@@ -7,6 +7,20 @@
   are final. Each artist is shown their own number during the vote, so that it's caught before then.
 - **What does "imitates best" mean?** We take the share of colleagues who were fooled, and not their
   number, so that a character isn't favored for being drawn often or in a busy week.
+- **Should a coordinator be able to add a voter in mid-vote?** Anyone who is invited can vote at once,
+  so a coordinator who invites a second address of their own can vote knowing the answer. Fixing the
+  voters when voting opens would narrow that, but shut out a newcomer.
+- **Does a vote count if its voter is made a designer or a coordinator before the reveal?** It does,
+  since they cast it as an artist, without the answer. It could be discarded instead.
+- **What if a round's last coordinator leaves, and all the others have played in it?** Nobody can reveal
+  it or end the season until someone who hasn't played is made a coordinator, or the leaver is enabled
+  again. They could be allowed to reveal it unseen instead.
+- **Should a coordinator's invitations end when they're disabled?** They still work, even one for a new
+  coordinator, until they expire or someone withdraws them under People.
+- **Should an ended season's characters be final too?** Its points are, but renaming a round's character
+  still changes who imitated what best. That lets a misspelling be mended.
+- **Should people be able to rename themselves freely?** A letter from another alphabet, such as the
+  Cyrillic o, still makes a name that looks like a colleague's. Only coordinators could rename instead.
 
 ## Rules that always hold
 Who may see and do what:

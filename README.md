@@ -72,14 +72,17 @@ For the points (src/scoring.stet, src/results.stet and src/standings.stet):
   secret changed, and compares what outsiders are sent. It covers scans, drawn and shuffled numbers,
   and a wall that's being pinned, voted on or taken down, with the lead and another coordinator among
   the outsiders. Timing isn't compared, and how many times a wall has been changed isn't hidden.
-- That drawn numbers and shuffles are random, and that a picture doesn't say when it was uploaded.
+- That drawn numbers and shuffles are random, whoever joins or leaves during the pinning, and that a
+  picture doesn't say when it was uploaded.
+- That a coordinator's screen that's left open, as on a projector, doesn't start to show the names by
+  itself before the reveal.
 - That a fair pin is accepted and saved with the artist and number that were given, who is listed with
   no points, and a season's totals. src/season_model.tests compares generated seasons with a plain count.
 - Everything on the page, the accounts, the pictures and the seasons, and that a visitor sees nothing.
   The scenes include old screens, lost replies, races and restarts.
-- That a picture's file doesn't name its artist. The page redraws each as a JPEG of one size, and the
-  server keeps only a file's pixels, however it's sent. A script's files keep their format and their
-  size, so it should send them all alike.
+- That a picture's file doesn't name its artist. The page redraws each as a JPEG 1600 pixels long,
+  and the server keeps only a file's pixels, however it's sent. A script's files keep their format and
+  their size, so it should send them all alike.
 
 ## The code
 src/ is the server: start at contest.stet, state.stet, rules.stet and access.stet. terms.stet has the
