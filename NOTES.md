@@ -1,26 +1,11 @@
 # Notes
 
 ## Open questions
-- **Who is "everyone else"?** We take it to be every artist, whether or not they drew that week. A
-  writer or a producer who wants to vote can be invited as an artist, and never hand in a sketch.
-- **What if a sketch turns out to have the wrong name on it after the reveal?** It stays, since points
-  are final. Each artist is shown their own number during the vote, so that it's caught before then.
-- **What does "imitates best" mean?** We take the share of colleagues who were fooled, and not their
-  number, so that a character isn't favored for being drawn often or in a busy week.
-- **Should a coordinator be able to add a voter in mid-vote?** Anyone who is invited can vote at once,
-  so a coordinator who invites a second address of their own can vote knowing the answer. Fixing the
-  voters when voting opens would narrow that, but shut out a newcomer.
-- **Does a vote count if its voter is made a designer or a coordinator before the reveal?** It does,
-  since they cast it as an artist, without the answer. It could be discarded instead.
 - **What if a round's last coordinator leaves, and all the others have played in it?** Nobody can reveal
   it or end the season until someone who hasn't played is made a coordinator, or the leaver is enabled
   again. They could be allowed to reveal it unseen instead.
 - **Should a coordinator's invitations end when they're disabled?** They still work, even one for a new
   coordinator, until they expire or someone withdraws them under People.
-- **Should an ended season's characters be final too?** Its points are, but renaming a round's character
-  still changes who imitated what best. That lets a misspelling be mended.
-- **Should people be able to rename themselves freely?** A letter from another alphabet, such as the
-  Cyrillic o, still makes a name that looks like a colleague's. Only coordinators could rename instead.
 
 ## Rules that always hold
 Who may see and do what:
@@ -52,6 +37,9 @@ Someone who isn't signed in sees nothing.
 
 ## Other rules
 - People join by invitation only, since the artwork is unreleased and a spare account is a spare vote.
+- Every artist may vote, whether or not they drew.
+- A newcomer may vote at once, even in mid-vote. Coordinators are trusted.
+- A vote cast as an artist counts, whatever role its voter has later.
 - A round goes from drawing, to voting, to revealed, each time when its coordinator says so. There are
   no deadlines. Several rounds can be under way, so next week's pose can be set early.
 - A round's lead is chosen when it's started, and doesn't change.
@@ -62,13 +50,16 @@ Someone who isn't signed in sees nothing.
 - A picture is optional, for studios that pin paper to a real wall. The page takes any that the browser
   can read. A script has to send a PNG or a JPEG, the right way up, since its metadata is dropped.
 - To mend a mistake during the vote, the coordinator takes the wall down. That discards every vote.
+- A reveal is final, even with a wrong name on a sketch.
 - A coordinator's screen may be in sight of the voters. So during the vote it hides the names until
   it's asked, and if the wall is taken down or they join a round, it stays covered until it's asked.
 - A round can be deleted only while it's being drawn. Its character and pose can be reworded at any time.
+- Rewording a character also applies in an ended season.
 - Names that differ only in case, in extra spaces or in invisible characters count as the same. That
-  makes two rounds of one character, and no two people may have the same name. Everyone can change
-  their own, but not to one that shows as nothing, or backward.
+  makes two rounds of one character, and no two people may have the same name.
+- People rename themselves, but not to a name that shows as nothing, or backward.
 - Someone can be pinned before they've accepted their invitation, which then can't be withdrawn.
 - The standings list everyone who drew or voted in a revealed round of the season, apart from its lead.
   People with equal points share a place. Someone who has left keeps their points.
+- "Imitates best" goes by the share of colleagues fooled, and not by their number.
 - A new season can start once this one has a revealed round and none under way. Old seasons stay readable.

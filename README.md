@@ -21,6 +21,9 @@ Then start a round.
 Coordinators are trusted. They see the answers to the rounds that they run, can invite anyone, and
 can demote or disable each other.
 
+People rename themselves, and no two may have the same name. But letters from different alphabets
+that look alike, such as the Latin and the Cyrillic o, count as different.
+
 ## What's proved
 The numbers are those of the rules in NOTES.md. Every proof takes Stet's store and sign-in on trust.
 Those about replies stop at what a query returns, and the page that draws it is only tested.
