@@ -4,8 +4,6 @@
 - **What if a round's last coordinator leaves, and all the others have played in it?** Nobody can reveal
   it or end the season until someone who hasn't played is made a coordinator, or the leaver is enabled
   again. They could be allowed to reveal it unseen instead.
-- **Should a coordinator's invitations end when they're disabled?** They still work, even one for a new
-  coordinator, until they expire or someone withdraws them under People.
 
 ## Rules that always hold
 Who may see and do what:
@@ -34,9 +32,18 @@ Someone who isn't signed in sees nothing.
 9. Voting opens only with the lead's sketch and at least two others, so that everyone has a real choice.
 10. A reveal is final. The round's sketches, votes and points never change, and it can't be deleted.
 11. A round's coordinators never have a sketch in it. Neither they nor its lead get a point from it.
+12. Nobody gets in on an invitation whose sender has been disabled or demoted since sending it. One that
+    was saved before senders were recorded has none, until it's sent again.
+13. Ending an invitation never changes a wall, a vote or a point.
 
 ## Other rules
 - People join by invitation only, since the artwork is unreleased and a spare account is a spare vote.
+- An invitation belongs to whoever sent it last. When they're disabled or given another role, it ends
+  unless it has been accepted, and whoever did that is told how many ended, if any did.
+- People marks an ended invitation "Invitation ended". No link for it works, even from a password reset.
+  As with any invitee, the person can still be pinned, and can be withdrawn unless a round needs them.
+- Only inviting their address again lets them in, as the same person, with the role that's chosen then.
+  If they've been disabled too, they have to be enabled first.
 - Every artist may vote, whether or not they drew.
 - A newcomer may vote at once, even in mid-vote. Coordinators are trusted.
 - A vote cast as an artist counts, whatever role its voter has later.

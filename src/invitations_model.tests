@@ -39,12 +39,17 @@ data Model {
   guests: List<Standing> = [:stranger, :stranger],
 }
 
-fn Model.end_invitations_of_the_removed(edit self) {
+// Returns how many that ends.
+fn Model.end_invitations_of_the_removed(edit self) -> Int {
+  var count = 0
   for guest in Guest.all {
     if @guests[Int(guest)] is :invited(sender, _) and not @senders[Int(sender)].may_invite() {
       @guests[Int(guest)] = :ended
+      count += 1
     }
   }
+
+  count
 }
 
 // Takes a step on the server and in the model. The first coordinator does the removing.
@@ -57,14 +62,14 @@ fn Model.take_step(edit self, step: Step, since: Checkpoint) {
       @guests[Int(guest)] = :invited(sender, role)
     }
     :set_role(sender, role) => {
-      admin.send(Server.people.set_role(id_of(admin, sender.name), role))
+      told = admin.send(Server.people.set_role(id_of(admin, sender.name), role))
       @senders[Int(sender)].role = role
-      @end_invitations_of_the_removed()
+      expect told == @end_invitations_of_the_removed()
     }
     :set_disabled(sender, is_disabled) => {
-      admin.send(Server.people.set_disabled(id_of(admin, sender.name), is_disabled))
+      told = admin.send(Server.people.set_disabled(id_of(admin, sender.name), is_disabled))
       @senders[Int(sender)].is_disabled = is_disabled
-      @end_invitations_of_the_removed()
+      expect told == @end_invitations_of_the_removed()
     }
     :withdraw(guest) => {
       if @guests[Int(guest)] is :stranger | :joined { return }
@@ -85,6 +90,9 @@ fn Model.take_step(edit self, step: Step, since: Checkpoint) {
   }
 
   wait(1s)
+  marked = admin.send(Server.people.list()).filter(it => it.has_invitation_ended)
+  expect marked.map(it => Text(it.name)).sorted()
+    == Guest.all.filter(it => @guests[Int(it)] is :ended).map(it => Text(it.name))
 }
 
 // Only the newest link of an invitation that stands lets them in, with the role that it offered.

@@ -10,6 +10,7 @@ import server/password_reset
 import ./account
 import ./account { UserName }
 import ./account_mail
+import ./invitations
 import ./names
 import ./roles
 import ./roles { Role }
@@ -51,7 +52,8 @@ pub data Person {
   name: Text,
   email: Text,
   role: Role,
-  is_invited: Bool,
+  is_invited: Bool,  // This stays true if their invitation has ended.
+  has_invitation_ended: Bool,
   is_disabled: Bool,
   may_change: Bool,
 }
@@ -63,6 +65,7 @@ export query list(staff: Staff) -> List<Person> {
     email: member.name,
     role: roles.with_rank(member.role),
     is_invited: member.invited,
+    has_invitation_ended: invitations.has_ended(database.state(), member.id),
     is_disabled: member.disabled,
     may_change: member.id != staff.id,
   })
@@ -83,6 +86,7 @@ Invitation is backend.Change {
     member = password_reset.invite(edit tx, @email, members.as_staff(staff), database)
     members.set_role(edit tx, member.id, @role.rank(), members.as_staff(staff), database)
     account.set_name(edit db, member.id, @name)
+    db.invitations.put(member.id, :sent_by(staff.id))
   }
 }
 
@@ -94,23 +98,39 @@ export mutation withdraw(staff: Staff, edit db: State, edit tx: Tx, id: Text) {
 
   members.withdraw_invitation(edit tx, id, members.as_staff(staff), database)
   db.names.remove(id)
+  db.invitations.remove(id)
 }
 
-export mutation set_role(staff: Staff, edit _db: State, edit tx: Tx, id: Text, role: Role) {
+// Returns how many of the invitations that they'd sent have ended, as `set_disabled` does.
+export mutation set_role(staff: Staff, edit db: State, edit tx: Tx, id: Text, role: Role) -> Int {
   members.set_role(edit tx, id, role.rank(), members.as_staff(staff), database)
+  if role is :coordinator { 0 } else { end_invitations(staff, edit db, edit tx, id) }
 }
 
 // For someone who has left. They're signed out and can't sign in, and their rows stay.
 export mutation set_disabled(
   staff: Staff,
-  edit _db: State,
+  edit db: State,
   edit tx: Tx,
   id: Text,
   is_disabled: Bool,
-) {
+) -> Int {
   if is_disabled {
     members.disable(edit tx, id, members.as_staff(staff), database)
+    end_invitations(staff, edit db, edit tx, id)
   } else {
     members.enable(edit tx, id, members.as_staff(staff), database)
+    0
   }
+}
+
+fn end_invitations(staff: Staff, edit db: State, edit tx: Tx, sender_id: Str) -> Int {
+  invitee_ids = invitations.end_all_from(edit db, sender_id)
+
+  // An invitee has no session, but this also ends their link, so that a reset won't mail another.
+  for id in invitee_ids {
+    members.end_sessions(edit tx, id, members.as_staff(staff), database)
+  }
+
+  invitee_ids.size
 }

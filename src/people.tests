@@ -56,7 +56,7 @@ test "artists and designers can't invite, give a role or disable anyone" with sc
 test "a coordinator can disable another, even the first, but not themselves" with scenarios {
   play(() => {
     ((ann, ann_id), first) = (invited("ann", :coordinator), signed_in("admin"))
-    ann.send(Server.people.set_disabled(id_of(ann, "admin"), true))
+    _ = ann.send(Server.people.set_disabled(id_of(ann, "admin"), true))
     expect first.send(Server.people.list()) fails e and e.kind is :signed_out
     expect ann.send(Server.people.set_disabled(ann_id, true)) fails e and e.kind is :forbidden
     expect ann.send(Server.people.set_role(ann_id, :artist)) fails e and e.kind is :forbidden

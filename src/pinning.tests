@@ -54,7 +54,7 @@ test "only the artists and the round's lead have sketches, and one each" {
     id = studio.pinned_round()
     expect studio.pin(id, studio.ann, 9) fails e
       and e.message == "ann's sketch is already up, as number 2."
-    studio.cleo.client.send(Server.people.set_disabled(studio.di.id, true))
+    _ = studio.cleo.client.send(Server.people.set_disabled(studio.di.id, true))
     for outsider in [copy studio.cleo, copy studio.di, other_designer] {
       expect studio.pin(id, outsider, 9) fails e and e.message.starts_with("Only the artists")
     }
@@ -66,7 +66,7 @@ test "someone who has run a round can't be given a sketch in it, even as an arti
     (studio, cora) = (Studio(), hired("cora", :coordinator))
     (id, other_id) = (studio.pinned_round(), studio.start_round("Moss"))
     cora.client.send(Server.rounds.help_run(id))
-    studio.cleo.client.send(Server.people.set_role(cora.id, :artist))
+    _ = studio.cleo.client.send(Server.people.set_role(cora.id, :artist))
     expect studio.pin(id, cora, 9) fails e and e.message.starts_with("Only the artists")
     expect studio.cleo.client.send(attaching(id, cora.id)) fails e
       and e.message.starts_with("Only the artists")

@@ -37,7 +37,7 @@ test "only a coordinator starts a round, and its lead has to be a designer who h
     Studio { cleo, lea, ann, .. } = Studio()
     expect lea.client.send(Server.rounds.start(waving, lea.id)) fails e
       and e.message == "Only a coordinator can do that."
-    cleo.client.send(Server.people.set_disabled(lea.id, true))
+    _ = cleo.client.send(Server.people.set_disabled(lea.id, true))
     for lead_id in [ann.id, cleo.id, lea.id, "nobody"] {
       expect cleo.client.send(Server.rounds.start(waving, lead_id)) fails e and e.field == "lead_id"
     }

@@ -11,7 +11,7 @@ pub State is saved_state.Stored {
 
   fn rules(before: State, after: State, edit tx: saved_state.Tx) {
     // A new table won't compile until it's listed here.
-    State { names, season, rounds, sketches: _, votes: _ } = after
+    State { names, invitations: _, season, rounds, sketches: _, votes: _ } = after
     is_by_coordinator = tx.role >= Role.coordinator.rank()
 
     only_own_name = names.all_changes(before.names, (id, _, _) => id == tx.user_id)
@@ -27,6 +27,7 @@ pub State is saved_state.Stored {
     )
     proved require kept_rounds
 
+    guard_invitation_rules(before, after, edit tx)
     keep_stage_rules(before, after, edit tx)
     keep_insider_rules(before, after, edit tx)
     keep_wall_rules(before, after, edit tx)
@@ -68,6 +69,24 @@ pub State is saved_state.Stored {
       after.is_valid()
     }
   }
+}
+
+// These are about the accounts, which a proof can't see into, so they're only checked at each
+// change.
+fn guard_invitation_rules(before: State, after: State, edit tx: saved_state.Tx) {
+  // Removing a sender needn't change any row, so this reads them all. They go as they're accepted.
+  senders_remain = after.invitations.all().values().all(invitation => match invitation {
+    :sent_by(id) => tx.members.get(id) is some(sender)
+      and sender.role == Role.coordinator.rank()
+      and not sender.disabled
+    :ended => true
+  })
+
+  tx.guard_rule("an invitation ends when its sender stops being a coordinator", senders_remain)
+
+  // Choosing a password by a link counts as a change by the account's owner.
+  is_shut_out = before.invitations.get(tx.user_id) == :ended
+  tx.guard_rule("nobody gets in on an invitation that has ended", not is_shut_out)
 }
 
 fn keep_stage_rules(before: State, after: State, edit tx: saved_state.Tx) {

@@ -59,6 +59,20 @@ test "only a coordinator changes a round or the season" {
   expect broken_by("cleo", :coordinator, :drawing, db => db.season = 2) == ""
 }
 
+// The sample has no accounts, so Cy is no longer a coordinator.
+test "an invitation ends when its sender stops being a coordinator" {
+  expect broken_by_cleo(:drawing, db => db.invitations.put("dee", :ended)) == ""
+  expect broken_by_cleo(:drawing, db => db.invitations.put("dee", :sent_by("cy")))
+    == "an invitation ends when its sender stops being a coordinator"
+}
+
+test "nobody gets in on an invitation that has ended" {
+  var before = State {}, tx = saved_state.fake_tx("dee", Moment.epoch())
+  before.invitations.put("dee", :ended)
+  saved_state.run_rules(before, State {}, edit tx)
+  expect "{tx.broken_rule?.text() else ""}" == "nobody gets in on an invitation that has ended"
+}
+
 test "a round goes through its stages in order, and a reveal is final" {
   rule = "a round goes through its stages in order, and a reveal is final"
   expect broken_by_cleo(:drawing, db => move_to(edit db, :voting)) == ""

@@ -267,7 +267,7 @@ test "whoever comes and goes meanwhile, each sketch may be anywhere on the wall"
 }
 
 fn set_present(coordinator: Colleague, artist: Colleague, is_present: Bool) {
-  coordinator.client.send(Server.people.set_disabled(artist.id, not is_present))
+  _ = coordinator.client.send(Server.people.set_disabled(artist.id, not is_present))
 }
 
 fn pin_in_each(coordinator: Colleague, round_ids: [Text], artist: Colleague) {

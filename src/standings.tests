@@ -36,8 +36,8 @@ test "someone who has left keeps their points" {
     studio = Studio()
     studio.play_season()
     before = studio.bo.client.send(Server.standings.get(none))
-    studio.cleo.client.send(Server.people.set_disabled(studio.ann.id, true))
-    studio.cleo.client.send(Server.people.set_role(studio.cy.id, :designer))
+    _ = studio.cleo.client.send(Server.people.set_disabled(studio.ann.id, true))
+    _ = studio.cleo.client.send(Server.people.set_role(studio.cy.id, :designer))
     expect studio.bo.client.send(Server.standings.get(none)) == before
   })
 }

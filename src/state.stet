@@ -22,6 +22,9 @@ import ./scoring { Vote }
 pub type UserName = Text
   where not it.is_blank() and it.char_count() <= 40, "Enter a name of up to 40 letters."
 
+// Until it's accepted, an invitation belongs to whoever sent it last.
+pub type InvitationStatus = sent_by(Text) | ended
+
 pub data RoundIndexes { season: store.Index<Int> }
 
 pub RoundIndexes is store.Indexes<Text, Round> {
@@ -42,6 +45,8 @@ pub SketchIndexes is store.Indexes<Spot, Sketch> {
 pub type State {
   // By user id. Show these to others, and not email addresses.
   pub names: store.Table<Text, UserName> = store.Table(),
+  // By the invitee's id. One that was sent before senders were recorded has no row.
+  pub invitations: store.Table<Text, InvitationStatus> = store.Table(),
   pub season: Int = 1,  // the one that new rounds belong to
   // By id, which is the order that they were started in.
   pub rounds: store.Table<Text, Round, store.InMemory, RoundIndexes> = store.Table(),

@@ -72,7 +72,7 @@ test "the coordinator and the designer never vote, even if they're made artists"
     expect cora.pick(id, 3) fails e and e.message == "Coordinators don't vote."
 
     for insider in [copy studio.cleo, copy studio.lea] {
-      cora.client.send(Server.people.set_role(insider.id, :artist))
+      _ = cora.client.send(Server.people.set_role(insider.id, :artist))
       expect insider.pick(id, 1) fails e and e.message.starts_with("You know this round's answer")
     }
 
@@ -86,7 +86,7 @@ test "someone who has drawn or voted doesn't get the answer by becoming a coordi
     id = studio.voting_round()
     studio.di.pick(id, 1)
     for player in [copy studio.ann, copy studio.di] {
-      studio.cleo.client.send(Server.people.set_role(player.id, :coordinator))
+      _ = studio.cleo.client.send(Server.people.set_role(player.id, :coordinator))
       expect not player.page(id).may_help and player.wall(id).has("3 ?")
       expect player.client.send(Server.rounds.help_run(id)) fails e
         and e.message == "You've drawn or voted in this round, so you can't run it."
@@ -103,7 +103,7 @@ test "a discarded vote or an unpinned sketch no longer keeps someone from runnin
     cleo.client.send(Server.pinning.unpin(id, studio.ann.id))
     cleo.client.send(Server.pinning.unpin(id, studio.lea.id))
     for player in [copy studio.ann, copy studio.di, copy studio.bo, copy studio.lea] {
-      cleo.client.send(Server.people.set_role(player.id, :coordinator))
+      _ = cleo.client.send(Server.people.set_role(player.id, :coordinator))
     }
 
     joining = Server.rounds.help_run(id)

@@ -52,9 +52,10 @@ view PersonRow(person: Person) {
   <li tabindex="-1">
     <Avatar name={person.name}/>
     <div>{person.name} <small>{person.email}</small></div>
-    if person.is_disabled {
-      <span class="badge danger">"Disabled"</span>
-    } else if person.is_invited {
+    if person.is_disabled { <span class="badge danger">"Disabled"</span> }
+    if person.has_invitation_ended {
+      <span class="badge danger">"Invitation ended"</span>
+    } else if person.is_invited and not person.is_disabled {
       <span class="badge warning">"Invited"</span>
     }
     <span class="badge" class.primary={person.role != :artist}>{person.role.label}</span>
@@ -66,11 +67,21 @@ view PersonMenu(person: Person) {
   <menus.Menu class="ghost icon" aria-label="Change {person.name}">
     view label() { <Icon name={icons.ellipsis}/> }
     for role in Role.all if role != person.role {
-      <menus.MenuItem on.click={await Server.people.set_role(person.id, role)}>
+      <menus.MenuItem
+        on.click={
+          ended = await Server.people.set_role(person.id, role)
+          report_ended(person, ended)
+        }
+      >
         "Make {role.label.lower_ascii()}"
       </menus.MenuItem>
     }
-    <menus.MenuItem on.click={await Server.people.set_disabled(person.id, not person.is_disabled)}>
+    <menus.MenuItem
+      on.click={
+        ended = await Server.people.set_disabled(person.id, not person.is_disabled)
+        report_ended(person, ended)
+      }
+    >
       if person.is_disabled { "Enable account" } else { "Disable account" }
     </menus.MenuItem>
     if person.is_invited {
@@ -79,4 +90,9 @@ view PersonMenu(person: Person) {
       </menus.MenuItem>
     }
   </menus.Menu>
+}
+
+fn report_ended(sender: Person, count: Int) {
+  if count == 0 { return }
+  toasts.show("{count.with_noun("invitation", "invitations")} from {sender.name} ended.")
 }
