@@ -1,4 +1,4 @@
-import test_tabs { css }
+import test_tabs { BrowserTab, css }
 import server/scenarios
 import server/scenarios { anonymous, becomes_true, kill, start }
 import ./main { play }
@@ -114,6 +114,63 @@ test "a slow upload doesn't undo what the coordinator did after it" with test_ta
       expect studio.cleo.client.get(address_of(studio, id, 2)).bytes() == right
     }
   })
+}
+
+// What keeps the first of two pictures from the server.
+type Holdup = slow_request | slow_reply | given_up_on | failed_and_tried_again
+
+type Place = same_tab | after_reload | other_device
+
+test "the picture that's chosen last stays, whatever holds up the first" with test_tabs {
+  set_time_limit(2m)
+  (holdup, place) = (each(Holdup.all), each(Place.all))
+  play(() => {
+    studio = Studio()
+    id = studio.pinned_round()
+    (office, phone) =
+      (studio.cleo.open_round(id), studio.cleo.client.open_tab("/rounds/{id}", browser: "phone"))
+    choose(office, "bo", "right.jpg", plain_jpeg)
+    expect becomes_true(10s, () => office.count(css(".sketch img")) == 1)
+    right = studio.cleo.client.get(address_of(studio, id, 0)).bytes()
+
+    hold_up_a_picture(office, holdup)
+    if place is :after_reload { office.reload() }
+    choose(if place is :other_device { phone } else { office }, "ann", "right.jpg", plain_jpeg)
+    scenarios.wait(1s)
+    if holdup is :failed_and_tried_again and place != :after_reload {
+      office.click(css(".uploads button", text: "Try again"))
+    }
+
+    scenarios.wait(3m)
+    expect studio.cleo.client.get(address_of(studio, id, 1)).bytes() == right
+  })
+}
+
+fn choose(tab: BrowserTab, artist: Str, file_name: Str, bytes: [u8]) {
+  tab.add_file(
+    file_name,
+    if file_name.ends_with(".png") { "image/png" } else { "image/jpeg" },
+    bytes,
+  )
+  tab.type("Choose a picture of {artist}'s sketch", file_name)
+}
+
+fn hold_up_a_picture(tab: BrowserTab, holdup: Holdup) {
+  match holdup {
+    :slow_request => tab.set_network(:late_request(5s), only: "pictures/attach")
+    :slow_reply => tab.set_network(:late_reply(5s), only: "pictures/attach")
+    :given_up_on => tab.set_network(:late_request(3m), only: "pictures/attach")
+    :failed_and_tried_again => tab.set_network(:offline)
+  }
+
+  choose(tab, "ann", "wrong.png", signed_png)
+  scenarios.wait(1s)
+  if holdup is :given_up_on { tab.set_network(:offline) }
+  if holdup is :given_up_on | :failed_and_tried_again {
+    expect becomes_true(150s, () => tab.count(css(".uploads [data-stage=failed]")) == 1)
+  }
+
+  tab.set_network(:ok)
 }
 
 test "a scan that's sent by a script doesn't tell the voters its author either" {
