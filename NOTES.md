@@ -56,6 +56,9 @@ Someone who isn't signed in sees nothing.
   free, so that it can't show who was first. A shuffle numbers the wall afresh from 1.
 - A picture is optional, for studios that pin paper to a real wall. The page takes any that the browser
   can read. A script has to send a PNG or a JPEG, the right way up, since its metadata is dropped.
+- Of the pictures for one sketch, the one that was chosen last stays, whichever arrives last. That goes
+  by the devices' clocks, except that a picture always replaces the one that its screen was showing. A
+  script's counts as chosen when it arrives. One that's refused replaces nothing.
 - To mend a mistake during the vote, the coordinator takes the wall down. That discards every vote.
 - A reveal is final, even with a wrong name on a sketch.
 - A coordinator's screen may be in sight of the voters. So during the vote it hides the names until

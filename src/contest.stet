@@ -42,7 +42,8 @@ pub fn Round.is_insider(self, user_id: Str) -> Bool {
 
 pub type SketchNumber = Int where 1 <= it <= highest_number, "Choose a number from 1 to 99."
 
-pub data Picture { id: Text, file: SavedFile }
+// `chosen_at` could give away whose it is, so it's never sent to anyone.
+pub data Picture { id: Text, file: SavedFile, chosen_at: Moment = Moment.epoch() }
 
 // A sketch with no picture is on a real wall.
 pub data Sketch { artist_id: Text, picture: Picture? = none }

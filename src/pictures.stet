@@ -9,15 +9,25 @@ import ./metadata
 import ./pinning
 import ./state { database, State }
 
-// Gives an artist's sketch a picture, in place of any that it had. If the sketch isn't up yet, it's
-// pinned under `number`, or with none, under a random one. This doesn't `run in background`, since
-// it could then land after a later picture of the same sketch.
+// When a picture was chosen, by that device's clock, and the one that its sketch was showing then.
+pub data Choice { at: Moment, shown_picture_id: Text? }
+
+// A picture that was showing came first, whatever two devices' clocks say.
+fn Choice.came_before(self, picture: Picture) -> Bool {
+  @at < picture.chosen_at and @shown_picture_id != picture.id
+}
+
+// Gives an artist's sketch a picture, in place of any that was chosen before it. With no `choice`,
+// it counts as chosen when it arrives. If the sketch isn't up yet, it's pinned under `number`, or
+// with none, under a random one. This doesn't `run in background`, since it could then land after
+// a later change to the wall.
 export mutation attach(
   user: User,
   round_id: Text,
   artist_id: Text,
   number: SketchNumber?,
   upload: calls.Upload<5_000_000>,
+  choice: Choice? = none,
 ) -> After<NewPicture, ()> {
   state.check_is_coordinator(user)
 
@@ -26,7 +36,15 @@ export mutation attach(
     metadata.stripped(upload.bytes) else fail calls.invalid("That file isn't a PNG or a JPEG.")
   unsigned = calls.Upload { ..upload, client_file_name: "sketch", bytes }
   id = codec.hex(Random.bytes(16))
-  After(NewPicture { round_id, artist_id, number, id, upload: unsigned, seed: pinning.new_seed() })
+  After(NewPicture {
+    round_id,
+    artist_id,
+    number,
+    id,
+    upload: unsigned,
+    choice,
+    seed: pinning.new_seed(),
+  })
 }
 
 data NewPicture {
@@ -35,12 +53,18 @@ data NewPicture {
   number: SketchNumber?,
   id: Text,
   upload: calls.Upload<5_000_000>,
+  choice: Choice?,
   seed: Int,
 }
 
 NewPicture is backend_uploads.Change {
   fn save(self, user: User, edit db: State, edit tx: Tx, file: SavedFile) {
     var wall = pinning.wall_to_change(db, user, @round_id)
+    current = wall.values().first_where(it => it.artist_id == @artist_id)?.picture
+    if @choice is some(choice) and current is some(picture) and choice.came_before(picture) {
+      return
+    }
+
     number = match pinning.number_of(wall, @artist_id) {
       some(pinned) if @number is none or @number == pinned => pinned
       else => {
@@ -49,7 +73,8 @@ NewPicture is backend_uploads.Change {
       }
     }
 
-    wall[number] = Sketch { artist_id: @artist_id, picture: Picture { id: @id, file } }
+    picture = Picture { id: @id, file, chosen_at: @choice?.at else tx.now }
+    wall[number] = Sketch { artist_id: @artist_id, picture }
     pinning.save_wall(edit db, @round_id, wall)
   }
 }

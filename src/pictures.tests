@@ -1,3 +1,4 @@
+import tasks
 import test_tabs { BrowserTab, css }
 import server/scenarios
 import server/scenarios { anonymous, becomes_true, kill, start }
@@ -171,6 +172,69 @@ fn hold_up_a_picture(tab: BrowserTab, holdup: Holdup) {
   }
 
   tab.set_network(:ok)
+}
+
+// A picture that can be told from the others.
+fn shaded(shade: Int) -> List<u8> {
+  concat([plain_png()[..33], png_chunk("tRNS", [0, u8(shade)]), plain_png()[33..]])
+}
+
+fn chosen_in(offset: Duration, shown_picture_id: Text? = none) -> Choice {
+  Choice { at: Moment.epoch() + Duration.from_ms(scenarios.now()) + offset, shown_picture_id }
+}
+
+test "of several pictures that arrive together, the one that was chosen last stays" {
+  order = each([0, 1, 2], [0, 2, 1], [1, 0, 2], [1, 2, 0], [2, 0, 1], [2, 1, 0])
+  play(() => {
+    studio = Studio()
+    (id, cleo) = (studio.start_round(), copy studio.cleo)
+    choices = order.map(turn => chosen_in(1ms * turn))
+    simulate(only: [], () => {
+      _ = tasks.map_index(3, i => {
+        cleo.client.send(attaching(id, studio.ann.id, shaded(order[i]), choice: choices[i]))
+      })
+
+      expect cleo.page(id).wall.size == 1
+      expect cleo.client.get(address_of(studio, id, 0)).bytes() == shaded(2)
+    })
+  })
+}
+
+test "a picture from a device whose clock is fast can be replaced, by the page or a script"
+    with test_tabs {
+  play(() => {
+    studio = Studio()
+    (id, cleo) = (studio.start_round(), copy studio.cleo)
+    cleo.client.send(attaching(id, studio.ann.id, choice: chosen_in(24h)))
+    cleo.client.send(attaching(id, studio.ann.id, shaded(1)))
+    expect cleo.client.get(address_of(studio, id, 0)).bytes() == shaded(1)
+
+    cleo.client.send(attaching(id, studio.ann.id, choice: chosen_in(24h)))
+    first = address_of(studio, id, 0)
+    choose(cleo.open_round(id), "ann", "right.jpg", plain_jpeg)
+    expect becomes_true(10s, () => address_of(studio, id, 0) != first)
+  })
+}
+
+test "a later picture of one sketch doesn't keep out another's" {
+  play(() => {
+    studio = Studio()
+    (id, cleo) = (studio.pinned_round(), copy studio.cleo)
+    cleo.client.send(attaching(id, studio.ann.id, choice: chosen_in(0s)))
+    cleo.client.send(attaching(id, studio.bo.id, choice: chosen_in(-5s)))
+    expect cleo.page(id).wall.filter(it => it.picture_id is not none).map(it => it.number) == [1, 2]
+  })
+}
+
+test "if the picture that's chosen last is refused, the coordinator is told" with test_tabs {
+  play(() => {
+    studio = Studio()
+    office = studio.cleo.open_round(studio.pinned_round())
+    hold_up_a_picture(office, :slow_request)
+    choose(office, "ann", "notes.png", "not a picture")
+    scenarios.wait(20s)
+    expect office.has_text(css(".uploads"), "can't be read as a picture")
+  })
 }
 
 test "a scan that's sent by a script doesn't tell the voters its author either" {

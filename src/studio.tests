@@ -11,6 +11,7 @@ import ./rounds { Version }
 import ./pinning
 import ./voting
 import ./pictures
+import ./pictures { Choice }
 
 pub data Colleague { client: TestClient, id: Text }
 
@@ -124,6 +125,7 @@ pub fn attaching(
   artist_id: Str,
   bytes: [u8] = signed_png,
   number: Int? = none,
+  choice: Choice? = none,
 ) -> ExportCall<()> {
   upload: calls.Upload<5_000_000> = calls.Upload {
     client_file_name: "by-lea.png",
@@ -131,7 +133,7 @@ pub fn attaching(
     bytes,
   }
 
-  Server.pictures.attach(round_id, artist_id, number, upload)
+  Server.pictures.attach(round_id, artist_id, number, upload, choice: choice)
 }
 
 // Three revealed rounds, and a fourth that has votes but mustn't count yet. The points are:

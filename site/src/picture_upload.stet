@@ -6,16 +6,25 @@ import uploads
 import ../../src/account { Named }
 import ../../src/contest { SketchNumber }
 import ../../src/pictures
+import ../../src/pictures { Choice }
 
 const longest_side = 1600.0
 
+var last_chosen_at = Moment.epoch()
+
 // `typed_number` is what's in the field for the sketch's number, if it has one.
-pub view PictureButton(round_id: Text, artist: Named, typed_number: Text = "", ...button) {
+pub view PictureButton(
+  round_id: Text,
+  artist: Named,
+  typed_number: Text = "",
+  shown_picture_id: Text? = none,
+  ...button,
+) {
   <uploads.FileButton
     accept="image/*"
     multiple={false}
     aria-label="Choose a picture of {artist.name}'s sketch"
-    on.files={upload_picture(value, round_id, artist.id, typed_number)}
+    on.files={upload_picture(value, round_id, artist.id, typed_number, shown_picture_id)}
     ...
   >
     <Icon name={icons.image_up}/>
@@ -23,22 +32,33 @@ pub view PictureButton(round_id: Text, artist: Named, typed_number: Text = "", .
 }
 
 pub view PictureDrop(round_id: Text, artist: Named, typed_number: Text, children: view()) {
-  <uploads.DropZone on.files={upload_picture(value, round_id, artist.id, typed_number)}>
+  <uploads.DropZone on.files={upload_picture(value, round_id, artist.id, typed_number, none)}>
     children()
   </uploads.DropZone>
 }
 
-action upload_picture(files: List<File>, round_id: Text, artist_id: Text, typed_number: Text) {
+action upload_picture(
+  files: List<File>,
+  round_id: Text,
+  artist_id: Text,
+  typed_number: Text,
+  shown_picture_id: Text?,
+) {
   overlap if running
 
   [file] = files else fail calls.invalid("Each artist has one sketch, so choose one picture.")
   number = number_in(typed_number)
+
+  // Pictures can arrive in any order, so each says when it was chosen. In one tab that only goes
+  // up, even if the clock doesn't.
+  @last_chosen_at = max(Clock.now(), @last_chosen_at + 1ms)
+  choice = Choice { at: @last_chosen_at, shown_picture_id }
   _ = await uploads.send(file, () => {
     unsigned = await redrawn(file) catch _ {
       fail calls.invalid("That file can't be read as a picture. Try a PNG or a JPEG.")
     }
 
-    await Server.pictures.attach(round_id, artist_id, number, unsigned)
+    await Server.pictures.attach(round_id, artist_id, number, unsigned, choice: choice)
   })
 }
 

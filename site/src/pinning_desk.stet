@@ -63,7 +63,12 @@ view PinnedSketch(page: RoundPage, sketch: WallSketch) {
   <SketchCard page={page} sketch={sketch} class.is-lead={artist.id == page.heading.lead.id}>
     <Signature sketch={sketch} lead={page.heading.lead}/>
     <div class="tools">
-      <PictureButton class="ghost icon small" round_id={page.heading.id} artist={artist}/>
+      <PictureButton
+        class="ghost icon small"
+        round_id={page.heading.id}
+        artist={artist}
+        shown_picture_id={sketch.picture_id}
+      />
       <button
         class="ghost small"
         aria-label="Unpin {artist.name}'s sketch"
