@@ -1,9 +1,7 @@
 # Notes
 
 ## Open questions
-- **What if a round's last coordinator leaves, and all the others have played in it?** Nobody can reveal
-  it or end the season until someone who hasn't played is made a coordinator, or the leaver is enabled
-  again. They could be allowed to reveal it unseen instead.
+None.
 
 ## Rules that always hold
 Who may see and do what:
@@ -52,6 +50,9 @@ Someone who isn't signed in sees nothing.
 - A round's lead is chosen when it's started, and doesn't change.
 - Another coordinator can join in running a round, unless they're its lead, or have a sketch or a vote
   in it now. They can once that sketch is unpinned, or that vote is discarded with the wall.
+- If none of an unrevealed round's coordinators is both enabled and still a coordinator, its page tells
+  every coordinator that nobody is running it. One who can't join is told to bring in a coordinator who
+  hasn't drawn or voted in it, or to restore its old one. Artists and designers aren't told.
 - Sketches are numbered from 1 to 99. If the coordinator gives no number, it's drawn from all that are
   free, so that it can't show who was first. A shuffle numbers the wall afresh from 1.
 - A picture is optional, for studios that pin paper to a real wall. The page takes any that the browser
