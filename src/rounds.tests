@@ -1,9 +1,11 @@
-import test_tabs { css }
+import test_tabs { BrowserTab, css }
 import server/scenarios { kill, start }
 import ./account { signed_in }
+import ./invitations { invite, link_works }
 import ./main { play }
 import ./studio { hired, Studio }
 import ./home
+import ./voting
 
 with scenarios
 
@@ -107,5 +109,68 @@ test "a second coordinator has to join a round before changing it" with test_tab
     tab.click("Help run this round")
     expect tab.has_text(css(".credits"), "Run by cleo and cora")
     expect cora.client.send(rewording).pose == "Sneezing"
+  })
+}
+
+// ## A round that nobody runs
+
+const nobody_runs_it = "Nobody is running this round."
+const way_out = "You've drawn or voted in it, so you can't. Under People, bring in a coordinator who hasn't drawn or voted in it, or restore its old one."
+
+fn notices(tab: BrowserTab) -> List<Text> { tab.texts(css(".alert p")) }
+
+test "a round whose coordinator has left says so, until another joins it" with test_tabs {
+  play(() => {
+    studio = Studio()
+    (id, ann) = (studio.voting_round(), copy studio.ann)
+    usual_ballot = studio.bo.open_round(id).screen()
+    _ = studio.cleo.client.send(Server.people.set_role(ann.id, :coordinator))
+    anns = ann.open_round(id)
+    expect notices(anns) == []
+
+    _ = ann.client.send(Server.people.set_disabled(studio.cleo.id, true))
+    expect scenarios.becomes_true(5s, () => notices(anns) == [nobody_runs_it, way_out])
+    expect not anns.is_visible("Help run this round")
+    expect ann.wall(id) == ["1 ?", "2 ann", "3 ?", "4 ?"]
+    expect ann.client.send(Server.voting.show_results(ann.seen(id))) fails e
+      and e.kind is :forbidden
+    expect studio.bo.open_round(id).screen() == usual_ballot
+    expect notices(studio.lea.open_round(id)) == []
+
+    expect link_works(invite(ann, "ida", :coordinator))
+    idas = signed_in("ida").open_tab("/rounds/{id}")
+    expect notices(idas) == [nobody_runs_it]
+    idas.click("Help run this round")
+    expect scenarios.becomes_true(5s, () => notices(idas) == [] and notices(anns) == [])
+    idas.click("Reveal")
+    idas.click("Reveal now")
+    expect ann.page(id).heading.stage is :revealed
+  })
+}
+
+test "the notice needs an unrevealed round whose coordinators are all disabled or demoted"
+    with test_tabs {
+  stage = each(Stage.all)
+  play(() => {
+    (studio, cora, admin) = (Studio(), hired("cora", :coordinator), signed_in("admin"))
+    id = if stage is :drawing { studio.pinned_round() } else { studio.voting_round() }
+    cora.client.send(Server.rounds.help_run(id))
+    if stage is :revealed { studio.show_results(id) }
+    _ = admin.send(Server.people.set_role(studio.lea.id, :coordinator))
+    (admins, leas) = (admin.open_tab("/rounds/{id}"), studio.lea.open_round(id))
+
+    _ = admin.send(Server.people.set_disabled(studio.cleo.id, true))
+    scenarios.wait(5s)
+    expect notices(admins) == [] and notices(leas) == []
+
+    _ = admin.send(Server.people.set_role(cora.id, :designer))
+    scenarios.wait(5s)
+    expect notices(admins) == if stage is :revealed { [] } else { [nobody_runs_it] }
+    expect notices(leas) == if stage is :revealed { [] } else { [nobody_runs_it, way_out] }
+    expect notices(cora.open_round(id)) == []
+
+    _ = admin.send(Server.people.set_role(cora.id, :coordinator))
+    scenarios.wait(5s)
+    expect notices(admins) == [] and notices(leas) == []
   })
 }

@@ -10,3 +10,12 @@ pub fn artists(everyone: [Person], page: RoundPage) -> List<Named> {
     .map(it => Named { id: it.id, name: it.name })
     .sorted_by(it => it.name.lower_ascii())
 }
+
+// Whether any of the round's coordinators is still able to run it.
+pub fn is_anyone_running(everyone: [Person], page: RoundPage) -> Bool {
+  everyone.any(person => {
+    person.role is :coordinator
+      and not person.is_disabled
+      and page.coordinators.any(it => it.id == person.id)
+  })
+}

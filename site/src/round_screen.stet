@@ -1,11 +1,14 @@
 // One round. What's under its heading depends on its stage, and on who is looking.
 import icons { Icon }
 import locale
+import ../../src/account
+import ../../src/people
 import ../../src/round_page { RoundPage }
 import ./ballot { Ballot }
 import ./layout { Shell }
 import ./pinning_desk { PinningDesk }
 import ./revealed_wall { RevealedWall }
+import ./roster
 import ./round_menu { RoundMenu }
 import ./stage_badge { StageBadge }
 import ./voting_desk { VotingDesk }
@@ -13,6 +16,7 @@ import ../../src/rounds
 
 view RoundScreen(id: Text) at "/rounds/{id}" in Shell {
   live page = await Server.round_page.get(id)
+  live me = await Server.account.me()
   live heading = @page.heading
   live is_pinning = @heading.stage is :drawing and @page.is_mine_to_run
 
@@ -41,6 +45,9 @@ view RoundScreen(id: Text) at "/rounds/{id}" in Shell {
       <button on.click={await Server.rounds.help_run(id)}>"Help run this round"</button>
     }
   </header>
+  if @me.role is :coordinator and not @page.is_mine_to_run and @heading.stage != :revealed {
+    <UnattendedNotice page={@page}/>
+  }
   match (@heading.stage, @page.is_mine_to_run) {
     (:drawing, true) if @shows_desk => <PinningDesk page={@page}/>
     (:drawing, true) => <CoveredDesk on.uncover={@shows_desk = true}/>
@@ -50,6 +57,25 @@ view RoundScreen(id: Text) at "/rounds/{id}" in Shell {
     (:revealed, _) => <RevealedWall page={@page}/>
   }
   <Credits page={@page}/>
+}
+
+// Only a coordinator may list the people.
+view UnattendedNotice(page: RoundPage) {
+  live everyone = Server.people.list()
+
+  if @everyone is some(everyone) and not roster.is_anyone_running(everyone, page) {
+    <div class="alert warning" role="status">
+      <div>
+        <p><strong>"Nobody is running this round."</strong></p>
+        if not page.may_help {
+          <p>
+            "You've drawn or voted in it, so you can't. Under " <a href="/people">"People"</a>
+            ", bring in a coordinator who hasn't drawn or voted in it, or restore its old one."
+          </p>
+        }
+      </div>
+    </div>
+  }
 }
 
 view CoveredDesk(on.uncover) {
