@@ -303,3 +303,9 @@ img.sheet { object-fit: contain }
 .tile .portrait { margin-block-end: .5rem }
 .tile .row { --gap: .25rem; min-height: 1.5rem }
 .how-to-play { display: grid; gap: .5rem; margin: 0; color: var(--muted-foreground) }
+
+/* ## People */
+
+/* On a phone a person's badges are stacked, which leaves room for their address. */
+.badges { display: flex; gap: .25rem .5rem }
+@media (width < 40rem) { .badges { flex-direction: column; align-items: end } }

@@ -52,13 +52,15 @@ view PersonRow(person: Person) {
   <li tabindex="-1">
     <Avatar name={person.name}/>
     <div>{person.name} <small>{person.email}</small></div>
-    if person.is_disabled { <span class="badge danger">"Disabled"</span> }
-    if person.has_invitation_ended {
-      <span class="badge danger">"Invitation ended"</span>
-    } else if person.is_invited and not person.is_disabled {
-      <span class="badge warning">"Invited"</span>
-    }
-    <span class="badge" class.primary={person.role != :artist}>{person.role.label}</span>
+    <span class="badges">
+      if person.is_disabled { <span class="badge danger">"Disabled"</span> }
+      if person.has_invitation_ended {
+        <span class="badge danger">"Invitation ended"</span>
+      } else if person.is_invited and not person.is_disabled {
+        <span class="badge warning">"Invited"</span>
+      }
+      <span class="badge" class.primary={person.role != :artist}>{person.role.label}</span>
+    </span>
     if person.may_change { <PersonMenu person={person}/> } else { <span class="badge">"You"</span> }
   </li>
 }
