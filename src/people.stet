@@ -103,6 +103,9 @@ export mutation withdraw(staff: Staff, edit db: State, edit tx: Tx, id: Text) {
 
 // Returns how many of the invitations that they'd sent have ended, as `set_disabled` does.
 export mutation set_role(staff: Staff, edit db: State, edit tx: Tx, id: Text, role: Role) -> Int {
+  claim if succeeds and role != :coordinator { db.has_ended_invitations_of(id, old db) }
+  claim if role is :coordinator { identical(db.invitations, old db.invitations) }
+
   members.set_role(edit tx, id, role.rank(), members.as_staff(staff), database)
   if role is :coordinator { 0 } else { end_invitations(staff, edit db, edit tx, id) }
 }
@@ -115,6 +118,9 @@ export mutation set_disabled(
   id: Text,
   is_disabled: Bool,
 ) -> Int {
+  claim if succeeds and is_disabled { db.has_ended_invitations_of(id, old db) }
+  claim if not is_disabled { identical(db.invitations, old db.invitations) }
+
   if is_disabled {
     members.disable(edit tx, id, members.as_staff(staff), database)
     end_invitations(staff, edit db, edit tx, id)

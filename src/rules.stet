@@ -27,7 +27,7 @@ pub State is saved_state.Stored {
     )
     proved require kept_rounds
 
-    guard_invitation_rules(before, after, edit tx)
+    keep_invitation_rules(before, after, edit tx)
     keep_stage_rules(before, after, edit tx)
     keep_insider_rules(before, after, edit tx)
     keep_wall_rules(before, after, edit tx)
@@ -71,9 +71,18 @@ pub State is saved_state.Stored {
   }
 }
 
-// These are about the accounts, which a proof can't see into, so they're only checked at each
-// change.
-fn guard_invitation_rules(before: State, after: State, edit tx: saved_state.Tx) {
+fn keep_invitation_rules(before: State, after: State, edit tx: saved_state.Tx) {
+  ends_none = after.invitations.all_changes(before.invitations, (_, _, now) => now != :ended)
+  leaves_contest = after.rounds.all_changes(before.rounds, (_, _, _) => false)
+    and after.sketches.all_changes(before.sketches, (_, _, _) => false)
+    and after.votes.all_changes(before.votes, (_, _, _) => false)
+  kept_contest = tx.keeps_rule(
+    "ending an invitation changes no round, wall or vote",
+    ends_none or leaves_contest,
+  )
+  proved require kept_contest
+
+  // The other two depend on the accounts, which aren't part of State, and are only guarded.
   // Removing a sender needn't change any row, so this reads them all. They go as they're accepted.
   senders_remain = after.invitations.all().values().all(invitation => match invitation {
     :sent_by(id) => tx.members.get(id) is some(sender)

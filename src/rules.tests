@@ -66,6 +66,19 @@ test "an invitation ends when its sender stops being a coordinator" {
     == "an invitation ends when its sender stops being a coordinator"
 }
 
+test "ending an invitation changes no round, wall or vote" {
+  broken = broken_by_cleo(:voting, db => {
+    db.invitations.put("ann", :ended)
+    match each("round", "wall", "vote") {
+      "round" => move_to(edit db, :revealed)
+      "wall" => db.sketches.remove(("r", 1))
+      else => db.votes.remove(("r", "cy"))
+    }
+  })
+
+  expect broken == "ending an invitation changes no round, wall or vote"
+}
+
 test "nobody gets in on an invitation that has ended" {
   var before = State {}, tx = saved_state.fake_tx("dee", Moment.epoch())
   before.invitations.put("dee", :ended)

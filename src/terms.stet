@@ -59,3 +59,14 @@ pub spec fn State.revealed_ids(self, season: Int) -> [Text] {
 pub spec fn State.season_votes(self, season: Int) -> [Vote] {
   @revealed_ids(season).flat_map(id => @saved_votes(id))
 }
+
+// Whether all of this sender's invitations have ended since `before`, and no other has changed.
+pub spec fn State.has_ended_invitations_of(self, sender_id: Str, before: State) -> Bool {
+  every id: Text {
+    if before.invitations.row(id) == :sent_by(sender_id) {
+      @invitations.row(id) == :ended
+    } else {
+      @invitations.row(id) == before.invitations.row(id)
+    }
+  }
+}
