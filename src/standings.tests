@@ -1,9 +1,13 @@
-import calls { Seen }
+import calls { Edit, Seen }
 import test_tabs { css }
 import server/scenarios
 import ./main { play }
 import ./people
-import ./studio { Studio }
+import ./studio { Studio, hired, waving }
+import ./roles { Role }
+import ./rounds
+import ./contest
+import ./artists
 
 with scenarios
 
@@ -75,5 +79,27 @@ test "a coordinator ends a season once, and not while it's empty or a round is u
     expect studio.ann.client.send(ending) fails e and e.kind is :forbidden
     cleo.send(ending)
     expect cleo.send(ending) fails e and e.message == "The next season has already been started."
+  })
+}
+
+test "a newcomer's vote counts whatever their later role, and an ended season can be reworded" {
+  later_role: Role = each(:designer, :coordinator)
+  play(() => {
+    studio = Studio()
+    (id, cleo) = (studio.voting_round(), copy studio.cleo)
+    ed = hired("ed")
+    ed.pick(id, 3)
+    _ = cleo.client.send(Server.people.set_role(ed.id, later_role))
+    studio.show_results(id)
+    cleo.client.send(Server.seasons.start_next(Seen.of(1)))
+    _ = cleo.client.send(Server.rounds.reword(id, Edit.of(waving, contest.Brief {
+      ..waving,
+      character: "Moss",
+    })))
+
+    scorers = cleo.client.send(Server.standings.get(1)).rows.filter(it => it.points > 0)
+    expect scorers.map(it => "{it.person.name} {it.points}") == ["ed 1"]
+    portfolio = cleo.client.send(Server.artists.portfolio(studio.ann.id, 1))
+    expect portfolio.repertoire.map(it => Text(it.character)) == ["Moss"]
   })
 }
