@@ -78,6 +78,7 @@ const browser = spawn(
   { stdio: ["ignore", "ignore", "ignore", "pipe", "pipe"], timeout: 90_000 },
 );
 const exits = [once(server, "exit"), once(browser, "exit")];
+process.on("exit", () => server.kill()); // in case Chromium doesn't start, or dies
 
 // Chromium's DevTools protocol is JSON, with a zero byte after each message.
 const waiting = [];
