@@ -19,7 +19,8 @@ designer and at least two artists. With no mail settings, their links are printe
 Then start a round.
 
 Coordinators are trusted. They see the answers to the rounds that they run, can invite anyone, and
-can demote or disable each other.
+can demote or disable each other. That ends the invitations that the other has sent, unless they've been
+accepted, so look under People for any account of theirs that's already in.
 
 People rename themselves, and no two may have the same name. But letters from different alphabets
 that look alike, such as the Latin and the Cyrillic o, count as different.
@@ -40,6 +41,12 @@ For every mutation, including any that's added later (src/rules.stet and src/inv
   down, reveal it or delete it. Voting opens only with the lead's sketch and two others (8, 9).
 - Once a round is revealed, it can't be deleted, and its sketches, its votes, its lead and its season
   never change (10).
+- A change that ends an invitation changes no round, sketch or vote, and so no point (13).
+
+For invitations (src/people.stet and src/invitations.stet):
+- Disabling someone, or giving them any role but coordinator, marks as ended every invitation that's
+  saved as theirs, and changes no other. Enabling or promoting them changes none. Saving the right
+  sender, and counting those that ended, are only tested.
 
 For what people are shown (src/access.stet, src/round_page.stet and src/privacy.stet):
 - Until voting opens, the wall is empty and its pictures are refused, except to the round's
@@ -65,6 +72,9 @@ For the points (src/scoring.stet, src/results.stet and src/standings.stet):
 ## What's checked at run time
 - The store tests the rules for mutations again at each change, and saves nothing if one fails. For
   rule 7, that's the unique index on each round's artists, in src/state.stet.
+- Rule 12 is checked at each change, and isn't proved. Nothing is saved that would leave an invitation
+  standing whose sender isn't an enabled coordinator, or that's done by someone whose invitation has
+  ended, such as choosing a password.
 - The proofs about all the rows start from an empty server. Rows that an earlier release saved are
   tested when this one first starts on them, by `State.invariants` and that index, and it doesn't
   start if they fail.
@@ -81,6 +91,11 @@ For the points (src/scoring.stet, src/results.stet and src/standings.stet):
   itself before the reveal.
 - That a fair pin is accepted and saved with the artist and number that were given, who is listed with
   no points, and a season's totals. src/season_model.tests compares generated seasons with a plain count.
+- Which links work after invitations, removals, resets, late mail and restarts.
+  src/invitations_model.tests compares generated runs of those with a plain model.
+- That the picture chosen last stays. A scene can't slow the redrawing, so test/slow_redraw.mjs does
+  that in Chromium. If two devices' clocks disagree, and neither screen was showing the other's picture,
+  the one with the faster clock can win.
 - Everything on the page, the accounts, the pictures and the seasons, and that a visitor sees nothing.
   The scenes include old screens, lost replies, races and restarts.
 - That a picture's file doesn't name its artist. The page redraws each as a JPEG 1600 pixels long,
