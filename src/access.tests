@@ -3,6 +3,8 @@ import server/request_search
 import server/scenarios
 import ./account { joined, signed_in }
 import ./main { play }
+import ./people { id_of }
+import ./pictures { Choice }
 import ./studio { attaching, hired, waving }
 import ./voting
 import ./rounds
@@ -39,13 +41,16 @@ fn set_up_users(name: Str) -> Customer {
   (artist, other, lead) = (hired(name), hired("other-{name}"), hired("lead-{name}", :designer))
   (signed_out, coordinator) = (joined("old-{name}"), signed_in("admin"))
   expect signed_out.post("/_calls/sign_out", "").status() == 204
+  coordinator.send(Server.people.invite("typo-{name}", "typo-{name}@example.com", :artist))
+  coordinator.send(Server.people.withdraw(id_of(coordinator, "typo-{name}")))
+  choice = Choice { at: Moment.epoch(), shown_picture_id: none }
   mistake = coordinator.send(Server.rounds.start(waving, lead.id))
   coordinator.send(Server.rounds.delete(artist.seen(mistake)))
   for stage in contest.Stage.all {
     id = coordinator.send(Server.rounds.start(waving, lead.id))
     coordinator.send(Server.pinning.pin(id, artist.id, 1))
     coordinator.send(Server.pinning.pin(id, other.id, 2))
-    coordinator.send(attaching(id, lead.id, number: 3))
+    coordinator.send(attaching(id, lead.id, number: 3, choice: choice))
     if stage is :drawing { continue }
     coordinator.send(Server.voting.open(artist.seen(id)))
     artist.pick(id, 2)
