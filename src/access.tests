@@ -43,7 +43,7 @@ fn set_up_users(name: Str) -> Customer {
   expect signed_out.post("/_calls/sign_out", "").status() == 204
   coordinator.send(Server.people.invite("typo-{name}", "typo-{name}@example.com", :artist))
   coordinator.send(Server.people.withdraw(id_of(coordinator, "typo-{name}")))
-  choice = Choice { at: Moment.epoch(), shown_picture_id: none }
+  choice = Choice { at: Moment.epoch(), shown_picture_id: "an-earlier-one" }
   mistake = coordinator.send(Server.rounds.start(waving, lead.id))
   coordinator.send(Server.rounds.delete(artist.seen(mistake)))
   for stage in contest.Stage.all {
