@@ -1,7 +1,10 @@
 # Notes
 
 ## Open questions
-None.
+- Should the server redraw every picture? A hand-in is redrawn by its owner's browser, and browsers
+  write JPEGs a little differently. The app shows no difference, but a voter who saved the files and
+  took them apart might tell a phone's from the coordinator's, and an artist's script could send any
+  size. For now it doesn't, since formats, size and redrawing are to be as for a coordinator's.
 
 ## Rules that always hold
 Who may see and do what:
@@ -12,6 +15,8 @@ Who may see and do what:
 | See the sketches, unsigned, once voting opens | yes | yes | yes |
 | See who drew which, before the reveal | only their own | only their own | in a round that they run |
 | See who picked which, before the reveal | only their own | no | no, only who has voted |
+| Hand in a sketch | their own | their own, in a round that they lead | no, unless they're its lead |
+| See a hand-in that's off the wall | only their own | only their own | their own, or in a round that they run |
 | Vote | yes | never | never |
 | Run rounds, start a season, invite people and give roles | no | no | yes |
 
@@ -33,6 +38,13 @@ Someone who isn't signed in sees nothing.
 12. Nobody gets in on an invitation whose sender has been disabled or demoted since sending it. One that
     was saved before senders were recorded has none, until it's sent again.
 13. Ending an invitation never changes a wall, a vote or a point.
+14. While a hand-in is off the wall, nobody but its owner and the round's coordinators can see it, or
+    tell that it exists.
+15. A hand-in reaches the wall only under its owner's name, and only as the very picture that a
+    coordinator of the round chose to pin.
+16. A voter can't tell from the app whether a colleague's picture was handed in or scanned by the
+    coordinator, or when. So only a round's coordinators are told when or how often its wall changes.
+17. People hand in only for themselves. Nobody hands in, replaces or withdraws once voting has opened.
 
 ## Other rules
 - People join by invitation only, since the artwork is unreleased and a spare account is a spare vote.
@@ -48,8 +60,9 @@ Someone who isn't signed in sees nothing.
 - A round goes from drawing, to voting, to revealed, each time when its coordinator says so. There are
   no deadlines. Several rounds can be under way, so next week's pose can be set early.
 - A round's lead is chosen when it's started, and doesn't change.
-- Another coordinator can join in running a round, unless they're its lead, or have a sketch or a vote
-  in it now. They can once that sketch is unpinned, or that vote is discarded with the wall.
+- Another coordinator can join in running a round, unless they're its lead, or have a sketch, a vote
+  or a hand-in in it now, even one that was left out. They can once that sketch is unpinned, that vote
+  is discarded with the wall, or that hand-in is withdrawn or sent back.
 - If none of an unrevealed round's coordinators is both enabled and still a coordinator, its page tells
   every coordinator that nobody is running it. One who can't join is told to bring in a coordinator who
   hasn't drawn or voted in it, or to restore its old one. Artists and designers aren't told.
@@ -74,3 +87,29 @@ Someone who isn't signed in sees nothing.
   People with equal points share a place. Someone who has left keeps their points.
 - "Imitates best" goes by the share of colleagues fooled, and not by their number.
 - A new season can start once this one has a revealed round and none under way. Old seasons stay readable.
+
+### Hand-ins
+- While a round is being drawn, its lead and any artist who could be pinned in it can hand in one
+  picture, even if they're already pinned. It waits off the wall. They can replace it while they could
+  still be pinned, and withdraw it whatever their role has become.
+- The picture chosen last stays, as on the wall. So an earlier one that arrives late is dropped, even if
+  the later one has been pinned, withdrawn or sent back by then.
+- The round's page and its card say "Waiting" or "Sent back", and "Pinned" if they're on the wall,
+  whoever supplied the sketch. With none of those, they say "Nothing handed in". Before voting opens,
+  people see no number, and only the pictures that they handed in themselves, waiting or pinned.
+- The round's coordinators pin a hand-in under a typed or random number, or "Pin all" under random ones.
+  For someone already on the wall, that replaces the picture and keeps the number.
+- Pinning counts as choosing that picture then. If a scan that was chosen later gets there first, the
+  pin is refused and the hand-in still waits.
+- Sending one back takes a reason of 1 to 200 characters, and discards it. Its owner sees the reason
+  until they hand in again or voting opens, even if an earlier picture of theirs is unpinned and waits.
+- Pinning or sending back is refused if the hand-in has been replaced or withdrawn since the screen
+  showed it. "Pin all" covers just those shown, and pins all or none.
+- A hand-in whose owner can no longer be pinned is marked. "Pin all" leaves it out, even from a screen
+  that didn't show the mark yet.
+- Unpinning a handed-in picture makes it wait again, unless a newer one is waiting. One that's replaced
+  on the wall is gone. Paper numbers and a coordinator's scans leave a waiting hand-in waiting.
+- Opening the vote with hand-ins waiting names their owners, and needs confirming. If another has
+  arrived since, even in place of one that was named, it asks again.
+- The owner of one that was left out sees "Not pinned", and votes as usual. Taking the wall down makes
+  it wait again, and revealing or deleting the round discards it. It doesn't count as drawing.
