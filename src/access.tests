@@ -5,7 +5,7 @@ import ./account { joined, signed_in }
 import ./main { play }
 import ./people { id_of }
 import ./pictures { Choice }
-import ./studio { attaching, hired, waving }
+import ./studio { attaching, Colleague, hired, waving }
 import ./voting
 import ./rounds
 import ./pinning
@@ -44,15 +44,16 @@ fn set_up_users(name: Str) -> Customer {
   coordinator.send(Server.people.invite("typo-{name}", "typo-{name}@example.com", :artist))
   coordinator.send(Server.people.withdraw(id_of(coordinator, "typo-{name}")))
   choice = Choice { at: Moment.epoch(), shown_picture_id: "an-earlier-one" }
+  runner = Colleague { client: coordinator, id: id_of(coordinator, "admin") }
   mistake = coordinator.send(Server.rounds.start(waving, lead.id))
-  coordinator.send(Server.rounds.delete(artist.seen(mistake)))
+  coordinator.send(Server.rounds.delete(runner.seen(mistake)))
   for stage in contest.Stage.all {
     id = coordinator.send(Server.rounds.start(waving, lead.id))
     coordinator.send(Server.pinning.pin(id, artist.id, 1))
     coordinator.send(Server.pinning.pin(id, other.id, 2))
     coordinator.send(attaching(id, lead.id, number: 3, choice: choice))
     if stage is :drawing { continue }
-    coordinator.send(Server.voting.open(artist.seen(id)))
+    coordinator.send(Server.voting.open(runner.seen(id)))
     artist.pick(id, 2)
     if stage is :revealed {
       coordinator.send(Server.voting.show_results(artist.seen(id)))

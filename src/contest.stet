@@ -28,7 +28,8 @@ pub data Round {
   coordinator_ids: List<Text>,
   started_at: Moment,
   stage: Stage = :drawing,
-  // This goes up whenever the stage or the wall changes, so that a late decision can be refused.
+  // This goes up whenever the stage changes, so that a late decision can be refused. It doesn't
+  // count the changes to the wall, which would show how and when the sketches went up.
   revision: Int = 0,
 }
 

@@ -75,7 +75,7 @@ NewPicture is backend_uploads.Change {
 
     picture = Picture { id: @id, file, chosen_at: @choice?.at else tx.now }
     wall[number] = Sketch { artist_id: @artist_id, picture }
-    pinning.save_wall(edit db, @round_id, wall)
+    db.put_wall(@round_id, wall)
   }
 }
 

@@ -25,14 +25,14 @@ Pin is backend.Change {
     check_may_draw(tx, db.round(@round_id), @artist_id)
     number = number_for_new(db, wall, @artist_id, @number, @seed)
     wall[number] = Sketch { artist_id: @artist_id }
-    save_wall(edit db, @round_id, wall)
+    db.put_wall(@round_id, wall)
   }
 }
 
 export mutation unpin(user: User, edit db: State, round_id: Text, artist_id: Text) {
   var wall = wall_to_change(db, user, round_id)
   wall.retain((_, sketch) => sketch.artist_id != artist_id)
-  save_wall(edit db, round_id, wall)
+  db.put_wall(round_id, wall)
 }
 
 // Numbers the sketches afresh from 1, in a random order.
@@ -44,7 +44,7 @@ data Shuffle { round_id: Text, seed: Int }
 
 Shuffle is backend.Change {
   fn save(self, user: User, edit db: State, edit _tx: Tx) {
-    save_wall(edit db, @round_id, shuffled(wall_to_change(db, user, @round_id), @seed))
+    db.put_wall(@round_id, shuffled(wall_to_change(db, user, @round_id), @seed))
   }
 }
 
@@ -54,11 +54,6 @@ pub fn new_seed() -> Int { Random.below(1 << 62) }
 pub fn wall_to_change(db: State, user: User, round_id: Str) -> Wall {
   state.check_stage(db.round_to_run(user, round_id), :drawing)
   db.signed_wall(user, round_id)
-}
-
-pub fn save_wall(edit db: State, round_id: Str, wall: Wall) {
-  db.put_wall(round_id, wall)
-  _ = db.rounds.update(round_id, round => round.revision += 1)
 }
 
 pub fn check_may_draw(tx: Tx, round: Round, id: Str) {

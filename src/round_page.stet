@@ -67,7 +67,7 @@ export query get(user: User, db: State, id: Text) -> RoundPage {
   is_mine_to_run = state.runs(user, round)
   RoundPage {
     heading: rounds.heading(db, id, round),
-    version: Version { round_id: id, revision: round.revision },
+    version: rounds.version(db, user, id, round),
     coordinators: round.coordinator_ids.map(it => account.named(db, it)),
     is_mine_to_run,
     may_help: not is_mine_to_run and db.help_refusal(user, id, round) is none,

@@ -6,7 +6,7 @@ import ./account
 import ./account { Named }
 import ./contest { Brief, Round, Stage }
 import ./people
-import ./state { State }
+import ./state { ShownSketch, State }
 
 // What anyone in the studio may know of a round.
 pub data Heading {
@@ -26,12 +26,17 @@ pub fn heading(db: State, id: Str, round: Round) -> Heading {
 
 // A round as someone saw it when they decided something. Their screen may be out of date, so the
 // page passes this back in place of an id, and the mutation refuses if the round has moved on.
-pub data Version { round_id: Text, revision: Int }
+// `draft` is the wall while it can still change, and is empty for anyone who mayn't see it then.
+pub data Version { round_id: Text, revision: Int, draft: List<ShownSketch> = [] }
 
-pub fn check_current(seen: Seen<Version>, round: Round) {
-  current = Version { round_id: seen.value.round_id, revision: round.revision }
+pub fn version(db: State, user: User, id: Str, round: Round) -> Version {
+  draft = if round.stage is :drawing { db.wall(user, id) } else { [] }
+  Version { round_id: id, revision: round.revision, draft }
+}
+
+pub fn check_current(db: State, user: User, seen: Seen<Version>, round: Round) {
   seen.check_unchanged(
-    current,
+    version(db, user, seen.value.round_id, round),
     message: "The wall has changed since you saw it. Have another look.",
   )
 }
@@ -95,7 +100,7 @@ export mutation delete(user: User, edit db: State, seen: Seen<Version>) {
   id = seen.value.round_id
   round = db.round_to_run(user, id)
   state.check_stage(round, :drawing)
-  check_current(seen, round)
+  check_current(db, user, seen, round)
   db.clear_wall(id)
   db.rounds.remove(id)
 }

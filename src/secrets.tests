@@ -85,8 +85,8 @@ fn swap_in_secret(swap: Swap, go_on: concurrent fn(Studio, Str, [Colleague])) {
       _ = worlds.secretly_either(
         owner: cleo.client,
         outsiders: outsiders.map(it => copy it.client) + [anonymous()],
-        () => hand_in(cleo, id, [copy one, copy onlooker, copy other, copy ann]),
-        () => hand_in(cleo, id, [copy other, copy onlooker, copy one, copy ann]),
+        () => pin_scans(cleo, id, [copy one, copy onlooker, copy other, copy ann]),
+        () => pin_scans(cleo, id, [copy other, copy onlooker, copy one, copy ann]),
       )
       go_on(studio, id, outsiders)
       for outsider in outsiders {
@@ -100,8 +100,8 @@ fn swap_in_secret(swap: Swap, go_on: concurrent fn(Studio, Str, [Colleague])) {
   )
 }
 
-// The first three hand in scans, which differ, and the last is on paper. Each number is drawn.
-fn hand_in(coordinator: Colleague, id: Str, artists: [Colleague]) -> Reply {
+// The first three have scans, which differ, and the last is on paper. Each number is drawn.
+fn pin_scans(coordinator: Colleague, id: Str, artists: [Colleague]) -> Reply {
   for i, artist in artists[..3] {
     clear_shade = png_chunk("tRNS", [0, u8(i)])
     scan = concat([signed_png[..33], clear_shade, signed_png[33..]])
@@ -133,8 +133,6 @@ fn fetch_pictures(outsider: Colleague, id: Str, coordinators_page: RoundPage) {
   }
 }
 
-// Both walls take three scans and a pin, since a round's revision and later ids show how many
-// changes there have been. That says nothing of whose they were, or of their numbers.
 test "while the wall is being pinned, nobody else can tell what's on it, even of their own" {
   set_time_limit(10m)
   two_worlds.run(
@@ -148,8 +146,8 @@ test "while the wall is being pinned, nobody else can tell what's on it, even of
       _ = worlds.secretly_either(
         owner: cleo.client,
         outsiders: outsiders.map(it => copy it.client) + [anonymous()],
-        () => hand_in(cleo, id, [copy lea, copy bo, copy cy, copy ann]),
-        () => hand_in(cleo, id, [copy ann, copy cy, copy di, copy bo]),
+        () => pin_scans(cleo, id, [copy lea, copy bo, copy cy, copy ann]),
+        () => pin_scans(cleo, id, [copy ann, copy cy, copy di, copy bo]),
       )
       for outsider in outsiders {
         fetch_pictures(outsider, id, cleo.page(id))
@@ -161,6 +159,26 @@ test "while the wall is being pinned, nobody else can tell what's on it, even of
     },
     except: ["POST /_calls/rounds/help_run"],
   )
+}
+
+test "nobody else can tell when the wall changes, or how often it has" {
+  is_opened = each(false, true)
+  play(() => {
+    studio = Studio()
+    (id, cleo) = (studio.start_round(), copy studio.cleo)
+    (bare, plain_id) = (studio.di.page(id), studio.pinned_round())
+    for artist in [copy studio.lea, copy studio.ann, copy studio.bo] {
+      cleo.client.send(attaching(id, artist.id))
+      cleo.client.send(Server.pinning.shuffle(id))
+      expect studio.di.page(id) == bare
+    }
+
+    for it in [copy id, copy plain_id] {
+      if is_opened { cleo.client.send(Server.voting.open(cleo.seen(it))) }
+    }
+
+    expect studio.di.page(id).version.revision == studio.di.page(plain_id).version.revision
+  })
 }
 
 // The test can't make up these calls' arguments by itself.
@@ -341,7 +359,7 @@ test "before the reveal, a screen never starts to show who drew which by itself"
     for move in moves {
       _ = match move {
         :join => cora.client.post_call(Server.rounds.help_run(id))
-        :open => studio.cleo.client.post_call(Server.voting.open(cora.seen(id)))
+        :open => studio.cleo.client.post_call(Server.voting.open(studio.cleo.seen(id)))
         :take_down => studio.cleo.client.post_call(Server.voting.take_down(cora.seen(id)))
         :shuffle => studio.cleo.client.post_call(Server.pinning.shuffle(id))
       }

@@ -11,7 +11,7 @@ export mutation open(user: User, edit db: State, seen: Seen<Version>) {
   round = db.round_to_run(user, id)
   if round.stage is :voting { fail calls.invalid("Voting is already open.") }
   state.check_stage(round, :drawing)
-  rounds.check_current(seen, round)
+  rounds.check_current(db, user, seen, round)
   if db.opening_refusal(user, id) is some(reason) { fail calls.invalid(reason) }
   move_to(edit db, id, round, :voting)
 }
@@ -26,7 +26,7 @@ export mutation pick(user: User, edit db: State, seen: Seen<Version>, number: Sk
 
   id = seen.value.round_id
   db.check_vote(user, id, number)
-  rounds.check_current(seen, db.round(id))
+  rounds.check_current(db, user, seen, db.round(id))
   db.put_vote(id, user.id, number)
 }
 
@@ -47,7 +47,7 @@ export mutation show_results(user: User, edit db: State, seen: Seen<Version>) {
 fn round_being_voted_on(db: State, user: User, seen: Seen<Version>) -> Round {
   round = db.round_to_run(user, seen.value.round_id)
   state.check_stage(round, :voting)
-  rounds.check_current(seen, round)
+  rounds.check_current(db, user, seen, round)
   round
 }
 
