@@ -101,16 +101,33 @@ pub fn State.wall(self, user: User, round_id: Str) -> List<ShownSketch> {
   })
 }
 
-// Whoever may see a sketch may see its picture.
+// Whoever may see a sketch or a hand-in may see its picture.
 pub fn State.picture_file(self, user: User, round_id: Str, picture_id: Str) -> SavedFile {
-  claim if succeeds { @may_see_wall(user, round_id) }
   claim if succeeds {
-    any number: Int {
-      @saved_sketch(round_id, number)?.picture is some(picture)
+    (any number: Int {
+      @saved_sketch(round_id, number) is some(sketch)
+        and sketch.picture is some(picture)
         and picture.id == picture_id
         and identical(picture.file, result)
-    }
+        and (@may_see_wall(user, round_id)
+          or (sketch.artist_id == user.id and picture.is_handed_in))
+    })
+      or any owner_id: Text {
+        @saved_waiting(round_id, owner_id) is some(picture)
+          and picture.id == picture_id
+          and identical(picture.file, result)
+          and (owner_id == user.id or @is_run_by(round_id, user))
+      }
   }
+
+  if @pinned_hand_in(round_id, user.id) is some(picture) and picture.id == picture_id {
+    return picture.file
+  }
+
+  owner_id =
+    @waiting_hand_ins(user, round_id).first_where(it => it.picture_id == picture_id)?.owner_id
+  waiting = @hand_in_of(user, round_id, owner_id else user.id).waiting
+  if waiting is some(picture) and picture.id == picture_id { return picture.file }
 
   shown =
     @wall(user, round_id).first_where(it => it.picture_id == picture_id) else fail calls.not_found()
@@ -141,6 +158,62 @@ pub fn State.opening_refusal(self, user: User, round_id: Str) -> Str? {
   }
 
   none
+}
+
+// ## Hand-ins
+
+// These are the people who could be pinned. Someone who's signed in isn't disabled.
+pub fn may_hand_in(user: User, round: Round) -> Bool {
+  user.id == round.lead_id or (user.role == Role.artist.rank() and not round.is_insider(user.id))
+}
+
+// Gives what someone has handed in, to them or to a coordinator of the round.
+pub fn State.hand_in_of(self, user: User, round_id: Str, owner_id: Str) -> HandIn {
+  claim succeeds == (owner_id == user.id or @is_run_by(round_id, user))
+  claim if succeeds {
+    identical(result, @saved_hand_in(round_id, owner_id) else HandIn {})
+  }
+
+  if owner_id != user.id { _ = @round_to_run(user, round_id) }
+  @hand_ins.get((round_id, owner_id)) else HandIn {}
+}
+
+// Where someone's own sketch stands. It has no number, and no picture that they didn't hand in.
+pub data OwnSketch {
+  may_hand_in: Bool,
+  is_pinned: Bool,
+  pinned_picture_id: Text?,
+  waiting_picture_id: Text?,
+  last_picture_id: Text?,  // for their next `Choice`
+}
+
+pub fn State.own_sketch(self, user: User, round_id: Str, round: Round) -> OwnSketch {
+  hand_in = @hand_ins.get((round_id, user.id)) else HandIn {}
+  OwnSketch {
+    may_hand_in: may_hand_in(user, round),
+    is_pinned: @number_of(round_id, user.id) is not none,
+    pinned_picture_id: @pinned_hand_in(round_id, user.id)?.id,
+    waiting_picture_id: hand_in.waiting?.id,
+    last_picture_id: hand_in.last?.picture_id,
+  }
+}
+
+// The picture of someone's sketch on the wall, if it's one that they handed in.
+fn State.pinned_hand_in(self, round_id: Str, owner_id: Str) -> Picture? {
+  (_, sketch) = try @sketches.find(it => it.artist, (round_id, owner_id))
+  picture = try sketch.picture
+  if picture.is_handed_in { picture } else { none }
+}
+
+// A hand-in that's off the wall. A picture's id is never used for another.
+pub data Waiting { owner_id: Text, picture_id: Text }
+
+// It's empty for anyone who doesn't run the round.
+pub fn State.waiting_hand_ins(self, user: User, round_id: Str) -> List<Waiting> {
+  if not runs(user, @round(round_id)) { return [] }
+  @hand_ins.all().under(round_id).to_list().filter_map((((_, owner_id), hand_in)) => {
+    hand_in.waiting.map(picture => Waiting { owner_id, picture_id: picture.id })
+  })
 }
 
 // ## Votes

@@ -2,10 +2,11 @@ import server/access_test { Customer }
 import server/request_search
 import server/scenarios
 import ./account { joined, signed_in }
+import ./hand_ins
 import ./main { play }
 import ./people { id_of }
 import ./pictures { Choice }
-import ./studio { attaching, Colleague, hired, waving }
+import ./studio { attaching, Colleague, handing_in, hired, waving }
 import ./voting
 import ./rounds
 import ./pinning
@@ -34,6 +35,7 @@ const only_for_coordinators = """
   /_calls/* except /_calls/account/* /_calls/reset/* /_calls/session /_calls/sign_out
   /_calls/home/overview /_calls/round_page/get /_calls/rounds/characters /_calls/standings/get
   /_calls/characters/cast /_calls/artists/portfolio /_calls/voting/pick
+  /_calls/hand_ins/hand_in /_calls/hand_ins/withdraw
   """
 
 // This is called for each of two names, on one server. It leaves a round at each stage.
@@ -52,7 +54,12 @@ fn set_up_users(name: Str) -> Customer {
     coordinator.send(Server.pinning.pin(id, artist.id, 1))
     coordinator.send(Server.pinning.pin(id, other.id, 2))
     coordinator.send(attaching(id, lead.id, number: 3, choice: choice))
-    if stage is :drawing { continue }
+    artist.client.send(Server.hand_ins.withdraw(id, artist.hand_in(id)))
+    if stage is :drawing {
+      artist.client.send(handing_in(id, choice: choice))
+      continue
+    }
+
     coordinator.send(Server.voting.open(runner.seen(id)))
     artist.pick(id, 2)
     if stage is :revealed {
@@ -67,7 +74,7 @@ fn set_up_users(name: Str) -> Customer {
       (artist.client, only_for_coordinators),
       (lead.client, only_for_coordinators),
       (lead.client, "/_calls/voting/pick"),
-      (coordinator, "/_calls/voting/pick"),
+      (coordinator, "/_calls/voting/pick /_calls/hand_ins/hand_in"),
     ],
   }
 }

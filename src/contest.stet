@@ -43,8 +43,24 @@ pub fn Round.is_insider(self, user_id: Str) -> Bool {
 
 pub type SketchNumber = Int where 1 <= it <= highest_number, "Choose a number from 1 to 99."
 
-// `chosen_at` could give away whose it is, so it's never sent to anyone.
-pub data Picture { id: Text, file: SavedFile, chosen_at: Moment = Moment.epoch() }
+// `chosen_at` and `is_handed_in` could give away whose it is, so they're never sent to anyone.
+pub data Picture {
+  id: Text,
+  file: SavedFile,
+  chosen_at: Moment = Moment.epoch(),
+  is_handed_in: Bool = false,
+}
+
+// Enough of a picture to tell whether another was chosen before it, without keeping its file.
+pub data Stamp { picture_id: Text, chosen_at: Moment }
+
+pub fn Picture.stamp(self) -> Stamp { Stamp { picture_id: @id, chosen_at: @chosen_at } }
+
+// What one person has handed in for one round.
+pub data HandIn {
+  waiting: Picture? = none,  // It's off the wall. During the vote, it counts as left out.
+  last: Stamp? = none,       // the latest that they handed in, whatever has become of it
+}
 
 // A sketch with no picture is on a real wall.
 pub data Sketch { artist_id: Text, picture: Picture? = none }

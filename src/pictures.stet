@@ -4,7 +4,7 @@ import codec
 import server/backend { After, Request, Tx, User }
 import server/backend_uploads { SavedFile }
 import server/http
-import ./contest { Picture, Sketch, SketchNumber }
+import ./contest { Picture, Sketch, SketchNumber, Stamp }
 import ./metadata
 import ./pinning
 import ./state { database, State }
@@ -13,9 +13,19 @@ import ./state { database, State }
 pub data Choice { at: Moment, shown_picture_id: Text? }
 
 // A picture that was showing came first, whatever two devices' clocks say.
-fn Choice.came_before(self, picture: Picture) -> Bool {
-  @at < picture.chosen_at and @shown_picture_id != picture.id
+pub fn Choice.came_before(self, other: Stamp) -> Bool {
+  @at < other.chosen_at and @shown_picture_id != other.picture_id
 }
+
+// Voters are sent a picture's file, its name and its id, so none may say whose it is, or how or
+// when it came.
+pub fn unsigned(upload: calls.Upload<5_000_000>) -> calls.Upload<5_000_000> {
+  bytes =
+    metadata.stripped(upload.bytes) else fail calls.invalid("That file isn't a PNG or a JPEG.")
+  calls.Upload { ..upload, client_file_name: "sketch", bytes }
+}
+
+pub fn new_id() -> Text { codec.hex(Random.bytes(16)) }
 
 // Gives an artist's sketch a picture, in place of any that was chosen before it. With no `choice`,
 // it counts as chosen when it arrives. If the sketch isn't up yet, it's pinned under `number`, or
@@ -30,18 +40,12 @@ export mutation attach(
   choice: Choice? = none,
 ) -> After<NewPicture, ()> {
   state.check_is_coordinator(user)
-
-  // Voters are sent the file, its name and its id, so none may say whose it is or when it came.
-  bytes =
-    metadata.stripped(upload.bytes) else fail calls.invalid("That file isn't a PNG or a JPEG.")
-  unsigned = calls.Upload { ..upload, client_file_name: "sketch", bytes }
-  id = codec.hex(Random.bytes(16))
   After(NewPicture {
     round_id,
     artist_id,
     number,
-    id,
-    upload: unsigned,
+    id: new_id(),
+    upload: unsigned(upload),
     choice,
     seed: pinning.new_seed(),
   })
@@ -61,7 +65,9 @@ NewPicture is backend_uploads.Change {
   fn save(self, user: User, edit db: State, edit tx: Tx, file: SavedFile) {
     var wall = pinning.wall_to_change(db, user, @round_id)
     current = wall.values().first_where(it => it.artist_id == @artist_id)?.picture
-    if @choice is some(choice) and current is some(picture) and choice.came_before(picture) {
+    if @choice is some(choice)
+        and current is some(picture)
+        and choice.came_before(picture.stamp()) {
       return
     }
 

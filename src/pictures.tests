@@ -3,7 +3,9 @@ import test_tabs { BrowserTab, css }
 import server/scenarios
 import server/scenarios { anonymous, becomes_true, kill, start }
 import ./main { play }
-import ./studio { attaching, plain_jpeg, plain_png, png_chunk, signed_png, Studio }
+import ./studio {
+  attaching, chosen_in, plain_jpeg, plain_png, png_chunk, shaded, signed_png, Studio,
+}
 import ./voting
 
 with scenarios
@@ -172,15 +174,6 @@ fn hold_up_a_picture(tab: BrowserTab, holdup: Holdup) {
   }
 
   tab.set_network(:ok)
-}
-
-// A picture that can be told from the others.
-fn shaded(shade: Int) -> List<u8> {
-  concat([plain_png()[..33], png_chunk("tRNS", [0, u8(shade)]), plain_png()[33..]])
-}
-
-fn chosen_in(offset: Duration, shown_picture_id: Text? = none) -> Choice {
-  Choice { at: Moment.epoch() + Duration.from_ms(scenarios.now()) + offset, shown_picture_id }
 }
 
 test "of several pictures that arrive together, the one that was chosen last stays" {

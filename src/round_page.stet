@@ -6,10 +6,12 @@ import ./account { Named }
 import ./results { Results, results_of }
 import ./rounds
 import ./rounds { Heading, Version }
-import ./state { State }
+import ./state { OwnSketch, State }
 
 // `artist` is none unless the viewer may know who it is.
 pub data WallSketch { key number: Int, artist: Named?, is_mine: Bool, picture_id: Text? }
+
+pub data WaitingSketch { owner: Named, key picture_id: Text }
 
 pub data RoundPage {
   heading: Heading,
@@ -18,7 +20,10 @@ pub data RoundPage {
   is_mine_to_run: Bool,
   may_help: Bool,
   wall: List<WallSketch>,
-  why_not_open: Text?,  // This is only for the round's coordinators, and so is `voter_ids`.
+  own: OwnSketch,
+  // This is only for the round's coordinators, and so are `why_not_open` and `voter_ids`.
+  waiting: List<WaitingSketch>,
+  why_not_open: Text?,
   why_no_vote: Text?,
   my_pick: Int?,
   vote_count: Int,
@@ -77,6 +82,10 @@ export query get(user: User, db: State, id: Text) -> RoundPage {
       is_mine: sketch.artist_id == user.id,
       picture_id: sketch.picture_id,
     }),
+    own: db.own_sketch(user, id, round),
+    waiting: db.waiting_hand_ins(user, id)
+      .map(it => WaitingSketch { owner: account.named(db, it.owner_id), picture_id: it.picture_id })
+      .sorted_by(it => it.owner.sort_key()),
     why_not_open: if is_mine_to_run { db.opening_refusal(user, id) } else { none },
     why_no_vote: state.voter_refusal(user, round),
     my_pick: db.own_pick(user, id),

@@ -6,6 +6,7 @@ import ./account
 import ./account_mail
 import ./artists
 import ./characters
+import ./hand_ins
 import ./home
 import ./people
 import ./pictures
@@ -29,6 +30,7 @@ pub fn add(edit router: backend.Router) {
   account.add_routes(edit router)
   artists.add_routes(edit router)
   characters.add_routes(edit router)
+  hand_ins.add_routes(edit router)
   home.add_routes(edit router)
   people.add_routes(edit router)
   pictures.add_routes(edit router)

@@ -133,7 +133,8 @@ fn fetch_pictures(outsider: Colleague, id: Str, coordinators_page: RoundPage) {
   }
 }
 
-test "while the wall is being pinned, nobody else can tell what's on it, even of their own" {
+// Lea, Ann and Cy are on both walls, with their pictures changed round, and Di is on neither.
+test "while the wall is being pinned, nobody else can tell what's on it, but that they are" {
   set_time_limit(10m)
   two_worlds.run(
     play,
@@ -142,12 +143,12 @@ test "while the wall is being pinned, nobody else can tell what's on it, even of
       _ = studio.played_round("Pip", [3, 2, 1, 2])
       id = studio.start_round("Pip")
       Studio { cleo, lea, ann, bo, cy, di } = copy studio
-      outsiders = [copy lea, copy ann, copy di, cora]
+      (ed, outsiders) = (hired("ed"), [copy lea, copy ann, copy di, cora])
       _ = worlds.secretly_either(
         owner: cleo.client,
         outsiders: outsiders.map(it => copy it.client) + [anonymous()],
         () => pin_scans(cleo, id, [copy lea, copy bo, copy cy, copy ann]),
-        () => pin_scans(cleo, id, [copy ann, copy cy, copy di, copy bo]),
+        () => pin_scans(cleo, id, [copy ann, copy cy, copy ed, copy lea]),
       )
       for outsider in outsiders {
         fetch_pictures(outsider, id, cleo.page(id))

@@ -12,7 +12,7 @@ import server/backend_uploads { SavedFile }
 import server/members
 import server/saved_state
 import server/store
-import ./contest { fewest_sketches, Round, Sketch, SketchNumber, Stage, Wall }
+import ./contest { fewest_sketches, HandIn, Picture, Round, Sketch, SketchNumber, Stage, Wall }
 import ./outcomes { Outcome }
 import ./roles
 import ./roles { Role }
@@ -51,9 +51,10 @@ pub type State {
   // By id, which is the order that they were started in.
   pub rounds: store.Table<Text, Round, store.InMemory, RoundIndexes> = store.Table(),
 
-  // These two hold the secrets, so they're private. Other modules read them through access.stet.
+  // These three hold the secrets, so they're private. Other modules read them through access.stet.
   sketches: store.Table<Spot, Sketch, store.InMemory, SketchIndexes> = store.Table(),
   votes: store.Table<(Text, Text), SketchNumber> = store.Table(),  // by round id and voter id
+  hand_ins: store.Table<(Text, Text), HandIn> = store.Table(),     // by round id and owner id
 }
 
 pub State is store.Tables
@@ -160,3 +161,7 @@ pub fn State.put_vote(edit self, round_id: Str, voter_id: Str, number: SketchNum
 }
 
 pub fn State.clear_votes(edit self, round_id: Str) { _ = @votes.remove_range(:under(round_id)) }
+
+pub fn State.put_hand_in(edit self, round_id: Str, owner_id: Str, hand_in: HandIn) {
+  @hand_ins.put((round_id, owner_id), hand_in)
+}

@@ -2,12 +2,15 @@
 import calls { ExportCall, Seen }
 import crc
 import test_tabs { BrowserTab }
+import server/scenarios
 import server/scenarios { TestClient }
 import ./contest { Brief }
 import ./people { invited }
 import ./roles { Role }
 import ./round_page { RoundPage }
 import ./rounds { Version }
+import ./hand_ins
+import ./people
 import ./pinning
 import ./voting
 import ./pictures
@@ -120,6 +123,19 @@ pub fn png_chunk(name: Str, body: [u8]) -> List<u8> {
   chunk
 }
 
+// A picture that can be told from the others.
+pub fn shaded(shade: Int) -> List<u8> {
+  concat([plain_png()[..33], png_chunk("tRNS", [0, u8(shade)]), plain_png()[33..]])
+}
+
+pub fn chosen_in(offset: Duration, shown_picture_id: Text? = none) -> Choice {
+  Choice { at: Moment.epoch() + Duration.from_ms(scenarios.now()) + offset, shown_picture_id }
+}
+
+fn upload_of(bytes: [u8]) -> calls.Upload<5_000_000> {
+  calls.Upload { client_file_name: "by-lea.png", client_content_type: "image/png", bytes }
+}
+
 pub fn attaching(
   round_id: Str,
   artist_id: Str,
@@ -127,13 +143,34 @@ pub fn attaching(
   number: Int? = none,
   choice: Choice? = none,
 ) -> ExportCall<()> {
-  upload: calls.Upload<5_000_000> = calls.Upload {
-    client_file_name: "by-lea.png",
-    client_content_type: "image/png",
-    bytes,
-  }
+  Server.pictures.attach(round_id, artist_id, number, upload_of(bytes), choice: choice)
+}
 
-  Server.pictures.attach(round_id, artist_id, number, upload, choice: choice)
+pub fn handing_in(
+  round_id: Str,
+  bytes: [u8] = signed_png,
+  choice: Choice? = none,
+) -> ExportCall<()> {
+  Server.hand_ins.hand_in(round_id, upload_of(bytes), choice: choice)
+}
+
+// Returns the picture's id.
+pub fn Colleague.hand_in(self, round_id: Str, shade: Int = 0) -> Text {
+  @client.send(handing_in(round_id, shaded(shade)))
+  @waiting_id(round_id)
+}
+
+pub fn Colleague.waiting_id(self, round_id: Str) -> Text {
+  @page(round_id).own.waiting_picture_id else panic("they have nothing waiting")
+}
+
+// The names on the hand-ins that they're told of as a coordinator.
+pub fn Colleague.waiting(self, round_id: Str) -> List<Text> {
+  @page(round_id).waiting.map(it => copy it.owner.name)
+}
+
+pub fn Studio.give_role(self, person: Colleague, role: Role) {
+  _ = @cleo.client.send(Server.people.set_role(person.id, role))
 }
 
 // Three revealed rounds, and a fourth that has votes but mustn't count yet. The points are:

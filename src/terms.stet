@@ -10,6 +10,15 @@ pub spec fn State.has_drawn(self, round_id: Str, artist_id: Str) -> Bool {
   any number: Int { @saved_sketch(round_id, number)?.artist_id == artist_id }
 }
 
+pub spec fn State.saved_hand_in(self, round_id: Str, owner_id: Str) -> HandIn? {
+  @hand_ins.row((round_id, owner_id))
+}
+
+// Their picture that's off the wall, whether it's waiting or has been left out of the vote.
+pub spec fn State.saved_waiting(self, round_id: Str, owner_id: Str) -> Picture? {
+  @saved_hand_in(round_id, owner_id)?.waiting
+}
+
 pub spec fn State.saved_pick(self, round_id: Str, voter_id: Str) -> Int? {
   @votes.row((round_id, voter_id))
 }
