@@ -161,6 +161,15 @@ img.sheet { object-fit: contain }
 .pickers { flex-basis: 100% }
 .is-me .name { font-weight: 700 }
 
+/* ## Handing in */
+
+.own-sketch h2, .own-badges { margin: 0 }
+.own-badges { --gap: .4rem }
+.own-pictures { display: grid; grid-template-columns: repeat(2, minmax(0, 18rem)); gap: 1rem }
+.own-pictures:empty { display: none }
+.own-pictures figure { margin: 0 }
+.own-pictures .sheet { border: 1px solid var(--border); border-radius: 4px }
+
 /* ## The light table */
 
 .enlarge { display: block; width: 100%; padding: 0; cursor: zoom-in }

@@ -1,9 +1,13 @@
 import tasks
+import test_tabs { BrowserTab, css }
 import server/scenarios
-import server/scenarios { anonymous, kill, start }
+import server/scenarios { anonymous, becomes_true, kill, start }
 import ./main { play }
 import ./rounds
-import ./studio { chosen_in, handing_in, hired, plain_png, shaded, signed_png, Studio }
+import ./studio {
+  attaching, chosen_in, handing_in, hired, own_badges, plain_jpeg, plain_png, shaded, signed_png,
+  Studio,
+}
 import ./voting
 
 with scenarios
@@ -117,5 +121,81 @@ test "nobody hands in, replaces or withdraws once voting has opened" {
     expect studio.ann.hand_in(id) fails e and e.message == late
     expect di.client.send(Server.hand_ins.withdraw(id, picture_id)) fails e and e.message == late
     expect di.waiting_id(id) == picture_id
+  })
+}
+
+// ## On the page
+
+fn choose(tab: BrowserTab, button: Str, file_name: Str, bytes: [u8]) {
+  tab.add_file(file_name, "image/png", bytes)
+  tab.type(button, file_name)
+}
+
+test "an artist hands in from a phone, replaces the picture and withdraws it" with test_tabs {
+  set_time_limit(2m)
+  play(() => {
+    studio = Studio()
+    (id, ann) = (studio.start_round(), copy studio.ann)
+    expect ann.badges(id) == ["Nothing handed in"] and studio.cleo.badges(id) == []
+    expect hired("ida", :coordinator).badges(id) == []
+    phone = ann.open_round(id)
+    phone.resize(390, 800)
+    choose(phone, "Hand in a picture", "by-lea.png", signed_png)
+    expect becomes_true(10s, () => own_badges(phone) == ["Waiting"])
+    first = "/pictures/{id}/{ann.waiting_id(id)}"
+    expect phone.attribute(css(".own-pictures img"), "src") == first
+    expect not phone.overflows_horizontally(css("html")) and ann.badges(id) == ["Waiting"]
+    reply = ann.client.get(first)
+    expect reply.header("content-type") == "image/jpeg"
+    expect not reply.bytes().contains("Lea Designer")
+
+    choose(phone, "Replace", "better.png", shaded(1))
+    expect becomes_true(10s, () => phone.attribute(css(".own-pictures img"), "src") != first)
+    phone.click("Withdraw")
+    expect own_badges(phone) == ["Nothing handed in"] and phone.count(css(".own-pictures img")) == 0
+  })
+}
+
+test "the picture that's handed in last stays, even if the first is held up" with test_tabs {
+  set_time_limit(2m)
+  is_other_device = each(false, true)
+  play(() => {
+    studio = Studio()
+    (id, ann) = (studio.start_round(), copy studio.ann)
+    (desk, phone) = (ann.open_round(id), ann.client.open_tab("/rounds/{id}", browser: "phone"))
+    choose(desk, "Hand in a picture", "right.jpg", plain_jpeg)
+    expect becomes_true(10s, () => phone.is_visible("Replace"))
+    right = ann.client.get("/pictures/{id}/{ann.waiting_id(id)}").bytes()
+
+    desk.set_network(:late_request(5s), only: "hand_ins/hand_in")
+    choose(desk, "Replace", "wrong.png", signed_png)
+    scenarios.wait(1s)
+    expect desk.is_disabled("Withdraw")
+    choose(if is_other_device { phone } else { desk }, "Replace", "right.jpg", plain_jpeg)
+    scenarios.wait(30s)
+    expect ann.client.get("/pictures/{id}/{ann.waiting_id(id)}").bytes() == right
+  })
+}
+
+// The ticket's case 8.
+test "a coordinator's scan leaves a hand-in waiting, and its owner can't get the scan"
+    with test_tabs {
+  set_time_limit(2m)
+  play(() => {
+    studio = Studio()
+    (id, cleo, di) = (studio.pinned_round(), copy studio.cleo, copy studio.di)
+    (a, desk) = (di.hand_in(id), di.open_round(id))
+    choose(desk, "Replace", "notes.png", "not a picture")
+    expect becomes_true(10s, () => desk.has_text(css(".uploads"), "can't be read as a picture"))
+    expect di.waiting_id(id) == a
+
+    cleo.client.send(attaching(id, di.id, number: 5))
+    expect becomes_true(10s, () => own_badges(desk) == ["Pinned", "Waiting"])
+    expect desk.attribute(css(".own-pictures img"), "src") == "/pictures/{id}/{a}"
+    scan = "/pictures/{id}/{cleo.page(id).wall[4].picture_id else ""}"
+    expect cleo.client.get(scan).status() == 200 and di.client.get(scan).status() == 404
+    expect studio.ann.badges(id) == ["Pinned"]
+    cleo.client.send(Server.voting.open(cleo.seen(id)))
+    expect di.client.get(scan).status() == 200
   })
 }

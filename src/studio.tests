@@ -1,7 +1,7 @@
 // The cast of the scenes, and the steps that bring a round to each stage.
 import calls { ExportCall, Seen }
 import crc
-import test_tabs { BrowserTab }
+import test_tabs { BrowserTab, css }
 import server/scenarios
 import server/scenarios { TestClient }
 import ./contest { Brief }
@@ -167,6 +167,19 @@ pub fn Colleague.waiting_id(self, round_id: Str) -> Text {
 // The names on the hand-ins that they're told of as a coordinator.
 pub fn Colleague.waiting(self, round_id: Str) -> List<Text> {
   @page(round_id).waiting.map(it => copy it.owner.name)
+}
+
+// What a round's page, or its card on the first screen, says of their own sketch.
+pub fn own_badges(tab: BrowserTab) -> List<Text> { tab.texts(css(".own-badges .badge")) }
+
+// The same, from both of those, which have to agree.
+pub fn Colleague.badges(self, round_id: Str) -> List<Text> {
+  tab = @open_round(round_id)
+  on_page = own_badges(tab)
+  tab.visit("/")
+  expect own_badges(tab) == on_page
+  tab.close()
+  on_page
 }
 
 pub fn Studio.give_role(self, person: Colleague, role: Role) {

@@ -5,6 +5,7 @@ import icons { Icon }
 import uploads
 import ../../src/account { Named }
 import ../../src/contest { SketchNumber }
+import ../../src/hand_ins
 import ../../src/pictures
 import ../../src/pictures { Choice }
 
@@ -46,20 +47,36 @@ action upload_picture(
 ) {
   overlap if running
 
-  [file] = files else fail calls.invalid("Each artist has one sketch, so choose one picture.")
+  file = only_one(files)
   number = number_in(typed_number)
-
-  // Pictures can arrive in any order, so each says when it was chosen. In one tab that only goes
-  // up, even if the clock doesn't.
-  @last_chosen_at = max(Clock.now(), @last_chosen_at + 1ms)
-  choice = Choice { at: @last_chosen_at, shown_picture_id }
+  choice = Choice { at: choice_time(), shown_picture_id }
   _ = await uploads.send(file, () => {
-    unsigned = await redrawn(file) catch _ {
-      fail calls.invalid("That file can't be read as a picture. Try a PNG or a JPEG.")
-    }
-
+    unsigned = await redrawn(file)
     await Server.pictures.attach(round_id, artist_id, number, unsigned, choice: choice)
   })
+}
+
+pub action hand_in_picture(files: List<File>, round_id: Text, shown_picture_id: Text?) {
+  overlap if running
+
+  file = only_one(files)
+  choice = Choice { at: choice_time(), shown_picture_id }
+  _ = await uploads.send(file, () => {
+    unsigned = await redrawn(file)
+    await Server.hand_ins.hand_in(round_id, unsigned, choice: choice)
+  })
+}
+
+fn only_one(files: [File]) -> File {
+  [file] = files else fail calls.invalid("Each artist has one sketch, so choose one picture.")
+  file
+}
+
+// Pictures can arrive in any order, so each says when it was chosen. In one tab that only goes up,
+// even if the clock doesn't.
+fn choice_time() -> Moment {
+  @last_chosen_at = max(Clock.now(), @last_chosen_at + 1ms)
+  @last_chosen_at
 }
 
 fn number_in(typed: Str) -> SketchNumber? {
@@ -72,8 +89,15 @@ fn number_in(typed: Str) -> SketchNumber? {
 }
 
 // Copies just the pixels to a new JPEG, since a file's metadata and its format can give away who
-// made it. A drawing with a clear background goes on white.
+// made it.
 fn redrawn(file: File) -> File {
+  await pixels_of(file) catch _ {
+    fail calls.invalid("That file can't be read as a picture. Try a PNG or a JPEG.")
+  }
+}
+
+// A drawing with a clear background goes on white.
+fn pixels_of(file: File) -> File {
   bitmap = await window.create_image_bitmap(file)
   scale = longest_side / F64(max(bitmap.width, bitmap.height))
   (width, height) = ((F64(bitmap.width) * scale).ceil(), (F64(bitmap.height) * scale).ceil())

@@ -1,5 +1,6 @@
 // A round that's under way, with what it needs from the viewer.
 import ../../src/round_page { RoundPage }
+import ./own_sketch { has_part_in, OwnBadges }
 import ./stage_badge { StageBadge }
 
 pub view RoundCard(page: RoundPage) {
@@ -18,6 +19,7 @@ pub view RoundCard(page: RoundPage) {
         <h2>{@heading.brief.character}</h2>
         <p class="pose">{@heading.brief.pose}</p>
       </hgroup>
+      if has_part_in(page) { <OwnBadges page={page}/> }
       <div class="row">
         <a class="button" class.primary={@step.is_urgent} href="/rounds/{@heading.id}">
           {@step.link}

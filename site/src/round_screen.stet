@@ -6,6 +6,7 @@ import ../../src/people
 import ../../src/round_page { RoundPage }
 import ./ballot { Ballot }
 import ./layout { Shell }
+import ./own_sketch { HandInCard, has_part_in }
 import ./pinning_desk { PinningDesk }
 import ./revealed_wall { RevealedWall }
 import ./roster
@@ -51,6 +52,7 @@ view RoundScreen(id: Text) at "/rounds/{id}" in Shell {
   match (@heading.stage, @page.is_mine_to_run) {
     (:drawing, true) if @shows_desk => <PinningDesk page={@page}/>
     (:drawing, true) => <CoveredDesk on.uncover={@shows_desk = true}/>
+    (:drawing, false) if has_part_in(@page) => <HandInCard page={@page}/>
     (:drawing, false) => <StillDrawing/>
     (:voting, true) => <VotingDesk page={@page}/>
     (:voting, false) => <Ballot page={@page}/>

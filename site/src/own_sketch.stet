@@ -1,0 +1,77 @@
+// Where the viewer hands in their own sketch, and sees what has become of it.
+import icons { Icon }
+import uploads
+import ../../src/hand_ins
+import ../../src/round_page { RoundPage }
+import ./picture_upload
+
+pub fn has_part_in(page: RoundPage) -> Bool { page.own.may_hand_in or has_news(page) }
+
+fn has_news(page: RoundPage) -> Bool {
+  page.own.is_pinned or page.own.waiting_picture_id is not none
+}
+
+pub view OwnBadges(page: RoundPage) {
+  <p class="row own-badges" role="status">
+    if page.own.is_pinned { <span class="badge success">"Pinned"</span> }
+    if page.own.waiting_picture_id is not none {
+      <span class="badge warning">"Waiting"</span>
+    } else if not has_news(page) {
+      <span class="badge">"Nothing handed in"</span>
+    }
+  </p>
+}
+
+pub view HandInCard(page: RoundPage) {
+  live own = page.own
+  live round_id = page.heading.id
+
+  <uploads.DropZone
+    on.files={picture_upload.hand_in_picture(value, @round_id, @own.last_picture_id)}
+  >
+    <div class="card stack own-sketch">
+      <div class="row"><h2>"Pencils out"</h2><OwnBadges page={page}/></div>
+      <p class="muted">
+        "Hand in a picture of your sketch here, or give it to the coordinator. Don't sign it. Nobody else sees it until it's pinned and voting opens."
+      </p>
+      <div class="own-pictures">
+        if @own.pinned_picture_id is some(id) {
+          <OwnPicture round_id={@round_id} id={id} caption="On the wall"/>
+        }
+        if @own.waiting_picture_id is some(id) {
+          <OwnPicture round_id={@round_id} id={id} caption="With the coordinator"/>
+        }
+      </div>
+      <uploads.UploadList/>
+      <div class="row">
+        if @own.may_hand_in {
+          <uploads.FileButton
+            class.primary={not @own.is_pinned and @own.waiting_picture_id is none}
+            accept="image/*"
+            multiple={false}
+            on.files={picture_upload.hand_in_picture(value, @round_id, @own.last_picture_id)}
+          >
+            <Icon name={icons.image_up}/>
+            if @own.waiting_picture_id is none { "Hand in a picture" } else { "Replace" }
+          </uploads.FileButton>
+        }
+        if @own.waiting_picture_id is some(id) {
+          <button
+            class="ghost"
+            disabled={uploads.is_sending()}
+            on.click={await Server.hand_ins.withdraw(@round_id, id)}
+          >
+            "Withdraw"
+          </button>
+        }
+      </div>
+    </div>
+  </uploads.DropZone>
+}
+
+view OwnPicture(round_id: Text, id: Text, caption: Text) {
+  <figure>
+    <img class="sheet" src="/pictures/{round_id}/{id}" alt="Your sketch"/>
+    <figcaption class="muted">{caption}</figcaption>
+  </figure>
+}
