@@ -7,6 +7,8 @@ import ./main { play }
 import ./people { id_of }
 import ./pictures { Choice }
 import ./studio { attaching, Colleague, handing_in, hired, waving }
+import ./vetting
+import ./vetting { Chosen }
 import ./voting
 import ./rounds
 import ./pinning
@@ -55,6 +57,11 @@ fn set_up_users(name: Str) -> Customer {
     coordinator.send(Server.pinning.pin(id, other.id, 2))
     coordinator.send(attaching(id, lead.id, number: 3, choice: choice))
     artist.client.send(Server.hand_ins.withdraw(id, artist.hand_in(id)))
+    chosen = Chosen { owner_id: artist.id, picture_id: artist.hand_in(id), choice }
+    coordinator.send(Server.vetting.pin(id, chosen, 1))
+    coordinator.send(Server.vetting.pin_all(id, [
+      Chosen { ..chosen, picture_id: artist.hand_in(id) },
+    ]))
     if stage is :drawing {
       artist.client.send(handing_in(id, choice: choice))
       continue

@@ -4,7 +4,7 @@ import codec
 import server/backend { After, Request, Tx, User }
 import server/backend_uploads { SavedFile }
 import server/http
-import ./contest { Picture, Sketch, SketchNumber, Stamp }
+import ./contest { Picture, Sketch, SketchNumber, Stamp, Wall }
 import ./metadata
 import ./pinning
 import ./state { database, State }
@@ -15,6 +15,12 @@ pub data Choice { at: Moment, shown_picture_id: Text? }
 // A picture that was showing came first, whatever two devices' clocks say.
 pub fn Choice.came_before(self, other: Stamp) -> Bool {
   @at < other.chosen_at and @shown_picture_id != other.picture_id
+}
+
+// Whether an artist's sketch already has a picture that was chosen after this.
+pub fn is_overtaken(choice: Choice?, wall: Wall, artist_id: Str) -> Bool {
+  current = pinning.picture_of(wall, artist_id) else return false
+  choice is some(earlier) and earlier.came_before(current.stamp())
 }
 
 // Voters are sent a picture's file, its name and its id, so none may say whose it is, or how or
@@ -64,16 +70,11 @@ data NewPicture {
 NewPicture is backend_uploads.Change {
   fn save(self, user: User, edit db: State, edit tx: Tx, file: SavedFile) {
     var wall = pinning.wall_to_change(db, user, @round_id)
-    current = wall.values().first_where(it => it.artist_id == @artist_id)?.picture
-    if @choice is some(choice)
-        and current is some(picture)
-        and choice.came_before(picture.stamp()) {
-      return
-    }
+    if is_overtaken(@choice, wall, @artist_id) { return }
 
-    number = match pinning.number_of(wall, @artist_id) {
-      some(pinned) if @number is none or @number == pinned => pinned
-      else => {
+    number = match pinning.kept_number(wall, @artist_id, @number) {
+      some(pinned) => pinned
+      none => {
         pinning.check_may_draw(tx, db.round(@round_id), @artist_id)
         pinning.number_for_new(db, wall, @artist_id, @number, @seed)
       }

@@ -3,7 +3,7 @@ import calls
 import random
 import server/backend { After, Tx, User }
 import ../share/limits { highest_number }
-import ./contest { Round, Sketch, SketchNumber, Wall }
+import ./contest { HandIn, Picture, Round, Sketch, SketchNumber, Wall }
 import ./people
 import ./state { State }
 
@@ -29,8 +29,16 @@ Pin is backend.Change {
   }
 }
 
+// A picture that was handed in goes back to waiting, unless a newer one has taken its place there.
 export mutation unpin(user: User, edit db: State, round_id: Text, artist_id: Text) {
   var wall = wall_to_change(db, user, round_id)
+  if picture_of(wall, artist_id) is some(picture) and picture.is_handed_in {
+    saved = db.hand_in_of(user, round_id, artist_id)
+    if saved.waiting is none {
+      db.put_hand_in(round_id, artist_id, HandIn { ..saved, waiting: picture })
+    }
+  }
+
   wall.retain((_, sketch) => sketch.artist_id != artist_id)
   db.put_wall(round_id, wall)
 }
@@ -56,15 +64,29 @@ pub fn wall_to_change(db: State, user: User, round_id: Str) -> Wall {
   db.signed_wall(user, round_id)
 }
 
+pub fn may_draw(tx: Tx, round: Round, id: Str) -> Bool {
+  id == round.lead_id or (people.active_role(tx, id) == :artist and not round.is_insider(id))
+}
+
 pub fn check_may_draw(tx: Tx, round: Round, id: Str) {
-  is_artist = people.active_role(tx, id) == :artist and not round.is_insider(id)
-  if not is_artist and id != round.lead_id {
+  if not may_draw(tx, round, id) {
     fail calls.invalid("Only the artists and this round's lead can have a sketch on the wall.")
   }
 }
 
 pub fn number_of(wall: Wall, artist_id: Str) -> Int? {
   wall.keys().first_where(number => wall.get(number)?.artist_id == artist_id)
+}
+
+pub fn picture_of(wall: Wall, artist_id: Str) -> Picture? {
+  wall.get(try number_of(wall, artist_id))?.picture
+}
+
+// The number that a sketch keeps when it gets a new picture. It's none if the sketch isn't up, or
+// if another number is `wanted`.
+pub fn kept_number(wall: Wall, artist_id: Str, wanted: Int?) -> Int? {
+  pinned = try number_of(wall, artist_id)
+  if wanted is none or wanted == pinned { pinned } else { none }
 }
 
 // Gives the number that an artist's sketch is to be pinned under, which is `wanted` if that's

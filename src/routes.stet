@@ -17,6 +17,7 @@ import ./rounds
 import ./seasons
 import ./standings
 import ./state { database }
+import ./vetting
 import ./voting
 
 pub fn config() -> http.Config {
@@ -40,6 +41,7 @@ pub fn add(edit router: backend.Router) {
   rounds.add_routes(edit router)
   seasons.add_routes(edit router)
   standings.add_routes(edit router)
+  vetting.add_routes(edit router)
   voting.add_routes(edit router)
   router.stream("GET /pictures/:round_id/:id", pictures.send)
   backend.add_sign_out(edit router, database)

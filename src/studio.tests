@@ -12,6 +12,8 @@ import ./rounds { Version }
 import ./hand_ins
 import ./people
 import ./pinning
+import ./vetting
+import ./vetting { Chosen }
 import ./voting
 import ./pictures
 import ./pictures { Choice }
@@ -129,7 +131,7 @@ pub fn shaded(shade: Int) -> List<u8> {
 }
 
 pub fn chosen_in(offset: Duration, shown_picture_id: Text? = none) -> Choice {
-  Choice { at: Moment.epoch() + Duration.from_ms(scenarios.now()) + offset, shown_picture_id }
+  Choice { at: Clock.now() + offset, shown_picture_id }
 }
 
 fn upload_of(bytes: [u8]) -> calls.Upload<5_000_000> {
@@ -167,6 +169,17 @@ pub fn Colleague.waiting_id(self, round_id: Str) -> Text {
 // The names on the hand-ins that they're told of as a coordinator.
 pub fn Colleague.waiting(self, round_id: Str) -> List<Text> {
   @page(round_id).waiting.map(it => copy it.owner.name)
+}
+
+// The hand-ins on Cleo's desk, as she'd pass them to pin them all.
+pub fn Studio.shown(self, round_id: Str) -> List<Chosen> {
+  @cleo.page(round_id).waiting
+    .map(it => Chosen { owner_id: it.owner.id, picture_id: it.picture_id })
+}
+
+pub fn Studio.pin_hand_in(self, round_id: Str, owner: Colleague, number: Int? = none) {
+  chosen = Chosen { owner_id: owner.id, picture_id: owner.waiting_id(round_id) }
+  @cleo.client.send(Server.vetting.pin(round_id, chosen, number))
 }
 
 // What a round's page, or its card on the first screen, says of their own sketch.

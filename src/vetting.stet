@@ -1,0 +1,100 @@
+// What a round's coordinators do with its hand-ins: pin them, or send them back. Each call names
+// the picture that its screen showed, and is refused if that's no longer the one that's waiting.
+import calls
+import random
+import server/backend { After, Tx, User }
+import ../share/limits { highest_number }
+import ./contest { HandIn, Picture, Sketch, SketchNumber }
+import ./pictures
+import ./pictures { Choice }
+import ./pinning
+import ./state { State }
+
+// Pinning a hand-in counts as choosing its picture, which with no `choice` is when the call
+// arrives.
+pub data Chosen { owner_id: Text, picture_id: Text, choice: Choice? = none }
+
+// Someone who's already on the wall keeps their number. Anyone else gets `number`, or a random one.
+export mutation pin(
+  _: User,
+  round_id: Text,
+  chosen: Chosen,
+  number: SketchNumber?,
+) -> After<PinOne, ()> {
+  After(PinOne { round_id, chosen, number, seed: pinning.new_seed() })
+}
+
+data PinOne { round_id: Text, chosen: Chosen, number: SketchNumber?, seed: Int }
+
+PinOne is backend.Change {
+  fn save(self, user: User, edit db: State, edit tx: Tx) {
+    put_up(edit db, tx, user, @round_id, @chosen, @number, @seed)
+  }
+}
+
+// Pins all of these or none, leaving out any whose owner can no longer be pinned.
+export mutation pin_all(_: User, round_id: Text, shown: List<Chosen>) -> After<PinAll, ()> {
+  After(PinAll { round_id, shown, seed: pinning.new_seed() })
+}
+
+data PinAll { round_id: Text, shown: List<Chosen>, seed: Int }
+
+PinAll is backend.Change {
+  fn save(self, user: User, edit db: State, edit tx: Tx) {
+    wall = pinning.wall_to_change(db, user, @round_id)
+    for it in @shown {
+      _ = still_waiting(db, user, @round_id, it.owner_id, it.picture_id)
+    }
+
+    round = db.round(@round_id)
+    pinnable = @shown.filter(it => pinning.may_draw(tx, round, it.owner_id))
+    newcomers = pinnable.count(it => pinning.number_of(wall, it.owner_id) is none)
+    if wall.size + newcomers > highest_number {
+      fail calls.invalid("The wall doesn't have room for them all.")
+    }
+
+    var rng = random.new(@seed)
+    for chosen in pinnable {
+      put_up(edit db, tx, user, @round_id, chosen, none, rng.below(1 << 62))
+    }
+  }
+}
+
+fn put_up(
+  edit db: State,
+  tx: Tx,
+  user: User,
+  round_id: Str,
+  chosen: Chosen,
+  wanted: Int?,
+  seed: Int,
+) {
+  Chosen { owner_id, picture_id, choice } = chosen
+  var wall = pinning.wall_to_change(db, user, round_id)
+  picture = still_waiting(db, user, round_id, owner_id, picture_id)
+  pinning.check_may_draw(tx, db.round(round_id), owner_id)
+  if pictures.is_overtaken(choice, wall, owner_id) {
+    fail calls.invalid("{db.name_of(owner_id)}'s sketch has a newer picture. Have another look.")
+  }
+
+  number = pinning.kept_number(wall, owner_id, wanted)
+    else pinning.number_for_new(db, wall, owner_id, wanted, seed)
+  wall[number] = Sketch {
+    artist_id: owner_id,
+    picture: Picture { ..picture, chosen_at: choice?.at else tx.now },
+  }
+
+  db.put_wall(round_id, wall)
+  db.put_hand_in(round_id, owner_id, HandIn {
+    ..db.hand_in_of(user, round_id, owner_id),
+    waiting: none,
+  })
+}
+
+fn still_waiting(db: State, user: User, round_id: Str, owner_id: Str, picture_id: Str) -> Picture {
+  waiting = db.hand_in_of(user, round_id, owner_id).waiting
+  if waiting is some(picture) and picture.id == picture_id { return picture }
+  fail calls.invalid(
+    "{db.name_of(owner_id)}'s hand-in has changed since you saw it. Have another look."
+  )
+}

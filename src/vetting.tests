@@ -1,0 +1,194 @@
+import tasks
+import server/scenarios
+import ./hand_ins
+import ./main { play }
+import ./people
+import ./pinning
+import ./studio { attaching, chosen_in, Colleague, handing_in, hired, shaded, Studio }
+import ./voting
+
+with scenarios
+
+// The bytes of their sketch's picture on the wall.
+fn pinned_picture(studio: Studio, id: Str, artist: Colleague) -> List<u8> {
+  picture_id = studio.cleo.page(id).wall.first_where(it => it.artist?.id == artist.id)?.picture_id
+  copy studio.cleo.client.get("/pictures/{id}/{picture_id else "none"}").bytes()
+}
+
+test "a hand-in is pinned under a typed number, and a later one keeps that number" {
+  play(() => {
+    studio = Studio()
+    (id, cleo, ann) = (studio.start_round(), copy studio.cleo, copy studio.ann)
+    studio.pin(id, studio.lea, 3)
+    a = ann.hand_in(id, 1)
+    expect studio.pin_hand_in(id, ann, 3) fails e and e.message == "Number 3 is lea's."
+    studio.pin_hand_in(id, ann, 7)
+    expect cleo.wall(id) == ["3 lea", "7 ann"] and cleo.waiting(id) == []
+    expect ann.wall(id) == [] and ann.page(id).own.pinned_picture_id == a
+    expect ann.client.get("/pictures/{id}/{a}").bytes() == shaded(1)
+    expect studio.bo.client.get("/pictures/{id}/{a}").status() == 404
+
+    _ = ann.hand_in(id, 2)
+    expect studio.pin_hand_in(id, ann, 8) fails e
+      and e.message == "ann's sketch is already up, as number 7."
+    _ = studio.lea.hand_in(id, 3)
+    cleo.client.send(Server.vetting.pin_all(id, studio.shown(id)))
+    expect cleo.wall(id) == ["3 lea", "7 ann"]
+    expect pinned_picture(studio, id, ann) == shaded(2)
+    expect pinned_picture(studio, id, studio.lea) == shaded(3)
+  })
+}
+
+test "only a round's coordinator pins a hand-in, under its owner's name, and before the vote" {
+  play(() => {
+    (studio, ida) = (Studio(), hired("ida", :coordinator))
+    (id, cleo, di) = (studio.pinned_round(), copy studio.cleo, copy studio.di)
+    chosen = Chosen { owner_id: di.id, picture_id: di.hand_in(id) }
+    calls = [Server.vetting.pin(id, chosen, none), Server.vetting.pin_all(id, [copy chosen])]
+    for call in calls {
+      for other in [copy di, copy studio.bo, copy studio.lea, copy ida] {
+        expect other.client.send(call) fails e and e.kind is :forbidden
+      }
+    }
+
+    _ = studio.bo.hand_in(id)
+    expect cleo.client.send(
+      Server.vetting.pin(id, Chosen { ..chosen, owner_id: studio.bo.id }, none)
+    ) fails e and e.message == "bo's hand-in has changed since you saw it. Have another look."
+    cleo.client.send(Server.voting.open(cleo.seen(id)))
+    for call in calls {
+      expect cleo.client.send(call) fails e and e.message.starts_with("People are voting")
+    }
+  })
+}
+
+test "nothing is pinned if one of those shown has been replaced or withdrawn" {
+  is_withdrawn = each(false, true)
+  play(() => {
+    studio = Studio()
+    (id, cleo, bo) = (studio.start_round(), copy studio.cleo, copy studio.bo)
+    (_, picture_id) = (studio.ann.hand_in(id), bo.hand_in(id))
+    shown = studio.shown(id)
+    if is_withdrawn {
+      bo.client.send(Server.hand_ins.withdraw(id, picture_id))
+    } else {
+      _ = bo.hand_in(id)
+    }
+
+    for call in [Server.vetting.pin_all(id, shown), Server.vetting.pin(id, shown[1], 1)] {
+      expect cleo.client.send(call) fails e and e.message.starts_with("bo's hand-in has changed")
+    }
+
+    expect cleo.wall(id) == [] and cleo.waiting(id).has("ann")
+  })
+}
+
+test "a pin that races with a replacement and a withdrawal puts up just the picture it named" {
+  play(() => {
+    studio = Studio()
+    (id, cleo, ann) = (studio.start_round(), copy studio.cleo, copy studio.ann)
+    withdrawing = Server.hand_ins.withdraw(id, ann.hand_in(id, 1))
+    pinning_all = Server.vetting.pin_all(id, studio.shown(id))
+    simulate(only: [], () => {
+      are_done = tasks.map_index(3, i => match i {
+        0 => cleo.client.post_call(pinning_all).status() == 200
+        1 => ann.client.post_call(withdrawing).status() == 200
+        else => ann.client.post_call(handing_in(id, shaded(2))).status() == 200
+      })
+
+      expect are_done[2] and not (are_done[0] and are_done[1])
+      expect cleo.wall(id).size == Int(are_done[0])
+      if are_done[0] { expect pinned_picture(studio, id, ann) == shaded(1) }
+      expect ann.client.get("/pictures/{id}/{ann.waiting_id(id)}").bytes() == shaded(2)
+    })
+  })
+}
+
+test "someone who can no longer be pinned isn't, even from a screen that didn't know" {
+  play(() => {
+    studio = Studio()
+    (id, cleo) = (studio.start_round(), copy studio.cleo)
+    for artist in [copy studio.ann, copy studio.bo, copy studio.cy] { _ = artist.hand_in(id) }
+    shown = studio.shown(id)
+    _ = cleo.client.send(Server.people.set_disabled(studio.bo.id, true))
+    studio.give_role(studio.ann, :designer)
+    expect cleo.client.send(Server.vetting.pin(id, shown[each(0, 1)], none)) fails e
+      and e.message.starts_with("Only the artists")
+    cleo.client.send(Server.vetting.pin_all(id, shown))
+    expect cleo.page(id).wall.map(it => it.artist?.name else "") == ["cy"]
+    expect cleo.waiting(id) == ["ann", "bo"]
+  })
+}
+
+// The ticket's case 7.
+test "hand-ins are pinned only while the wall has room" {
+  set_time_limit(2m)
+  play(() => {
+    studio = Studio()
+    (id, cleo) = (studio.start_round(), copy studio.cleo)
+    for i in 0..98 {
+      cleo.client.send(Server.people.invite("a{i}", "a{i}@example.com", :artist))
+    }
+
+    for person in cleo.client.send(Server.people.list()).filter(it => it.is_invited) {
+      cleo.client.send(Server.pinning.pin(id, person.id, none))
+    }
+
+    _ = (studio.ann.hand_in(id), studio.bo.hand_in(id))
+    expect cleo.client.send(Server.vetting.pin_all(id, studio.shown(id))) fails e
+      and e.message == "The wall doesn't have room for them all."
+    expect cleo.waiting(id) == ["ann", "bo"] and cleo.wall(id).size == 98
+    studio.pin_hand_in(id, studio.ann)
+    expect cleo.page(id).wall.map(it => it.number) == List.filled_by(99, i => i + 1)
+    expect studio.pin_hand_in(id, studio.bo) fails e and e.message == "The wall is full."
+    expect cleo.waiting(id) == ["bo"]
+
+    // A picture for someone who's already up needs no room.
+    _ = studio.ann.hand_in(id, 1)
+    cleo.client.send(Server.vetting.pin_all(id, studio.shown(id)[..1]))
+    expect pinned_picture(studio, id, studio.ann) == shaded(1)
+  })
+}
+
+test "pinning a hand-in counts as choosing its picture then" {
+  play(() => {
+    studio = Studio()
+    (id, cleo, ann) = (studio.start_round(), copy studio.cleo, copy studio.ann)
+    ann.client.send(handing_in(id, shaded(1), chosen_in(each(-24h, 24h))))
+    before_the_pin = chosen_in(-1s)
+    studio.pin_hand_in(id, ann)
+    cleo.client.send(attaching(id, ann.id, shaded(2), choice: before_the_pin))
+    expect pinned_picture(studio, id, ann) == shaded(1)
+    cleo.client.send(attaching(id, ann.id, shaded(3), choice: chosen_in(1s)))
+    expect pinned_picture(studio, id, ann) == shaded(3)
+
+    late = Chosen { owner_id: ann.id, picture_id: ann.hand_in(id, 4), choice: before_the_pin }
+    expect cleo.client.send(Server.vetting.pin(id, late, none)) fails e
+      and e.message == "ann's sketch has a newer picture. Have another look."
+    expect pinned_picture(studio, id, ann) == shaded(3) and cleo.waiting(id) == ["ann"]
+  })
+}
+
+test "an unpinned hand-in waits again unless a newer one is waiting, and a scan doesn't" {
+  play(() => {
+    studio = Studio()
+    (id, cleo, ann) = (studio.start_round(), copy studio.cleo, copy studio.ann)
+    (a, unpinning) = (ann.hand_in(id), Server.pinning.unpin(id, ann.id))
+    studio.pin_hand_in(id, ann)
+    cleo.client.send(Server.pinning.shuffle(id))
+    cleo.client.send(unpinning)
+    expect ann.waiting_id(id) == a and cleo.wall(id) == []
+
+    studio.pin_hand_in(id, ann)
+    b = ann.hand_in(id, 1)
+    cleo.client.send(unpinning)
+    expect ann.waiting_id(id) == b and ann.client.get("/pictures/{id}/{a}").status() == 404
+
+    studio.pin(id, ann, 7)
+    expect ann.waiting_id(id) == b
+    studio.pin_hand_in(id, ann)
+    cleo.client.send(attaching(id, ann.id))
+    cleo.client.send(unpinning)
+    expect cleo.waiting(id) == [] and cleo.wall(id) == []
+  })
+}
