@@ -168,7 +168,14 @@ img.sheet { object-fit: contain }
 .own-pictures { display: grid; grid-template-columns: repeat(2, minmax(0, 18rem)); gap: 1rem }
 .own-pictures:empty { display: none }
 .own-pictures figure { margin: 0 }
-.own-pictures .sheet { border: 1px solid var(--border); border-radius: 4px }
+:is(.own-pictures, .hand-in) .sheet { border: 1px solid var(--border); border-radius: 4px }
+.reason { overflow-wrap: anywhere }
+.tray h2, .hand-in > * { margin: 0 }
+.hand-in { align-content: start; gap: .5rem; overflow-wrap: anywhere }
+.hand-in .row { --gap: .25rem .5rem }
+.hand-in form { display: flex; flex-flow: row wrap; gap: .4rem }
+.hand-in input { width: 3.5rem; text-align: center }
+.hand-in :is(.field-error, .form-error) { order: 1; flex-basis: 100% }
 
 /* ## The light table */
 

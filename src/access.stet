@@ -184,6 +184,7 @@ pub data OwnSketch {
   is_pinned: Bool,
   pinned_picture_id: Text?,
   waiting_picture_id: Text?,
+  reason: Text?,
   last_picture_id: Text?,  // for their next `Choice`
 }
 
@@ -194,6 +195,7 @@ pub fn State.own_sketch(self, user: User, round_id: Str, round: Round) -> OwnSke
     is_pinned: @number_of(round_id, user.id) is not none,
     pinned_picture_id: @pinned_hand_in(round_id, user.id)?.id,
     waiting_picture_id: hand_in.waiting?.id,
+    reason: hand_in.reason,
     last_picture_id: hand_in.last?.picture_id,
   }
 }

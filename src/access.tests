@@ -57,6 +57,7 @@ fn set_up_users(name: Str) -> Customer {
     coordinator.send(Server.pinning.pin(id, other.id, 2))
     coordinator.send(attaching(id, lead.id, number: 3, choice: choice))
     artist.client.send(Server.hand_ins.withdraw(id, artist.hand_in(id)))
+    coordinator.send(Server.vetting.send_back(id, artist.id, artist.hand_in(id), "It's signed"))
     chosen = Chosen { owner_id: artist.id, picture_id: artist.hand_in(id), choice }
     coordinator.send(Server.vetting.pin(id, chosen, 1))
     coordinator.send(Server.vetting.pin_all(id, [

@@ -56,9 +56,13 @@ pub data Stamp { picture_id: Text, chosen_at: Moment }
 
 pub fn Picture.stamp(self) -> Stamp { Stamp { picture_id: @id, chosen_at: @chosen_at } }
 
+pub type Reason = Text
+  where not it.is_blank() and it.char_count() <= 200, "Give a reason, in up to 200 characters."
+
 // What one person has handed in for one round.
 pub data HandIn {
   waiting: Picture? = none,  // It's off the wall. During the vote, it counts as left out.
+  reason: Reason? = none,    // why their last was sent back
   last: Stamp? = none,       // the latest that they handed in, whatever has become of it
 }
 

@@ -4,7 +4,7 @@ import crc
 import test_tabs { BrowserTab, css }
 import server/scenarios
 import server/scenarios { TestClient }
-import ./contest { Brief }
+import ./contest { Brief, Reason }
 import ./people { invited }
 import ./roles { Role }
 import ./round_page { RoundPage }
@@ -180,6 +180,12 @@ pub fn Studio.shown(self, round_id: Str) -> List<Chosen> {
 pub fn Studio.pin_hand_in(self, round_id: Str, owner: Colleague, number: Int? = none) {
   chosen = Chosen { owner_id: owner.id, picture_id: owner.waiting_id(round_id) }
   @cleo.client.send(Server.vetting.pin(round_id, chosen, number))
+}
+
+pub fn Studio.send_back(self, round_id: Str, owner: Colleague, reason: Reason = "It's signed") {
+  @cleo.client.send(
+    Server.vetting.send_back(round_id, owner.id, owner.waiting_id(round_id), reason)
+  )
 }
 
 // What a round's page, or its card on the first screen, says of their own sketch.

@@ -4,7 +4,7 @@ import calls
 import random
 import server/backend { After, Tx, User }
 import ../share/limits { highest_number }
-import ./contest { HandIn, Picture, Sketch, SketchNumber }
+import ./contest { HandIn, Picture, Reason, Sketch, SketchNumber }
 import ./pictures
 import ./pictures { Choice }
 import ./pinning
@@ -89,6 +89,21 @@ fn put_up(
     ..db.hand_in_of(user, round_id, owner_id),
     waiting: none,
   })
+}
+
+// Discards a hand-in, and tells its owner why.
+export mutation send_back(
+  user: User,
+  edit db: State,
+  round_id: Text,
+  owner_id: Text,
+  picture_id: Text,
+  reason: Reason,
+) {
+  state.check_stage(db.round_to_run(user, round_id), :drawing)
+  _ = still_waiting(db, user, round_id, owner_id, picture_id)
+  saved = db.hand_in_of(user, round_id, owner_id)
+  db.put_hand_in(round_id, owner_id, HandIn { ..saved, waiting: none, reason })
 }
 
 fn still_waiting(db: State, user: User, round_id: Str, owner_id: Str, picture_id: Str) -> Picture {

@@ -1,5 +1,7 @@
 import tasks
+import test_tabs { BrowserTab, css }
 import server/scenarios
+import server/scenarios { becomes_true }
 import ./hand_ins
 import ./main { play }
 import ./people
@@ -39,12 +41,16 @@ test "a hand-in is pinned under a typed number, and a later one keeps that numbe
   })
 }
 
-test "only a round's coordinator pins a hand-in, under its owner's name, and before the vote" {
+test "only a round's coordinator pins or sends back a hand-in, as its owner's, and before the vote" {
   play(() => {
     (studio, ida) = (Studio(), hired("ida", :coordinator))
     (id, cleo, di) = (studio.pinned_round(), copy studio.cleo, copy studio.di)
     chosen = Chosen { owner_id: di.id, picture_id: di.hand_in(id) }
-    calls = [Server.vetting.pin(id, chosen, none), Server.vetting.pin_all(id, [copy chosen])]
+    calls = [
+      Server.vetting.pin(id, chosen, none),
+      Server.vetting.pin_all(id, [copy chosen]),
+      Server.vetting.send_back(id, di.id, chosen.picture_id, "No"),
+    ]
     for call in calls {
       for other in [copy di, copy studio.bo, copy studio.lea, copy ida] {
         expect other.client.send(call) fails e and e.kind is :forbidden
@@ -190,5 +196,125 @@ test "an unpinned hand-in waits again unless a newer one is waiting, and a scan 
     cleo.client.send(attaching(id, ann.id))
     cleo.client.send(unpinning)
     expect cleo.waiting(id) == [] and cleo.wall(id) == []
+  })
+}
+
+test "a reason has 1 to 200 characters" {
+  expect Reason.of(each("", " ", "é".repeat(201))) is none
+  expect Reason.of(each("x", "é".repeat(200))) is not none
+}
+
+test "a reason stays while an earlier picture waits again, and a still earlier choice is dropped" {
+  play(() => {
+    studio = Studio()
+    (id, ann) = (studio.start_round(), copy studio.ann)
+    (a, early) = (ann.hand_in(id), chosen_in(0s))
+    studio.pin_hand_in(id, ann)
+    b = ann.hand_in(id, 1)
+    studio.send_back(id, ann)
+    expect studio.cleo.client.get("/pictures/{id}/{b}").status() == 404
+    studio.cleo.client.send(Server.pinning.unpin(id, ann.id))
+    ann.client.send(handing_in(id, shaded(2), early))
+    expect ann.waiting_id(id) == a and ann.page(id).own.reason == "It's signed"
+  })
+}
+
+// ## On the desk
+
+fn tray(tab: BrowserTab) -> List<Text> { tab.texts(css(".hand-in strong")) }
+
+// The tab then hears of no change until it makes one.
+fn stop_following(tab: BrowserTab) {
+  tab.set_network(:lost_request(1000), only: "/_calls/live")
+  tab.reload()
+}
+
+// The ticket's case 3.
+test "a desk that's out of date pins and sends back only what it showed, and then catches up"
+    with test_tabs {
+  play(() => {
+    studio = Studio()
+    (id, cleo, ann) = (studio.start_round(), copy studio.cleo, copy studio.ann)
+    _ = (ann.hand_in(id, 1), studio.bo.hand_in(id))
+    (office, phone) = (cleo.open_round(id), cleo.client.open_tab("/rounds/{id}", browser: "phone"))
+    for tab in [copy office, copy phone] { stop_following(tab) }
+    b = css(".hand-in img[src$='{ann.hand_in(id, 2)}']")
+    changed = "ann's hand-in has changed since you saw it. Have another look."
+    expect office.count(b) == 0 and phone.count(b) == 0
+
+    office.click("Pin all")
+    expect office.is_visible(changed) and cleo.wall(id) == []
+    phone.click("Send back ann's hand-in")
+    phone.type("Reason", "It's signed")
+    phone.click("Send it back")
+    expect phone.is_visible(changed) and cleo.waiting(id) == ["ann", "bo"]
+    expect office.count(b) == 1 and phone.count(b) == 1
+
+    _ = studio.cy.hand_in(id)
+    expect tray(office) == ["ann", "bo"]
+    office.click("Pin all")
+    expect office.texts(css(".caption strong")).sorted() == ["ann", "bo"] and tray(office) == ["cy"]
+    expect pinned_picture(studio, id, ann) == shaded(2)
+  })
+}
+
+test "pinning one that has been withdrawn says so, though it leaves the desk" with test_tabs {
+  play(() => {
+    studio = Studio()
+    (id, ann) = (studio.start_round(), copy studio.ann)
+    (picture_id, office) = (ann.hand_in(id), studio.cleo.open_round(id))
+    stop_following(office)
+    ann.client.send(Server.hand_ins.withdraw(id, picture_id))
+    office.click("Pin ann's hand-in")
+    expect tray(office) == [] and studio.cleo.wall(id) == []
+    expect office.is_visible("ann's hand-in has changed since you saw it. Have another look.")
+  })
+}
+
+// The ticket's case 4.
+test "someone who's pinned hands in again, is sent back, and is pinned under the same number"
+    with test_tabs {
+  play(() => {
+    studio = Studio()
+    (id, cleo, ann) = (studio.start_round(), copy studio.cleo, copy studio.ann)
+    (_, office, desk) = (ann.hand_in(id, 1), cleo.open_round(id), ann.open_round(id))
+    office.type("Number for ann's hand-in", "100")
+    office.click("Pin ann's hand-in")
+    expect office.is_visible("Choose a number from 1 to 99.")
+    office.type("Number for ann's hand-in", "7")
+    office.click("Pin ann's hand-in")
+    _ = ann.hand_in(id, 2)
+    expect ann.badges(id) == ["Pinned", "Waiting"]
+    expect becomes_true(10s, () => office.is_visible("Replaces No. 7"))
+
+    office.click("Send back ann's hand-in")
+    office.type("Reason", " ")
+    office.click("Send it back")
+    expect office.is_visible("Give a reason, in up to 200 characters.")
+    office.type("Reason", "It's signed")
+    office.click("Send it back")
+    expect becomes_true(10s, () => desk.texts(css(".reason")) == ["It's signed"])
+    expect ann.badges(id) == ["Pinned", "Sent back"] and tray(office) == []
+    expect cleo.wall(id) == ["7 ann"] and pinned_picture(studio, id, ann) == shaded(1)
+
+    c = ann.hand_in(id, 3)
+    expect becomes_true(10s, () => desk.count(css(".reason")) == 0 and tray(office) == ["ann"])
+    office.click("Pin ann's hand-in")
+    expect cleo.wall(id) == ["7 ann"] and pinned_picture(studio, id, ann) == shaded(3)
+    office.click("Unpin ann's sketch")
+    expect ann.badges(id) == ["Waiting"] and ann.waiting_id(id) == c and tray(office) == ["ann"]
+  })
+}
+
+test "a covered desk hides the hand-ins, and an open one enlarges them" with test_tabs {
+  play(() => {
+    (studio, cora) = (Studio(), hired("cora", :coordinator))
+    id = studio.start_round()
+    (picture_id, office) = (studio.ann.hand_in(id), cora.open_round(id))
+    office.click("Help run this round")
+    expect tray(office) == [] and office.count(css("main img")) == 0
+    office.click("Pin the sketches")
+    office.click("Enlarge ann's hand-in")
+    expect office.attribute(css(".layers img"), "src") == "/pictures/{id}/{picture_id}"
   })
 }

@@ -5,10 +5,12 @@ import ../../src/hand_ins
 import ../../src/round_page { RoundPage }
 import ./picture_upload
 
-pub fn has_part_in(page: RoundPage) -> Bool { page.own.may_hand_in or has_news(page) }
+pub fn has_part_in(page: RoundPage) -> Bool {
+  not page.is_mine_to_run and (page.own.may_hand_in or has_news(page))
+}
 
 fn has_news(page: RoundPage) -> Bool {
-  page.own.is_pinned or page.own.waiting_picture_id is not none
+  page.own.is_pinned or page.own.waiting_picture_id is not none or page.own.reason is not none
 }
 
 pub view OwnBadges(page: RoundPage) {
@@ -16,6 +18,8 @@ pub view OwnBadges(page: RoundPage) {
     if page.own.is_pinned { <span class="badge success">"Pinned"</span> }
     if page.own.waiting_picture_id is not none {
       <span class="badge warning">"Waiting"</span>
+    } else if page.own.reason is not none {
+      <span class="badge danger">"Sent back"</span>
     } else if not has_news(page) {
       <span class="badge">"Nothing handed in"</span>
     }
@@ -34,6 +38,11 @@ pub view HandInCard(page: RoundPage) {
       <p class="muted">
         "Hand in a picture of your sketch here, or give it to the coordinator. Don't sign it. Nobody else sees it until it's pinned and voting opens."
       </p>
+      if @own.reason is some(reason) {
+        <div class="alert warning">
+          <p>"Your last picture was sent back: " <strong class="reason">{reason}</strong></p>
+        </div>
+      }
       <div class="own-pictures">
         if @own.pinned_picture_id is some(id) {
           <OwnPicture round_id={@round_id} id={id} caption="On the wall"/>

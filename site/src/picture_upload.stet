@@ -74,12 +74,12 @@ fn only_one(files: [File]) -> File {
 
 // Pictures can arrive in any order, so each says when it was chosen. In one tab that only goes up,
 // even if the clock doesn't.
-fn choice_time() -> Moment {
+pub fn choice_time() -> Moment {
   @last_chosen_at = max(Clock.now(), @last_chosen_at + 1ms)
   @last_chosen_at
 }
 
-fn number_in(typed: Str) -> SketchNumber? {
+pub fn number_in(typed: Str) -> SketchNumber? {
   if typed.is_blank() { return none }
   if typed.trim().to_int() is some(whole) and SketchNumber.of(whole) is some(number) {
     return number

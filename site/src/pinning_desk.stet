@@ -9,6 +9,7 @@ import ../../src/people
 import ../../src/pinning
 import ../../src/round_page { RoundPage, WallSketch }
 import ../../src/voting
+import ./hand_in_tray { HandInTray }
 import ./picture_upload { PictureButton, PictureDrop }
 import ./roster
 import ./sketch_card { Signature, SketchCard }
@@ -34,6 +35,7 @@ pub view PinningDesk(page: RoundPage) {
         </div>
       </div>
       <uploads.UploadList/>
+      <HandInTray page={page}/>
       <ul class="wall" tabindex="-1" aria-label="The wall">
         for sketch in page.wall { <PinnedSketch page={page} sketch={sketch}/> }
         if page.wall.is_empty() { <li class="bare">"Nothing is pinned up yet."</li> }

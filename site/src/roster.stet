@@ -11,6 +11,10 @@ pub fn artists(everyone: [Person], page: RoundPage) -> List<Named> {
     .sorted_by(it => it.name.lower_ascii())
 }
 
+pub fn may_draw(everyone: [Person], page: RoundPage, id: Str) -> Bool {
+  id == page.heading.lead.id or artists(everyone, page).any(it => it.id == id)
+}
+
 // Whether any of the round's coordinators is still able to run it.
 pub fn is_anyone_running(everyone: [Person], page: RoundPage) -> Bool {
   everyone.any(person => {
