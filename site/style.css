@@ -163,7 +163,7 @@ img.sheet { object-fit: contain }
 
 /* ## Handing in */
 
-.own-sketch h2, .own-badges { margin: 0 }
+.own-sketch h2, .card .own-badges { margin: 0 }
 .own-badges { --gap: .4rem }
 .own-pictures { display: grid; grid-template-columns: repeat(2, minmax(0, 18rem)); gap: 1rem }
 .own-pictures:empty { display: none }

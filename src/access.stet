@@ -45,6 +45,10 @@ pub fn State.help_refusal(self, user: User, id: Str, round: Round) -> Str? {
     return "You've drawn or voted in this round, so you can't run it."
   }
 
+  if @is_waiting(id, user.id) {
+    return "You've handed in a sketch for this round, so you can't run it."
+  }
+
   none
 }
 

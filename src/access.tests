@@ -63,12 +63,13 @@ fn set_up_users(name: Str) -> Customer {
     coordinator.send(Server.vetting.pin_all(id, [
       Chosen { ..chosen, picture_id: artist.hand_in(id) },
     ]))
-    if stage is :drawing {
-      artist.client.send(handing_in(id, choice: choice))
-      continue
-    }
+    artist.client.send(handing_in(id, choice: Choice {
+      at: Clock.now() + 1h,
+      shown_picture_id: "",
+    }))
 
-    coordinator.send(Server.voting.open(runner.seen(id)))
+    if stage is :drawing { continue }
+    coordinator.send(Server.voting.open(runner.seen(id), left_out: [artist.waiting_id(id)]))
     artist.pick(id, 2)
     if stage is :revealed {
       coordinator.send(Server.voting.show_results(artist.seen(id)))

@@ -8,7 +8,6 @@ import ./studio {
   attaching, chosen_in, handing_in, hired, own_badges, plain_jpeg, plain_png, shaded, signed_png,
   Studio,
 }
-import ./voting
 
 with scenarios
 
@@ -115,7 +114,7 @@ test "nobody hands in, replaces or withdraws once voting has opened" {
     studio = Studio()
     (id, di) = (studio.pinned_round(), copy studio.di)
     picture_id = di.hand_in(id)
-    studio.cleo.client.send(Server.voting.open(studio.cleo.seen(id)))
+    studio.open_voting(id)
     late = "Voting has opened, so it's too late to hand in or withdraw a sketch."
     expect di.hand_in(id) fails e and e.message == late
     expect studio.ann.hand_in(id) fails e and e.message == late
@@ -195,7 +194,7 @@ test "a coordinator's scan leaves a hand-in waiting, and its owner can't get the
     scan = "/pictures/{id}/{cleo.page(id).wall[4].picture_id else ""}"
     expect cleo.client.get(scan).status() == 200 and di.client.get(scan).status() == 404
     expect studio.ann.badges(id) == ["Pinned"]
-    cleo.client.send(Server.voting.open(cleo.seen(id)))
+    studio.open_voting(id)
     expect di.client.get(scan).status() == 200
   })
 }

@@ -102,5 +102,6 @@ export mutation delete(user: User, edit db: State, seen: Seen<Version>) {
   state.check_stage(round, :drawing)
   check_current(db, user, seen, round)
   db.clear_wall(id)
+  db.clear_hand_ins(id)
   db.rounds.remove(id)
 }

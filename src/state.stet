@@ -101,6 +101,11 @@ fn State.has_played(self, round_id: Str, user_id: Str) -> Bool {
   @votes.has((round_id, user_id)) or @number_of(round_id, user_id) is not none
 }
 
+// Whether they've handed in a picture that's waiting, or that has been left out of the vote.
+fn State.is_waiting(self, round_id: Str, user_id: Str) -> Bool {
+  @hand_ins.get((round_id, user_id))?.waiting is not none
+}
+
 // Whether a round needs this person's name.
 pub fn State.is_in_a_round(self, user_id: Str) -> Bool {
   @rounds.all()
@@ -164,4 +169,14 @@ pub fn State.clear_votes(edit self, round_id: Str) { _ = @votes.remove_range(:un
 
 pub fn State.put_hand_in(edit self, round_id: Str, owner_id: Str, hand_in: HandIn) {
   @hand_ins.put((round_id, owner_id), hand_in)
+}
+
+pub fn State.clear_reasons(edit self, round_id: Str) {
+  for key in @hand_ins.keys_in(:under(round_id)) {
+    _ = @hand_ins.update(key, hand_in => hand_in.reason = none)
+  }
+}
+
+pub fn State.clear_hand_ins(edit self, round_id: Str) {
+  _ = @hand_ins.remove_range(:under(round_id))
 }

@@ -90,6 +90,12 @@ pub fn Studio.voting_round(self, character: Str = "Pip") -> Text {
   id
 }
 
+// Cleo opens the vote, and agrees to leave out whatever is waiting.
+pub fn Studio.open_voting(self, round_id: Str) {
+  left_out = @shown(round_id).map(it => copy it.picture_id)
+  @cleo.client.send(Server.voting.open(@cleo.seen(round_id), left_out: left_out))
+}
+
 pub fn Colleague.pick(self, round_id: Str, number: Int) {
   @client.send(Server.voting.pick(@seen(round_id), number))
 }

@@ -7,7 +7,6 @@ import ./main { play }
 import ./people
 import ./pinning
 import ./studio { attaching, chosen_in, Colleague, handing_in, hired, shaded, Studio }
-import ./voting
 
 with scenarios
 
@@ -61,7 +60,7 @@ test "only a round's coordinator pins or sends back a hand-in, as its owner's, a
     expect cleo.client.send(
       Server.vetting.pin(id, Chosen { ..chosen, owner_id: studio.bo.id }, none)
     ) fails e and e.message == "bo's hand-in has changed since you saw it. Have another look."
-    cleo.client.send(Server.voting.open(cleo.seen(id)))
+    studio.open_voting(id)
     for call in calls {
       expect cleo.client.send(call) fails e and e.message.starts_with("People are voting")
     }

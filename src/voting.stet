@@ -6,13 +6,19 @@ import ./rounds
 import ./rounds { Version }
 import ./state { State }
 
-export mutation open(user: User, edit db: State, seen: Seen<Version>) {
+// `left_out` has the ids of the waiting pictures that the coordinator has agreed to go on without.
+export mutation open(user: User, edit db: State, seen: Seen<Version>, left_out: List<Text> = []) {
   id = seen.value.round_id
   round = db.round_to_run(user, id)
   if round.stage is :voting { fail calls.invalid("Voting is already open.") }
   state.check_stage(round, :drawing)
   rounds.check_current(db, user, seen, round)
   if db.opening_refusal(user, id) is some(reason) { fail calls.invalid(reason) }
+  if not db.waiting_hand_ins(user, id).all(it => left_out.has(it.picture_id)) {
+    fail calls.invalid("A hand-in has arrived. Have another look.").with_code("hand_in_arrived")
+  }
+
+  db.clear_reasons(id)
   move_to(edit db, id, round, :voting)
 }
 
@@ -41,6 +47,7 @@ export mutation take_down(user: User, edit db: State, seen: Seen<Version>) {
 // Closes the vote, and shows everyone the names and the picks.
 export mutation show_results(user: User, edit db: State, seen: Seen<Version>) {
   round = round_being_voted_on(db, user, seen)
+  db.clear_hand_ins(seen.value.round_id)
   move_to(edit db, seen.value.round_id, round, :revealed)
 }
 

@@ -3,11 +3,13 @@ import calls
 import icons { Icon }
 import ../../src/round_page { RoundPage }
 import ../../src/voting
+import ./own_sketch { has_part_in, OwnBadges }
 import ./sketch_card { SketchCard }
 
 pub view Ballot(page: RoundPage) {
   live decision = calls.deciding_on(page.version)
 
+  if has_part_in(page) { <OwnBadges page={page}/> }
   <Prompt page={page}/>
   <ul class="wall" aria-label="The wall">
     for sketch in page.wall {
@@ -37,7 +39,7 @@ pub view Ballot(page: RoundPage) {
 }
 
 view Prompt(page: RoundPage) {
-  live own_sketch = page.wall.first_where(it => it.is_mine)
+  live mine = page.wall.first_where(it => it.is_mine)
 
   <div class="prompt">
     <div role="status">
@@ -55,7 +57,7 @@ view Prompt(page: RoundPage) {
       }
     </div>
     <p class="row">
-      if @own_sketch is some(sketch) { <span class="badge">"Yours is No. {sketch.number}"</span> }
+      if @mine is some(sketch) { <span class="badge">"Yours is No. {sketch.number}"</span> }
       <span class="badge">"{page.vote_count.with_noun("vote", "votes")} in"</span>
     </p>
   </div>

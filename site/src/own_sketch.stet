@@ -16,7 +16,16 @@ fn has_news(page: RoundPage) -> Bool {
 pub view OwnBadges(page: RoundPage) {
   <p class="row own-badges" role="status">
     if page.own.is_pinned { <span class="badge success">"Pinned"</span> }
-    if page.own.waiting_picture_id is not none {
+    if page.own.waiting_picture_id is not none and page.heading.stage is :voting {
+      <span class="badge danger">"Not pinned"</span>
+      <span class="muted">
+        if page.own.is_pinned {
+          "The vote opened without the last picture that you handed in."
+        } else {
+          "The vote opened without the picture that you handed in."
+        }
+      </span>
+    } else if page.own.waiting_picture_id is not none {
       <span class="badge warning">"Waiting"</span>
     } else if page.own.reason is not none {
       <span class="badge danger">"Sent back"</span>

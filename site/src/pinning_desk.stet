@@ -2,12 +2,13 @@
 import avatar { Avatar }
 import calls
 import icons { Icon }
+import locale
 import uploads
 import widgets/dialog
 import ../../src/account { Named }
 import ../../src/people
 import ../../src/pinning
-import ../../src/round_page { RoundPage, WallSketch }
+import ../../src/round_page { RoundPage, WaitingSketch, WallSketch }
 import ../../src/voting
 import ./hand_in_tray { HandInTray }
 import ./picture_upload { PictureButton, PictureDrop }
@@ -16,6 +17,24 @@ import ./sketch_card { Signature, SketchCard }
 
 pub view PinningDesk(page: RoundPage) {
   live decision = calls.deciding_on(page.version)
+
+  // Asks before leaving any hand-in out, and again if another arrives meanwhile.
+  fn open_voting() {
+    var waiting = copy page.waiting
+    loop {
+      if not waiting.is_empty() and not await confirm_without(waiting) { return }
+      await Server.voting.open(
+        @decision.seen,
+        left_out: waiting.map(it => copy it.picture_id),
+      ) catch e {
+        if e.code != "hand_in_arrived" { fail e }
+        waiting = (await Server.round_page.get(page.heading.id)).waiting
+        continue
+      }
+
+      return
+    }
+  }
 
   <div class="with-aside">
     <div class="stack">
@@ -28,7 +47,7 @@ pub view PinningDesk(page: RoundPage) {
           <button
             class="primary"
             disabled={page.why_not_open is not none or uploads.is_sending()}
-            on.click={await Server.voting.open(@decision.seen)}
+            on.click={await open_voting()}
           >
             "Open voting"
           </button>
@@ -43,6 +62,14 @@ pub view PinningDesk(page: RoundPage) {
     </div>
     <StillToPin page={page}/>
   </div>
+}
+
+fn confirm_without(waiting: [WaitingSketch]) -> Bool {
+  await dialog.confirm(
+    "Open voting with {waiting.size.with_noun("hand-in", "hand-ins")} still waiting?",
+    detail: "What {locale.list(waiting.map(it => copy it.owner.name))} handed in will be left out of the vote.",
+    accept: "Open voting anyway",
+  )
 }
 
 view ShuffleButton(round_id: Text) {

@@ -16,7 +16,7 @@ pub view RoundMenu(page: RoundPage) {
   action delete_round() {
     skip if running
 
-    detail = "Its pinned sketches go with it."
+    detail = "Its pinned sketches and its hand-ins go with it."
     if await dialog.confirm(
       "Delete this round?",
       detail: detail,
