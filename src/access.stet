@@ -193,6 +193,19 @@ pub data OwnSketch {
 }
 
 pub fn State.own_sketch(self, user: User, round_id: Str, round: Round) -> OwnSketch {
+  claim result.is_pinned == @has_drawn(round_id, user.id)
+  claim result.waiting_picture_id == @saved_waiting(round_id, user.id)?.id
+  claim result.reason == @saved_hand_in(round_id, user.id)?.reason
+  claim if result.pinned_picture_id is some(id) {
+    any number: Int {
+      @saved_sketch(round_id, number) is some(sketch)
+        and sketch.artist_id == user.id
+        and sketch.picture is some(picture)
+        and picture.id == id
+        and picture.is_handed_in
+    }
+  }
+
   hand_in = @hand_ins.get((round_id, user.id)) else HandIn {}
   OwnSketch {
     may_hand_in: may_hand_in(user, round),
@@ -206,6 +219,12 @@ pub fn State.own_sketch(self, user: User, round_id: Str, round: Round) -> OwnSke
 
 // The picture of someone's sketch on the wall, if it's one that they handed in.
 fn State.pinned_hand_in(self, round_id: Str, owner_id: Str) -> Picture? {
+  claim every number: Int {
+    if @saved_sketch(round_id, number) is some(sketch) and sketch.artist_id == owner_id {
+      identical(result, if sketch.picture?.is_handed_in == true { sketch.picture } else { none })
+    }
+  }
+
   (_, sketch) = try @sketches.find(it => it.artist, (round_id, owner_id))
   picture = try sketch.picture
   if picture.is_handed_in { picture } else { none }
@@ -216,6 +235,20 @@ pub data Waiting { owner_id: Text, picture_id: Text }
 
 // It's empty for anyone who doesn't run the round.
 pub fn State.waiting_hand_ins(self, user: User, round_id: Str) -> List<Waiting> {
+  claim succeeds == (@rounds.row(round_id) is not none)
+  claim if succeeds and not @is_run_by(round_id, user) { result.is_empty() }
+  claim if succeeds {
+    every it in result { @saved_waiting(round_id, it.owner_id)?.id == it.picture_id }
+  }
+
+  claim if succeeds and @is_run_by(round_id, user) {
+    every owner_id: Text {
+      if @saved_waiting(round_id, owner_id) is some(picture) {
+        any it in result { it.owner_id == owner_id and it.picture_id == picture.id }
+      }
+    }
+  }
+
   if not runs(user, @round(round_id)) { return [] }
   @hand_ins.all().under(round_id).to_list().filter_map((((_, owner_id), hand_in)) => {
     hand_in.waiting.map(picture => Waiting { owner_id, picture_id: picture.id })

@@ -4,7 +4,10 @@
 part of state
 
 pub spec fn State.is_valid(self) -> Bool {
-  @no_lead_runs_their_round() and @sketches_are_valid() and @votes_are_valid()
+  @no_lead_runs_their_round()
+    and @sketches_are_valid()
+    and @votes_are_valid()
+    and @hand_ins_are_valid()
 }
 
 spec fn State.no_lead_runs_their_round(self) -> Bool {
@@ -33,6 +36,18 @@ spec fn State.votes_are_valid(self) -> Bool {
         and not round.coordinator_ids.has(key.1)
         and @sketches.row((key.0, number)) is some(sketch)
         and sketch.artist_id != key.1
+    }
+  }
+}
+
+// Each hand-in is in a round that hasn't been revealed, and none that's waiting is by one of that
+// round's coordinators.
+spec fn State.hand_ins_are_valid(self) -> Bool {
+  every key: (Text, Text) {
+    if @hand_ins.row(key) is some(hand_in) {
+      @rounds.row(key.0) is some(round)
+        and round.stage != :revealed
+        and (hand_in.waiting is none or not round.coordinator_ids.has(key.1))
     }
   }
 }
@@ -111,5 +126,22 @@ fn new_votes_are_fair(before: State, after: State) -> Bool {
       and not round.is_insider(voter_id)
       and after.sketches.get((round_id, number)) is some(sketch)
       and sketch.artist_id != voter_id
+  })
+}
+
+fn new_hand_ins_are_fair(before: State, after: State) -> Bool {
+  after.hand_ins.all_changes(before.hand_ins, ((round_id, owner_id), _, now) => match now {
+    none => true
+    some(hand_in) => after.rounds.get(round_id) is some(round)
+      and round.stage != :revealed
+      and (hand_in.waiting is none or not round.coordinator_ids.has(owner_id))
+  })
+}
+
+fn rounds_suit_their_hand_ins(before: State, after: State) -> Bool {
+  after.rounds.all_changes(before.rounds, (round_id, _, now) => match now {
+    some(round) if round.stage != :revealed =>
+      not round.coordinator_ids.any(id => after.is_waiting(round_id, id))
+    else => after.hand_ins.count_under(round_id) == 0
   })
 }

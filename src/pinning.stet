@@ -114,6 +114,9 @@ fn free_number(wall: Wall, seed: Int) -> Int {
 
 fn shuffled(wall: Wall, seed: Int) -> Wall {
   claim is_permutation(result.values(), wall.values())
+  claim every _, sketch in result {
+    any _, other in wall { identical(other, sketch) }
+  }
 
   var sketches = wall.values(), rng = random.new(seed), renumbered = Wall()
   rng.shuffle(edit sketches)

@@ -1,26 +1,35 @@
-// Proves that a round's page is the same whoever drew the other sketches, and whatever anyone else
-// picked. Nothing calls this code. secrets.tests tries the same on every route.
+// Proves that a round's page is the same whoever drew the other sketches, however they got there,
+// and whatever anyone else has picked or handed in. Nothing calls this code. secrets.tests tries
+// the same on every route.
 import server/backend { User }
 import ./round_page
 import ./state { State }
 
 // Two versions of the data that agree on all that this viewer may know of a round before its
 // reveal. Anyone may know which numbers and pictures are up, which is theirs, how many have voted
-// and their own pick. Its coordinators may also know who drew which, and who has voted.
+// and their own pick and hand-in. Its coordinators may also know who drew which, who has voted, and
+// what has been handed in.
 spec fn look_alike(a: State, b: State, user: User, id: Str) -> Bool {
   identical(a.rounds, b.rounds)
     and identical(a.names, b.names)
     and a.rounds.row(id)?.stage is some(:drawing | :voting)
     and a.saved_vote_count(id) == b.saved_vote_count(id)
     and a.saved_pick(id, user.id) == b.saved_pick(id, user.id)
+    and identical(a.saved_hand_in(id, user.id), b.saved_hand_in(id, user.id))
     and (if a.is_run_by(id, user) {
-      a.has_same_sketches(b) and a.saved_voter_ids(id) == b.saved_voter_ids(id)
+      a.has_same_sketches(b)
+        and a.has_same_hand_ins(b)
+        and a.saved_voter_ids(id) == b.saved_voter_ids(id)
     })
     and every number: Int {
       (a.saved_sketch(id, number) is none) == (b.saved_sketch(id, number) is none)
         and a.saved_sketch(id, number)?.picture?.id == b.saved_sketch(id, number)?.picture?.id
         and (a.saved_sketch(id, number)?.artist_id == user.id)
           == (b.saved_sketch(id, number)?.artist_id == user.id)
+        and if a.saved_sketch(id, number)?.artist_id == user.id {
+          a.saved_sketch(id, number)?.picture?.is_handed_in
+            == b.saved_sketch(id, number)?.picture?.is_handed_in
+        }
     }
 }
 
@@ -51,6 +60,18 @@ pub proof fn secrets_change_no_page(a: State, b: State, user: User, id: Text) {
 
   prove if round_page.get(user, a, id) returns one and round_page.get(user, b, id) returns other {
     one.why_not_open == other.why_not_open
+  }
+
+  prove if round_page.get(user, a, id) returns one and round_page.get(user, b, id) returns other {
+    one.waiting == other.waiting
+  }
+
+  prove if round_page.get(user, a, id) returns one and round_page.get(user, b, id) returns other {
+    one.own == other.own
+  }
+
+  prove if round_page.get(user, a, id) returns one and round_page.get(user, b, id) returns other {
+    one.version == other.version
   }
 }
 

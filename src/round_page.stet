@@ -63,9 +63,10 @@ export query get(user: User, db: State, id: Text) -> RoundPage {
     shown.awards(db.saved_votes(id)) and shown.lists(db.saved_votes(id))
   }
 
-  // Only the round's coordinators are told who has voted, or what the wall still needs.
+  // Only the round's coordinators are told who has voted or handed in, or what the wall still
+  // needs.
   claim if succeeds and not db.is_run_by(id, user) {
-    result.voter_ids.is_empty() and result.why_not_open is none
+    result.voter_ids.is_empty() and result.waiting.is_empty() and result.why_not_open is none
   }
 
   round = db.round(id)

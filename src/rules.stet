@@ -32,6 +32,7 @@ pub State is saved_state.Stored {
     keep_insider_rules(before, after, edit tx)
     keep_wall_rules(before, after, edit tx)
     keep_vote_rules(before, after, edit tx)
+    keep_hand_in_rules(before, after, edit tx)
 
     // No change breaks what invariants.stet says of all the rows.
     if not tx.skips_proof {
@@ -47,6 +48,8 @@ pub State is saved_state.Stored {
     sketches = new_sketches_are_fair(before, after)
     picked = picked_sketches_stay(before, after)
     votes = new_votes_are_fair(before, after)
+    hand_ins = new_hand_ins_are_fair(before, after)
+    rounds = rounds_suit_their_hand_ins(before, after)
     checks.guard_rule("a round's lead doesn't run it", leads)
     checks.guard_rule(
       "a round's coordinators don't play in it, and its lead doesn't vote",
@@ -56,6 +59,10 @@ pub State is saved_state.Stored {
     checks.guard_rule("a sketch is in a round that its artist doesn't run", sketches)
     checks.guard_rule("a sketch stays as it is while its round has votes", picked)
     checks.guard_rule("a vote is an outsider's, for another's sketch on a wall that's up", votes)
+    checks.guard_rule(
+      "a hand-in is in an unrevealed round that its owner doesn't run",
+      hand_ins and rounds,
+    )
 
     // These guards are enough to show that the rows are valid, even those that a start finds.
     proved require if before.is_valid()
@@ -65,7 +72,9 @@ pub State is saved_state.Stored {
         and leftovers
         and sketches
         and picked
-        and votes {
+        and votes
+        and hand_ins
+        and rounds {
       after.is_valid()
     }
   }
@@ -223,4 +232,51 @@ fn keep_vote_rules(before: State, after: State, edit tx: saved_state.Tx) {
 
   kept_not_own_sketch = tx.keeps_rule("a vote is for someone else's sketch", not_own_sketch)
   proved require kept_not_own_sketch
+}
+
+fn keep_hand_in_rules(before: State, after: State, edit tx: saved_state.Tx) {
+  by_its_own = after.hand_ins.all_changes(before.hand_ins, ((round_id, owner_id), _, _) => {
+    round = before.rounds.get(round_id) else return false
+    owner_id == tx.user_id
+      or (tx.role >= Role.coordinator.rank() and round.coordinator_ids.has(tx.user_id))
+  })
+
+  kept_by_its_own =
+    tx.keeps_rule("only its owner or its round's coordinator changes a hand-in", by_its_own)
+  proved require kept_by_its_own
+
+  in_time = after.hand_ins.all_changes(before.hand_ins, ((round_id, _), _, now) => {
+    before.stage_of(round_id) == :drawing or (after.stage_of(round_id) == :revealed and now is none)
+  })
+
+  kept_in_time = tx.keeps_rule("hand-ins don't change between the opening and the reveal", in_time)
+  proved require kept_in_time
+
+  from_its_owner = after.hand_ins.all_changes(before.hand_ins, ((round_id, owner_id), _, now) => {
+    picture = now?.waiting else return true
+    owner_id == tx.user_id or before.has_handed_in(round_id, owner_id, picture)
+  })
+
+  kept_from_its_owner = tx.keeps_rule("nobody hands in for someone else", from_its_owner)
+  proved require kept_from_its_owner
+
+  under_its_owner = after.sketches.all_changes(before.sketches, (spot, _, now) => {
+    sketch = now else return true
+    picture = sketch.picture else return true
+    not picture.is_handed_in or before.has_handed_in(spot.0, sketch.artist_id, picture)
+  })
+
+  kept_under_its_owner =
+    tx.keeps_rule("a hand-in goes on the wall only under its owner's name", under_its_owner)
+  proved require kept_under_its_owner
+}
+
+// Whether this picture is theirs, and is waiting or on the wall.
+fn State.has_handed_in(self, round_id: Str, owner_id: Str, picture: Picture) -> Bool {
+  is_same(@hand_ins.get((round_id, owner_id))?.waiting, picture)
+    or is_same(@pinned_hand_in(round_id, owner_id), picture)
+}
+
+fn is_same(saved: Picture?, picture: Picture) -> Bool {
+  saved is some(it) and it.id == picture.id and it.file == picture.file
 }

@@ -1,5 +1,6 @@
 // These tests break each rule on purpose. The mutations never do, so nothing else would notice if a
 // rule were weakened or removed.
+import server/attachments
 import ./contest { Brief }
 
 // Cleo runs round "r", whose lead is Lea. Sketches 1 to 3 are Ann's, Lea's and Bo's. Once voting
@@ -37,7 +38,10 @@ fn broken_by_cleo(stage: Stage, make_edit: fn(edit State)) -> Text {
 
 // Returns the name of the rule that this edit of the sample breaks, or "" if it's allowed.
 fn broken_by(user_id: Str, role: Role, stage: Stage, make_edit: fn(edit State)) -> Text {
-  before = sample(stage)
+  broken_from(sample(stage), user_id, role, make_edit)
+}
+
+fn broken_from(before: State, user_id: Str, role: Role, make_edit: fn(edit State)) -> Text {
   var after = copy before, tx = saved_state.fake_tx(user_id, Moment.epoch(), role.rank())
   make_edit(edit after)
   saved_state.run_rules(before, after, edit tx)
@@ -221,4 +225,93 @@ test "a deleted round leaves no sketches behind" {
   })
 
   expect broken == ""
+}
+
+// ## Hand-ins
+
+fn handed_in(id: Str, contents: Str = "pixels") -> Picture {
+  file = SavedFile {
+    file: attachments.fake_file(contents),
+    name: "sketch",
+    media_type: "image/png",
+  }
+
+  Picture { id, file, is_handed_in: true }
+}
+
+fn put_waiting(edit db: State, owner_id: Str, picture: Picture?) {
+  db.put_hand_in("r", owner_id, HandIn { waiting: picture })
+}
+
+// Like `broken_by`, where Ann's sketch is her hand-in "a", and Di's "d" is waiting.
+fn broken_with_hand_ins(user_id: Str, role: Role, stage: Stage, make_edit: fn(edit State)) -> Text {
+  var before = sample(stage)
+  before.sketches.put(("r", 1), Sketch { artist_id: "ann", picture: handed_in("a") })
+  put_waiting(edit before, "di", handed_in("d"))
+  broken_from(before, user_id, role, make_edit)
+}
+
+test "only its owner or its round's coordinator changes a hand-in" {
+  for (id, role) in [("di", Role.designer), ("cleo", :coordinator)] {
+    expect broken_with_hand_ins(id, role, :drawing, db => put_waiting(edit db, "di", none)) == ""
+  }
+
+  for (id, role) in [("bo", Role.artist), ("cora", :coordinator), ("cleo", :artist)] {
+    expect broken_with_hand_ins(id, role, :drawing, db => put_waiting(edit db, "di", none))
+      == "only its owner or its round's coordinator changes a hand-in"
+  }
+}
+
+test "hand-ins don't change between the opening and the reveal" {
+  rule = "hand-ins don't change between the opening and the reveal"
+  picture = each(none, some(handed_in("e")))
+  expect broken_with_hand_ins("di", :artist, :voting, db => put_waiting(edit db, "di", picture))
+    == rule
+  expect broken_with_hand_ins("cleo", :coordinator, :voting, db => db.clear_hand_ins("r")) == rule
+}
+
+test "nobody hands in for someone else" {
+  rule = "nobody hands in for someone else"
+  for (owner_id, id) in [("ann", "a"), ("ann", "d"), ("bo", "a"), ("di", "new")] {
+    broken = broken_with_hand_ins(
+      "cleo",
+      :coordinator,
+      :drawing,
+      db => put_waiting(edit db, owner_id, handed_in(id)),
+    )
+    expect broken == if (owner_id, id) == ("ann", "a") { "" } else { rule }
+  }
+}
+
+fn broken_by_pinning(artist_id: Str, picture: Picture) -> Text {
+  broken_with_hand_ins("cleo", :coordinator, :drawing, db => db.sketches.put(("r", 4), Sketch {
+    artist_id,
+    picture,
+  }))
+}
+
+test "a hand-in goes on the wall only under its owner's name" {
+  rule = "a hand-in goes on the wall only under its owner's name"
+  expect broken_by_pinning("di", handed_in("d")) == ""
+  expect broken_by_pinning("cy", handed_in(each("a", "d"))) == rule
+  expect broken_by_pinning("di", handed_in("d", "other pixels")) == rule
+}
+
+test "a hand-in is in an unrevealed round that its owner doesn't run" {
+  rule = "a hand-in is in an unrevealed round that its owner doesn't run"
+  expect broken_by_cleo(:drawing, db => put_waiting(edit db, "cleo", handed_in("c"))) == rule
+  expect broken_with_hand_ins(
+    "di",
+    :coordinator,
+    :voting,
+    db => change_round(edit db, it => it.coordinator_ids.push("di")),
+  ) == rule
+  expect broken_with_hand_ins("cleo", :coordinator, :voting, db => move_to(edit db, :revealed))
+    == rule
+  broken = broken_with_hand_ins("cleo", :coordinator, :drawing, db => {
+    db.clear_wall("r")
+    db.rounds.remove("r")
+  })
+
+  expect broken == rule
 }

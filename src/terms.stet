@@ -10,6 +10,36 @@ pub spec fn State.has_drawn(self, round_id: Str, artist_id: Str) -> Bool {
   any number: Int { @saved_sketch(round_id, number)?.artist_id == artist_id }
 }
 
+// Whether this very picture is on the wall under their name.
+pub spec fn State.has_pinned(self, round_id: Str, artist_id: Str, picture: Picture) -> Bool {
+  any number: Int {
+    @saved_sketch(round_id, number) is some(sketch)
+      and sketch.artist_id == artist_id
+      and sketch.picture is some(shown)
+      and shown.id == picture.id
+      and identical(shown.file, picture.file)
+  }
+}
+
+// Whether each hand-in that's waiting, or on the wall, was already so in `before`, or is one that
+// has gone up from waiting under the same name.
+pub spec fn State.has_only_pinned_since(self, before: State) -> Bool {
+  (every key: (Text, Text) {
+    if @hand_ins.row(key)?.waiting is some(picture) {
+      identical(before.hand_ins.row(key)?.waiting, some(picture))
+    }
+  })
+    and every spot: Spot {
+      if @sketches.row(spot) is some(sketch) {
+        identical(before.sketches.row(spot), some(sketch))
+          or (before.saved_waiting(spot.0, sketch.artist_id) is some(waiting)
+            and sketch.picture is some(picture)
+            and picture.id == waiting.id
+            and identical(picture.file, waiting.file))
+      }
+    }
+}
+
 pub spec fn State.saved_hand_in(self, round_id: Str, owner_id: Str) -> HandIn? {
   @hand_ins.row((round_id, owner_id))
 }
@@ -31,6 +61,10 @@ pub spec fn State.saved_voter_ids(self, round_id: Str) -> [Text] {
 
 pub spec fn State.has_same_sketches(self, other: State) -> Bool {
   identical(@sketches, other.sketches)
+}
+
+pub spec fn State.has_same_hand_ins(self, other: State) -> Bool {
+  identical(@hand_ins, other.hand_ins)
 }
 
 pub spec fn State.is_run_by(self, round_id: Str, user: User) -> Bool {

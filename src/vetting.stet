@@ -55,6 +55,8 @@ PinAll is backend.Change {
 
     var rng = random.new(@seed)
     for chosen in pinnable {
+      invariant db.has_only_pinned_since(old db)
+
       put_up(edit db, tx, user, @round_id, chosen, none, rng.below(1 << 62))
     }
   }
@@ -69,6 +71,30 @@ fn put_up(
   wanted: Int?,
   seed: Int,
 ) {
+  // What goes up is the very picture that was named, from a coordinator of the round.
+  claim if succeeds {
+    (old db).is_run_by(round_id, user)
+      and (old db).saved_waiting(round_id, chosen.owner_id) is some(picture)
+      and picture.id == chosen.picture_id
+      and db.has_pinned(round_id, chosen.owner_id, picture)
+      and db.saved_waiting(round_id, chosen.owner_id) is none
+  }
+
+  claim if succeeds { db.has_only_pinned_since(old db) }
+
+  // No sketch loses its number, and nobody else's changes.
+  claim if succeeds {
+    every at: Int {
+      if db.saved_sketch(round_id, at)?.artist_id == chosen.owner_id {
+        (old db).saved_sketch(round_id, at)?.artist_id == chosen.owner_id
+          or ((old db).saved_sketch(round_id, at) is none
+            and not (old db).has_drawn(round_id, chosen.owner_id))
+      } else {
+        identical(db.saved_sketch(round_id, at), (old db).saved_sketch(round_id, at))
+      }
+    }
+  }
+
   Chosen { owner_id, picture_id, choice } = chosen
   var wall = pinning.wall_to_change(db, user, round_id)
   picture = still_waiting(db, user, round_id, owner_id, picture_id)

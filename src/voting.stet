@@ -8,6 +8,15 @@ import ./state { State }
 
 // `left_out` has the ids of the waiting pictures that the coordinator has agreed to go on without.
 export mutation open(user: User, edit db: State, seen: Seen<Version>, left_out: List<Text> = []) {
+  // Nobody's picture is left out of the vote unless the coordinator has agreed to that.
+  claim if succeeds {
+    every owner_id: Text {
+      if (old db).saved_waiting(seen.value.round_id, owner_id) is some(picture) {
+        left_out.has(picture.id)
+      }
+    }
+  }
+
   id = seen.value.round_id
   round = db.round_to_run(user, id)
   if round.stage is :voting { fail calls.invalid("Voting is already open.") }
