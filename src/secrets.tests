@@ -6,13 +6,18 @@ import server/scenarios
 import server/scenarios { anonymous, Reply }
 import server/two_worlds
 import ./account
+import ./hand_ins
 import ./main { play }
 import ./people
 import ./pinning
 import ./round_page { RoundPage }
 import ./rounds
 import ./seasons
-import ./studio { attaching, Colleague, hired, png_chunk, signed_png, Studio, waving }
+import ./studio {
+  attaching, Colleague, handing_in, hired, png_chunk, shaded, signed_png, Studio, waving,
+}
+import ./vetting
+import ./vetting { Chosen }
 import ./voting
 
 with scenarios
@@ -185,6 +190,9 @@ test "nobody else can tell when the wall changes, or how often it has" {
 // The test can't make up these calls' arguments by itself.
 fn try_the_rest(outsider: Colleague, id: Str, lead_id: Str) {
   _ = outsider.client.post_call(attaching(id, lead_id))
+  _ = outsider.client.post_call(handing_in(id))
+  own_id = outsider.page(id).own.waiting_picture_id else "none"
+  _ = outsider.client.post_call(Server.hand_ins.withdraw(id, own_id))
   _ = outsider.client.post_call(Server.rounds.start(waving, lead_id))
   _ = outsider.client.post_call(Server.seasons.start_next(Seen.of(1)))
   _ = outsider.client.post_call(Server.people.withdraw(lead_id))
@@ -225,6 +233,93 @@ test "only a coordinator can tell what someone's email address is" {
       () => cleo.post_call(Server.people.invite("Ed", "eddie@example.com", :artist)),
     )
     try_the_rest(studio.bo, id, studio.lea.id)
+  })
+}
+
+// ## Hand-ins
+
+// The ticket's case 2, which then goes on to a vote that leaves her picture out.
+test "nobody else can tell that someone has handed in, been sent back or been left out" {
+  set_time_limit(10m)
+  is_opened = each(false, true)
+  two_worlds.run(
+    play,
+    worlds => {
+      (studio, ida) = (Studio(), hired("ida", :coordinator))
+      Studio { cleo, lea, ann, bo, cy, di } = copy studio
+      id = studio.start_round()
+
+      // A server's first upload takes longer, which would move later times, so these are scans.
+      for i, artist in [copy lea, copy bo, cy] {
+        cleo.client.send(attaching(id, artist.id, number: i + 1))
+      }
+
+      outsiders = [bo, copy lea, di, ida]
+      anns_page = worlds.secretly(
+        owner: ann.client,
+        outsiders: outsiders.map(it => copy it.client) + [anonymous()],
+        () => {
+          _ = (ann.hand_in(id, 1), ann.hand_in(id, 2))
+          studio.send_back(id, ann)
+          _ = ann.hand_in(id, 3)
+          ann.client.post_call(Server.round_page.get(id))
+        },
+      )
+      if is_opened { studio.open_voting(id) }
+
+      // They try its true id, even though they haven't been told it.
+      picture_id = anns_page.text_at("own.waiting_picture_id")
+      expect picture_id.size == 32
+      chosen = Chosen { owner_id: ann.id, picture_id }
+      expect anonymous().get("/pictures/{id}/{picture_id}").status() == 401
+      for outsider in outsiders {
+        expect outsider.client.get("/pictures/{id}/{picture_id}").status() == 404
+        for call in [
+          Server.hand_ins.withdraw(id, picture_id),
+          Server.vetting.pin(id, chosen, none),
+          Server.vetting.pin_all(id, [copy chosen]),
+          Server.vetting.send_back(id, ann.id, picture_id, "Mine now"),
+          attaching(id, ann.id),
+        ] {
+          expect outsider.client.send(call) fails _
+        }
+
+        try_the_rest(outsider, id, lea.id)
+      }
+
+      expect cleo.wall(id) == ["1 lea", "2 bo", "3 cy"]
+    },
+    // Ida may join the round's coordinators, which is meant to tell her.
+    except: ["POST /_calls/rounds/help_run"],
+  )
+}
+
+// The pictures are sent in the same steps in both worlds, so they get the same ids.
+test "a voter can't tell whether the pictures were handed in or scanned, or when they went up" {
+  set_time_limit(10m)
+  two_worlds.run(play, worlds => {
+    studio = Studio()
+    Studio { cleo, lea, ann, bo, di, .. } = copy studio
+    (id, owners, voters) = (studio.pinned_round(), [copy lea, bo], [ann, di])
+    _ = worlds.secretly_either(
+      owner: lea.client,
+      outsiders: voters.map(it => copy it.client),
+      () => {
+        for i, owner in owners { owner.client.send(handing_in(id, shaded(i))) }
+        scenarios.wait(1h)
+        cleo.client.post_call(Server.vetting.pin_all(id, studio.shown(id)))
+      },
+      () => {
+        cleo.client.send(attaching(id, owners[0].id, shaded(0)))
+        cleo.client.post_call(attaching(id, owners[1].id, shaded(1)))
+      },
+    )
+    for voter in voters { fetch_pictures(voter, id, cleo.page(id)) }
+    open_and_vote(studio, id, voters)
+    for voter in voters {
+      fetch_pictures(voter, id, cleo.page(id))
+      try_the_rest(voter, id, lea.id)
+    }
   })
 }
 
@@ -300,6 +395,22 @@ fn places_of(artist: Colleague, pages: [RoundPage]) -> Set<Int> {
   Set.of(pages.filter_map(page => page.wall.find_where(it => it.artist?.id == artist.id)))
 }
 
+test "hand-ins that are pinned together may be in any order, under low, middle or high numbers" {
+  set_time_limit(2m)
+  play(() => {
+    studio = Studio()
+    ids = List.filled_by(60, _ => studio.start_round())
+    for id in ids {
+      for owner in [copy studio.lea, copy studio.ann, copy studio.bo] { _ = owner.hand_in(id) }
+      studio.cleo.client.send(Server.vetting.pin_all(id, studio.shown(id)))
+    }
+
+    walls = ids.map(id => copy studio.cleo.page(id).wall)
+    expect Set.of(walls.map(wall => wall.map(it => it.artist?.name else ""))).size == 6
+    expect Set.of(walls.flat_map(wall => wall.map(it => (it.number - 1) / 33))).size == 3
+  })
+}
+
 test "shuffles of the same wall may put the lead's sketch anywhere" {
   play(() => {
     studio = Studio()
@@ -354,13 +465,16 @@ test "before the reveal, a screen never starts to show who drew which by itself"
   set_time_limit(5m)
   play(() => {
     (studio, cora) = (Studio(), hired("cora", :coordinator))
-    id = if is_voting { studio.voting_round() } else { studio.pinned_round() }
+    id = studio.pinned_round()
+    left_out = [studio.di.hand_in(id)]
+    if is_voting { studio.open_voting(id) }
     tabs = [studio.cleo.open_round(id), cora.open_round(id)]
     var were_signed = tabs.map(is_signed)
     for move in moves {
       _ = match move {
         :join => cora.client.post_call(Server.rounds.help_run(id))
-        :open => studio.cleo.client.post_call(Server.voting.open(studio.cleo.seen(id)))
+        :open =>
+          studio.cleo.client.post_call(Server.voting.open(studio.cleo.seen(id), left_out: left_out))
         :take_down => studio.cleo.client.post_call(Server.voting.take_down(cora.seen(id)))
         :shuffle => studio.cleo.client.post_call(Server.pinning.shuffle(id))
       }
@@ -372,4 +486,4 @@ test "before the reveal, a screen never starts to show who drew which by itself"
   })
 }
 
-fn is_signed(tab: BrowserTab) -> Bool { tab.count(css(".caption strong, .is-lead")) > 0 }
+fn is_signed(tab: BrowserTab) -> Bool { tab.count(css(".caption strong, .is-lead, .hand-in")) > 0 }
