@@ -172,6 +172,7 @@ img.sheet { object-fit: contain }
 .reason { overflow-wrap: anywhere }
 .tray h2, .hand-in > * { margin: 0 }
 .hand-in { align-content: start; gap: .5rem; overflow-wrap: anywhere }
+.hand-in .badge { white-space: normal }
 .hand-in .row { --gap: .25rem .5rem }
 .hand-in form { display: flex; flex-flow: row wrap; gap: .4rem }
 .hand-in input { width: 3.5rem; text-align: center }

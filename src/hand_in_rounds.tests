@@ -156,6 +156,7 @@ test "a hand-in whose owner can't be pinned is marked, and keeps them from runni
     expect office.texts(css(".caption strong")) == ["cy"] and office.is_disabled("Pin all")
 
     desk = ann.open_round(id)
+    expect desk.is_visible("Your role has changed, so you can no longer hand in for this round.")
     expect not desk.is_visible("Help run this round") and not desk.is_visible("Replace")
     expect ann.client.send(Server.rounds.help_run(id)) fails e
       and e.message == "You've handed in a sketch for this round, so you can't run it."

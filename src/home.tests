@@ -53,6 +53,7 @@ test "the screens fit a phone" {
     studio = Studio()
     studio.play_season()
     (pinned, revealed) = (studio.pinned_round(), studio.played_round("Moss", [3, 2, 1, 2]))
+    _ = (studio.ann.hand_in(pinned), studio.di.hand_in(pinned))
     tab = studio.cleo.client.open_tab("/")
     tab.resize(390, 800)
     addresses: List<Text> = [

@@ -45,7 +45,11 @@ pub view HandInCard(page: RoundPage) {
     <div class="card stack own-sketch">
       <div class="row"><h2>"Pencils out"</h2><OwnBadges page={page}/></div>
       <p class="muted">
-        "Hand in a picture of your sketch here, or give it to the coordinator. Don't sign it. Nobody else sees it until it's pinned and voting opens."
+        if @own.may_hand_in {
+          "Hand in a picture of your sketch here, or give it to the coordinator, unsigned. Your colleagues only see it once it's pinned and voting opens."
+        } else {
+          "Your role has changed, so you can no longer hand in for this round."
+        }
       </p>
       if @own.reason is some(reason) {
         <div class="alert warning">
