@@ -111,5 +111,6 @@ Someone who isn't signed in sees nothing.
   on the wall is gone. Paper numbers and a coordinator's scans leave a waiting hand-in waiting.
 - Opening the vote with hand-ins waiting names their owners, and needs confirming. If another has
   arrived since, even in place of one that was named, it asks again.
-- The owner of one that was left out sees "Not pinned", and votes as usual. Taking the wall down makes
-  it wait again, and revealing or deleting the round discards it. It doesn't count as drawing.
+- The owner of one that was left out sees "Not pinned", beside "Pinned" if an earlier sketch of theirs
+  is up, and votes as usual. Taking the wall down makes it wait again, and revealing or deleting the
+  round discards it. It doesn't count as drawing.

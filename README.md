@@ -4,7 +4,8 @@ A cartoon studio's weekly contest in drawing on model. The artists and their lea
 one pose, a coordinator pins the sketches up unsigned, and each artist picks the one that they think
 is the lead's. A right pick scores for the voter, and a wrong one for the artist who fooled them.
 
-Sketches can be scans, or just numbers for paper on a real wall. After the reveal, a light table lays
+People hand in their own pictures, which a coordinator pins or sends back. Sketches can also be the
+coordinator's scans, or just numbers for paper on a real wall. After the reveal, a light table lays
 the lead's drawing over anyone else's. Each season has standings, and shows which characters each
 artist imitates best. NOTES.md has the rules.
 
@@ -34,14 +35,24 @@ For every mutation, including any that's added later (src/rules.stet and src/inv
   lead and its coordinators never vote in it, even if their role changes (3, 4).
 - A vote is for a sketch on the wall that isn't the voter's. Taking the wall down discards the votes (2).
 - A round's coordinators never have a sketch in it. Neither they nor its lead get a point from it (11).
-- A round's lead can't join its coordinators, and nor can anyone who has a sketch or a vote in it at
-  the time. A sketch that was unpinned, or a vote that was discarded, doesn't count.
+- A round's lead can't join its coordinators, and nor can anyone who has a sketch, a vote or a waiting
+  or left-out hand-in in it at the time. One that has been removed doesn't count.
 - No artist has two sketches in a round. No two can have one number, since that's a sketch's key (7).
 - Only a round's coordinators change its wall, and not during the vote. Only they open it, take it
   down, reveal it or delete it. Voting opens only with the lead's sketch and two others (8, 9).
 - Once a round is revealed, it can't be deleted, and its sketches, its votes, its lead and its season
   never change (10).
 - A change that ends an invitation changes no round, sketch or vote, and so no point (13).
+- Only its owner or a coordinator of its round changes a hand-in, and nobody does during the vote.
+  Nobody hands in for someone else, and none is kept once its round is revealed or deleted (17).
+- A picture that's marked as handed in is on the wall only under its owner's name (15). Marking it is
+  only tested.
+
+For pinning hand-ins (src/vetting.stet and src/voting.stet):
+- Pinning one takes a coordinator of the round, and puts up the very picture that the call named, under
+  its owner's name. It keeps any number that they had, and changes nobody else's sketch (15). That the
+  desk names the picture that it shows, and that "Pin all" pins all or none, are only tested.
+- Voting doesn't open unless the call names every picture that's waiting.
 
 For invitations (src/people.stet and src/invitations.stet):
 - Disabling someone, or giving them any role but coordinator, marks as ended every invitation that's
@@ -50,11 +61,17 @@ For invitations (src/people.stet and src/invitations.stet):
 
 For what people are shown (src/access.stet, src/round_page.stet and src/privacy.stet):
 - Until voting opens, the wall is empty and its pictures are refused, except to the round's
-  coordinators. After that, everyone gets every sketch once, under its true number.
+  coordinators, and a handed-in one to its owner. After that, everyone gets every sketch once, under its
+  true number.
+- A picture that's off the wall is sent only to its owner and the round's coordinators. Those
+  coordinators are told of every one, and nobody else of any but their own (14).
 - Before the reveal, the wall tells someone who doesn't run the round which sketch is theirs, if they
   have one, and names no other. Its coordinators get all the true names, as everyone does afterward (1).
 - Before the reveal, a round's page is the same whatever anyone else has picked, and unless the viewer
   runs the round, whoever drew the other sketches. It has no results (1, 6).
+- Unless the viewer runs the round, that page is also the same whatever anyone else has waiting or has
+  had sent back, and whether or when the other pictures were handed in (14, 16). This compares rounds
+  whose own rows are equal. That pinning and sending back leave that row alone is only tested.
 
 For the points (src/scoring.stet, src/results.stet and src/standings.stet):
 - A week's results and a season's standings count each saved vote once, and only from revealed
@@ -80,11 +97,13 @@ For the points (src/scoring.stet, src/results.stet and src/standings.stet):
   start if they fail.
 
 ## What's only tested
-- That no other route or refusal gives away who drew which, or anyone's pick. Those two tables are
-  private to src/state.stet and its parts, and src/secrets.tests plays each scene twice with only the
-  secret changed, and compares what outsiders are sent. It covers scans, drawn and shuffled numbers,
-  and a wall that's being pinned, voted on or taken down, with the lead and another coordinator among
-  the outsiders. Timing isn't compared, and how many times a wall has been changed isn't hidden.
+- That no other route or refusal gives away who drew which, anyone's pick or a hand-in. Those three
+  tables are private to src/state.stet and its parts, and src/secrets.tests plays each scene twice with
+  only the secret changed, and compares what outsiders are sent. It covers scans, hand-ins, drawn and
+  shuffled numbers, and a wall that's being pinned, voted on or taken down, with the lead and another
+  coordinator among the outsiders. Timing isn't compared.
+- Who may hand in, and what replacing, withdrawing, sending back and unpinning do to a hand-in and its
+  reason. src/hand_ins_model.tests compares generated runs of those steps with a plain model.
 - That drawn numbers and shuffles are random, whoever joins or leaves during the pinning, and that a
   picture doesn't say when it was uploaded.
 - That a coordinator's screen that's left open, as on a projector, doesn't start to show the names by
@@ -100,7 +119,8 @@ For the points (src/scoring.stet, src/results.stet and src/standings.stet):
   The scenes include old screens, lost replies, races and restarts.
 - That a picture's file doesn't name its artist. The page redraws each as a JPEG 1600 pixels long,
   and the server keeps only a file's pixels, however it's sent. A script's files keep their format and
-  their size, so it should send them all alike.
+  their size, so it should send them all alike. Browsers write JPEGs a little differently, which isn't
+  hidden from someone who takes the files apart (see the open question in NOTES.md).
 
 ## The code
 src/ is the server: start at contest.stet, state.stet, rules.stet and access.stet. terms.stet has the
