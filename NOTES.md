@@ -1,10 +1,10 @@
 # Notes
 
 ## Open questions
-- Should the server redraw every picture? A hand-in is redrawn by its owner's browser, and browsers
-  write JPEGs a little differently. The app shows no difference, but a voter who saved the files and
-  took them apart might tell a phone's from the coordinator's, and an artist's script could send any
-  size. For now it doesn't, since formats, size and redrawing are to be as for a coordinator's.
+- Should "Last time" ever show a round that hasn't been revealed? The ticket says the latest earlier
+  round, but the lead's picture in one that's still under way is its answer, which rule 1 keeps secret.
+  So it's passed over until its reveal. That goes for its lead and its coordinators too, since everyone
+  is to see the same panel, and a coordinator's screen may be in sight of the voters.
 
 ## Rules that always hold
 Who may see and do what:
@@ -45,6 +45,9 @@ Someone who isn't signed in sees nothing.
 16. A voter can't tell from the app whether a colleague's picture was handed in or scanned by the
     coordinator, or when. So only a round's coordinators are told when or how often its wall changes.
 17. People hand in only for themselves. Nobody hands in, replaces or withdraws once voting has opened.
+18. The reference under "Last time" is always a lead's own sketch of this round's character, from an
+    earlier round that has been revealed, and its caption is true.
+19. The reference can't be picked, and it changes no wall, vote or point.
 
 ## Other rules
 - People join by invitation only, since the artwork is unreleased and a spare account is a spare vote.
@@ -99,6 +102,9 @@ Someone who isn't signed in sees nothing.
   people see no number, and only the pictures that they handed in themselves, waiting or pinned.
 - The round's coordinators pin a hand-in under a typed or random number, or "Pin all" under random ones.
   For someone already on the wall, that replaces the picture and keeps the number.
+- "Still to pin" marks each name there whose hand-in is waiting. Until voting opens, the round's card
+  tells its coordinators how many are waiting, if any are. That counts all that are on the desk, even a
+  replacement, or one whose owner can no longer be pinned.
 - Pinning counts as choosing that picture then. If a scan that was chosen later gets there first, the
   pin is refused and the hand-in still waits.
 - Sending one back takes a reason of 1 to 200 characters, and discards it. Its owner sees the reason
@@ -114,3 +120,11 @@ Someone who isn't signed in sees nothing.
 - The owner of one that was left out sees "Not pinned", beside "Pinned" if an earlier sketch of theirs
   is up, and votes as usual. Taking the wall down makes it wait again, and revealing or deleting the
   round discards it. It doesn't count as drawing.
+
+### Last time
+- Until a round is revealed, its page shows everyone the lead's picture from the latest earlier revealed
+  round of the same character, in any season and whoever led it. With none, there's no panel.
+- Earlier and latest go by when rounds were started, and not by when they were revealed.
+- A round whose lead's sketch has no picture is passed over.
+- The caption has that round's season, week, pose and lead, as they're worded now, and links to it.
+- The panel is apart from the wall and has no number. On a phone it's below handing in or the ballot.

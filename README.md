@@ -120,7 +120,7 @@ For the points (src/scoring.stet, src/results.stet and src/standings.stet):
 - That a picture's file doesn't name its artist. The page redraws each as a JPEG 1600 pixels long,
   and the server keeps only a file's pixels, however it's sent. A script's files keep their format and
   their size, so it should send them all alike. Browsers write JPEGs a little differently, which isn't
-  hidden from someone who takes the files apart (see the open question in NOTES.md).
+  hidden from someone who takes the files apart, since the server doesn't redraw them.
 
 ## The code
 src/ is the server: start at contest.stet, state.stet, rules.stet and access.stet. terms.stet has the
