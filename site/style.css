@@ -134,6 +134,7 @@ img.sheet { object-fit: contain }
 .to-pin { display: grid; gap: .6rem; margin: 0; padding: 0; list-style: none }
 .to-pin form { display: flex; flex-flow: row wrap; align-items: center; gap: .5rem }
 .to-pin .name { display: grid; flex: 1 1 0; line-height: 1.2; overflow-wrap: anywhere }
+.to-pin .badge { justify-self: start; margin-block-start: .15rem }
 .to-pin input { width: 3.5rem; text-align: center }
 .to-pin :is(.field-error, .form-error) { order: 1; flex-basis: 100% }
 

@@ -317,3 +317,33 @@ test "a covered desk hides the hand-ins, and an open one enlarges them" with tes
     expect office.attribute(css(".layers img"), "src") == "/pictures/{id}/{picture_id}"
   })
 }
+
+test "the list to pin marks who has handed in, and the coordinator's card counts them"
+    with test_tabs {
+  play(() => {
+    (studio, cora) = (Studio(), hired("cora", :coordinator))
+    Studio { cleo, lea, ann, bo, cy, di } = copy studio
+    id = studio.start_round()
+    studio.pin(id, lea, 3)
+    (_, bos_id, _) = (ann.hand_in(id), bo.hand_in(id), cy.hand_in(id))
+    studio.send_back(id, cy)
+    (office, home) = (cleo.open_round(id), cleo.client.open_tab("/"))
+    (names, note) = (css(".to-pin .name"), css(".progress"))
+    expect office.texts(names) == ["ann Handed in", "bo Handed in", "cy", "di"]
+    expect home.texts(note) == ["1 pinned so far, 2 waiting"]
+    for other in [lea, ann, di, cora] {
+      expect other.client.open_tab("/").texts(note) == ["Sketches are being collected"]
+    }
+
+    bo.client.send(Server.hand_ins.withdraw(id, bos_id))
+    expect becomes_true(10s, () => office.texts(names) == ["ann Handed in", "bo", "cy", "di"])
+    expect becomes_true(10s, () => home.texts(note) == ["1 pinned so far, 1 waiting"])
+    office.click("Pin ann's hand-in")
+    expect becomes_true(10s, () => home.texts(note) == ["2 pinned so far"])
+
+    // A replacement is waiting too, though its owner is no longer on the list.
+    _ = studio.ann.hand_in(id, 1)
+    expect becomes_true(10s, () => home.texts(note) == ["2 pinned so far, 1 waiting"])
+    expect office.texts(names) == ["bo", "cy", "di"]
+  })
+}

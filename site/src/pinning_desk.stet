@@ -144,6 +144,9 @@ view PinRow(page: RoundPage, artist: Named) {
         <span class="name">
           {artist.name}
           if artist.id == page.heading.lead.id { <small>"Lead designer"</small> }
+          if page.waiting.any(it => it.owner.id == artist.id) {
+            <span class="badge success">"Handed in"</span>
+          }
         </span>
         <input
           name="number"

@@ -42,7 +42,7 @@ data Step { link: Text, note: Text, is_urgent: Bool = false }
 fn next_step(page: RoundPage) -> Step {
   votes_in: Text = "{page.vote_count.with_noun("vote", "votes")} in"
   match (page.heading.stage, page.is_mine_to_run, page.my_pick) {
-    (:drawing, true, _) => Step { link: "Pin the sketches", note: "{page.wall.size} pinned so far" }
+    (:drawing, true, _) => Step { link: "Pin the sketches", note: pinning_note(page) }
     (:drawing, false, _) => Step { link: "See the round", note: "Sketches are being collected" }
     (_, true, _) => Step { link: "Follow the vote", note: votes_in, is_urgent: true }
     (_, false, some(number)) => Step { link: "Look again", note: "You picked No. {number}" }
@@ -53,4 +53,9 @@ fn next_step(page: RoundPage) -> Step {
     }
     (_, false, none) => Step { link: "See the wall", note: votes_in }
   }
+}
+
+fn pinning_note(page: RoundPage) -> Text {
+  pinned: Text = "{page.wall.size} pinned so far"
+  if page.waiting.is_empty() { pinned } else { "{pinned}, {page.waiting.size} waiting" }
 }
