@@ -138,6 +138,14 @@ pub fn State.picture_file(self, user: User, round_id: Str, picture_id: Str) -> S
   @sketches.get((round_id, shown.number))?.picture?.file else panic("the wall has just shown it")
 }
 
+// Returns none until the round has been revealed, since the lead's picture is its answer.
+pub fn State.lead_picture_id(self, round_id: Str) -> Text? {
+  round = try @rounds.get(round_id)
+  if round.stage != :revealed { return none }
+  (_, sketch) = try @sketches.find(it => it.artist, (round_id, round.lead_id))
+  sketch.picture?.id
+}
+
 // Gives the whole wall to a coordinator of its round.
 pub fn State.signed_wall(self, user: User, round_id: Str) -> Wall {
   claim succeeds == @is_run_by(round_id, user)

@@ -37,7 +37,7 @@ const only_for_coordinators = """
   /_calls/* except /_calls/account/* /_calls/reset/* /_calls/session /_calls/sign_out
   /_calls/home/overview /_calls/round_page/get /_calls/rounds/characters /_calls/standings/get
   /_calls/characters/cast /_calls/artists/portfolio /_calls/voting/pick
-  /_calls/hand_ins/hand_in /_calls/hand_ins/withdraw
+  /_calls/hand_ins/hand_in /_calls/hand_ins/withdraw /_calls/last_time/with_page
   """
 
 // This is called for each of two names, on one server. It leaves a round at each stage.

@@ -8,6 +8,7 @@ import ./artists
 import ./characters
 import ./hand_ins
 import ./home
+import ./last_time
 import ./people
 import ./pictures
 import ./pinning
@@ -33,6 +34,7 @@ pub fn add(edit router: backend.Router) {
   characters.add_routes(edit router)
   hand_ins.add_routes(edit router)
   home.add_routes(edit router)
+  last_time.add_routes(edit router)
   people.add_routes(edit router)
   pictures.add_routes(edit router)
   pinning.add_routes(edit router)
