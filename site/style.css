@@ -135,6 +135,7 @@ img.sheet { object-fit: contain }
 .to-pin form { display: flex; flex-flow: row wrap; align-items: center; gap: .5rem }
 .to-pin .name { display: grid; flex: 1 1 0; line-height: 1.2; overflow-wrap: anywhere }
 .to-pin .badge { justify-self: start; margin-block-start: .15rem }
+.to-pin form > * { align-self: center }
 .to-pin input { width: 3.5rem; text-align: center }
 .to-pin :is(.field-error, .form-error) { order: 1; flex-basis: 100% }
 
@@ -169,7 +170,7 @@ img.sheet { object-fit: contain }
 .own-pictures { display: grid; grid-template-columns: repeat(2, minmax(0, 18rem)); gap: 1rem }
 .own-pictures:empty { display: none }
 .own-pictures figure { margin: 0 }
-:is(.own-pictures, .hand-in) .sheet { border: 1px solid var(--border); border-radius: 4px }
+:is(.own-pictures, .hand-in, .last-time) .sheet { border: 1px solid var(--border); border-radius: 4px }
 .reason { overflow-wrap: anywhere }
 .tray h2, .hand-in > * { margin: 0 }
 .hand-in { align-content: start; gap: .5rem; overflow-wrap: anywhere }
@@ -178,6 +179,23 @@ img.sheet { object-fit: contain }
 .hand-in form { display: flex; flex-flow: row wrap; gap: .4rem }
 .hand-in input { width: 3.5rem; text-align: center }
 .hand-in :is(.field-error, .form-error) { order: 1; flex-basis: 100% }
+
+/* ## Last time */
+
+.with-last-time { display: grid; grid-template-columns: minmax(0, 1fr); gap: 1.5rem }
+.last-time { overflow-wrap: anywhere }
+.last-time :is(h2, figure) { margin: 0 }
+.last-time figure { display: flex; align-items: start; gap: .75rem }
+.last-time .enlarge { flex: none; width: 8rem }
+.last-time figcaption { display: grid; justify-items: start; gap: .15rem }
+
+/* It stays in sight beside a long wall. */
+@media (width >= 56rem) {
+  .with-last-time:has(> .last-time) { grid-template-columns: minmax(0, 1fr) 15rem; align-items: start }
+  .with-last-time > .last-time { position: sticky; top: calc(var(--look-bars) + 1rem) }
+  .with-last-time > .last-time figure { flex-direction: column }
+  .with-last-time > .last-time .enlarge { width: 100% }
+}
 
 /* ## The light table */
 

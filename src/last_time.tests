@@ -1,12 +1,14 @@
-import calls { Seen }
+import calls { Edit, Seen }
+import test_tabs { BrowserTab, css }
 import server/scenarios
-import server/scenarios { kill, start }
+import server/scenarios { anonymous, becomes_true, kill, start }
 import ./contest { Brief }
 import ./main { play }
 import ./people
+import ./rounds
 import ./seasons
+import ./standings
 import ./studio { attaching, Colleague, hired, shaded, Studio }
-import ./voting
 import ./pinning
 
 with scenarios
@@ -56,7 +58,7 @@ test "a round whose lead drew on paper is passed over, and so is another charact
   })
 }
 
-test "the reference may be from an ended season, by another lead who has left" {
+test "the reference may be from an ended season, by another lead who has left" with test_tabs {
   play(() => {
     (studio, max) = (Studio(), hired("max", :designer))
     cleo = copy studio.cleo.client
@@ -69,10 +71,9 @@ test "the reference may be from an ended season, by another lead who has left" {
     cleo.send(Server.seasons.start_next(Seen.of(1)))
     kill()
     start([])
-    id = studio.start_round()
-    expect picture_for(studio.ann, id) == shaded(1)
-    heading = reference_of(studio.ann, id)?.heading else panic("its picture was just shown")
-    expect heading.season == 1 and heading.week == 1 and heading.lead.name == "max"
+    tab = studio.ann.open_round(studio.start_round())
+    expect picture_in(tab, studio.ann) == shaded(1)
+    expect caption(tab) == ["Season 1 · Week 1", "Asleep", "Drawn by max"]
   })
 }
 
@@ -100,5 +101,131 @@ test "an earlier round is passed over for everyone until its reveal, since it ha
     studio.show_results(second)
     for viewer in viewers { expect picture_for(viewer, third) == shaded(2) }
     expect reference_of(studio.di, second) is none
+  })
+}
+
+// ## On the page
+
+fn caption(tab: BrowserTab) -> List<Text> { tab.texts(css(".last-time figcaption > *")) }
+
+// The bytes of the picture that's in the panel, or none if there's no panel.
+fn picture_in(tab: BrowserTab, viewer: Colleague) -> List<u8>? {
+  if not tab.is_visible("Last time") { return none }
+  address = tab.attribute(css(".last-time img"), "src") else panic("a panel has a picture")
+  copy viewer.client.get(address).bytes()
+}
+
+fn reword(studio: Studio, id: Str, character: Str, pose: Str = "Waving") {
+  change = Edit.of(studio.cleo.page(id).heading.brief, Brief { character, pose })
+  _ = studio.cleo.client.send(Server.rounds.reword(id, change))
+}
+
+test "everyone sees the lead's last picture, and can enlarge it or go to its round" with test_tabs {
+  play(() => {
+    (studio, cora) = (Studio(), hired("cora", :coordinator))
+    Studio { cleo, lea, ann, .. } = copy studio
+    first = studio.start_round()
+    expect picture_in(ann.open_round(first), ann) is none
+    play_out(studio, first, 1)
+    id = cleo.client.send(Server.rounds.start(Brief { character: "Pip", pose: "Running" }, lea.id))
+    for viewer in [copy ann, lea, cleo, copy cora] {
+      seen = viewer.open_round(id)
+      expect picture_in(seen, viewer) == shaded(1)
+      expect caption(seen) == ["Season 1 · Week 1", "Waving", "Drawn by lea"]
+    }
+
+    covered = cora.open_round(id)
+    covered.click("Help run this round")
+    expect covered.is_visible("The wall is covered") and picture_in(covered, cora) == shaded(1)
+
+    tab = ann.open_round(id)
+    address = tab.attribute(css(".last-time img"), "src") else panic("a panel has a picture")
+    tab.click("Enlarge last time's sketch")
+    expect tab.attribute(css(".layers img"), "src") == address
+    tab.click("Close")
+    tab.click("Season 1 · Week 1")
+    expect tab.address() == "/rounds/{first}" and tab.is_visible("No. 3 was lea's")
+    expect anonymous().get(address).status() == 401
+    expect anonymous().send(Server.last_time.with_page(id)) fails e and e.kind is :signed_out
+  })
+}
+
+test "the reference is apart from the ballot, earns nothing, and goes at the reveal"
+    with test_tabs {
+  play(() => {
+    studio = Studio()
+    Studio { cleo, lea, ann, bo, di, .. } = copy studio
+    (_, id) = (played(studio, "Pip", 1), studio.start_round())
+    _ = lea.hand_in(id, 2)
+    studio.pin_hand_in(id, lea, 7)
+    studio.pin(id, ann, 1)
+    studio.pin(id, bo, 2)
+    studio.open_voting(id)
+    for viewer in [cleo, lea] {
+      expect picture_in(viewer.open_round(id), viewer) == shaded(1)
+    }
+
+    tab = di.open_round(id)
+    expect picture_in(tab, di) == shaded(1) and tab.count(css(".wall .last-time")) == 0
+    expect tab.texts(css(".sketch-number")) == ["1", "2", "7"]
+    expect tab.texts(css(".pick")) == ["Pick No. 1", "Pick No. 2", "Pick No. 7"]
+    expect tab.count(css(".last-time button")) == 1
+    tab.click("Enlarge last time's sketch")
+    expect tab.texts(css(".light-table h2")) == ["Last time: Season 1 · Week 1"]
+    tab.click("Close")
+
+    // This was the reference's number in its own round.
+    expect di.pick(id, 3) fails e and e.message == "There's no sketch with that number."
+    expect di.page(id).vote_count == 0
+    tab.click("Pick No. 7")
+    studio.show_results(id)
+    expect becomes_true(10s, () => tab.is_visible("No. 7 was lea's"))
+    expect picture_in(tab, di) is none
+    row = di.client.send(Server.standings.get(none)).rows.first_where(it => it.is_me)
+    expect row?.weeks.map(it => it.points) == some([none, some(1)])
+    expect picture_in(di.open_round(studio.start_round()), di) == shaded(2)
+  })
+}
+
+test "an open page follows the rewording of either round" with test_tabs {
+  play(() => {
+    studio = Studio()
+    (first, second) = (played(studio, "Pip", 1), played(studio, "Moss", 3))
+    (id, ann) = (studio.start_round("Wren"), copy studio.ann)
+    tab = ann.open_round(id)
+    expect picture_in(tab, ann) is none
+    reword(studio, id, "Moss")
+    expect becomes_true(10s, () => picture_in(tab, ann) == shaded(3))
+    reword(studio, first, "Moss")
+    scenarios.wait(10s)
+    expect picture_in(tab, ann) == shaded(3)
+    reword(studio, second, "Pip")
+    expect becomes_true(10s, () => picture_in(tab, ann) == shaded(1))
+    reword(studio, first, "Moss", "Asleep")
+    expect becomes_true(10s, () => caption(tab) == ["Season 1 · Week 1", "Asleep", "Drawn by lea"])
+    reword(studio, first, "Pip")
+    expect becomes_true(10s, () => picture_in(tab, ann) is none)
+  })
+}
+
+test "the panel is beside handing in or the ballot, and on a phone it's below" with test_tabs {
+  set_time_limit(2m)
+  is_voting = each(false, true)
+  play(() => {
+    studio = Studio()
+    reword(studio, played(studio, "Pip", 1), "Pip", "W".repeat(200))
+    id = if is_voting { studio.voting_round() } else { studio.start_round() }
+    (tab, work) = (studio.ann.open_round(id), css(if is_voting { ".wall" } else { ".own-sketch" }))
+    for width in [1280, 390] {
+      tab.resize(width, 800)
+      (main, panel) = (tab.bounding_box(work), tab.bounding_box(css(".last-time")))
+      expect if width == 390 {
+        panel.y > main.y + main.height
+      } else {
+        panel.x > main.x + main.width
+      }
+
+      expect not tab.overflows_horizontally(css("html"))
+    }
   })
 }

@@ -1,12 +1,12 @@
 // The hand-ins that are waiting on the pinning desk.
 import icons { Icon }
-import extra/zoomable { Zoomable }
 import widgets/dialog
 import ../../src/people
 import ../../src/pictures { Choice }
 import ../../src/round_page { RoundPage, WaitingSketch }
 import ../../src/vetting
 import ../../src/vetting { Chosen }
+import ./close_look { CloseLook }
 import ./layout { Field }
 import ./picture_upload
 import ./roster
@@ -111,25 +111,15 @@ view HandInTile(page: RoundPage, sketch: WaitingSketch, may_pin: Bool, on.send_b
       </button>
     </form>
     if @is_enlarged {
-      <CloseLook round_id={page.heading.id} sketch={sketch} on.close={@is_enlarged = false}/>
+      <CloseLook
+        title="{@name}'s hand-in"
+        kind="Hand-in"
+        round_id={page.heading.id}
+        picture_id={sketch.picture_id}
+        on.close={@is_enlarged = false}
+      />
     }
   </li>
-}
-
-view CloseLook(round_id: Text, sketch: WaitingSketch, on.close) {
-  <dialog.Dialog class="light-table" aria-label="Light table" on.close={on.close()}>
-    <div class="row">
-      <h2>"{sketch.owner.name}'s hand-in"</h2>
-      <button class="ghost icon" aria-label="Close" on.click={on.close()}>
-        <Icon name={icons.x}/>
-      </button>
-    </div>
-    <Zoomable label="Hand-in">
-      <div class="layers">
-        <img src="/pictures/{round_id}/{sketch.picture_id}" alt="The hand-in, enlarged"/>
-      </div>
-    </Zoomable>
-  </dialog.Dialog>
 }
 
 view SendBackDialog(round_id: Text, sketch: WaitingSketch, on.close) {

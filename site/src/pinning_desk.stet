@@ -6,16 +6,18 @@ import locale
 import uploads
 import widgets/dialog
 import ../../src/account { Named }
+import ../../src/last_time { Reference }
 import ../../src/people
 import ../../src/pinning
 import ../../src/round_page { RoundPage, WaitingSketch, WallSketch }
 import ../../src/voting
 import ./hand_in_tray { HandInTray }
+import ./last_time_panel { LastTimePanel }
 import ./picture_upload { PictureButton, PictureDrop }
 import ./roster
 import ./sketch_card { Signature, SketchCard }
 
-pub view PinningDesk(page: RoundPage) {
+pub view PinningDesk(page: RoundPage, reference: Reference?) {
   live decision = calls.deciding_on(page.version)
 
   // Asks before leaving any hand-in out, and again if another arrives meanwhile.
@@ -60,7 +62,10 @@ pub view PinningDesk(page: RoundPage) {
         if page.wall.is_empty() { <li class="bare">"Nothing is pinned up yet."</li> }
       </ul>
     </div>
-    <StillToPin page={page}/>
+    <div class="stack">
+      <StillToPin page={page}/>
+      if reference is some(it) { <LastTimePanel reference={it}/> }
+    </div>
   </div>
 }
 

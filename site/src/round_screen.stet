@@ -2,9 +2,11 @@
 import icons { Icon }
 import locale
 import ../../src/account
+import ../../src/last_time
 import ../../src/people
 import ../../src/round_page { RoundPage }
 import ./ballot { Ballot }
+import ./last_time_panel { WithLastTime }
 import ./layout { Shell }
 import ./own_sketch { HandInCard, has_part_in }
 import ./pinning_desk { PinningDesk }
@@ -16,8 +18,10 @@ import ./voting_desk { VotingDesk }
 import ../../src/rounds
 
 view RoundScreen(id: Text) at "/rounds/{id}" in Shell {
-  live page = await Server.round_page.get(id)
+  live shown = await Server.last_time.with_page(id)
   live me = await Server.account.me()
+  live page = @shown.page
+  live reference = @shown.reference
   live heading = @page.heading
   live is_pinning = @heading.stage is :drawing and @page.is_mine_to_run
 
@@ -50,13 +54,20 @@ view RoundScreen(id: Text) at "/rounds/{id}" in Shell {
     <UnattendedNotice page={@page}/>
   }
   match (@heading.stage, @page.is_mine_to_run) {
-    (:drawing, true) if @shows_desk => <PinningDesk page={@page}/>
-    (:drawing, true) => <CoveredDesk on.uncover={@shows_desk = true}/>
-    (:drawing, false) if has_part_in(@page) => <HandInCard page={@page}/>
-    (:drawing, false) => <StillDrawing/>
-    (:voting, true) => <VotingDesk page={@page}/>
-    (:voting, false) => <Ballot page={@page}/>
+    (:drawing, true) if @shows_desk => <PinningDesk page={@page} reference={@reference}/>
+    (:voting, true) => <VotingDesk page={@page} reference={@reference}/>
     (:revealed, _) => <RevealedWall page={@page}/>
+    else => <WithLastTime reference={@reference}>
+      if @is_pinning {
+        <CoveredDesk on.uncover={@shows_desk = true}/>
+      } else if @heading.stage is :voting {
+        <Ballot page={@page}/>
+      } else if has_part_in(@page) {
+        <HandInCard page={@page}/>
+      } else {
+        <StillDrawing/>
+      }
+    </WithLastTime>
   }
   <Credits page={@page}/>
 }

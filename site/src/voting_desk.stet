@@ -2,13 +2,15 @@
 import avatar { Avatar }
 import calls
 import widgets/dialog
+import ../../src/last_time { Reference }
 import ../../src/people
 import ../../src/round_page { RoundPage }
 import ../../src/voting
+import ./last_time_panel { LastTimePanel }
 import ./roster
 import ./sketch_card { Signature, SketchCard }
 
-pub view VotingDesk(page: RoundPage) {
+pub view VotingDesk(page: RoundPage, reference: Reference?) {
   // The coordinator's screen may be in sight of the voters, or on the projector for the reveal.
   var shows_names = false
   live decision = calls.deciding_on(page.version)
@@ -61,7 +63,10 @@ pub view VotingDesk(page: RoundPage) {
         }
       </ul>
     </div>
-    <Turnout page={page}/>
+    <div class="stack">
+      <Turnout page={page}/>
+      if reference is some(it) { <LastTimePanel reference={it}/> }
+    </div>
   </div>
 }
 
