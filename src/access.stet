@@ -140,6 +140,18 @@ pub fn State.picture_file(self, user: User, round_id: Str, picture_id: Str) -> S
 
 // Returns none until the round has been revealed, since the lead's picture is its answer.
 pub fn State.lead_picture_id(self, round_id: Str) -> Text? {
+  claim if result is some(picture_id) {
+    @rounds.row(round_id)?.stage == :revealed and @is_leads_picture(round_id, picture_id)
+  }
+
+  claim if @rounds.row(round_id) is some(saved) and saved.stage is :revealed {
+    every number: Int {
+      if @saved_sketch(round_id, number) is some(sketch) and sketch.artist_id == saved.lead_id {
+        result == sketch.picture?.id
+      }
+    }
+  }
+
   round = try @rounds.get(round_id)
   if round.stage != :revealed { return none }
   (_, sketch) = try @sketches.find(it => it.artist, (round_id, round.lead_id))

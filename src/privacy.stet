@@ -2,6 +2,7 @@
 // and whatever anyone else has picked or handed in. Nothing calls this code. secrets.tests tries
 // the same on every route.
 import server/backend { User }
+import ./last_time
 import ./round_page
 import ./state { State }
 
@@ -80,4 +81,26 @@ proof fn same_wall(a: State, b: State, user: User, id: Text) {
   claim identical(a.wall(user, id), b.wall(user, id))
 
   same_members_sorted(a.wall(user, id), b.wall(user, id), (x, y) => x.number < y.number)
+}
+
+// The reference depends on no hand-in or vote, and on no sketch in a round that's under way. Nor
+// does it depend on who is looking.
+pub proof fn secrets_change_no_reference(
+  a: State,
+  b: State,
+  user: User,
+  other_user: User,
+  id: Text,
+) {
+  require identical(a.rounds, b.rounds) and identical(a.names, b.names)
+  require every spot: (Text, Int) {
+    if a.rounds.row(spot.0)?.stage == :revealed {
+      identical(a.saved_sketch(spot.0, spot.1), b.saved_sketch(spot.0, spot.1))
+    }
+  }
+
+  claim if last_time.with_page(user, a, id) returns one
+      and last_time.with_page(other_user, b, id) returns other {
+    one.reference == other.reference
+  }
 }

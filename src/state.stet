@@ -13,6 +13,7 @@ import server/members
 import server/saved_state
 import server/store
 import ./contest { fewest_sketches, HandIn, Picture, Round, Sketch, SketchNumber, Stage, Wall }
+import ./names
 import ./outcomes { Outcome }
 import ./roles
 import ./roles { Role }

@@ -82,6 +82,32 @@ pub spec fn State.may_see_wall(self, user: User, round_id: Str) -> Bool {
   @rounds.row(round_id)?.stage == :voting or @may_know_artists(user, round_id)
 }
 
+// Whether the round's lead has a sketch on its wall, and this is its picture.
+pub spec fn State.is_leads_picture(self, round_id: Str, picture_id: Str) -> Bool {
+  @rounds.row(round_id) is some(round)
+    and @has_drawn(round_id, round.lead_id)
+    and every number: Int {
+      if @saved_sketch(round_id, number) is some(sketch) and sketch.artist_id == round.lead_id {
+        sketch.picture?.id == picture_id
+      }
+    }
+}
+
+// Whether `earlier_id` is a revealed round of the same character that was started before this one,
+// and has a picture of its lead's sketch.
+pub spec fn State.could_be_last_time(self, round_id: Str, earlier_id: Str) -> Bool {
+  earlier_id < round_id
+    and @rounds.row(round_id) is some(round)
+    and @rounds.row(earlier_id) is some(earlier)
+    and earlier.stage is :revealed
+    and names.key(earlier.brief.character) == names.key(round.brief.character)
+    and any number: Int {
+      @saved_sketch(earlier_id, number) is some(sketch)
+        and sketch.artist_id == earlier.lead_id
+        and sketch.picture is not none
+    }
+}
+
 // Each vote that's saved in a round, with the artist whose sketch has its number.
 pub spec fn State.saved_votes(self, round_id: Str) -> [Vote] {
   @votes.entries().filter(((key, _)) => key.0 == round_id).map(((key, number)) => Vote {
