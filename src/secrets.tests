@@ -7,6 +7,7 @@ import server/scenarios { anonymous, Reply }
 import server/two_worlds
 import ./account
 import ./hand_ins
+import ./last_time
 import ./main { play }
 import ./people
 import ./pinning
@@ -67,6 +68,18 @@ test "taking the wall down doesn't give away who drew which" {
   swap_in_secret(each(Swap.all), (studio, id, outsiders) => {
     open_and_vote(studio, id, outsiders)
     studio.cleo.client.send(Server.voting.take_down(studio.cleo.seen(id)))
+  })
+}
+
+test "the next round of the same character doesn't give away who drew which in this one" {
+  set_time_limit(10m)
+  is_opened = each(false, true)
+  swap_in_secret(:lead_and_artist, (studio, id, outsiders) => {
+    if is_opened { open_and_vote(studio, id, outsiders) }
+    next_id = studio.start_round("Pip")
+    for outsider in outsiders {
+      _ = outsider.client.send(Server.last_time.with_page(next_id))
+    }
   })
 }
 
