@@ -5,9 +5,10 @@ one pose, a coordinator pins the sketches up unsigned, and each artist picks the
 is the lead's. A right pick scores for the voter, and a wrong one for the artist who fooled them.
 
 People hand in their own pictures, which a coordinator pins or sends back. Sketches can also be the
-coordinator's scans, or just numbers for paper on a real wall. After the reveal, a light table lays
-the lead's drawing over anyone else's. Each season has standings, and shows which characters each
-artist imitates best. NOTES.md has the rules.
+coordinator's scans, or just numbers for paper on a real wall. While a round is under way, "Last time"
+shows how the lead last drew its character. After the reveal, a light table lays the lead's drawing
+over anyone else's. Each season has standings, and shows which characters each artist imitates best.
+NOTES.md has the rules.
 
 ## Starting it
 It's written in Stet, and needs Node 22.15 or later to run this way or to be tested.
@@ -73,6 +74,16 @@ For what people are shown (src/access.stet, src/round_page.stet and src/privacy.
   had sent back, and whether or when the other pictures were handed in (14, 16). This compares rounds
   whose own rows are equal. That pinning and sending back leave that row alone is only tested.
 
+For "Last time" (src/last_time.stet and src/privacy.stet):
+- The reference is the picture of the lead's own sketch in the latest earlier revealed round of the same
+  character that has one. It comes with that round's true season, week, pose and lead (18). Which names
+  count as the same character is only tested.
+- A round has a reference whenever there's such a picture, unless it has been revealed itself.
+- The reference is the same for everyone, whatever has been pinned, handed in or picked in any round
+  that's under way (1). The rest of the page is just the one that's described above.
+- It's from a round in which nobody can vote (19). That it's drawn apart from the wall, with no number,
+  is only tested.
+
 For the points (src/scoring.stet, src/results.stet and src/standings.stet):
 - A week's results and a season's standings count each saved vote once, and only from revealed
   rounds. It gives one point to the voter if it's right, and otherwise to the artist of the sketch
@@ -101,7 +112,7 @@ For the points (src/scoring.stet, src/results.stet and src/standings.stet):
   tables are private to src/state.stet and its parts, and src/secrets.tests plays each scene twice with
   only the secret changed, and compares what outsiders are sent. It covers scans, hand-ins, drawn and
   shuffled numbers, and a wall that's being pinned, voted on or taken down, with the lead and another
-  coordinator among the outsiders. Timing isn't compared.
+  coordinator among the outsiders, and a later round of the same character. Timing isn't compared.
 - Who may hand in, and what replacing, withdrawing, sending back and unpinning do to a hand-in and its
   reason. src/hand_ins_model.tests compares generated runs of those steps with a plain model.
 - That drawn numbers and shuffles are random, whoever joins or leaves during the pinning, and that a
