@@ -28,10 +28,14 @@ People rename themselves, and no two may have the same name. But letters from di
 that look alike, such as the Latin and the Cyrillic o, count as different.
 
 ## What's proved
-The numbers are those of the rules in NOTES.md. Every proof takes Stet's store and sign-in on trust.
-Those about replies stop at what a query returns, and the page that draws it is only tested.
+The numbers are those of the rules in NOTES.md. The proofs share three limits:
+- They take Stet's store and sign-in on trust.
+- They're about the server. What the page sends it, and how the page draws its replies, are only tested.
+- A sketch's artist is whoever it's saved under. That a scan or a paper sketch is saved under the
+  person whom the coordinator chose is only tested.
 
-For every mutation, including any that's added later (src/rules.stet and src/invariants.stet):
+For every change to what's saved, including any kind that's added later
+(src/rules.stet and src/invariants.stet):
 - Only an artist casts or changes a vote, only their own, and only while voting is open. A round's
   lead and its coordinators never vote in it, even if their role changes (3, 4).
 - A vote is for a sketch on the wall that isn't the voter's. Taking the wall down discards the votes (2).
@@ -46,14 +50,14 @@ For every mutation, including any that's added later (src/rules.stet and src/inv
 - A change that ends an invitation changes no round, sketch or vote, and so no point (13).
 - Only its owner or a coordinator of its round changes a hand-in, and nobody does during the vote.
   Nobody hands in for someone else, and none is kept once its round is revealed or deleted (17).
-- A picture that's marked as handed in is on the wall only under its owner's name (15). Marking it is
-  only tested.
+- A handed-in picture is on the wall only under its owner's name (15). That every hand-in is recorded
+  as one is only tested.
 
 For pinning hand-ins (src/vetting.stet and src/voting.stet):
-- Pinning one takes a coordinator of the round, and puts up the very picture that the call named, under
-  its owner's name. It keeps any number that they had, and changes nobody else's sketch (15). That the
-  desk names the picture that it shows, and that "Pin all" pins all or none, are only tested.
-- Voting doesn't open unless the call names every picture that's waiting.
+- Only a coordinator of the round pins one, and what goes up is the very picture that they asked for,
+  under its owner's name. The owner keeps any number that they had, and nobody else's sketch changes
+  (15). That "Pin all" pins all or none is only tested.
+- Voting doesn't open unless the coordinator has agreed to leave out each picture that's waiting.
 
 For invitations (src/people.stet and src/invitations.stet):
 - Disabling someone, or giving them any role but coordinator, marks as ended every invitation that's
@@ -63,16 +67,18 @@ For invitations (src/people.stet and src/invitations.stet):
 For what people are shown (src/access.stet, src/round_page.stet and src/privacy.stet):
 - Until voting opens, the wall is empty and its pictures are refused, except to the round's
   coordinators, and a handed-in one to its owner. After that, everyone gets every sketch once, under its
-  true number.
-- A picture that's off the wall is sent only to its owner and the round's coordinators. Those
-  coordinators are told of every one, and nobody else of any but their own (14).
+  true number. That its picture then loads is only tested.
+- A picture that's off the wall is sent only to its owner and the round's coordinators, and nobody else's
+  page mentions it (14). That the coordinators' page lists every one, under its owner's name, is only
+  tested.
 - Before the reveal, the wall tells someone who doesn't run the round which sketch is theirs, if they
-  have one, and names no other. Its coordinators get all the true names, as everyone does afterward (1).
-- Before the reveal, a round's page is the same whatever anyone else has picked, and unless the viewer
-  runs the round, whoever drew the other sketches. It has no results (1, 6).
-- Unless the viewer runs the round, that page is also the same whatever anyone else has waiting or has
-  had sent back, and whether or when the other pictures were handed in (14, 16). This compares rounds
-  whose own rows are equal. That pinning and sending back leave that row alone is only tested.
+  have one, and names no other. Its coordinators get all the names, as everyone does afterward (1).
+- Before the reveal, a round's page has no results, and doesn't depend on which sketch anyone else has
+  picked (6). It does say how many have voted, and tells the round's coordinators who.
+- For someone who doesn't run the round, that page also doesn't depend on who drew the other sketches,
+  on what anyone else has waiting or has had sent back, or on whether the other pictures were handed in
+  or scanned (1, 14, 16). That they can't tell when or how often the wall changes, or when something is
+  sent back, is only tested.
 
 For "Last time" (src/last_time.stet and src/privacy.stet):
 - The reference is the picture of the lead's own sketch in the latest earlier revealed round of the same
@@ -80,22 +86,23 @@ For "Last time" (src/last_time.stet and src/privacy.stet):
   count as the same character is only tested.
 - A round has a reference whenever there's such a picture, unless it has been revealed itself.
 - The reference is the same for everyone, whatever has been pinned, handed in or picked in any round
-  that's under way (1). The rest of the page is just the one that's described above.
+  that's under way (1). It changes nothing else on the round's page.
 - It's from a round in which nobody can vote (19). That it's drawn apart from the wall, with no number,
   is only tested.
 
-For the points (src/scoring.stet, src/results.stet and src/standings.stet):
+For votes and points (src/voting.stet, src/scoring.stet, src/results.stet, src/standings.stet and
+src/imitation.stet):
 - A week's results and a season's standings count each saved vote once, and only from revealed
   rounds. It gives one point to the voter if it's right, and otherwise to the artist of the sketch
   with that number. Each person is listed once, and nobody with a point is left out (5, 6).
 - The week-by-week points are counted in the same way. So are any points or places that the first
   screen or an artist's page shows, but which leaders and sketches those list is only tested.
 - The standings are in order of points, and equal points share a place.
-- An artist is allowed any vote that the rules allow (`check_vote`), and one that's accepted is saved
-  as it was given. One from a screen that shows an earlier wall is refused. That a vote from an
-  up-to-date screen is accepted is only tested.
-- `best` gives just the characters with the highest share of colleagues fooled, if that's above zero.
-  Counting those shares is only tested.
+- A vote that's accepted is saved as it was given, and one from a screen that shows an earlier wall is
+  refused. The check of who may vote for which sketch passes every fair vote, but that such a vote is
+  then accepted is only tested.
+- Of a list of shares of colleagues fooled, "Imitates best" takes the highest, with any ties, and never
+  one of zero. Counting each artist's shares, and showing the result beside their name, are only tested.
 
 ## What's checked at run time
 - The store tests the rules for mutations again at each change, and saves nothing if one fails. For
