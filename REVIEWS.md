@@ -78,3 +78,79 @@ through a restart and a new sign-in. I tried no other browser, and no real mail 
   marks whoever sends that way. The four bytes FF D8 FF D9 were taken as a JPEG, and could be pinned.
 - **Coordinators are trusted** (README.md): one who knows the answer can invite a spare address as an
   artist, and vote with it.
+
+## 2027-01-09, a second review, of 0e2ddae
+The code is as it was at the last review, so that one's bugs are still open, and aren't repeated. I ran
+the built server with Chromium and with scripts, mostly on accounts, mail, old screens and the season's
+pages. Cy and Di are artists too.
+
+These went right:
+- Double clicks on Pin and Unpin, a question left open while the round moved on, a vote from an old
+  wall, two people rewording at once, an upload under way as voting opened, and a photo taken sideways.
+- Signing out and pressing Back, two people in one browser, nine tabs, and a coordinator who was demoted
+  or disabled with the desk open. Two coordinators demoting each other at once always left one.
+- Mail through a stand-in relay: good addresses among refused ones, and a deferred mail across a kill.
+  Odd addresses, SITE_URL with and without its slash, ADMIN_EMAIL across restarts, and README.md's start.
+- Each share and "Imitates best" matched a separate count, for 60 artists over 30 random rounds. 60
+  rounds started at once got weeks in order. 30 votes at once and the reveal reached 30 open pages in 1 s.
+- Data that was saved by 1c53cd7 came through unchanged, and the server refused a journal cut in half.
+
+I couldn't try out/backup, since `stet deploy` needs a tool that wasn't installed. I tried no other browser.
+
+### Bugs, worst first
+**1. Back shows who drew which in the middle of the vote.**
+- Input: Cleo pins Ann, Lea and Bo as 1 to 3, and clicks "Rounds". Voting is opened by Cora, or by Cleo
+  on another device, and the card here changes to "Follow the vote". Within five minutes of leaving the
+  desk, and having saved nothing in this tab since, she presses Back.
+- Right answer: the unsigned wall. NOTES.md says that during the vote a coordinator's screen "hides the
+  names until it's asked", and she hasn't touched "Show who drew which".
+- What happened: the old desk came up, marked "Drawing", with "1 Ann", "2 Lea, Lead" and "3 Bo", and
+  Lea's outlined in gold. It stayed until the server answered: 20 ms with no network delay, 0.3 s with
+  0.3 s of delay, and about a second with 1 s. It stayed up when the tab was offline. With the server
+  down it was still there after 45 s, with "This page couldn't be brought up to date".
+- This isn't the last review's bug 2, where the wall had been taken down. Here the vote is open. The
+  "Follow the vote" link is safe, and so is Back in the tab that opened the vote.
+
+**2. One round's upload is shown on another round's page, and "Try again" there hands it in for the first.**
+- Input: weeks 6 and 7 are both being drawn. Ann hands in first.png for week 6 while she's offline, and
+  it fails. Back online, she goes by "Rounds" to week 7.
+- Right answer: week 7's card doesn't list it, or says that it's week 6's.
+- What happened: week 7's card had "first.png", "The server can't be reached" and "Try again", with
+  nothing to say which round it was for. She pressed that, and the row went. Week 7 still had nothing
+  handed in, and the picture was waiting in week 6. Nothing was lost.
+
+**3. The desk says "Everyone's sketch is up." when it isn't.**
+- Input: Lea, Ann and Bo are pinned, and Cy and Di aren't. With 1 s of network delay, Cleo follows
+  "Pin the sketches" from the first screen.
+- Right answer: "Still to pin" lists Cy and Di, or says nothing until it knows.
+- What happened: for a second it listed nobody and said "Everyone's sketch is up.", while "Open voting"
+  was on offer. The page that the server sends on a reload says so too. In bug 1's outage it stayed.
+
+**4. "Week by week" is blank for a long season on a tablet.**
+- Input: a season has 52 revealed rounds, an artist named Alexandra Fernandez and a character named
+  Professor Wigglesworth. Open the standings 820 pixels wide.
+- Right answer: a bar for each week, or no such column, as on a phone.
+- What happened: the column was empty in every row, even for Di, who had scored in 18 weeks. Each bar was
+  0 pixels wide, and 0.3 at a width of 1024. The totals were right.
+
+### For the owner to decide
+- **A mistyped address can't be mended once its invitee is in a round that has been revealed.** Eve's
+  sketch had a point. Withdrawing her is refused, with "disable their account instead". After that,
+  inviting "Eve" at the right address is still refused, since the name is taken. The point stays with an
+  account that she can't get into, and freeing the name means mailing the wrong address a new link.
+- **Inviting an address again renames its invitee, with no warning.** Cora invited "Fay" at Eve's
+  address. Eve's revealed sketch and its point then read "Fay". NOTES.md mentions only the role.
+- **A vote still counts after its voter is disabled,** as it would for a spare account that's found out.
+  Cy's gave Ann a point. The coordinator saw "2 votes in" above a list with one "Voted". The only way to
+  drop it is to take the wall down, which drops them all.
+- **People says "Invited" for a link that's dead.** Eve was disabled and enabled before she accepted.
+  Her link was refused, and asking for another mailed nothing, even an hour later.
+- **A change of mind can be dropped on a slow connection.** With 1.5 s of delay, Di pressed No. 1, No. 2
+  and No. 1, 0.7 s apart. Her vote was for No. 2 in all four tries. The page did end on "You picked
+  No. 2", but didn't say that a press was ignored. With 1 s of delay or less, the last press counted.
+- **A half-typed reason can stay on the projector.** Cleo was sending back Lea's hand-in when Cora opened
+  the vote, and "You had typed: “Lea, No. 2 is better”" stayed beside the unsigned wall. The last review
+  saw this with a number, but a reason can give a name.
+- **What an early release saved keeps its old gaps.** On data from 1c53cd7, a scan that a script had
+  sent still reached voters with its author in its metadata. An invitation from then still let its
+  invitee in after its sender was disabled (rule 12 allows that).
