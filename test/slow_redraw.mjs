@@ -38,8 +38,7 @@ async function chooseBoth() {
 
 await play(async ({ cleo, hire }) => {
   const [lea, ann] = [await hire("lea", "designer"), await hire("ann")];
-  const id = await cleo.call("rounds/start", { brief: { character: "Pip", pose: "Waving" }, lead_id: lea.id });
-  await cleo.call("pinning/pin", { round_id: id, artist_id: ann.id, number: 1 });
+  const id = await cleo.startRound(lea, { 1: ann });
   const office = await cleo.openTab(`/rounds/${id}`);
   assert.equal(await office.run(chooseBoth), "tall");
 });

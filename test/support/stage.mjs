@@ -98,6 +98,31 @@ class Person {
     return body && JSON.parse(body);
   }
 
+  page(id) {
+    return this.call("round_page/get", { id });
+  }
+
+  // Makes a call that decides something, having just looked at the round.
+  async decide(name, id, args = {}) {
+    return this.call(name, { seen: (await this.page(id)).version, ...args });
+  }
+
+  // Returns the id of a new round, with these people's paper sketches under these numbers.
+  async startRound(lead, wall = {}) {
+    const id = await this.call("rounds/start", { brief: { character: "Pip", pose: "Waving" }, lead_id: lead.id });
+    for (const [number, artist] of Object.entries(wall)) {
+      await this.call("pinning/pin", { round_id: id, artist_id: artist.id, number: Number(number) });
+    }
+
+    return id;
+  }
+
+  // Who has points from a revealed round, as in "cy 1".
+  async scorers(id) {
+    const { earned } = (await this.page(id)).results;
+    return earned.filter((it) => it.points > 0).map((it) => `${it.person.name} ${it.points}`);
+  }
+
   // Opens a tab in a browser profile of its own. `first` runs in each page before the page's script.
   async openTab(path, first = () => {}) {
     const { devTools } = this;
@@ -110,8 +135,11 @@ class Person {
     }
 
     await tab.send("Page.enable");
+    await tab.send("Network.enable");
+    await tab.send("Emulation.setFocusEmulationEnabled", { enabled: true });
+    await tab.send("Emulation.setDeviceMetricsOverride", { width: 1280, height: 900, deviceScaleFactor: 1, mobile: false });
     await tab.send("Page.addScriptToEvaluateOnNewDocument", { source: `(${first})()` });
-    await tab.send("Page.navigate", { url: urlOf(path) });
+    await tab.load("Page.navigate", { url: urlOf(path) });
     return tab;
   }
 }
@@ -125,10 +153,63 @@ class Tab {
     return this.devTools.send(method, params, this.sessionId);
   }
 
+  nextEvent(method, matches = () => true) {
+    const isWanted = (it) => it.sessionId === this.sessionId && it.method === method && matches(it.params);
+    return until(method, () => this.devTools.takeEvent(isWanted)?.params);
+  }
+
+  // Loads a page by this command, and waits until its script has taken over and follows changes.
+  async load(method, params) {
+    await this.send(method, params);
+    const { loaderId } = (await this.nextEvent("Page.frameNavigated", (it) => it.frame.url !== "about:blank")).frame;
+    await this.nextEvent("Network.requestWillBeSent", (it) => it.loaderId === loaderId && it.request.url.endsWith("/_calls/live"));
+  }
+
   // Calls `work` in the page.
   async run(work, ...args) {
     const expression = `(${work})(...${JSON.stringify(args)})`;
     return (await this.send("Runtime.evaluate", { expression, awaitPromise: true, returnByValue: true })).result.value;
+  }
+
+  // Waits until the page shows this text, or a match for this pattern.
+  async shows(wanted) {
+    let text;
+    await until(wanted, async () => {
+      text = await this.run(() => document.body?.innerText ?? "").catch(() => ""); // It may be loading.
+      return wanted.test?.(text) ?? text.includes(wanted);
+    }).catch((error) => assert.fail(`${error.message}, in:\n${text}`));
+  }
+
+  // Gives the middle of the control that has this label, once there is one.
+  find(label) {
+    function middleOf(label) {
+      const control = [...document.querySelectorAll("a, button, label")]
+        .find((it) => (it.ariaLabel ?? it.innerText).trim() === label);
+      control?.scrollIntoView({ block: "nearest" });
+      const box = control?.getBoundingClientRect();
+      return box && { x: box.x + box.width / 2, y: box.y + box.height / 2 };
+    }
+
+    return until(label, () => this.run(middleOf, label).catch(() => null));
+  }
+
+  async clickAt(point) {
+    for (const type of ["mousePressed", "mouseReleased"]) {
+      await this.send("Input.dispatchMouseEvent", { type, ...point, button: "left", clickCount: 1 });
+    }
+  }
+
+  async click(label) {
+    await this.clickAt(await this.find(label));
+  }
+
+  // Presses a button that opens the file chooser. Returns a function that chooses a file in it.
+  async openChooser(label) {
+    await this.send("Page.setInterceptFileChooserDialog", { enabled: true });
+    await this.click(label);
+    const { backendNodeId } = await this.nextEvent("Page.fileChooserOpened");
+    const { objectId } = (await this.send("DOM.resolveNode", { backendNodeId })).object;
+    return (path) => this.send("DOM.setFileInputFiles", { objectId, files: [path] });
   }
 
   close() {
@@ -139,6 +220,7 @@ class Tab {
 // Chromium's DevTools protocol is JSON, with a zero byte after each message.
 class DevTools {
   waiting = [];
+  events = [];
 
   constructor(browser) {
     this.input = browser.stdio[3];
@@ -146,8 +228,16 @@ class DevTools {
     browser.stdio[4].setEncoding("utf8").on("data", (text) => {
       const messages = (unread + text).split("\0");
       unread = messages.pop();
-      for (const message of messages.map((it) => JSON.parse(it))) this.waiting[message.id]?.(message);
+      for (const message of messages.map((it) => JSON.parse(it))) {
+        if (message.method) this.events.push(message);
+        else this.waiting[message.id](message);
+      }
     });
+  }
+
+  takeEvent(isWanted) {
+    const at = this.events.findIndex(isWanted);
+    return at < 0 ? null : this.events.splice(at, 1)[0];
   }
 
   async send(method, params, sessionId) {
