@@ -43,9 +43,10 @@ export async function play(work) {
   for (const output of [server.stdout, server.stderr]) output.on("data", (bytes) => (log += bytes));
   const devTools = new DevTools(browser);
 
-  async function signedIn(name) {
-    const person = new Person(devTools);
-    await person.call("account/sign_in", { email: `${name}@example.com`, password });
+  async function signedIn(name, coordinator) {
+    const [person, email] = [new Person(devTools), `${name}@example.com`];
+    await person.call("account/sign_in", { email, password });
+    person.id = (await (coordinator ?? person).call("people/list")).find((it) => it.email === email).id;
     return person;
   }
 
@@ -63,9 +64,7 @@ export async function play(work) {
       await cleo.call("people/invite", { name, email: `${name}@example.com`, role });
       const [, code] = await until("a link", () => log.slice(since).match(/\/reset#([\w.~-]+)[^\w.~-]/));
       await new Person().call("reset/set_password", { code, password });
-      const person = await signedIn(name);
-      person.id = (await cleo.call("people/list")).find((it) => it.name === name).id;
-      return person;
+      return signedIn(name, cleo);
     }
 
     await work({ cleo, hire });
@@ -171,12 +170,12 @@ class Tab {
     return (await this.send("Runtime.evaluate", { expression, awaitPromise: true, returnByValue: true })).result.value;
   }
 
-  // Waits until the page shows this text, or a match for this pattern.
+  // Waits until the page shows this text.
   async shows(wanted) {
     let text;
     await until(wanted, async () => {
       text = await this.run(() => document.body?.innerText ?? "").catch(() => ""); // It may be loading.
-      return wanted.test?.(text) ?? text.includes(wanted);
+      return text.includes(wanted);
     }).catch((error) => assert.fail(`${error.message}, in:\n${text}`));
   }
 
