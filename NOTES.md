@@ -48,6 +48,7 @@ Someone who isn't signed in sees nothing.
 18. The reference under "Last time" is always a lead's own sketch of this round's character, from an
     earlier round that has been revealed, and its caption is true.
 19. The reference can't be picked, and it changes no wall, vote or point.
+20. A picture is saved only for the person and the round that it was chosen for.
 
 ## Other rules
 - People join by invitation only, since the artwork is unreleased and a spare account is a spare vote.
@@ -73,6 +74,9 @@ Someone who isn't signed in sees nothing.
   free, so that it can't show who was first. A shuffle numbers the wall afresh from 1.
 - A picture is optional, for studios that pin paper to a real wall. The page takes any that the browser
   can read. A script has to send a PNG or a JPEG, the right way up, since its metadata is dropped.
+- A scan or a hand-in is for the person whose button opened the file chooser, whatever happens to the wall
+  while that's open. If they've been unpinned meanwhile, a scan pins them again, under a random number. If
+  the picture can no longer be saved, whoever chose it is told that it wasn't, and why.
 - Of the pictures for one sketch, the one that was chosen last stays, whichever arrives last. That goes
   by the devices' clocks, except that a picture always replaces the one that its screen was showing. A
   script's counts as chosen when it arrives. One that's refused replaces nothing.

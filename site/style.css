@@ -130,12 +130,13 @@ img.sheet { object-fit: contain }
 }
 .sketch.is-picked { outline: 4px solid var(--primary) }
 .badge.lead { background: var(--gold); color: var(--ink) }
+.chooser { display: contents }
 
 .to-pin { display: grid; gap: .6rem; margin: 0; padding: 0; list-style: none }
 .to-pin form { display: flex; flex-flow: row wrap; align-items: center; gap: .5rem }
 .to-pin .name { display: grid; flex: 1 1 0; line-height: 1.2; overflow-wrap: anywhere }
 .to-pin .badge { justify-self: start; margin-block-start: .15rem }
-.to-pin form > * { align-self: center }
+.to-pin form > *, .to-pin .chooser > * { align-self: center }
 .to-pin input { width: 3.5rem; text-align: center }
 .to-pin :is(.field-error, .form-error) { order: 1; flex-basis: 100% }
 

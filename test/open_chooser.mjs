@@ -141,6 +141,9 @@ await play(async ({ cleo, hire }) => {
           await tab.shows("wasn't saved");
           assert.deepEqual(await added(), []);
         }
+
+        await until("the uploads to end", () => tab.run(() => !document.querySelector(".uploads [data-stage]:not([data-stage=failed])")));
+        assert.equal(tab.countRequests(/pictures\/attach|hand_ins\/hand_in/), 1);
       });
     }
   }

@@ -3,7 +3,7 @@ import icons { Icon }
 import uploads
 import ../../src/hand_ins
 import ../../src/round_page { RoundPage }
-import ./picture_upload
+import ./picture_upload { PictureButton, PictureDrop, Purpose }
 
 pub fn has_part_in(page: RoundPage) -> Bool {
   not page.is_mine_to_run and (page.own.may_hand_in or has_news(page))
@@ -38,10 +38,9 @@ pub view OwnBadges(page: RoundPage) {
 pub view HandInCard(page: RoundPage) {
   live own = page.own
   live round_id = page.heading.id
+  live purpose = Purpose { round_id: @round_id, shown_picture_id: @own.last_picture_id }
 
-  <uploads.DropZone
-    on.files={picture_upload.hand_in_picture(value, @round_id, @own.last_picture_id)}
-  >
+  <PictureDrop purpose={@purpose}>
     <div class="card stack own-sketch">
       <div class="row"><h2>"Pencils out"</h2><OwnBadges page={page}/></div>
       <p class="muted">
@@ -67,15 +66,13 @@ pub view HandInCard(page: RoundPage) {
       <uploads.UploadList/>
       <div class="row">
         if @own.may_hand_in {
-          <uploads.FileButton
+          <PictureButton
             class.primary={not @own.is_pinned and @own.waiting_picture_id is none}
-            accept="image/*"
-            multiple={false}
-            on.files={picture_upload.hand_in_picture(value, @round_id, @own.last_picture_id)}
+            purpose={@purpose}
           >
             <Icon name={icons.image_up}/>
             if @own.waiting_picture_id is none { "Hand in a picture" } else { "Replace" }
-          </uploads.FileButton>
+          </PictureButton>
         }
         if @own.waiting_picture_id is some(id) {
           <button
@@ -88,7 +85,7 @@ pub view HandInCard(page: RoundPage) {
         }
       </div>
     </div>
-  </uploads.DropZone>
+  </PictureDrop>
 }
 
 view OwnPicture(round_id: Text, id: Text, caption: Text) {

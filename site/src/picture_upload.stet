@@ -1,9 +1,7 @@
 // Sending the scan or photo of a sketch.
 import browser
-import calls
-import icons { Icon }
+import calls { CallError }
 import uploads
-import ../../src/account { Named }
 import ../../src/contest { SketchNumber }
 import ../../src/hand_ins
 import ../../src/pictures
@@ -13,57 +11,73 @@ const longest_side = 1600.0
 
 var last_chosen_at = Moment.epoch()
 
+// What a picture is being chosen for. With no `scan`, it's the viewer's own hand-in.
+pub data Purpose { round_id: Text, shown_picture_id: Text?, scan: Scan? = none }
+
 // `typed_number` is what's in the field for the sketch's number, if it has one.
-pub view PictureButton(
-  round_id: Text,
-  artist: Named,
-  typed_number: Text = "",
-  shown_picture_id: Text? = none,
-  ...button,
-) {
-  <uploads.FileButton
-    accept="image/*"
-    multiple={false}
-    aria-label="Choose a picture of {artist.name}'s sketch"
-    on.files={upload_picture(value, round_id, artist.id, typed_number, shown_picture_id)}
-    ...
+pub data Scan { artist_id: Text, typed_number: Text = "" }
+
+data Chooser { input: HTMLInputElement, purpose: Purpose }
+
+var last_chooser: Chooser? = none
+
+// Every file chooser is opened by this. The round may change while one is open, so its key keeps
+// it from passing to another person or round.
+pub view PictureButton(purpose: Purpose, children: view(), ...button) {
+  <span
+    class="chooser"
+    role="presentation"
+    key={(purpose.round_id, purpose.scan?.artist_id)}
+    on.click={
+      if input_in(browser.event_of(event.handle)) is some(input) {
+        @last_chooser = Chooser { input, purpose }
+      }
+    }
   >
-    <Icon name={icons.image_up}/>
-  </uploads.FileButton>
+    <uploads.FileButton accept="image/*" multiple={false} on.files={upload(value, purpose)} ...>
+      children()
+    </uploads.FileButton>
+  </span>
 }
 
-pub view PictureDrop(round_id: Text, artist: Named, typed_number: Text, children: view()) {
-  <uploads.DropZone on.files={upload_picture(value, round_id, artist.id, typed_number, none)}>
-    children()
-  </uploads.DropZone>
+fn input_in(click: Event?) -> HTMLInputElement? {
+  click?.target?.as<Element>()?.closest(".chooser")?.query_selector("input")?.as<HTMLInputElement>()
 }
 
-action upload_picture(
-  files: List<File>,
-  round_id: Text,
-  artist_id: Text,
-  typed_number: Text,
-  shown_picture_id: Text?,
-) {
+// A chooser stays open when its button goes, but the button no longer hears what's chosen. This
+// has to listen first, since a button that does hear then replaces its input.
+task hear_chooser_without_button {
+  restart on @last_chooser
+
+  Chooser { input, purpose } = copy @last_chooser else return
+  input.on_change(_ => {
+    if not input.is_connected and input.files is some(files) { upload(files, purpose) }
+  }, capture: true)
+}
+
+pub view PictureDrop(purpose: Purpose, children: view()) {
+  <uploads.DropZone on.files={upload(value, purpose)}>children()</uploads.DropZone>
+}
+
+action upload(files: List<File>, purpose: Purpose) {
   overlap if running
 
+  Purpose { round_id, shown_picture_id, scan } = purpose
   file = only_one(files)
-  number = number_in(typed_number)
+  number = number_in(scan?.typed_number else "")
   choice = Choice { at: choice_time(), shown_picture_id }
   _ = await uploads.send(file, () => {
     unsigned = await redrawn(file)
-    await Server.pictures.attach(round_id, artist_id, number, unsigned, choice: choice)
-  })
-}
-
-pub action hand_in_picture(files: List<File>, round_id: Text, shown_picture_id: Text?) {
-  overlap if running
-
-  file = only_one(files)
-  choice = Choice { at: choice_time(), shown_picture_id }
-  _ = await uploads.send(file, () => {
-    unsigned = await redrawn(file)
-    await Server.hand_ins.hand_in(round_id, unsigned, choice: choice)
+    {
+      match scan {
+        some(it) =>
+          await Server.pictures.attach(round_id, it.artist_id, number, unsigned, choice: choice)
+        none => await Server.hand_ins.hand_in(round_id, unsigned, choice: choice)
+      }
+    } catch e {
+      if e.kind is not :invalid | :forbidden | :not_found { fail e }
+      fail CallError { ..e, message: "This picture wasn't saved. {e.message}" }
+    }
   })
 }
 

@@ -13,7 +13,7 @@ import ../../src/round_page { RoundPage, WaitingSketch, WallSketch }
 import ../../src/voting
 import ./hand_in_tray { HandInTray }
 import ./last_time_panel { LastTimePanel }
-import ./picture_upload { PictureButton, PictureDrop }
+import ./picture_upload { PictureButton, PictureDrop, Purpose, Scan }
 import ./roster
 import ./sketch_card { Signature, SketchCard }
 
@@ -58,7 +58,9 @@ pub view PinningDesk(page: RoundPage, reference: Reference?) {
       <uploads.UploadList/>
       <HandInTray page={page}/>
       <ul class="wall" tabindex="-1" aria-label="The wall">
-        for sketch in page.wall { <PinnedSketch page={page} sketch={sketch}/> }
+        for sketch in page.wall key sketch.artist?.id {
+          <PinnedSketch page={page} sketch={sketch}/>
+        }
         if page.wall.is_empty() { <li class="bare">"Nothing is pinned up yet."</li> }
       </ul>
     </div>
@@ -93,16 +95,16 @@ view ShuffleButton(round_id: Text) {
 
 view PinnedSketch(page: RoundPage, sketch: WallSketch) {
   artist = sketch.artist else return
+  purpose = Purpose {
+    round_id: page.heading.id,
+    shown_picture_id: sketch.picture_id,
+    scan: Scan { artist_id: artist.id },
+  }
 
   <SketchCard page={page} sketch={sketch} class.is-lead={artist.id == page.heading.lead.id}>
     <Signature sketch={sketch} lead={page.heading.lead}/>
     <div class="tools">
-      <PictureButton
-        class="ghost icon small"
-        round_id={page.heading.id}
-        artist={artist}
-        shown_picture_id={sketch.picture_id}
-      />
+      <ScanButton class="ghost icon small" artist={artist} purpose={purpose}/>
       <button
         class="ghost small"
         aria-label="Unpin {artist.name}'s sketch"
@@ -140,9 +142,14 @@ view StillToPin(page: RoundPage) {
 
 view PinRow(page: RoundPage, artist: Named) {
   var typed_number = ""
+  live purpose = Purpose {
+    round_id: page.heading.id,
+    shown_picture_id: none,
+    scan: Scan { artist_id: artist.id, typed_number: @typed_number },
+  }
 
   <li>
-    <PictureDrop round_id={page.heading.id} artist={artist} typed_number={@typed_number}>
+    <PictureDrop purpose={@purpose}>
       // allow(unchecked-edit): the number starts blank, and the server refuses a second pin.
       <form on.submit={await Server.pinning.pin(page.heading.id, artist.id, form)}>
         <Avatar name={artist.name}/>
@@ -161,13 +168,14 @@ view PinRow(page: RoundPage, artist: Named) {
           aria-label="Number for {artist.name}"
         />
         <button aria-label="Pin {artist.name}'s sketch">"Pin"</button>
-        <PictureButton
-          class="icon"
-          round_id={page.heading.id}
-          artist={artist}
-          typed_number={@typed_number}
-        />
+        <ScanButton class="icon" artist={artist} purpose={@purpose}/>
       </form>
     </PictureDrop>
   </li>
+}
+
+view ScanButton(artist: Named, purpose: Purpose, ...button) {
+  <PictureButton purpose={purpose} aria-label="Choose a picture of {artist.name}'s sketch" ...>
+    <Icon name={icons.image_up}/>
+  </PictureButton>
 }

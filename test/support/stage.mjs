@@ -157,6 +157,10 @@ class Tab {
     return until(method, () => this.devTools.takeEvent(isWanted)?.params);
   }
 
+  countRequests(pattern) {
+    return this.devTools.events.filter((it) => it.sessionId === this.sessionId && pattern.test(it.params.request?.url)).length;
+  }
+
   // Loads a page by this command, and waits until its script has taken over and follows changes.
   async load(method, params) {
     await this.send(method, params);
