@@ -113,3 +113,67 @@ test "starting a round, or opening its address, shows the desk at once" {
     expect names(studio.cleo.open_round(studio.pinned_round())) == ["bo", "ann", "lea", "cy"]
   })
 }
+
+// ## Any way round
+
+// `ask` presses whatever would show the names, and `move_on` opens the vote or takes it down.
+type Step = ask | leave | back | forward | reload | move_on | cut_off
+
+test "after Back, Forward or a reload, no name shows until it's asked for" (
+  is_voting: Bool,
+  steps: [Step; 30],
+) {
+  set_time_limit(5m)
+  play(() => {
+    studio = Studio()
+    id = studio.pinned_round()
+    _ = studio.di.hand_in(id)
+    if is_voting { studio.open_voting(id) }
+    tab = studio.cleo.client.open_tab("/")
+    tab.click(css(".round-card a"))
+    var behind = 1, ahead = 0, has_asked = true, is_offline = false
+    for step in steps {
+      // With no connection, a link or a reload would only wait.
+      if is_offline and step is :ask | :leave | :reload {
+        tab.set_network(:ok)
+        is_offline = false
+        wait(5s)
+      }
+
+      match step {
+        :ask if tab.address() != "/" => {
+          for control in ["Pin the sketches", switch] {
+            if tab.is_visible(control) { tab.click(control) }
+          }
+
+          has_asked = true
+        }
+        :ask | :leave => {
+          tab.click(if tab.address() == "/" { css(".round-card a") } else { "Rounds" })
+          (behind, ahead, has_asked) = (behind + 1, 0, true)
+        }
+        :back if behind > 0 => {
+          tab.back()
+          (behind, ahead, has_asked) = (behind - 1, ahead + 1, false)
+        }
+        :forward if ahead > 0 => {
+          tab.forward()
+          (behind, ahead, has_asked) = (behind + 1, ahead - 1, false)
+        }
+        :back | :forward => {}
+        :reload => {
+          tab.reload()
+          has_asked = false
+        }
+        :move_on if studio.cleo.page(id).heading.stage is :drawing => studio.open_voting(id)
+        :move_on => studio.cleo.client.send(Server.voting.take_down(studio.cleo.seen(id)))
+        :cut_off => {
+          tab.set_network(:offline, optional: true)
+          is_offline = true
+        }
+      }
+
+      always(() => has_asked or not is_signed(tab), () => wait(2s))
+    }
+  })
+}

@@ -215,6 +215,17 @@ class Tab {
     return (path) => this.send("DOM.setFileInputFiles", { objectId, files: [path] });
   }
 
+  // Goes back through the history, or with a positive `steps`, forward.
+  async go(steps) {
+    const { currentIndex, entries } = await this.send("Page.getNavigationHistory");
+    await this.send("Page.navigateToHistoryEntry", { entryId: entries[currentIndex + steps].id });
+  }
+
+  // Makes each request take `latency` milliseconds.
+  setNetwork({ latency = 0, offline = false } = {}) {
+    return this.send("Network.emulateNetworkConditions", { latency, offline, downloadThroughput: -1, uploadThroughput: -1 });
+  }
+
   close() {
     return this.devTools.send("Target.disposeBrowserContext", { browserContextId: this.browserContextId });
   }
