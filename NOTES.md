@@ -49,6 +49,7 @@ Someone who isn't signed in sees nothing.
     earlier round that has been revealed, and its caption is true.
 19. The reference can't be picked, and it changes no wall, vote or point.
 20. A picture is saved only for the person and the round that it was chosen for.
+21. Before the reveal, Back, Forward and a reload never show who drew which.
 
 ## Other rules
 - People join by invitation only, since the artwork is unreleased and a spare account is a spare vote.
@@ -84,6 +85,10 @@ Someone who isn't signed in sees nothing.
 - A reveal is final, even with a wrong name on a sketch.
 - A coordinator's screen may be in sight of the voters. So during the vote it hides the names until
   it's asked, and if the wall is taken down or they join a round, it stays covered until it's asked.
+- After Back, Forward or a reload, the desk is covered and "Show who drew which" is off, whatever that
+  screen showed before. An artist still sees which sketch is their own.
+- Starting a round or following a link to it opens the desk at once. So does entering its address, unless
+  that tab has been there before, which counts as a reload.
 - A round can be deleted only while it's being drawn. Its character and pose can be reworded at any time.
 - Rewording a character also applies in an ended season.
 - Names that differ only in case, in extra spaces or in invisible characters count as the same. That

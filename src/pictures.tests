@@ -137,7 +137,11 @@ test "the picture that's chosen last stays, whatever holds up the first" with te
     right = studio.cleo.client.get(address_of(studio, id, 0)).bytes()
 
     hold_up_a_picture(office, holdup)
-    if place is :after_reload { office.reload() }
+    if place is :after_reload {
+      office.reload()
+      office.click("Pin the sketches")
+    }
+
     choose(if place is :other_device { phone } else { office }, "ann", "right.jpg", plain_jpeg)
     scenarios.wait(1s)
     if holdup is :failed_and_tried_again and place != :after_reload {

@@ -499,4 +499,6 @@ test "before the reveal, a screen never starts to show who drew which by itself"
   })
 }
 
-pub fn is_signed(tab: BrowserTab) -> Bool { tab.count(css(".caption strong, .is-lead, .hand-in")) > 0 }
+pub fn is_signed(tab: BrowserTab) -> Bool {
+  tab.count(css(".caption strong, .is-lead, .hand-in")) > 0
+}

@@ -226,6 +226,7 @@ fn tray(tab: BrowserTab) -> List<Text> { tab.texts(css(".hand-in strong")) }
 fn stop_following(tab: BrowserTab) {
   tab.set_network(:lost_request(1000), only: "/_calls/live")
   tab.reload()
+  tab.click("Pin the sketches")
 }
 
 // The ticket's case 3.

@@ -9,7 +9,7 @@ import { play, until } from "./support/stage.mjs";
 // In the page: once `watching` is set, this saves the text of any frame that says who drew which.
 function watchFrames() {
   function look() {
-    const isSigned = [...document.querySelectorAll(".caption strong, .is-lead")].some((it) => it.checkVisibility());
+    const isSigned = [...document.querySelectorAll(".caption strong, .is-lead, [role=switch]:checked")].some((it) => it.checkVisibility());
     if (sessionStorage.watching && isSigned) sessionStorage.leak = document.body.innerText;
     requestAnimationFrame(look);
   }

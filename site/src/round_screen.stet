@@ -14,6 +14,7 @@ import ./revealed_wall { RevealedWall }
 import ./roster
 import ./round_menu { RoundMenu }
 import ./stage_badge { StageBadge }
+import ./uncovering
 import ./voting_desk { VotingDesk }
 import ../../src/rounds
 
@@ -25,14 +26,16 @@ view RoundScreen(id: Text) at "/rounds/{id}" in Shell {
   live heading = @page.heading
   live is_pinning = @heading.stage is :drawing and @page.is_mine_to_run
 
-  // The pinning desk shows who drew which, and this screen may be in sight of the voters. So if the
-  // round comes to that while it's open, the desk waits to be asked for.
-  var shows_desk = @is_pinning
+  // The pinning desk shows who drew which. So if the round comes to that while this screen is open,
+  // the desk waits to be asked for, as it does after Back or a reload.
+  live desk = uncovering.names_asked_for()
+
+  task open_desk { @desk.set(@is_pinning and uncovering.is_fresh_visit()) }
 
   task cover_desk {
     run while not @is_pinning
 
-    @shows_desk = false
+    @desk.set(false)
   }
 
   <title>"Week {@heading.week}: {@heading.brief.character}"</title>
@@ -54,12 +57,12 @@ view RoundScreen(id: Text) at "/rounds/{id}" in Shell {
     <UnattendedNotice page={@page}/>
   }
   match (@heading.stage, @page.is_mine_to_run) {
-    (:drawing, true) if @shows_desk => <PinningDesk page={@page} reference={@reference}/>
+    (:drawing, true) if @desk.is_on => <PinningDesk page={@page} reference={@reference}/>
     (:voting, true) => <VotingDesk page={@page} reference={@reference}/>
     (:revealed, _) => <RevealedWall page={@page}/>
     else => <WithLastTime reference={@reference}>
       if @is_pinning {
-        <CoveredDesk on.uncover={@shows_desk = true}/>
+        <CoveredDesk on.uncover={@desk.set(true)}/>
       } else if @heading.stage is :voting {
         <Ballot page={@page}/>
       } else if has_part_in(@page) {

@@ -9,10 +9,11 @@ import ../../src/voting
 import ./last_time_panel { LastTimePanel }
 import ./roster
 import ./sketch_card { Signature, SketchCard }
+import ./uncovering
 
 pub view VotingDesk(page: RoundPage, reference: Reference?) {
   // The coordinator's screen may be in sight of the voters, or on the projector for the reveal.
-  var shows_names = false
+  live names = uncovering.names_asked_for()
   live decision = calls.deciding_on(page.version)
 
   action take_down() {
@@ -42,8 +43,17 @@ pub view VotingDesk(page: RoundPage, reference: Reference?) {
   <div class="with-aside">
     <div class="stack">
       <div class="row">
+        // After Back or a reload, a tied field is filled in again, and its `on.change` is run. So
+        // this heeds only a click, and asks not to be remembered.
         <label>
-          <input type="checkbox" role="switch" checked={edit @shows_names}/>
+          <input
+            type="checkbox"
+            role="switch"
+            checked={@names.is_on}
+            on.click={@names.set(not @names.is_on)}
+            autocomplete="off"
+            data-never-store=""
+          />
           "Show who drew which"
         </label>
         <div class="row end">
@@ -54,7 +64,7 @@ pub view VotingDesk(page: RoundPage, reference: Reference?) {
       <ul class="wall" aria-label="The wall">
         for sketch in page.wall {
           <SketchCard page={page} sketch={sketch}>
-            if @shows_names {
+            if @names.is_on {
               <Signature sketch={sketch} lead={page.heading.lead}/>
             } else {
               <span class="note muted">"Unsigned"</span>

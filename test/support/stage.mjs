@@ -8,7 +8,7 @@ import { join } from "node:path";
 import { setTimeout as sleep } from "node:timers/promises";
 
 const password = "a-long-password";
-const lifetime = 180_000;
+const lifetime = 300_000;
 const urlOf = (path) => new URL(path, process.env.URL).href;
 
 // Gives the first answer of `find` that isn't false or missing.
