@@ -89,6 +89,7 @@ Someone who isn't signed in sees nothing.
   screen showed before. An artist still sees which sketch is their own.
 - Starting a round or following a link to it opens the desk at once. So does entering its address, unless
   that tab has been there before, which counts as a reload.
+- A refused pin never says who has which number, since its message may come once the desk is covered.
 - A round can be deleted only while it's being drawn. Its character and pose can be reworded at any time.
 - Rewording a character also applies in an ended season.
 - Names that differ only in case, in extra spaces or in invisible characters count as the same. That

@@ -182,24 +182,20 @@ test "after Back, Forward or a reload, no name shows until it's asked for" (
 // One that's on its way when the desk is left is shown on whatever screen comes next.
 
 test "a refusal that arrives after Back doesn't say who drew which" {
-  is_number_taken = each(true, false)
+  (number, refusal) = each((3, "Number 3 is taken."), (5, "Their sketch is already up."))
   play(() => {
     studio = Studio()
     id = studio.pinned_round()
     office = studio.cleo.client.open_tab("/")
     office.click("Pin the sketches")
-    office.type("Number for di", if is_number_taken { "3" } else { "5" })
+    office.type("Number for di", "{number}")
     office.set_network(:late_request(1s), only: "pinning/pin")
     office.click("Pin di's sketch")
-    if not is_number_taken { studio.pin(id, studio.di, 77) }
+    if number == 5 { studio.pin(id, studio.di, 77) }
     office.back()
     wait(5s)
     office.forward()
-    expect office.is_visible(covered)
-    expect office.has_text(
-      css("body"),
-      if is_number_taken { "Number 3 is" } else { "is already up" },
-    )
-    expect not office.has_text(css("body"), if is_number_taken { "lea's" } else { "77" })
+    expect office.is_visible(covered) and office.has_text(css("body"), refusal)
+    expect not office.has_text(css("body"), "lea's") and not office.has_text(css("body"), "77")
   })
 }

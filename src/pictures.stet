@@ -76,7 +76,7 @@ NewPicture is backend_uploads.Change {
       some(pinned) => pinned
       none => {
         pinning.check_may_draw(tx, db.round(@round_id), @artist_id)
-        pinning.number_for_new(db, wall, @artist_id, @number, @seed)
+        pinning.number_for_new(wall, @artist_id, @number, @seed)
       }
     }
 

@@ -54,7 +54,7 @@ test "however a sketch is pinned, a typed number is used or else refused" with t
   way = each(Way.all)
   (typed, refusal) = each(
     ("99", none),
-    ("3", some("Number 3 is lea's.")),
+    ("3", some("Number 3 is taken.")),
     ("100", some("Choose a number from 1 to 99.")),
   )
   play(() => {
@@ -84,7 +84,7 @@ test "a picture that comes with a number doesn't move a sketch that has been pin
     studio = Studio()
     (id, cleo) = (studio.pinned_round(), copy studio.cleo)
     expect cleo.client.send(attaching(id, studio.lea.id, number: 9)) fails e
-      and e.message == "lea's sketch is already up, as number 3."
+      and e.message == "Their sketch is already up."
     cleo.client.send(attaching(id, studio.lea.id, number: 3))
     expect cleo.page(id).wall.filter(it => it.picture_id is not none).map(it => it.number) == [3]
   })

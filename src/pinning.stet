@@ -23,7 +23,7 @@ Pin is backend.Change {
   fn save(self, user: User, edit db: State, edit tx: Tx) {
     var wall = wall_to_change(db, user, @round_id)
     check_may_draw(tx, db.round(@round_id), @artist_id)
-    number = number_for_new(db, wall, @artist_id, @number, @seed)
+    number = number_for_new(wall, @artist_id, @number, @seed)
     wall[number] = Sketch { artist_id: @artist_id }
     db.put_wall(@round_id, wall)
   }
@@ -90,15 +90,12 @@ pub fn kept_number(wall: Wall, artist_id: Str, wanted: Int?) -> Int? {
 }
 
 // Gives the number that an artist's sketch is to be pinned under, which is `wanted` if that's
-// given.
-pub fn number_for_new(db: State, wall: Wall, artist_id: Str, wanted: Int?, seed: Int) -> Int {
-  if number_of(wall, artist_id) is some(number) {
-    fail calls.invalid("{db.name_of(artist_id)}'s sketch is already up, as number {number}.")
-  }
-
+// given. A refusal may be shown once the desk is covered, so it doesn't say who has which number.
+pub fn number_for_new(wall: Wall, artist_id: Str, wanted: Int?, seed: Int) -> Int {
+  if number_of(wall, artist_id) is not none { fail calls.invalid("Their sketch is already up.") }
   number = wanted else free_number(wall, seed)
-  if wall.get(number) is some(other) {
-    fail calls.invalid("Number {number} is {db.name_of(other.artist_id)}'s.", field: "number")
+  if wall.has(number) {
+    fail calls.invalid("Number {number} is taken.", field: "number")
   }
 
   number

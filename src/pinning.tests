@@ -16,7 +16,7 @@ test "a coordinator pins sketches by number, and unpins one" with test_tabs {
     office.click("Pin lea's sketch")
     office.type("Number for bo", "7")
     office.click("Pin bo's sketch")
-    expect office.is_visible("Number 7 is lea's.")
+    expect office.is_visible("Number 7 is taken.")
     office.type("Number for bo", "0")
     office.click("Pin bo's sketch")
     expect office.is_visible("Choose a number from 1 to 99.")
@@ -52,8 +52,7 @@ test "only the artists and the round's lead have sketches, and one each" {
   play(() => {
     (studio, other_designer) = (Studio(), hired("max", :designer))
     id = studio.pinned_round()
-    expect studio.pin(id, studio.ann, 9) fails e
-      and e.message == "ann's sketch is already up, as number 2."
+    expect studio.pin(id, studio.ann, 9) fails e and e.message == "Their sketch is already up."
     _ = studio.cleo.client.send(Server.people.set_disabled(studio.di.id, true))
     for outsider in [copy studio.cleo, copy studio.di, other_designer] {
       expect studio.pin(id, outsider, 9) fails e and e.message.starts_with("Only the artists")

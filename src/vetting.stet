@@ -104,7 +104,7 @@ fn put_up(
   }
 
   number = pinning.kept_number(wall, owner_id, wanted)
-    else pinning.number_for_new(db, wall, owner_id, wanted, seed)
+    else pinning.number_for_new(wall, owner_id, wanted, seed)
   wall[number] = Sketch {
     artist_id: owner_id,
     picture: Picture { ..picture, chosen_at: choice?.at else tx.now },

@@ -22,7 +22,7 @@ test "a hand-in is pinned under a typed number, and a later one keeps that numbe
     (id, cleo, ann) = (studio.start_round(), copy studio.cleo, copy studio.ann)
     studio.pin(id, studio.lea, 3)
     a = ann.hand_in(id, 1)
-    expect studio.pin_hand_in(id, ann, 3) fails e and e.message == "Number 3 is lea's."
+    expect studio.pin_hand_in(id, ann, 3) fails e and e.message == "Number 3 is taken."
     studio.pin_hand_in(id, ann, 7)
     expect cleo.wall(id) == ["3 lea", "7 ann"] and cleo.waiting(id) == []
     expect ann.wall(id) == [] and ann.page(id).own.pinned_picture_id == a
@@ -30,8 +30,7 @@ test "a hand-in is pinned under a typed number, and a later one keeps that numbe
     expect studio.bo.client.get("/pictures/{id}/{a}").status() == 404
 
     _ = ann.hand_in(id, 2)
-    expect studio.pin_hand_in(id, ann, 8) fails e
-      and e.message == "ann's sketch is already up, as number 7."
+    expect studio.pin_hand_in(id, ann, 8) fails e and e.message == "Their sketch is already up."
     _ = studio.lea.hand_in(id, 3)
     cleo.client.send(Server.vetting.pin_all(id, studio.shown(id)))
     expect cleo.wall(id) == ["3 lea", "7 ann"]
