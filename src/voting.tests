@@ -1,4 +1,4 @@
-import test_tabs { css }
+import test_tabs { BrowserTab, css }
 import server/scenarios
 import server/scenarios { becomes_true, wait }
 import ./main { play }
@@ -188,5 +188,34 @@ test "a vote counts once, whatever the network does" with test_tabs {
     desk.click("Pick No. 3")
     wait(45s)
     expect desk.is_visible("You picked No. 3") and studio.cleo.page(id).vote_count == 1
+  })
+}
+
+// ## Changing one's mind
+
+fn press(tab: BrowserTab, number: Int) { tab.click(css(".sketch:nth-child({number}) .pick")) }
+
+test "on a slow connection, a vote goes back to the sketch that was pressed first" with test_tabs {
+  play(() => {
+    studio = Studio()
+    id = studio.start_round()
+    for i, artist in [copy studio.ann, copy studio.lea, copy studio.bo] {
+      studio.pin(id, artist, i + 1)
+    }
+
+    studio.open_voting(id)
+    desk = studio.cy.open_round(id)
+    desk.set_network(:late_request(1.5s))
+    for number in [1, 2, 1] {
+      press(desk, number)
+      wait(700ms)
+    }
+
+    wait(10s)
+    expect desk.is_visible("You picked No. 1") and desk.is_visible("1 vote in")
+    studio.show_results(id)
+    earned = studio.cy.page(id).results?.earned else panic("it has been revealed")
+    expect earned.filter(it => it.points > 0).map(it => (copy it.person.name, it.points))
+      == [("ann", 1)]
   })
 }
