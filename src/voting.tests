@@ -219,3 +219,65 @@ test "on a slow connection, a vote goes back to the sketch that was pressed firs
       == [("ann", 1)]
   })
 }
+
+type Line = clear | late_request | late_reply | lost_request | lost_reply | repeated | down
+type Number = Int where 1 <= it <= 3
+type Pause = Int where 1 <= it <= 2000  // in milliseconds
+
+// `line` is what that screen's connection does from this press on.
+data Press { is_on_phone: Bool, number: Number, line: Line, pause: Pause }
+
+fn set_line(tab: BrowserTab, line: Line) {
+  tab.set_network(
+    mode: match line {
+      :clear => :ok
+      :late_request => :late_request(1.5s)
+      :late_reply => :late_reply(1.5s)
+      :lost_request => :lost_request(1)
+      :lost_reply => :lost_reply(1)
+      :repeated => :repeat(5s)
+      :down => :offline
+    },
+    optional: true,
+  )
+}
+
+// No outage here is long enough for the page to give up.
+test "a vote ends as the last sketch that was pressed, on either of two screens" (
+  presses: [Press; 6],
+) with test_tabs {
+  set_time_limit(5m)
+  play(() => {
+    studio = Studio()
+    (id, di) = (studio.voting_round(), copy studio.di)
+    tabs = [di.open_round(id), di.client.open_tab("/rounds/{id}", browser: "phone")]
+    for it in presses {
+      tab = tabs[if it.is_on_phone { 1 } else { 0 }]
+      set_line(tab, it.line)
+      press(tab, it.number)
+      wait(1ms * it.pause)
+    }
+
+    for tab in tabs { set_line(tab, :clear) }
+    wait(1m)
+    last = presses[5].number
+    expect di.page(id).my_pick == last and di.page(id).vote_count == 1
+    expect tabs.all(tab => tab.is_visible("You picked No. {last}"))
+  })
+}
+
+test "a press that's held up doesn't undo a later one on another screen, and says so"
+    with test_tabs {
+  play(() => {
+    studio = Studio()
+    (id, di) = (studio.voting_round(), copy studio.di)
+    (desk, phone) = (di.open_round(id), di.client.open_tab("/rounds/{id}", browser: "phone"))
+    phone.set_network(:offline)
+    press(phone, 1)
+    wait(5s)
+    press(desk, 2)
+    phone.set_network(:ok)
+    wait(1m)
+    expect di.page(id).my_pick == 2 and phone.has_text(css("body"), "wasn't saved")
+  })
+}
