@@ -50,6 +50,8 @@ Someone who isn't signed in sees nothing.
 19. The reference can't be picked, and it changes no wall, vote or point.
 20. A picture is saved only for the person and the round that it was chosen for.
 21. Before the reveal, Back, Forward and a reload never show who drew which.
+22. While voting stays open, an artist's vote ends as the last sketch that they pressed, or they're told
+    that it wasn't saved.
 
 ## Other rules
 - People join by invitation only, since the artwork is unreleased and a spare account is a spare vote.
@@ -62,6 +64,10 @@ Someone who isn't signed in sees nothing.
 - Every artist may vote, whether or not they drew.
 - A newcomer may vote at once, even in mid-vote. Coordinators are trusted.
 - A vote cast as an artist counts, whatever role its voter has later.
+- Every press of a ballot's button is sent, in order, and the last is dimmed until it's saved. One that
+  arrives after a later one from another screen is refused, and its screen says so. That goes by the
+  devices' clocks, except that a press always follows the vote that its screen was showing. A script's
+  counts as the latest when it arrives.
 - A round goes from drawing, to voting, to revealed, each time when its coordinator says so. There are
   no deadlines. Several rounds can be under way, so next week's pose can be set early.
 - A round's lead is chosen when it's started, and doesn't change.

@@ -128,6 +128,7 @@ img.sheet { object-fit: contain }
   width: 100%;
   min-height: 2.25rem;
 }
+.pick.is-saving { opacity: .6; cursor: progress }
 .sketch.is-picked { outline: 4px solid var(--primary) }
 .badge.lead { background: var(--gold); color: var(--ink) }
 .chooser { display: contents }

@@ -308,6 +308,11 @@ pub fn State.check_vote(self, user: User, round_id: Str, number: SketchNumber) {
 }
 
 pub fn State.own_pick(self, user: User, round_id: Str) -> Int? { @votes.get((round_id, user.id)) }
+
+pub fn State.own_press_time(self, user: User, round_id: Str) -> Moment? {
+  @press_times.get((round_id, user.id))
+}
+
 pub fn State.vote_count(self, round_id: Str) -> Int { @votes.count_under(round_id) }
 
 // A round's coordinators are told who has voted, so that they can remind the rest.

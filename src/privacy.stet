@@ -16,6 +16,7 @@ spec fn look_alike(a: State, b: State, user: User, id: Str) -> Bool {
     and a.rounds.row(id)?.stage is some(:drawing | :voting)
     and a.saved_vote_count(id) == b.saved_vote_count(id)
     and a.saved_pick(id, user.id) == b.saved_pick(id, user.id)
+    and a.saved_press_time(id, user.id) == b.saved_press_time(id, user.id)
     and identical(a.saved_hand_in(id, user.id), b.saved_hand_in(id, user.id))
     and (if a.is_run_by(id, user) {
       a.has_same_sketches(b)

@@ -26,6 +26,7 @@ pub data RoundPage {
   why_not_open: Text?,
   why_no_vote: Text?,
   my_pick: Int?,
+  my_pick_pressed_at: Moment?,
   vote_count: Int,
   voter_ids: List<Text>,
   results: Results?,
@@ -90,6 +91,7 @@ export query get(user: User, db: State, id: Text) -> RoundPage {
     why_not_open: if is_mine_to_run { db.opening_refusal(user, id) } else { none },
     why_no_vote: state.voter_refusal(user, round),
     my_pick: db.own_pick(user, id),
+    my_pick_pressed_at: db.own_press_time(user, id),
     vote_count: db.vote_count(id),
     voter_ids: db.voter_ids(user, id),
     results: db.outcome(id).map(outcome => results_of(db, user.id, outcome)),

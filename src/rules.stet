@@ -11,7 +11,17 @@ pub State is saved_state.Stored {
 
   fn rules(before: State, after: State, edit tx: saved_state.Tx) {
     // A new table won't compile until it's listed here.
-    State { names, invitations: _, season, rounds, sketches: _, votes: _, hand_ins: _ } = after
+    State {
+      names,
+      invitations: _,
+      season,
+      rounds,
+      sketches: _,
+      votes: _,
+      hand_ins: _,
+      press_times: _,
+    } = after
+
     is_by_coordinator = tx.role >= Role.coordinator.rank()
 
     only_own_name = names.all_changes(before.names, (id, _, _) => id == tx.user_id)

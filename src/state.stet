@@ -52,10 +52,12 @@ pub type State {
   // By id, which is the order that they were started in.
   pub rounds: store.Table<Text, Round, store.InMemory, RoundIndexes> = store.Table(),
 
-  // These three hold the secrets, so they're private. Other modules read them through access.stet.
+  // These hold the secrets, so they're private. Other modules read them through access.stet.
   sketches: store.Table<Spot, Sketch, store.InMemory, SketchIndexes> = store.Table(),
   votes: store.Table<(Text, Text), SketchNumber> = store.Table(),  // by round id and voter id
   hand_ins: store.Table<(Text, Text), HandIn> = store.Table(),     // by round id and owner id
+  // When each vote was pressed, by its voter's clock. It's only kept while voting is open.
+  press_times: store.Table<(Text, Text), Moment> = store.Table(),  // by round id and voter id
 }
 
 pub State is store.Tables
@@ -162,11 +164,22 @@ pub fn State.put_wall(edit self, round_id: Str, wall: Wall) {
   }
 }
 
-pub fn State.put_vote(edit self, round_id: Str, voter_id: Str, number: SketchNumber) {
+pub fn State.put_vote(
+  edit self,
+  round_id: Str,
+  voter_id: Str,
+  number: SketchNumber,
+  pressed_at: Moment,
+) {
   @votes.put((round_id, voter_id), number)
+  @press_times.put((round_id, voter_id), pressed_at)
 }
 
 pub fn State.clear_votes(edit self, round_id: Str) { _ = @votes.remove_range(:under(round_id)) }
+
+pub fn State.clear_press_times(edit self, round_id: Str) {
+  _ = @press_times.remove_range(:under(round_id))
+}
 
 pub fn State.put_hand_in(edit self, round_id: Str, owner_id: Str, hand_in: HandIn) {
   @hand_ins.put((round_id, owner_id), hand_in)

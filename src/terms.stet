@@ -53,6 +53,10 @@ pub spec fn State.saved_pick(self, round_id: Str, voter_id: Str) -> Int? {
   @votes.row((round_id, voter_id))
 }
 
+pub spec fn State.saved_press_time(self, round_id: Str, voter_id: Str) -> Moment? {
+  @press_times.row((round_id, voter_id))
+}
+
 pub spec fn State.saved_vote_count(self, round_id: Str) -> Int { @votes.count_in(:under(round_id)) }
 
 pub spec fn State.saved_voter_ids(self, round_id: Str) -> [Text] {

@@ -1,6 +1,6 @@
 // A round's vote, from its opening to the reveal.
 import calls { Seen }
-import server/backend { User }
+import server/backend { Tx, User }
 import ./contest { Round, SketchNumber, Stage }
 import ./rounds
 import ./rounds { Version }
@@ -32,17 +32,42 @@ export mutation open(user: User, edit db: State, seen: Seen<Version>, left_out: 
 }
 
 // Casts the caller's vote, or changes it. `seen` keeps a late one from landing on another sketch,
-// if the wall has been taken down and renumbered meanwhile.
-export mutation pick(user: User, edit db: State, seen: Seen<Version>, number: SketchNumber) {
+// if the wall has been taken down and renumbered meanwhile. `pressed_at` keeps it from undoing one
+// that was pressed later on another screen. With none, it counts as the latest when it arrives.
+export mutation pick(
+  user: User,
+  edit db: State,
+  edit tx: Tx,
+  seen: Seen<Version>,
+  number: SketchNumber,
+  pressed_at: Moment? = none,
+) {
   claim if succeeds { db.saved_pick(seen.value.round_id, user.id) == number }
   claim if succeeds {
     db.rounds.row(seen.value.round_id)?.revision == seen.value.revision
   }
 
+  // Its time is saved with it, and it never replaces a vote that was pressed later.
+  claim if succeeds {
+    db.saved_press_time(seen.value.round_id, user.id) is some(saved)
+      and (pressed_at is none or pressed_at == saved)
+      and if (old db).saved_press_time(seen.value.round_id, user.id) is some(earlier) {
+        earlier <= saved
+      }
+  }
+
   id = seen.value.round_id
   db.check_vote(user, id, number)
   rounds.check_current(db, user, seen, db.round(id))
-  db.put_vote(id, user.id, number)
+  latest = db.own_press_time(user, id)
+  at = pressed_at else max(tx.now, latest else tx.now)
+  if latest is some(other) and at < other {
+    fail calls.invalid(
+      "Your pick of No. {number} wasn't saved, since you've picked again on another screen."
+    )
+  }
+
+  db.put_vote(id, user.id, number, at)
 }
 
 // Goes back to pinning, to mend a mistake.
@@ -50,6 +75,7 @@ export mutation take_down(user: User, edit db: State, seen: Seen<Version>) {
   id = seen.value.round_id
   round = round_being_voted_on(db, user, seen)
   db.clear_votes(id)
+  db.clear_press_times(id)
   move_to(edit db, id, round, :drawing)
 }
 
@@ -57,6 +83,7 @@ export mutation take_down(user: User, edit db: State, seen: Seen<Version>) {
 export mutation show_results(user: User, edit db: State, seen: Seen<Version>) {
   round = round_being_voted_on(db, user, seen)
   db.clear_hand_ins(seen.value.round_id)
+  db.clear_press_times(seen.value.round_id)
   move_to(edit db, seen.value.round_id, round, :revealed)
 }
 

@@ -229,7 +229,7 @@ data Press { is_on_phone: Bool, number: Number, line: Line, pause: Pause }
 
 fn set_line(tab: BrowserTab, line: Line) {
   tab.set_network(
-    mode: match line {
+    match line {
       :clear => :ok
       :late_request => :late_request(1.5s)
       :late_reply => :late_reply(1.5s)
@@ -279,5 +279,44 @@ test "a press that's held up doesn't undo a later one on another screen, and say
     phone.set_network(:ok)
     wait(1m)
     expect di.page(id).my_pick == 2 and phone.has_text(css("body"), "wasn't saved")
+  })
+}
+
+test "a vote from a device whose clock is fast can be changed, by the page or a script"
+    with test_tabs {
+  play(() => {
+    studio = Studio()
+    (id, di) = (studio.voting_round(), copy studio.di)
+    di.client.send(Server.voting.pick(di.seen(id), 1, pressed_at: Clock.now() + 24h))
+    press(di.open_round(id), 2)
+    expect di.page(id).my_pick == 2
+    di.pick(id, 3)
+    expect di.page(id).my_pick == 3
+
+    // Its time goes with the wall, or with the reveal.
+    studio.cleo.client.send(Server.voting.take_down(studio.cleo.seen(id)))
+    studio.open_voting(id)
+    di.client.send(Server.voting.pick(di.seen(id), 4, pressed_at: Clock.now()))
+    expect scenarios.stored_rows("press_times").size == 1
+    studio.show_results(id)
+    expect scenarios.stored_rows("press_times").is_empty() and di.page(id).my_pick == 4
+  })
+}
+
+test "an artist is told if their last press can't be saved" with test_tabs {
+  play(() => {
+    studio = Studio()
+    (id, di) = (studio.voting_round(), copy studio.di)
+    desk = di.open_round(id)
+    press(desk, 1)
+    desk.set_network(:offline)
+    for number in [2, 3] { press(desk, number) }
+    expect desk.texts(css(".is-saving")) == ["Pick No. 3"]
+    wait(1m)
+    desk.set_network(:ok)
+    wait(1m)
+    expect di.page(id).my_pick == 1 and desk.is_visible("You picked No. 1")
+    expect desk.has_text(css("body"), "Pick No. 3: The server can't be reached. Please try again.")
+    expect desk.count(css(".is-saving")) == 0
   })
 }

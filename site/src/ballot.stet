@@ -1,6 +1,7 @@
 // The unsigned wall, where an artist picks the sketch that they think is the lead's.
 import calls
 import icons { Icon }
+import ../../src/contest { SketchNumber }
 import ../../src/round_page { RoundPage }
 import ../../src/voting
 import ./own_sketch { has_part_in, OwnBadges }
@@ -8,6 +9,14 @@ import ./sketch_card { SketchCard }
 
 pub view Ballot(page: RoundPage) {
   live decision = calls.deciding_on(page.version)
+  live unsaved_number = Server.voting.pick.pending.last()?.args.number
+
+  // This isn't awaited, since a button that's waiting drops presses. A tab's calls go in order.
+  fn pick(number: SketchNumber) {
+    // A press comes after the one that's showing, whatever two devices' clocks say.
+    pressed_at = max(Clock.now(), (page.my_pick_pressed_at else Moment.epoch()) + 1ms)
+    Server.voting.pick(@decision.seen, number, pressed_at: pressed_at)
+  }
 
   if has_part_in(page) { <OwnBadges page={page}/> }
   <Prompt page={page}/>
@@ -21,8 +30,9 @@ pub view Ballot(page: RoundPage) {
           <button
             class="pick"
             class.primary={is_picked}
+            class.is-saving={@unsaved_number == sketch.number}
             aria-pressed={is_picked}
-            on.click={await Server.voting.pick(@decision.seen, sketch.number)}
+            on.click={pick(sketch.number)}
           >
             if is_picked {
               <Icon name={icons.check}/> "Your pick"
