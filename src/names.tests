@@ -1,11 +1,21 @@
 import calls { Edit }
+import test_tabs
+import unicode
+import server/backend
+import server/http
+import server/saved_state
 import server/scenarios
+import server/verbs { Verbs }
 import ./account
+import ./account { signed_in }
 import ./contest { Brief }
+import ./main
 import ./main { play }
 import ./people
 import ./rounds
-import ./studio { Studio, waving }
+import ./routes
+import ./state { database }
+import ./studio { Colleague, Studio, waving }
 
 // A browser shows nothing for any of the first, and a gap for any run of the second.
 const invisibles = "\u{ad}\u{34f}\u{200b}\u{200c}\u{200d}\u{200e}\u{2060}\u{fe0f}\u{feff}\u{e0041}"
@@ -102,5 +112,127 @@ test "a character's name isn't blank, or on two lines" with scenarios {
     }
 
     expect studio.cleo.client.send(Server.rounds.characters()) == ["Pip"]
+  })
+}
+
+// Every line break, the two blanks, and all that Unicode's own table lists as setting direction.
+fn forbidden() -> List<Char> {
+  var chars = "\n\u{b}\u{c}\r\u{85}\u{2028}\u{2029}\u{fffc}\u{2800}".chars.list()
+  ranges = unicode.property_ranges("Bidi_Control") else panic("that's a property")
+  for range in ranges.chunks(2) {
+    for code in range[0]..=range[1] { chars.push(Char.of(code) else panic("it's in the table")) }
+  }
+
+  chars
+}
+
+// Persian and emoji need the two joiners, and only the blank pattern of Braille is forbidden.
+const harmless = "aZë'- 李דنی\u{200c}\u{200d}\u{fe0f}\u{2801}🎨"
+
+type Naming = rename | invite | start_round | reword
+type Letters = List<u8> where it.size <= 4
+
+fn spelled(letters: Letters) -> Text { letters.map(it => "{one_of(harmless, it)}").join("") }
+
+fn give_name(studio: Studio, way: Naming, name: Str) {
+  cleo = copy studio.cleo.client
+  match way {
+    :rename => _ = studio.bo.client.send(Server.account.rename(Edit.of("bo", name)))
+    :invite => cleo.send(Server.people.invite(name, "new@example.com", :artist))
+    :start_round => _ = studio.start_round(name)
+    :reword => _ = cleo.send(
+      Server.rounds.reword(
+        studio.start_round(),
+        Edit.of(waving, Brief { ..waving, character: name }),
+      )
+    )
+  }
+}
+
+test "a new name is refused for any forbidden character, anywhere, and accepted without it" (
+  first: Letters,
+  last: Letters,
+) with scenarios {
+  set_time_limit(5m)
+  way = each(Naming.all)
+  play(() => {
+    (studio, start, end) = (Studio(), spelled(first), spelled(last))
+    for char in forbidden() {
+      for name in ["{start}{char}{end}x", "x{start}{end}{char}"] {
+        expect give_name(studio, way, name) fails e and e.message == unreadable
+      }
+    }
+
+    give_name(studio, way, "{start}x{end}")
+  })
+}
+
+// ## Names that were saved before they were checked
+
+const old_name = "Ann\u{2800}"
+const old_character = " Pip\nMoss\u{2800}"
+
+// Gives such names to Bo, to the invitee Eve and to every character, as an earlier release could.
+fn save_old_names(staff: http.Staff<Text>) {
+  database.change(staff, (db, _) => {
+    for (id, name) in db.names.all().to_list() {
+      if name == "bo" { db.names.put(id, old_name) }
+      if name == "eve" { db.names.put(id, "Eve\u{200f}") }
+    }
+
+    for id in db.rounds.all().keys() {
+      _ = db.rounds.update(id, round => round.brief.character = old_character)
+    }
+  })
+}
+
+// With OLD_NAMES=1, it serves only that.
+fn old_or_new_main() -> u8 {
+  if Env.get("OLD_NAMES") != "1" { return main.main() }
+  with saved_state.Store = database.open(state.store_options) {
+    http.serve(
+      "127.0.0.1",
+      scenarios.port,
+      routes.config(),
+      routes.identify,
+      backend.error_response,
+      store: database.upkeep(),
+      router => { router.write("POST /old-names", save_old_names) },
+    )
+  } catch e {
+    panic("{e}")
+  }
+
+  0
+}
+
+test "names that are already saved keep working" with scenarios, test_tabs {
+  scenarios.run(old_or_new_main, settings: main.scene_settings(), () => {
+    studio = Studio()
+    (id, cleo) = (studio.voting_round(), copy studio.cleo.client)
+    cleo.send(Server.people.invite("eve", "eve@example.com", :artist))
+    scenarios.kill()
+    scenarios.start(["OLD_NAMES=1"])
+    expect cleo.post("/old-names", "").status() == 204
+    scenarios.kill()
+    scenarios.start(["OLD_NAMES=0"])
+
+    bo = Colleague { client: signed_in("bo"), id: studio.bo.id }
+    bo.pick(id, 3)
+    expect bo.page(id).my_pick == 3 and studio.cleo.wall(id)[0] == "1 {old_name}"
+    expect studio.ann.client.send(Server.account.rename(Edit.of("ann", "Ann"))) == "Ann"
+    expect bo.client.send(Server.account.rename(Edit.of(old_name, "Bo"))) == "Bo"
+    cleo.send(Server.people.invite("Eve\u{200f}", "eve@example.com", :designer))
+
+    // The character's pose can be reworded, and it can be drawn again as it's offered.
+    office = studio.cleo.open_round(id)
+    office.click("More for this round")
+    office.click("Edit character or pose")
+    office.type("Pose", "Sneezing")
+    office.click("Save")
+    expect bo.page(id).heading.brief == Brief { character: old_character, pose: "Sneezing" }
+    offered = cleo.send(Server.rounds.characters())
+    _ = studio.start_round(offered[0])
+    expect cleo.send(Server.rounds.characters()) == offered
   })
 }
