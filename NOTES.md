@@ -1,11 +1,5 @@
 # Notes
 
-## Open questions
-- Should "Last time" ever show a round that hasn't been revealed? The ticket says the latest earlier
-  round, but the lead's picture in one that's still under way is its answer, which rule 1 keeps secret.
-  So it's passed over until its reveal. That goes for its lead and its coordinators too, since everyone
-  is to see the same panel, and a coordinator's screen may be in sight of the voters.
-
 ## Rules that always hold
 Who may see and do what:
 
@@ -100,7 +94,10 @@ Someone who isn't signed in sees nothing.
 - Rewording a character also applies in an ended season.
 - Names that differ only in case, in extra spaces or in invisible characters count as the same. That
   makes two rounds of one character, and no two people may have the same name.
-- People rename themselves, but not to a name that shows as nothing, or backward.
+- People rename themselves. A new name, for a person or a character, is refused if it shows as nothing,
+  or holds a line break, U+FFFC, U+2800 or an invisible character that sets the direction of text.
+- A name that's already saved isn't new. Its invitee can be invited again under it, and its character
+  can be given another pose or another round.
 - Someone can be pinned before they've accepted their invitation, which then can't be withdrawn.
 - The standings list everyone who drew or voted in a revealed round of the season, apart from its lead.
   People with equal points share a place. Someone who has left keeps their points.
@@ -140,6 +137,7 @@ Someone who isn't signed in sees nothing.
 ### Last time
 - Until a round is revealed, its page shows everyone the lead's picture from the latest earlier revealed
   round of the same character, in any season and whoever led it. With none, there's no panel.
+- A round that hasn't been revealed is never shown, even to its own lead and coordinators.
 - Earlier and latest go by when rounds were started, and not by when they were revealed.
 - A round whose lead's sketch has no picture is passed over.
 - The caption has that round's season, week, pose and lead, as they're worded now, and links to it.

@@ -33,10 +33,7 @@ export mutation rename(user: User, edit db: State, change: Edit<UserName>) -> Us
 
 // Sketches are recorded by name, so two alike would put one artist's points in another's hands.
 pub fn set_name(edit db: State, user_id: Str, name: UserName) {
-  if not names.is_readable(name) {
-    fail calls.invalid("Enter a name that can be read.", field: "name")
-  }
-
+  if db.name_of(user_id) != name { names.check_readable(name, "name") }
   if holder_of(db, name) is some(id) and id != user_id {
     fail calls.invalid("Someone here already has that name.", field: "name")
   }

@@ -1,5 +1,5 @@
 import calls { Edit }
-import test_tabs
+import test_tabs { css }
 import unicode
 import server/backend
 import server/http
@@ -18,8 +18,8 @@ import ./state { database }
 import ./studio { Colleague, Studio, waving }
 
 // A browser shows nothing for any of the first, and a gap for any run of the second.
-const invisibles = "\u{ad}\u{34f}\u{200b}\u{200c}\u{200d}\u{200e}\u{2060}\u{fe0f}\u{feff}\u{e0041}"
-const spaces = " \t\n\u{a0}\u{2009}\u{202f}"
+const invisibles = "\u{ad}\u{34f}\u{200b}\u{200c}\u{200d}\u{2060}\u{fe0f}\u{feff}\u{e0041}"
+const spaces = " \t\u{a0}\u{2009}\u{202f}"
 
 // What's typed before each letter of a name, and after the last.
 data Filler { is_capital: Bool, invisible: u8?, gap: List<u8> } where gap.size <= 2
@@ -64,6 +64,9 @@ test "names that read the same are one person's, or one character's" (fillers: [
   })
 }
 
+// No new name may have either of these, but one that's already saved may.
+expect key("Ed\nLee\u{200e}") == key("ed lee")
+
 // ## Names that can't be read
 
 const unreadable = "Enter a name that can be read."
@@ -101,16 +104,27 @@ test "nobody is renamed or invited as a copy of a colleague, a blank or a backwa
   })
 }
 
-test "a character's name isn't blank, or on two lines" with scenarios {
+test "a character's name isn't blank, or on two lines" with scenarios, test_tabs {
   play(() => {
     studio = Studio()
     id = studio.start_round()
-    for character in ["Pip\nMoss", "\u{2800}"] {
+    for character in ["Pip\nMoss", "\u{2800}", "\u{fe0f}"] {
       expect studio.start_round(character) fails e and e.message == unreadable
       rewording = Server.rounds.reword(id, Edit.of(waving, Brief { ..waving, character }))
       expect studio.cleo.client.send(rewording) fails e and e.message == unreadable
     }
 
+    office = studio.cleo.open_round(id)
+    office.click("More for this round")
+    office.click("Edit character or pose")
+    office.type("Character", "\u{2800}")
+    office.click("Save")
+    expect office.has_text(css("dialog"), unreadable)
+    office.visit("/new-round")
+    office.type("Character", "\u{2800}")
+    office.type("Pose", "Asleep")
+    office.click("Start the round")
+    expect office.has_text(css("form"), unreadable)
     expect studio.cleo.client.send(Server.rounds.characters()) == ["Pip"]
   })
 }

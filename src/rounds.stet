@@ -5,6 +5,7 @@ import server/backend { Tx, User }
 import ./account
 import ./account { Named }
 import ./contest { Brief, Round, Stage }
+import ./names
 import ./people
 import ./state { ShownSketch, State }
 
@@ -43,12 +44,21 @@ pub fn check_current(db: State, user: User, seen: Seen<Version>, round: Round) {
 
 // Gives each character that has been drawn, as it was last spelled, with the most recent first.
 export query characters(_user: User, db: State) -> List<Text> {
-  var names = Map<Text, Text>()
+  var spellings = Map<Text, Text>()
   for round in db.rounds.all().reversed().values() {
-    _ = names.get_or_insert(round.brief.character_key(), unicode.trim(round.brief.character))
+    _ = spellings.get_or_insert(round.brief.character_key(), unicode.trim(round.brief.character))
   }
 
-  names.values()
+  spellings.values()
+}
+
+// A character that has been drawn can be again, as it was saved or as `characters` offers it.
+fn check_character(db: State, character: Str) {
+  is_known = db.rounds.all().values().any(round => {
+    round.brief.character == character or unicode.trim(round.brief.character) == character
+  })
+
+  if not is_known { names.check_readable(character, "character") }
 }
 
 // Returns the new round's id.
@@ -66,6 +76,7 @@ export mutation start(
     fail calls.invalid("Choose one of the studio's lead designers.", field: "lead_id")
   }
 
+  check_character(db, brief.character)
   last_week = db.rounds_of(db.season).last()?.1.week else 0
   round = Round {
     season: db.season,
@@ -84,6 +95,7 @@ export mutation start(
 export mutation reword(user: User, edit db: State, id: Text, change: Edit<Brief>) -> Brief {
   round = db.round_to_run(user, id)
   brief = change.over(round.brief)
+  check_character(db, brief.character)
   db.rounds.put(id, Round { ..round, brief })
   brief
 }
