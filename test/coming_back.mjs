@@ -79,6 +79,14 @@ const ways = {
     await meanwhile();
     await tab.go(-1);
   },
+  // Chromium doesn't keep this page, so the test sends the events of a browser that does.
+  "Back, to a page that the browser has kept": async (tab, meanwhile) => {
+    const fire = (name) => tab.run((name) => dispatchEvent(new PageTransitionEvent(name, { persisted: true })), name);
+    await watchNextPage(tab);
+    await fire("pagehide");
+    await meanwhile();
+    await fire("pageshow");
+  },
 };
 
 await play(async ({ cleo, hire }) => {
