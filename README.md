@@ -24,8 +24,12 @@ Coordinators are trusted. They see the answers to the rounds that they run, can 
 can demote or disable each other. That ends the invitations that the other has sent, unless they've been
 accepted, so look under People for any account of theirs that's already in.
 
-People rename themselves, and no two may have the same name. But letters from different alphabets
-that look alike, such as the Latin and the Cyrillic o, count as different.
+People rename themselves, and no two may have the same name. A new name, for a person or a character,
+can't be blank, or hold a line break, U+FFFC, U+2800 or an invisible character that sets the direction
+of text. That doesn't catch every look-alike. Letters from different alphabets, such as the Latin and
+the Cyrillic o, count as different, and a font may draw some other character as nothing. Names that were
+saved earlier stay as they are. So if two on the desk look the same, tell them apart by their addresses
+under People, and have one renamed before pinning.
 
 ## What's proved
 The numbers are those of the rules in NOTES.md. The proofs share three limits:
@@ -101,6 +105,8 @@ src/imitation.stet):
 - A vote that's accepted is saved as it was given, and one from a screen that shows an earlier wall is
   refused. The check of who may vote for which sketch passes every fair vote, but that such a vote is
   then accepted is only tested.
+- An accepted vote is saved with the time that it was pressed, and never replaces one whose time is
+  later (22). That the page sends every press, with its true time, is only tested.
 - Of a list of shares of colleagues fooled, "Imitates best" takes the highest, with any ties, and never
   one of zero. Counting each artist's shares, and showing the result beside their name, are only tested.
 
@@ -115,7 +121,7 @@ src/imitation.stet):
   start if they fail.
 
 ## What's only tested
-- That no other route or refusal gives away who drew which, anyone's pick or a hand-in. Those three
+- That no other route or refusal gives away who drew which, anyone's pick or a hand-in. Those
   tables are private to src/state.stet and its parts, and src/secrets.tests plays each scene twice with
   only the secret changed, and compares what outsiders are sent. It covers scans, hand-ins, drawn and
   shuffled numbers, and a wall that's being pinned, voted on or taken down, with the lead and another
@@ -125,7 +131,14 @@ src/imitation.stet):
 - That drawn numbers and shuffles are random, whoever joins or leaves during the pinning, and that a
   picture doesn't say when it was uploaded.
 - That a coordinator's screen that's left open, as on a projector, doesn't start to show the names by
-  itself before the reveal.
+  itself before the reveal, nor after Back, Forward or a reload (21). src/covering.tests draws runs of
+  those, and test/coming_back.mjs watches each frame in Chromium. This is about what's on the screen: a
+  coordinator's browser is still sent the names.
+- That a picture goes to the person and the round that it was chosen for, or else its chooser is told
+  (20). test/open_chooser.mjs changes the round under each kind of open file chooser, in Chromium only.
+- That a vote ends as the last sketch pressed, on a bad network and across two screens (22). If two
+  devices' clocks disagree, and neither screen was showing the other's vote, the faster clock can win.
+- Which new names are refused, and that those already saved keep working.
 - That a fair pin is accepted and saved with the artist and number that were given, who is listed with
   no points, and a season's totals. src/season_model.tests compares generated seasons with a plain count.
 - Which links work after invitations, removals, resets, late mail and restarts.
@@ -143,7 +156,7 @@ src/imitation.stet):
 ## The code
 src/ is the server: start at contest.stet, state.stet, rules.stet and access.stet. terms.stet has the
 words that the claims use. site/ is the page, with a file for each screen. The .tests files are the
-tests, and src/studio.tests has their cast.
+tests, and src/studio.tests has their cast. The scripts in test/ drive the built server in Chromium.
 
 The page uses Stet's look, data_table, zoomable, uploads, combobox, dialog, menus, toasts and tooltips.
 It leaves extra/sortable, since a sketch's number has to match the paper or be random, and not follow
