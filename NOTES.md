@@ -80,7 +80,8 @@ Someone who isn't signed in sees nothing.
   the picture can no longer be saved, whoever chose it is told that it wasn't, and why.
 - Of the pictures for one sketch, the one that was chosen last stays, whichever arrives last. That goes
   by the devices' clocks, except that a picture always replaces the one that its screen was showing. A
-  script's counts as chosen when it arrives. One that's refused replaces nothing.
+  script's counts as chosen when it arrives. One that's refused replaces nothing. One that arrives after
+  a later one counts as replaced by it, with no message.
 - To mend a mistake during the vote, the coordinator takes the wall down. That discards every vote.
 - A reveal is final, even with a wrong name on a sketch.
 - A coordinator's screen may be in sight of the voters. So during the vote it hides the names until
