@@ -155,6 +155,20 @@ test "an artist hands in from a phone, replaces the picture and withdraws it" wi
   })
 }
 
+test "two pictures that are dropped at once are both refused" with test_tabs {
+  play(() => {
+    studio = Studio()
+    id = studio.start_round()
+    desk = studio.ann.open_round(id)
+    desk.add_file("one.png", "image/png", shaded(1))
+    desk.add_file("two.png", "image/png", shaded(2))
+    desk.drop_files(css(".own-sketch"), ["one.png", "two.png"])
+    scenarios.wait(10s)
+    expect desk.has_text(css("body"), "Each artist has one sketch, so choose one picture.")
+    expect own_badges(desk) == ["Nothing handed in"] and studio.cleo.waiting(id) == []
+  })
+}
+
 test "the picture that's handed in last stays, even if the first is held up" with test_tabs {
   set_time_limit(2m)
   is_other_device = each(false, true)

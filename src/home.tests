@@ -1,7 +1,7 @@
 import test_tabs { css }
 import server/scenarios
 import ./main { play }
-import ./studio { Colleague, Studio }
+import ./studio { Colleague, hired, Studio }
 
 with scenarios, test_tabs
 
@@ -44,6 +44,33 @@ test "someone with no points sees their own place among the leaders, and nobody 
     _ = studio.played_round("Pip", [3, 0, 0, 0])
     expect studio.cy.client.open_tab("/").texts(css(".leaders .name")) == ["ann", "cy"]
     expect studio.lea.client.open_tab("/").texts(css(".leaders .name")) == ["ann"]
+  })
+}
+
+// Each row under "Leaders", as its place, its name and its points.
+fn leaders_for(person: Colleague) -> List<Text> {
+  cells = person.client.open_tab("/").texts(css(".leaders :is(.place, .name, .points)"))
+  cells.chunks(3).map(row => row.join(" "))
+}
+
+test "the leaders are the first five places, and the viewer's own" {
+  play(() => {
+    studio = Studio()
+    Studio { lea, ann, bo, cy, di, .. } = copy studio
+    (eve, fay, gus) = (hired("eve"), hired("fay"), hired("gus"))
+    for week in 1..=2 {
+      id = studio.start_round()
+      for i, artist in [copy lea, copy ann, copy gus] { studio.pin(id, artist, i + 1) }
+      studio.open_voting(id)
+      for voter in [copy ann, copy bo, copy cy, copy di, copy eve] { voter.pick(id, 1) }
+      if week == 1 { fay.pick(id, 1) }
+      studio.show_results(id)
+    }
+
+    five: List<Text> = ["1 ann 2", "1 bo 2", "1 cy 2", "1 di 2", "1 eve 2"]
+    expect leaders_for(lea) == five
+    expect leaders_for(fay) == five + ["6 fay 1"]
+    expect leaders_for(gus) == five + ["7 gus 0"]
   })
 }
 

@@ -67,6 +67,32 @@ test "names that read the same are one person's, or one character's" (fillers: [
 // No new name may have either of these, but one that's already saved may.
 expect key("Ed\nLee\u{200e}") == key("ed lee")
 
+test "a name or a character may have 40 letters and a pose 200, whatever their bytes"
+    with scenarios, test_tabs {
+  play(() => {
+    studio = Studio()
+    (name, pose) = ("é".repeat(40), "é".repeat(200))
+    desk = studio.ann.client.open_tab("/account")
+    desk.type("Your name", "{name}é")
+    desk.click("Change name")
+    expect desk.is_visible("Enter a name of up to 40 letters.")
+    desk.type("Your name", name)
+    desk.click("Change name")
+    expect studio.ann.client.send(Server.account.me()).name == name
+
+    office = studio.cleo.client.open_tab("/new-round")
+    office.type("Character", "{name}é")
+    office.type("Pose", "{pose}é")
+    office.click("Start the round")
+    expect office.is_visible("Name the character, in up to 40 letters.")
+    expect office.is_visible("Describe the pose, in up to 200 letters.")
+    office.type("Character", name)
+    office.type("Pose", pose)
+    office.click("Start the round")
+    expect office.texts(css("h1")) == [name] and office.texts(css(".pose")) == [pose]
+  })
+}
+
 // ## Names that can't be read
 
 const unreadable = "Enter a name that can be read."

@@ -389,6 +389,33 @@ test "the light table turns through the pictures, and has the lead's on top only
   })
 }
 
+test "the light table marks one's own sketch, skips paper, and doesn't lay the lead's on itself"
+    with test_tabs {
+  play(() => {
+    studio = Studio()
+    id = studio.start_round()
+    studio.cleo.client.send(attaching(id, studio.ann.id, number: 1))
+    studio.pin(id, studio.bo, 2)
+    studio.cleo.client.send(attaching(id, studio.lea.id, number: 3))
+    studio.open_voting(id)
+    (desk, title, slider) =
+      (studio.ann.open_round(id), css(".light-table h2"), css(".light-table [type=range]"))
+    desk.click("Enlarge sketch 1")
+    expect desk.texts(title) == ["No. 1 (yours)"]
+    desk.click("Next sketch")
+    expect desk.texts(title) == ["No. 3"]
+
+    studio.show_results(id)
+    expect becomes_true(10s, () => desk.is_visible("No. 3 was lea's"))
+    desk.click("Enlarge sketch 1")
+    expect desk.attribute(css(".overlay img"), "src") == address_of(studio, id, 2)
+    expect desk.value(slider) == "60" and desk.is_enabled(slider)
+    desk.click("Next sketch")
+    expect desk.texts(title) == ["No. 3 by lea"]
+    expect desk.count(css(".overlay")) == 0 and desk.is_disabled(slider)
+  })
+}
+
 test "a revealed round is shown by the lead's picture, and on an artist's page by their own"
     with test_tabs {
   play(() => {

@@ -3,7 +3,7 @@ import server/scenarios { kill, start }
 import ./account { signed_in }
 import ./invitations { invite, link_works }
 import ./main { play }
-import ./studio { hired, Studio }
+import ./studio { Colleague, hired, Studio }
 import ./home
 import ./voting
 
@@ -46,6 +46,10 @@ test "only a coordinator starts a round, and its lead has to be a designer who h
   })
 }
 
+fn weeks_under_way(viewer: Colleague) -> List<Int> {
+  viewer.client.send(Server.home.overview(none)).under_way.map(it => it.heading.week)
+}
+
 test "a round is started once, even if it's sent again after the server is killed" {
   play(() => {
     studio = Studio()
@@ -55,8 +59,7 @@ test "a round is started once, even if it's sent again after the server is kille
     start([])
     _ = same_call.send(Server.rounds.start(waving, studio.lea.id))
     _ = studio.start_round("Moss")
-    expect studio.ann.client.send(Server.home.overview(none)).under_way.map(it => it.heading.week)
-      == [1, 2]
+    expect weeks_under_way(studio.ann) == [1, 2]
   })
 }
 
@@ -92,6 +95,21 @@ test "a coordinator rewords a round, and then deletes it" with test_tabs {
     expect office.address() == "/"
     gone = "There's no such round. It may have been deleted."
     expect scenarios.becomes_true(10s, () => desk.is_visible(gone))
+  })
+}
+
+test "deleting a round renumbers no other, and the next follows the last that's left" {
+  play(() => {
+    studio = Studio()
+    cleo = copy studio.cleo
+    ids = List.filled_by(3, _ => studio.start_round())
+    cleo.client.send(Server.rounds.delete(cleo.seen(ids[1])))
+    expect weeks_under_way(cleo) == [1, 3]
+    fourth = studio.start_round()
+    expect weeks_under_way(cleo) == [1, 3, 4]
+    cleo.client.send(Server.rounds.delete(cleo.seen(fourth)))
+    _ = studio.start_round()
+    expect weeks_under_way(cleo) == [1, 3, 4]
   })
 }
 

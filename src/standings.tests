@@ -35,6 +35,19 @@ test "the standings add up the revealed rounds, and equal points share a place" 
   })
 }
 
+test "a season whose only round had no votes has nobody in first place" with test_tabs {
+  play(() => {
+    studio = Studio()
+    _ = studio.played_round("Pip", [0, 0, 0, 0])
+    tab = studio.ann.client.open_tab("/")
+    expect tab.texts(css(".tile .result")) == ["No votes"]
+    tab.click("Standings")
+    expect tab.texts(css(".stats dt"))
+      == ["In first place", "Rounds revealed", "Votes that spotted the lead"]
+    expect tab.texts(css(".stats dd")) == ["Nobody", "1", "0 of 0"]
+  })
+}
+
 test "someone who has left keeps their points" {
   play(() => {
     studio = Studio()

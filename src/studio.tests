@@ -64,6 +64,13 @@ pub fn Colleague.open_round(self, round_id: Str) -> BrowserTab {
   @client.open_tab("/rounds/{round_id}")
 }
 
+// A tab that's on the pinning desk then hears of no change until it makes one.
+pub fn stop_following(tab: BrowserTab) {
+  tab.set_network(:lost_request(1000), only: "/_calls/live")
+  tab.reload()
+  tab.click("Pin the sketches")
+}
+
 pub fn Studio.pin(self, round_id: Str, artist: Colleague, number: Int) {
   @cleo.client.send(Server.pinning.pin(round_id, artist.id, number))
 }

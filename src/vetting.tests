@@ -1,3 +1,4 @@
+import calls { ExportCall }
 import tasks
 import test_tabs { BrowserTab, css }
 import server/scenarios
@@ -6,7 +7,9 @@ import ./hand_ins
 import ./main { play }
 import ./people
 import ./pinning
-import ./studio { attaching, chosen_in, Colleague, handing_in, hired, shaded, Studio }
+import ./studio {
+  attaching, chosen_in, Colleague, handing_in, hired, shaded, stop_following, Studio,
+}
 
 with scenarios
 
@@ -124,6 +127,60 @@ test "someone who can no longer be pinned isn't, even from a screen that didn't 
   })
 }
 
+test "a disabled artist's sketch can be given a scan while it's up, but not their hand-in" {
+  play(() => {
+    studio = Studio()
+    (id, cleo, bo) = (studio.start_round(), copy studio.cleo, copy studio.bo)
+    studio.pin(id, bo, 3)
+    chosen = Chosen { owner_id: bo.id, picture_id: bo.hand_in(id, 1) }
+    _ = cleo.client.send(Server.people.set_disabled(bo.id, true))
+    refusal = "Only the artists and this round's lead can have a sketch on the wall."
+    expect cleo.client.send(Server.vetting.pin(id, chosen, none)) fails e and e.message == refusal
+
+    cleo.client.send(attaching(id, bo.id, shaded(2)))
+    expect cleo.wall(id) == ["3 bo"] and pinned_picture(studio, id, bo) == shaded(2)
+    expect cleo.waiting(id) == ["bo"]
+
+    cleo.client.send(Server.pinning.unpin(id, bo.id))
+    expect cleo.client.send(attaching(id, bo.id)) fails e and e.message == refusal
+  })
+}
+
+// Gives the start of the message that refuses Cleo's call, or "" if it's accepted.
+fn refusal_of(studio: Studio, call: ExportCall<()>) -> Text {
+  studio.cleo.client.send(call) catch e { return e.message.first_bytes(16) }
+  ""
+}
+
+test "with several things wrong, a scan and a hand-in each get their own answer" {
+  (barred, up, newer) = ("Only the artists", "Their sketch is ", "bo's sketch has ")
+  (is_disabled, is_overtaken, number, for_scan, for_hand_in) = each(
+    (false, false, 9, up, up),
+    (false, true, 3, "", newer),
+    (false, true, 9, "", newer),
+    (true, false, 3, "", barred),
+    (true, false, 9, barred, barred),
+    (true, true, 3, "", barred),
+    (true, true, 9, "", barred),
+  )
+  play(() => {
+    studio = Studio()
+    (id, cleo, bo) = (studio.start_round(), copy studio.cleo, copy studio.bo)
+    cleo.client.send(attaching(id, bo.id, shaded(1), number: 3))
+    choice = chosen_in(if is_overtaken { -1h } else { 1h })
+    chosen = Chosen { owner_id: bo.id, picture_id: bo.hand_in(id), choice }
+    if is_disabled {
+      _ = cleo.client.send(Server.people.set_disabled(bo.id, true))
+    }
+
+    expect refusal_of(studio, Server.vetting.pin(id, chosen, number)) == for_hand_in
+    expect refusal_of(studio, attaching(id, bo.id, shaded(2), number, choice)) == for_scan
+    is_replaced = for_scan == "" and not is_overtaken
+    expect pinned_picture(studio, id, bo) == shaded(if is_replaced { 2 } else { 1 })
+    expect cleo.wall(id) == ["3 bo"] and cleo.waiting(id) == ["bo"]
+  })
+}
+
 // The ticket's case 7.
 test "hand-ins are pinned only while the wall has room" {
   set_time_limit(2m)
@@ -220,13 +277,6 @@ test "a reason stays while an earlier picture waits again, and a still earlier c
 // ## On the desk
 
 fn tray(tab: BrowserTab) -> List<Text> { tab.texts(css(".hand-in strong")) }
-
-// The tab then hears of no change until it makes one.
-fn stop_following(tab: BrowserTab) {
-  tab.set_network(:lost_request(1000), only: "/_calls/live")
-  tab.reload()
-  tab.click("Pin the sketches")
-}
 
 // The ticket's case 3.
 test "a desk that's out of date pins and sends back only what it showed, and then catches up"

@@ -2,7 +2,7 @@ import test_tabs { BrowserTab, css }
 import server/scenarios
 import server/scenarios { becomes_true, wait }
 import ./main { play }
-import ./studio { hired, Studio }
+import ./studio { hired, stop_following, Studio }
 import ./people
 import ./pinning
 
@@ -176,6 +176,21 @@ test "voting doesn't open on a wall that its coordinator hasn't seen" {
       and e.code == "changed_elsewhere"
     expect studio.cleo.client.send(Server.rounds.delete(old_wall)) fails e
       and e.code == "changed_elsewhere"
+  })
+}
+
+test "opening the vote again, from a screen that still shows the desk, changes nothing"
+    with test_tabs {
+  play(() => {
+    studio = Studio()
+    id = studio.pinned_round()
+    office = studio.cleo.open_round(id)
+    stop_following(office)
+    studio.open_voting(id)
+    studio.cy.pick(id, 3)
+    office.click("Open voting")
+    expect office.is_visible("Voting is already open.")
+    expect studio.cleo.page(id).vote_count == 1 and studio.cy.page(id).my_pick == 3
   })
 }
 
