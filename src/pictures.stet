@@ -4,7 +4,7 @@ import codec
 import server/backend { After, Request, Tx, User }
 import server/backend_uploads { SavedFile }
 import server/http
-import ./contest { Picture, Sketch, SketchNumber, Stamp, Wall }
+import ./contest { Picture, Round, Sketch, SketchNumber, Stamp, Wall }
 import ./metadata
 import ./pinning
 import ./state { database, State }
@@ -17,10 +17,30 @@ pub fn Choice.came_before(self, other: Stamp) -> Bool {
   @at < other.chosen_at and @shown_picture_id != other.picture_id
 }
 
-// Whether an artist's sketch already has a picture that was chosen after this.
-pub fn is_overtaken(choice: Choice?, wall: Wall, artist_id: Str) -> Bool {
-  current = pinning.picture_of(wall, artist_id) else return false
-  choice is some(earlier) and earlier.came_before(current.stamp())
+// Whose sketch a picture is for. If that isn't up yet, it gets `number`, or one drawn by `seed`.
+pub data Placing { artist_id: Text, choice: Choice?, number: SketchNumber?, seed: Int }
+
+// A picture is overtaken if its sketch already has one that was chosen later.
+pub type Placed = on_the_wall | overtaken
+
+// The one way that a picture gets onto a wall, whether it's a scan or a hand-in. A sketch that's up
+// can be given one even if its artist could no longer be pinned.
+pub fn place(edit wall: Wall, tx: Tx, round: Round, picture: Picture, placing: Placing) -> Placed {
+  Placing { artist_id, choice, number: wanted, seed } = placing
+  current = pinning.picture_of(wall, artist_id)
+  if choice is some(mine) and current is some(other) and mine.came_before(other.stamp()) {
+    return :overtaken
+  }
+
+  // A picture never moves a sketch, so asking for another number is asking for a second sketch.
+  pinned = pinning.number_of(wall, artist_id)
+  adds_sketch = pinned is none or (wanted is not none and wanted != pinned)
+  if adds_sketch { pinning.check_may_add(tx, round, wall, artist_id) }
+
+  number = pinned else pinning.number_for_new(wall, wanted, seed)
+  chosen_at = choice?.at else tx.now
+  wall[number] = Sketch { artist_id, picture: Picture { ..picture, chosen_at } }
+  :on_the_wall
 }
 
 // Voters are sent a picture's file, its name and its id, so none may say whose it is, or how or
@@ -44,45 +64,25 @@ export mutation attach(
   number: SketchNumber?,
   upload: calls.Upload<5_000_000>,
   choice: Choice? = none,
-) -> After<NewPicture, ()> {
+) -> After<NewScan, ()> {
   state.check_is_coordinator(user)
-  After(NewPicture {
+  After(NewScan {
     round_id,
-    artist_id,
-    number,
     id: new_id(),
     upload: unsigned(upload),
-    choice,
-    seed: pinning.new_seed(),
+    placing: Placing { artist_id, choice, number, seed: pinning.new_seed() },
   })
 }
 
-data NewPicture {
-  round_id: Text,
-  artist_id: Text,
-  number: SketchNumber?,
-  id: Text,
-  upload: calls.Upload<5_000_000>,
-  choice: Choice?,
-  seed: Int,
-}
+data NewScan { round_id: Text, id: Text, upload: calls.Upload<5_000_000>, placing: Placing }
 
-NewPicture is backend_uploads.Change {
+NewScan is backend_uploads.Change {
   fn save(self, user: User, edit db: State, edit tx: Tx, file: SavedFile) {
     var wall = pinning.wall_to_change(db, user, @round_id)
-    if is_overtaken(@choice, wall, @artist_id) { return }
-
-    number = match pinning.kept_number(wall, @artist_id, @number) {
-      some(pinned) => pinned
-      none => {
-        pinning.check_may_draw(tx, db.round(@round_id), @artist_id)
-        pinning.number_for_new(wall, @artist_id, @number, @seed)
-      }
+    match place(edit wall, tx, db.round(@round_id), Picture { id: @id, file }, @placing) {
+      :on_the_wall => db.put_wall(@round_id, wall)
+      :overtaken => {}  // It counts as replaced by the later one, so there's nothing to tell.
     }
-
-    picture = Picture { id: @id, file, chosen_at: @choice?.at else tx.now }
-    wall[number] = Sketch { artist_id: @artist_id, picture }
-    db.put_wall(@round_id, wall)
   }
 }
 

@@ -22,8 +22,8 @@ data Pin { round_id: Text, artist_id: Text, number: SketchNumber?, seed: Int }
 Pin is backend.Change {
   fn save(self, user: User, edit db: State, edit tx: Tx) {
     var wall = wall_to_change(db, user, @round_id)
-    check_may_draw(tx, db.round(@round_id), @artist_id)
-    number = number_for_new(wall, @artist_id, @number, @seed)
+    check_may_add(tx, db.round(@round_id), wall, @artist_id)
+    number = number_for_new(wall, @number, @seed)
     wall[number] = Sketch { artist_id: @artist_id }
     db.put_wall(@round_id, wall)
   }
@@ -82,17 +82,14 @@ pub fn picture_of(wall: Wall, artist_id: Str) -> Picture? {
   wall.get(try number_of(wall, artist_id))?.picture
 }
 
-// The number that a sketch keeps when it gets a new picture. It's none if the sketch isn't up, or
-// if another number is `wanted`.
-pub fn kept_number(wall: Wall, artist_id: Str, wanted: Int?) -> Int? {
-  pinned = try number_of(wall, artist_id)
-  if wanted is none or wanted == pinned { pinned } else { none }
+// These two refuse without saying who has which number, since a refusal may be shown once the desk
+// is covered.
+pub fn check_may_add(tx: Tx, round: Round, wall: Wall, artist_id: Str) {
+  check_may_draw(tx, round, artist_id)
+  if number_of(wall, artist_id) is not none { fail calls.invalid("Their sketch is already up.") }
 }
 
-// Gives the number that an artist's sketch is to be pinned under, which is `wanted` if that's
-// given. A refusal may be shown once the desk is covered, so it doesn't say who has which number.
-pub fn number_for_new(wall: Wall, artist_id: Str, wanted: Int?, seed: Int) -> Int {
-  if number_of(wall, artist_id) is not none { fail calls.invalid("Their sketch is already up.") }
+pub fn number_for_new(wall: Wall, wanted: Int?, seed: Int) -> Int {
   number = wanted else free_number(wall, seed)
   if wall.has(number) {
     fail calls.invalid("Number {number} is taken.", field: "number")

@@ -4,9 +4,9 @@ import calls
 import random
 import server/backend { After, Tx, User }
 import ../share/limits { highest_number }
-import ./contest { HandIn, Picture, Reason, Sketch, SketchNumber }
+import ./contest { HandIn, Picture, Reason, SketchNumber }
 import ./pictures
-import ./pictures { Choice }
+import ./pictures { Choice, Placing }
 import ./pinning
 import ./state { State }
 
@@ -68,7 +68,7 @@ fn put_up(
   user: User,
   round_id: Str,
   chosen: Chosen,
-  wanted: Int?,
+  wanted: SketchNumber?,
   seed: Int,
 ) {
   // What goes up is the very picture that was named, from a coordinator of the round.
@@ -98,16 +98,15 @@ fn put_up(
   Chosen { owner_id, picture_id, choice } = chosen
   var wall = pinning.wall_to_change(db, user, round_id)
   picture = still_waiting(db, user, round_id, owner_id, picture_id)
-  pinning.check_may_draw(tx, db.round(round_id), owner_id)
-  if pictures.is_overtaken(choice, wall, owner_id) {
-    fail calls.invalid("{db.name_of(owner_id)}'s sketch has a newer picture. Have another look.")
-  }
 
-  number = pinning.kept_number(wall, owner_id, wanted)
-    else pinning.number_for_new(wall, owner_id, wanted, seed)
-  wall[number] = Sketch {
-    artist_id: owner_id,
-    picture: Picture { ..picture, chosen_at: choice?.at else tx.now },
+  // Unlike a scan, a hand-in needs an owner who could be pinned now, even if their sketch is up.
+  round = db.round(round_id)
+  pinning.check_may_draw(tx, round, owner_id)
+
+  // It goes on waiting if it's overtaken, so the coordinator is told.
+  placing = Placing { artist_id: owner_id, choice, number: wanted, seed }
+  if pictures.place(edit wall, tx, round, picture, placing) is :overtaken {
+    fail calls.invalid("{db.name_of(owner_id)}'s sketch has a newer picture. Have another look.")
   }
 
   db.put_wall(round_id, wall)
