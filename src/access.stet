@@ -186,9 +186,9 @@ pub fn State.opening_refusal(self, user: User, round_id: Str) -> Str? {
 
 // ## Hand-ins
 
-// These are the people who could be pinned. Someone who's signed in isn't disabled.
+// Someone who's signed in isn't disabled, so only their role is asked.
 pub fn may_hand_in(user: User, round: Round) -> Bool {
-  user.id == round.lead_id or (user.role == Role.artist.rank() and not round.is_insider(user.id))
+  entrants.may_draw(user.id, user.role == Role.artist.rank(), round.lead_id, round.coordinator_ids)
 }
 
 // Gives what someone has handed in, to them or to a coordinator of the round.

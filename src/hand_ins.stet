@@ -4,7 +4,7 @@ import server/backend { After, Tx, User }
 import server/backend_uploads { SavedFile }
 import ./contest { HandIn, Picture, Round }
 import ./pictures
-import ./pictures { Choice }
+import ./pictures { Choice, PictureUpload }
 import ./state { State }
 
 // Hands in the caller's own picture, in place of any that they chose before it. With no `choice`,
@@ -12,13 +12,13 @@ import ./state { State }
 export mutation hand_in(
   _: User,
   round_id: Text,
-  upload: calls.Upload<5_000_000>,
+  upload: PictureUpload,
   choice: Choice? = none,
 ) -> After<NewHandIn, ()> {
   After(NewHandIn { round_id, id: pictures.new_id(), upload: pictures.unsigned(upload), choice })
 }
 
-data NewHandIn { round_id: Text, id: Text, upload: calls.Upload<5_000_000>, choice: Choice? }
+data NewHandIn { round_id: Text, id: Text, upload: PictureUpload, choice: Choice? }
 
 NewHandIn is backend_uploads.Change {
   fn save(self, user: User, edit db: State, edit tx: Tx, file: SavedFile) {

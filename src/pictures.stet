@@ -9,6 +9,9 @@ import ./metadata
 import ./pinning
 import ./state { database, State }
 
+// A scan or a hand-in as it's sent, with the most bytes that it may have.
+pub type PictureUpload = calls.Upload<5_000_000>
+
 // When a picture was chosen, by that device's clock, and the one that its sketch was showing then.
 pub data Choice { at: Moment, shown_picture_id: Text? }
 
@@ -45,7 +48,7 @@ pub fn place(edit wall: Wall, tx: Tx, round: Round, picture: Picture, placing: P
 
 // Voters are sent a picture's file, its name and its id, so none may say whose it is, or how or
 // when it came.
-pub fn unsigned(upload: calls.Upload<5_000_000>) -> calls.Upload<5_000_000> {
+pub fn unsigned(upload: PictureUpload) -> PictureUpload {
   bytes =
     metadata.stripped(upload.bytes) else fail calls.invalid("That file isn't a PNG or a JPEG.")
   calls.Upload { ..upload, client_file_name: "sketch", bytes }
@@ -62,7 +65,7 @@ export mutation attach(
   round_id: Text,
   artist_id: Text,
   number: SketchNumber?,
-  upload: calls.Upload<5_000_000>,
+  upload: PictureUpload,
   choice: Choice? = none,
 ) -> After<NewScan, ()> {
   state.check_is_coordinator(user)
@@ -74,7 +77,7 @@ export mutation attach(
   })
 }
 
-data NewScan { round_id: Text, id: Text, upload: calls.Upload<5_000_000>, placing: Placing }
+data NewScan { round_id: Text, id: Text, upload: PictureUpload, placing: Placing }
 
 NewScan is backend_uploads.Change {
   fn save(self, user: User, edit db: State, edit tx: Tx, file: SavedFile) {

@@ -2,6 +2,7 @@
 import calls
 import random
 import server/backend { After, Tx, User }
+import ../share/entrants
 import ../share/limits { highest_number }
 import ./contest { HandIn, Picture, Round, Sketch, SketchNumber, Wall }
 import ./people
@@ -65,7 +66,7 @@ pub fn wall_to_change(db: State, user: User, round_id: Str) -> Wall {
 }
 
 pub fn may_draw(tx: Tx, round: Round, id: Str) -> Bool {
-  id == round.lead_id or (people.active_role(tx, id) == :artist and not round.is_insider(id))
+  entrants.may_draw(id, people.active_role(tx, id) == :artist, round.lead_id, round.coordinator_ids)
 }
 
 pub fn check_may_draw(tx: Tx, round: Round, id: Str) {

@@ -12,6 +12,7 @@ import server/backend_uploads { SavedFile }
 import server/members
 import server/saved_state
 import server/store
+import ../share/entrants
 import ./contest { fewest_sketches, HandIn, Picture, Round, Sketch, SketchNumber, Stage, Wall }
 import ./names
 import ./outcomes { Outcome }

@@ -16,7 +16,7 @@ import ./vetting
 import ./vetting { Chosen }
 import ./voting
 import ./pictures
-import ./pictures { Choice }
+import ./pictures { Choice, PictureUpload }
 
 pub data Colleague { client: TestClient, id: Text }
 
@@ -147,7 +147,7 @@ pub fn chosen_in(offset: Duration, shown_picture_id: Text? = none) -> Choice {
   Choice { at: Clock.now() + offset, shown_picture_id }
 }
 
-fn upload_of(bytes: [u8]) -> calls.Upload<5_000_000> {
+fn upload_of(bytes: [u8]) -> PictureUpload {
   calls.Upload { client_file_name: "by-lea.png", client_content_type: "image/png", bytes }
 }
 
