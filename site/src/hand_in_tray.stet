@@ -6,9 +6,10 @@ import ../../src/pictures { Choice }
 import ../../src/round_page { RoundPage, WaitingSketch }
 import ../../src/vetting
 import ../../src/vetting { Chosen }
+import ./choice_clock
 import ./close_look { CloseLook }
 import ./layout { Field }
-import ./picture_upload
+import ./number_field { number_in }
 import ./roster
 
 pub view HandInTray(page: RoundPage) {
@@ -28,7 +29,7 @@ pub view HandInTray(page: RoundPage) {
           class="end"
           disabled={@pinnable.is_empty()}
           on.click={
-            at = picture_upload.choice_time()
+            at = choice_clock.tick()
             await Server.vetting.pin_all(page.heading.id, @pinnable.map(it => chosen(page, it, at)))
           }
         >
@@ -86,8 +87,8 @@ view HandInTile(page: RoundPage, sketch: WaitingSketch, may_pin: Bool, on.send_b
     </p>
     <form
       on.submit={
-        number = if @pinned_number is none { picture_upload.number_in(@typed_number) } else { none }
-        choice = chosen(page, sketch, picture_upload.choice_time())
+        number = if @pinned_number is none { number_in(@typed_number) } else { none }
+        choice = chosen(page, sketch, choice_clock.tick())
         await Server.vetting.pin(page.heading.id, choice, number)
       }
     >

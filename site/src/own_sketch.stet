@@ -3,7 +3,8 @@ import icons { Icon }
 import uploads
 import ../../src/hand_ins
 import ../../src/round_page { RoundPage }
-import ./picture_upload { PictureButton, PictureDrop, Purpose }
+import ./picture_button { PictureButton, PictureDrop }
+import ./picture_upload { Purpose }
 
 pub fn has_part_in(page: RoundPage) -> Bool {
   not page.is_mine_to_run and (page.own.may_hand_in or has_news(page))

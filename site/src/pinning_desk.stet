@@ -13,7 +13,8 @@ import ../../src/round_page { RoundPage, WaitingSketch, WallSketch }
 import ../../src/voting
 import ./hand_in_tray { HandInTray }
 import ./last_time_panel { LastTimePanel }
-import ./picture_upload { PictureButton, PictureDrop, Purpose, Scan }
+import ./picture_button { PictureButton, PictureDrop }
+import ./picture_upload { Purpose, Scan }
 import ./roster
 import ./sketch_card { Signature, SketchCard }
 
