@@ -2,6 +2,7 @@
 import icons { Icon }
 import extra/zoomable { Zoomable }
 import widgets/dialog
+import ./lookups { picture_address }
 
 // `kind` says what the picture is, as in "Hand-in".
 pub view CloseLook(title: Text, kind: Text, round_id: Text, picture_id: Text, on.close) {
@@ -14,7 +15,7 @@ pub view CloseLook(title: Text, kind: Text, round_id: Text, picture_id: Text, on
     </div>
     <Zoomable label={kind}>
       <div class="layers">
-        <img src="/pictures/{round_id}/{picture_id}" alt="The {kind.lower_ascii()}, enlarged"/>
+        <img src={picture_address(round_id, picture_id)} alt="The {kind.lower_ascii()}, enlarged"/>
       </div>
     </Zoomable>
   </dialog.Dialog>

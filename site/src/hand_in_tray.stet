@@ -9,6 +9,7 @@ import ../../src/vetting { Chosen }
 import ./choice_clock
 import ./close_look { CloseLook }
 import ./layout { Field }
+import ./lookups { picture_address, sketch_by }
 import ./number_field { number_in }
 import ./roster
 
@@ -55,7 +56,7 @@ pub view HandInTray(page: RoundPage) {
 }
 
 fn chosen(page: RoundPage, sketch: WaitingSketch, at: Moment) -> Chosen {
-  shown_picture_id = page.wall.first_where(it => it.artist?.id == sketch.owner.id)?.picture_id
+  shown_picture_id = sketch_by(page, sketch.owner.id)?.picture_id
   Chosen {
     owner_id: sketch.owner.id,
     picture_id: sketch.picture_id,
@@ -65,7 +66,7 @@ fn chosen(page: RoundPage, sketch: WaitingSketch, at: Moment) -> Chosen {
 
 view HandInTile(page: RoundPage, sketch: WaitingSketch, may_pin: Bool, on.send_back) {
   live name = sketch.owner.name
-  live pinned_number = page.wall.first_where(it => it.artist?.id == sketch.owner.id)?.number
+  live pinned_number = sketch_by(page, sketch.owner.id)?.number
   var is_enlarged = false
   var typed_number = ""
 
@@ -75,7 +76,7 @@ view HandInTile(page: RoundPage, sketch: WaitingSketch, may_pin: Bool, on.send_b
       aria-label="Enlarge {@name}'s hand-in"
       on.click={@is_enlarged = true}
     >
-      <img class="sheet" src="/pictures/{page.heading.id}/{sketch.picture_id}" alt=""/>
+      <img class="sheet" src={picture_address(page.heading.id, sketch.picture_id)} alt=""/>
     </button>
     <p class="row">
       <strong>{@name}</strong>

@@ -2,6 +2,7 @@
 // takes it for one of this week's.
 import ../../src/last_time { Reference }
 import ./close_look { CloseLook }
+import ./lookups { picture_address }
 
 // Puts the panel beside its children, or on a phone, below them.
 pub view WithLastTime(reference: Reference?, children: view()) {
@@ -24,7 +25,7 @@ pub view LastTimePanel(reference: Reference) {
         aria-label="Enlarge last time's sketch"
         on.click={@is_enlarged = true}
       >
-        <img class="sheet" src="/pictures/{@heading.id}/{reference.picture_id}" alt=""/>
+        <img class="sheet" src={picture_address(@heading.id, reference.picture_id)} alt=""/>
       </button>
       <figcaption>
         <a href="/rounds/{@heading.id}">{@when}</a>

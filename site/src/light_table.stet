@@ -4,6 +4,7 @@ import icons { Icon }
 import extra/zoomable { Zoomable }
 import widgets/dialog
 import ../../src/round_page { RoundPage }
+import ./lookups { picture_address, sketch_by }
 
 pub view LightTable(page: RoundPage, first_number: Int, on.close) {
   var number = first_number
@@ -12,7 +13,7 @@ pub view LightTable(page: RoundPage, first_number: Int, on.close) {
   live position = @sheets.find_where(sketch => sketch.number == @number) else 0
   live is_revealed = page.heading.stage is :revealed
   live lead_picture_id = if @is_revealed {
-    @sheets.first_where(it => it.artist?.id == page.heading.lead.id)?.picture_id
+    sketch_by(page, page.heading.lead.id)?.picture_id
   } else {
     none
   }
@@ -56,10 +57,13 @@ pub view LightTable(page: RoundPage, first_number: Int, on.close) {
     </div>
     <Zoomable label="Sketches" index={@position} count={@sheets.size} on.swipe={turn_to(value)}>
       <div class="layers">
-        <img src="/pictures/{page.heading.id}/{picture_id}" alt="Sketch {sketch.number}, enlarged"/>
+        <img
+          src={picture_address(page.heading.id, picture_id)}
+          alt="Sketch {sketch.number}, enlarged"
+        />
         if @lead_picture_id is some(id) and id != picture_id {
           <div class="overlay" style.opacity="{@overlay_percent}%">
-            <img src="/pictures/{page.heading.id}/{id}" alt=""/>
+            <img src={picture_address(page.heading.id, id)} alt=""/>
           </div>
         }
       </div>

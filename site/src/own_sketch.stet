@@ -3,6 +3,7 @@ import icons { Icon }
 import uploads
 import ../../src/hand_ins
 import ../../src/round_page { RoundPage }
+import ./lookups { picture_address }
 import ./picture_button { PictureButton, PictureDrop }
 import ./picture_upload { Purpose }
 
@@ -91,7 +92,7 @@ pub view HandInCard(page: RoundPage) {
 
 view OwnPicture(round_id: Text, id: Text, caption: Text) {
   <figure>
-    <img class="sheet" src="/pictures/{round_id}/{id}" alt="Your sketch"/>
+    <img class="sheet" src={picture_address(round_id, id)} alt="Your sketch"/>
     <figcaption class="muted">{caption}</figcaption>
   </figure>
 }

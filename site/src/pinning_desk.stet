@@ -13,6 +13,7 @@ import ../../src/round_page { RoundPage, WaitingSketch, WallSketch }
 import ../../src/voting
 import ./hand_in_tray { HandInTray }
 import ./last_time_panel { LastTimePanel }
+import ./lookups { sketch_by }
 import ./picture_button { PictureButton, PictureDrop }
 import ./picture_upload { Purpose, Scan }
 import ./roster
@@ -122,9 +123,7 @@ view PinnedSketch(page: RoundPage, sketch: WallSketch) {
 view StillToPin(page: RoundPage) {
   live everyone = Server.people.list()
   live artists = roster.artists(@everyone else [], page)
-  live waiting = ([copy page.heading.lead] + @artists).filter(
-    artist => not page.wall.any(sketch => sketch.artist?.id == artist.id)
-  )
+  live waiting = ([copy page.heading.lead] + @artists).filter(it => sketch_by(page, it.id) is none)
 
   <aside class="card stack">
     <h2>"Still to pin"</h2>

@@ -3,6 +3,7 @@ import avatar { Avatar }
 import locale
 import ../../src/results { Earned, Results }
 import ../../src/round_page { RoundPage, WallSketch }
+import ./lookups { sketch_by }
 import ./sketch_card { Signature, SketchCard }
 
 pub view RevealedWall(page: RoundPage) {
@@ -25,7 +26,7 @@ pub view RevealedWall(page: RoundPage) {
 }
 
 view Verdict(page: RoundPage, results: Results) {
-  lead_sketch = page.wall.first_where(it => it.artist?.id == page.heading.lead.id) else return
+  lead_sketch = sketch_by(page, page.heading.lead.id) else return
 
   <div class="prompt" role="status">
     <div>

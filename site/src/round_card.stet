@@ -1,5 +1,6 @@
 // A round that's under way, with what it needs from the viewer.
 import ../../src/round_page { RoundPage }
+import ./lookups { picture_address }
 import ./own_sketch { has_part_in, OwnBadges }
 import ./stage_badge { StageBadge }
 
@@ -30,7 +31,7 @@ pub view RoundCard(page: RoundPage) {
     if not @picture_ids.is_empty() {
       <div class="fan">
         for id in @picture_ids[..min(3, @picture_ids.size)] {
-          <img src="/pictures/{@heading.id}/{id}" alt=""/>
+          <img src={picture_address(@heading.id, id)} alt=""/>
         }
       </div>
     }

@@ -1,6 +1,7 @@
 // A small picture from a revealed round, which links to it.
 import icons { Icon }
 import ../../src/rounds { Heading }
+import ./lookups { picture_address }
 
 // Its children go under the round's name.
 pub view RoundTile(heading: Heading, picture_id: Text?, children: view()) {
@@ -17,7 +18,7 @@ pub view RoundTile(heading: Heading, picture_id: Text?, children: view()) {
 pub view Portrait(round_id: Text, picture_id: Text?) {
   <span class="portrait">
     if picture_id is some(id) {
-      <img src="/pictures/{round_id}/{id}" alt="" loading="lazy"/>
+      <img src={picture_address(round_id, id)} alt="" loading="lazy"/>
     } else {
       <Icon name={icons.pencil}/>
     }

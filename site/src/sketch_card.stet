@@ -2,6 +2,7 @@
 import ../../src/account { Named }
 import ../../src/round_page { RoundPage, WallSketch }
 import ./light_table { LightTable }
+import ./lookups { picture_address }
 
 pub view SketchCard(page: RoundPage, sketch: WallSketch, children: view(), ...li) {
   var is_enlarged = false
@@ -14,7 +15,7 @@ pub view SketchCard(page: RoundPage, sketch: WallSketch, children: view(), ...li
         aria-label="Enlarge sketch {sketch.number}"
         on.click={@is_enlarged = true}
       >
-        <img class="sheet" src="/pictures/{page.heading.id}/{id}" alt=""/>
+        <img class="sheet" src={picture_address(page.heading.id, id)} alt=""/>
       </button>
     } else {
       <div class="sheet on-paper">"On the studio wall"</div>
