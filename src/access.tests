@@ -8,7 +8,7 @@ import ./people { id_of }
 import ./pictures { Choice }
 import ./studio { attaching, Colleague, handing_in, hired, waving }
 import ./vetting
-import ./vetting { Chosen }
+import ./vetting { HandInToPin }
 import ./voting
 import ./rounds
 import ./pinning
@@ -58,10 +58,10 @@ fn set_up_users(name: Str) -> Customer {
     coordinator.send(attaching(id, lead.id, number: 3, choice: choice))
     artist.client.send(Server.hand_ins.withdraw(id, artist.hand_in(id)))
     coordinator.send(Server.vetting.send_back(id, artist.id, artist.hand_in(id), "It's signed"))
-    chosen = Chosen { owner_id: artist.id, picture_id: artist.hand_in(id), choice }
+    chosen = HandInToPin { owner_id: artist.id, picture_id: artist.hand_in(id), choice }
     coordinator.send(Server.vetting.pin(id, chosen, 1))
     coordinator.send(Server.vetting.pin_all(id, [
-      Chosen { ..chosen, picture_id: artist.hand_in(id) },
+      HandInToPin { ..chosen, picture_id: artist.hand_in(id) },
     ]))
     artist.client.send(handing_in(id, choice: Choice {
       at: Clock.now() + 1h,

@@ -7,7 +7,7 @@ import ./main { play }
 import ./pinning
 import ./studio { attaching, Colleague, handing_in, shaded, Studio }
 import ./vetting
-import ./vetting { Chosen }
+import ./vetting { HandInToPin }
 import ./voting
 
 with scenarios
@@ -87,7 +87,7 @@ fn Studio.owner(self, owner: Owner) -> Colleague {
 }
 
 // Returns whether the server accepted it.
-fn take_step(studio: Studio, id: Str, screen: [Chosen], step: Step, position: Int) -> Bool {
+fn take_step(studio: Studio, id: Str, screen: [HandInToPin], step: Step, position: Int) -> Bool {
   cleo = copy studio.cleo
   (caller, call) = match step {
     :look => return true
@@ -114,9 +114,9 @@ fn take_step(studio: Studio, id: Str, screen: [Chosen], step: Step, position: In
   status == 200
 }
 
-fn shown_of(screen: [Chosen], owner: Colleague) -> Chosen {
+fn shown_of(screen: [HandInToPin], owner: Colleague) -> HandInToPin {
   screen.first_where(it => it.owner_id == owner.id)
-    else Chosen { owner_id: owner.id, picture_id: "" }
+    else HandInToPin { owner_id: owner.id, picture_id: "" }
 }
 
 fn fetched(viewer: Colleague, id: Str, picture_id: Text?) -> List<u8>? {
@@ -146,7 +146,7 @@ fn check_run(steps: [Step]) {
       studio.pin(id, artist, i + 1)
     }
 
-    var model = Model {}, screen = List<Chosen>()
+    var model = Model {}, screen = List<HandInToPin>()
     for position, step in steps {
       expect take_step(studio, id, screen, step, position) == model.allows(step)
       if model.allows(step) { model.apply(step, position) }

@@ -18,7 +18,7 @@ import ./studio {
   attaching, Colleague, handing_in, hired, png_chunk, shaded, signed_png, Studio, waving,
 }
 import ./vetting
-import ./vetting { Chosen }
+import ./vetting { HandInToPin }
 import ./voting
 
 with scenarios
@@ -283,7 +283,7 @@ test "nobody else can tell that someone has handed in, been sent back or been le
       // They try its true id, even though they haven't been told it.
       picture_id = anns_page.text_at("own.waiting_picture_id")
       expect picture_id.size == 32
-      chosen = Chosen { owner_id: ann.id, picture_id }
+      chosen = HandInToPin { owner_id: ann.id, picture_id }
       expect anonymous().get("/pictures/{id}/{picture_id}").status() == 401
       for outsider in outsiders {
         expect outsider.client.get("/pictures/{id}/{picture_id}").status() == 404

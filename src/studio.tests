@@ -13,7 +13,7 @@ import ./hand_ins
 import ./people
 import ./pinning
 import ./vetting
-import ./vetting { Chosen }
+import ./vetting { HandInToPin }
 import ./voting
 import ./pictures
 import ./pictures { Choice, PictureUpload }
@@ -185,13 +185,13 @@ pub fn Colleague.waiting(self, round_id: Str) -> List<Text> {
 }
 
 // The hand-ins on Cleo's desk, as she'd pass them to pin them all.
-pub fn Studio.shown(self, round_id: Str) -> List<Chosen> {
+pub fn Studio.shown(self, round_id: Str) -> List<HandInToPin> {
   @cleo.page(round_id).waiting
-    .map(it => Chosen { owner_id: it.owner.id, picture_id: it.picture_id })
+    .map(it => HandInToPin { owner_id: it.owner.id, picture_id: it.picture_id })
 }
 
 pub fn Studio.pin_hand_in(self, round_id: Str, owner: Colleague, number: Int? = none) {
-  chosen = Chosen { owner_id: owner.id, picture_id: owner.waiting_id(round_id) }
+  chosen = HandInToPin { owner_id: owner.id, picture_id: owner.waiting_id(round_id) }
   @cleo.client.send(Server.vetting.pin(round_id, chosen, number))
 }
 

@@ -10,21 +10,21 @@ import ./pictures { Choice, Placing }
 import ./pinning
 import ./state { State }
 
-// Pinning a hand-in counts as choosing its picture, which with no `choice` is when the call
-// arrives.
-pub data Chosen { owner_id: Text, picture_id: Text, choice: Choice? = none }
+// A hand-in as the coordinator's screen showed it. Pinning it counts as choosing its picture, which
+// with no `choice` is when the call arrives.
+pub data HandInToPin { owner_id: Text, picture_id: Text, choice: Choice? = none }
 
 // Someone who's already on the wall keeps their number. Anyone else gets `number`, or a random one.
 export mutation pin(
   _: User,
   round_id: Text,
-  chosen: Chosen,
+  chosen: HandInToPin,
   number: SketchNumber?,
 ) -> After<PinOne, ()> {
   After(PinOne { round_id, chosen, number, seed: pinning.new_seed() })
 }
 
-data PinOne { round_id: Text, chosen: Chosen, number: SketchNumber?, seed: Int }
+data PinOne { round_id: Text, chosen: HandInToPin, number: SketchNumber?, seed: Int }
 
 PinOne is backend.Change {
   fn save(self, user: User, edit db: State, edit tx: Tx) {
@@ -33,11 +33,11 @@ PinOne is backend.Change {
 }
 
 // Pins all of these or none, leaving out any whose owner can no longer be pinned.
-export mutation pin_all(_: User, round_id: Text, shown: List<Chosen>) -> After<PinAll, ()> {
+export mutation pin_all(_: User, round_id: Text, shown: List<HandInToPin>) -> After<PinAll, ()> {
   After(PinAll { round_id, shown, seed: pinning.new_seed() })
 }
 
-data PinAll { round_id: Text, shown: List<Chosen>, seed: Int }
+data PinAll { round_id: Text, shown: List<HandInToPin>, seed: Int }
 
 PinAll is backend.Change {
   fn save(self, user: User, edit db: State, edit tx: Tx) {
@@ -67,7 +67,7 @@ fn put_up(
   tx: Tx,
   user: User,
   round_id: Str,
-  chosen: Chosen,
+  chosen: HandInToPin,
   wanted: SketchNumber?,
   seed: Int,
 ) {
@@ -95,7 +95,7 @@ fn put_up(
     }
   }
 
-  Chosen { owner_id, picture_id, choice } = chosen
+  HandInToPin { owner_id, picture_id, choice } = chosen
   var wall = pinning.wall_to_change(db, user, round_id)
   picture = still_waiting(db, user, round_id, owner_id, picture_id)
 

@@ -46,7 +46,7 @@ test "only a round's coordinator pins or sends back a hand-in, as its owner's, a
   play(() => {
     (studio, ida) = (Studio(), hired("ida", :coordinator))
     (id, cleo, di) = (studio.pinned_round(), copy studio.cleo, copy studio.di)
-    chosen = Chosen { owner_id: di.id, picture_id: di.hand_in(id) }
+    chosen = HandInToPin { owner_id: di.id, picture_id: di.hand_in(id) }
     calls = [
       Server.vetting.pin(id, chosen, none),
       Server.vetting.pin_all(id, [copy chosen]),
@@ -60,7 +60,7 @@ test "only a round's coordinator pins or sends back a hand-in, as its owner's, a
 
     _ = studio.bo.hand_in(id)
     expect cleo.client.send(
-      Server.vetting.pin(id, Chosen { ..chosen, owner_id: studio.bo.id }, none)
+      Server.vetting.pin(id, HandInToPin { ..chosen, owner_id: studio.bo.id }, none)
     ) fails e and e.message == "bo's hand-in has changed since you saw it. Have another look."
     studio.open_voting(id)
     for call in calls {
@@ -132,7 +132,7 @@ test "a disabled artist's sketch can be given a scan while it's up, but not thei
     studio = Studio()
     (id, cleo, bo) = (studio.start_round(), copy studio.cleo, copy studio.bo)
     studio.pin(id, bo, 3)
-    chosen = Chosen { owner_id: bo.id, picture_id: bo.hand_in(id, 1) }
+    chosen = HandInToPin { owner_id: bo.id, picture_id: bo.hand_in(id, 1) }
     _ = cleo.client.send(Server.people.set_disabled(bo.id, true))
     refusal = "Only the artists and this round's lead can have a sketch on the wall."
     expect cleo.client.send(Server.vetting.pin(id, chosen, none)) fails e and e.message == refusal
@@ -168,7 +168,7 @@ test "with several things wrong, a scan and a hand-in each get their own answer"
     (id, cleo, bo) = (studio.start_round(), copy studio.cleo, copy studio.bo)
     cleo.client.send(attaching(id, bo.id, shaded(1), number: 3))
     choice = chosen_in(if is_overtaken { -1h } else { 1h })
-    chosen = Chosen { owner_id: bo.id, picture_id: bo.hand_in(id), choice }
+    chosen = HandInToPin { owner_id: bo.id, picture_id: bo.hand_in(id), choice }
     if is_disabled {
       _ = cleo.client.send(Server.people.set_disabled(bo.id, true))
     }
@@ -223,7 +223,7 @@ test "pinning a hand-in counts as choosing its picture then" {
     cleo.client.send(attaching(id, ann.id, shaded(3), choice: chosen_in(1s)))
     expect pinned_picture(studio, id, ann) == shaded(3)
 
-    late = Chosen { owner_id: ann.id, picture_id: ann.hand_in(id, 4), choice: before_the_pin }
+    late = HandInToPin { owner_id: ann.id, picture_id: ann.hand_in(id, 4), choice: before_the_pin }
     expect cleo.client.send(Server.vetting.pin(id, late, none)) fails e
       and e.message == "ann's sketch has a newer picture. Have another look."
     expect pinned_picture(studio, id, ann) == shaded(3) and cleo.waiting(id) == ["ann"]

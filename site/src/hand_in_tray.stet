@@ -5,7 +5,7 @@ import ../../src/people
 import ../../src/pictures { Choice }
 import ../../src/round_page { RoundPage, WaitingSketch }
 import ../../src/vetting
-import ../../src/vetting { Chosen }
+import ../../src/vetting { HandInToPin }
 import ./choice_clock
 import ./close_look { CloseLook }
 import ./layout { Field }
@@ -31,7 +31,7 @@ pub view HandInTray(page: RoundPage) {
           disabled={@pinnable.is_empty()}
           on.click={
             at = choice_clock.tick()
-            await Server.vetting.pin_all(page.heading.id, @pinnable.map(it => chosen(page, it, at)))
+            await Server.vetting.pin_all(page.heading.id, @pinnable.map(it => to_pin(page, it, at)))
           }
         >
           <Icon name={icons.pin}/>
@@ -55,9 +55,9 @@ pub view HandInTray(page: RoundPage) {
   }
 }
 
-fn chosen(page: RoundPage, sketch: WaitingSketch, at: Moment) -> Chosen {
+fn to_pin(page: RoundPage, sketch: WaitingSketch, at: Moment) -> HandInToPin {
   shown_picture_id = sketch_by(page, sketch.owner.id)?.picture_id
-  Chosen {
+  HandInToPin {
     owner_id: sketch.owner.id,
     picture_id: sketch.picture_id,
     choice: Choice { at, shown_picture_id },
@@ -89,8 +89,8 @@ view HandInTile(page: RoundPage, sketch: WaitingSketch, may_pin: Bool, on.send_b
     <form
       on.submit={
         number = if @pinned_number is none { number_in(@typed_number) } else { none }
-        choice = chosen(page, sketch, choice_clock.tick())
-        await Server.vetting.pin(page.heading.id, choice, number)
+        hand_in = to_pin(page, sketch, choice_clock.tick())
+        await Server.vetting.pin(page.heading.id, hand_in, number)
       }
     >
       if may_pin and @pinned_number is none {

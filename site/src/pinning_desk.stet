@@ -123,15 +123,15 @@ view PinnedSketch(page: RoundPage, sketch: WallSketch) {
 view StillToPin(page: RoundPage) {
   live everyone = Server.people.list()
   live artists = roster.artists(@everyone else [], page)
-  live waiting = ([copy page.heading.lead] + @artists).filter(it => sketch_by(page, it.id) is none)
+  live unpinned = ([copy page.heading.lead] + @artists).filter(it => sketch_by(page, it.id) is none)
 
   <aside class="card stack">
     <h2>"Still to pin"</h2>
     <ul class="to-pin" tabindex="-1">
-      for artist in @waiting { <PinRow page={page} artist={artist}/> }
+      for artist in @unpinned { <PinRow page={page} artist={artist}/> }
     </ul>
     <p class="muted">
-      if @waiting.is_empty() {
+      if @unpinned.is_empty() {
         "Everyone's sketch is up."
       } else {
         "For paper on a real wall, enter its number. For a scan, drop the file on its artist. A sketch with no number gets one at random."
