@@ -1,12 +1,13 @@
-// A coordinator's screen may be in sight of the voters, so coming back to a round mustn't show who
-// drew which.
+// A coordinator's screen may be in sight of the voters, so before the reveal it shows who drew
+// which only when it's asked. These are all the scenes of site/src/uncovering.stet, and
+// test/coming_back.mjs watches each frame in a real browser.
 import sim { always }
 import test_tabs { BrowserTab, css }
 import server/scenarios
 import server/scenarios { becomes_true, wait }
 import ./main { play }
-import ./secrets { is_signed }
 import ./studio { Colleague, hired, Studio }
+import ./pinning
 import ./rounds
 import ./voting
 
@@ -16,6 +17,8 @@ const covered = "The wall is covered"
 const switch = "Show who drew which"
 
 fn names(tab: BrowserTab) -> List<Text> { tab.texts(css(".caption strong")) }
+
+fn is_signed(tab: BrowserTab) -> Bool { tab.count(css(".caption strong, .is-lead, .hand-in")) > 0 }
 
 fn cora_joins(round_id: Str) -> Colleague {
   cora = hired("cora", :coordinator)
@@ -28,6 +31,80 @@ fn stays_unsigned(tab: BrowserTab, steps: fn()) {
   steps()
   always(() => not is_signed(tab), () => wait(5s))
 }
+
+// ## A screen that's left open
+// It follows what's done on any other.
+
+test "during the vote, a coordinator sees the names only when they ask" {
+  play(() => {
+    studio = Studio()
+    id = studio.voting_round()
+    studio.bo.pick(id, 3)
+    office = studio.cleo.open_round(id)
+    expect names(office) == []
+    office.click(switch)
+    expect names(office) == ["bo", "ann", "lea", "cy"]
+  })
+}
+
+test "a screen that's showing the vote doesn't show the names when the wall is taken down elsewhere" {
+  play(() => {
+    studio = Studio()
+    id = studio.voting_round()
+    projector = studio.cleo.open_round(id)
+    studio.cleo.client.send(Server.voting.take_down(studio.cleo.seen(id)))
+    expect becomes_true(10s, () => projector.is_visible("Drawing"))
+    expect names(projector) == []
+    projector.click("Pin the sketches")
+    expect names(projector) == ["bo", "ann", "lea", "cy"]
+  })
+}
+
+test "a covered desk hides the hand-ins, and an open one enlarges them" {
+  play(() => {
+    (studio, cora) = (Studio(), hired("cora", :coordinator))
+    id = studio.start_round()
+    (picture_id, office) = (studio.ann.hand_in(id), cora.open_round(id))
+    office.click("Help run this round")
+    expect office.count(css(".hand-in")) == 0 and office.count(css("main img")) == 0
+    office.click("Pin the sketches")
+    office.click("Enlarge ann's hand-in")
+    expect office.attribute(css(".layers img"), "src") == "/pictures/{id}/{picture_id}"
+  })
+}
+
+type Move = join | open | take_down | shuffle
+type Moves = List<Move> where it.size <= 5
+
+test "before the reveal, a screen never starts to show who drew which by itself" (
+  is_voting: Bool,
+  moves: Moves,
+) {
+  set_time_limit(5m)
+  play(() => {
+    (studio, cora) = (Studio(), hired("cora", :coordinator))
+    id = studio.pinned_round()
+    left_out = [studio.di.hand_in(id)]
+    if is_voting { studio.open_voting(id) }
+    tabs = [studio.cleo.open_round(id), cora.open_round(id)]
+    var were_signed = tabs.map(is_signed)
+    for move in moves {
+      _ = match move {
+        :join => cora.client.post_call(Server.rounds.help_run(id))
+        :open =>
+          studio.cleo.client.post_call(Server.voting.open(studio.cleo.seen(id), left_out: left_out))
+        :take_down => studio.cleo.client.post_call(Server.voting.take_down(cora.seen(id)))
+        :shuffle => studio.cleo.client.post_call(Server.pinning.shuffle(id))
+      }
+
+      wait(5s)
+      for i, tab in tabs { expect were_signed[i] or not is_signed(tab) }
+      were_signed = tabs.map(is_signed)
+    }
+  })
+}
+
+// ## Coming back
 
 test "Back doesn't show the old desk in mid-vote, on a slow connection or with none" {
   is_offline = each(false, true)

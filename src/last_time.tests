@@ -187,6 +187,18 @@ test "the reference is apart from the ballot, earns nothing, and goes at the rev
   })
 }
 
+test "an enlarged reference stays open when voting opens" with test_tabs {
+  play(() => {
+    studio = Studio()
+    (_, id) = (played(studio, "Pip", 1), studio.pinned_round())
+    tab = studio.ann.open_round(id)
+    tab.click("Enlarge last time's sketch")
+    studio.open_voting(id)
+    expect becomes_true(10s, () => tab.count(css(".pick")) == 3)
+    expect tab.texts(css(".light-table h2")) == ["Last time: Season 1 · Week 1"]
+  })
+}
+
 test "an open page follows the rewording of either round" with test_tabs {
   play(() => {
     studio = Studio()

@@ -1,7 +1,6 @@
 // Each of these plays a scene twice, changing only a secret. The outsiders then call every route,
 // including any that's added later, and it fails if they're sent anything different.
 import calls { Edit, Seen }
-import test_tabs { BrowserTab, css }
 import server/scenarios
 import server/scenarios { anonymous, Reply }
 import server/two_worlds
@@ -463,42 +462,4 @@ test "neither a picture's address nor its headers say when it came" {
 
 fn is_in_order(texts: [Text]) -> Bool {
   texts == texts.sorted() or texts == texts.sorted().reversed()
-}
-
-// ## Screens
-// A coordinator's screen may be in sight of the voters, and it follows what's done on any other.
-
-type Move = join | open | take_down | shuffle
-type Moves = List<Move> where it.size <= 5
-
-test "before the reveal, a screen never starts to show who drew which by itself" (
-  is_voting: Bool,
-  moves: Moves,
-) with test_tabs {
-  set_time_limit(5m)
-  play(() => {
-    (studio, cora) = (Studio(), hired("cora", :coordinator))
-    id = studio.pinned_round()
-    left_out = [studio.di.hand_in(id)]
-    if is_voting { studio.open_voting(id) }
-    tabs = [studio.cleo.open_round(id), cora.open_round(id)]
-    var were_signed = tabs.map(is_signed)
-    for move in moves {
-      _ = match move {
-        :join => cora.client.post_call(Server.rounds.help_run(id))
-        :open =>
-          studio.cleo.client.post_call(Server.voting.open(studio.cleo.seen(id), left_out: left_out))
-        :take_down => studio.cleo.client.post_call(Server.voting.take_down(cora.seen(id)))
-        :shuffle => studio.cleo.client.post_call(Server.pinning.shuffle(id))
-      }
-
-      scenarios.wait(5s)
-      for i, tab in tabs { expect were_signed[i] or not is_signed(tab) }
-      were_signed = tabs.map(is_signed)
-    }
-  })
-}
-
-pub fn is_signed(tab: BrowserTab) -> Bool {
-  tab.count(css(".caption strong, .is-lead, .hand-in")) > 0
 }

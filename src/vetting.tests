@@ -355,19 +355,6 @@ test "someone who's pinned hands in again, is sent back, and is pinned under the
   })
 }
 
-test "a covered desk hides the hand-ins, and an open one enlarges them" with test_tabs {
-  play(() => {
-    (studio, cora) = (Studio(), hired("cora", :coordinator))
-    id = studio.start_round()
-    (picture_id, office) = (studio.ann.hand_in(id), cora.open_round(id))
-    office.click("Help run this round")
-    expect tray(office) == [] and office.count(css("main img")) == 0
-    office.click("Pin the sketches")
-    office.click("Enlarge ann's hand-in")
-    expect office.attribute(css(".layers img"), "src") == "/pictures/{id}/{picture_id}"
-  })
-}
-
 test "the list to pin marks who has handed in, and the coordinator's card counts them"
     with test_tabs {
   play(() => {

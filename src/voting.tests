@@ -47,7 +47,7 @@ test "an artist is told only their own number, picks another, and changes their 
   })
 }
 
-test "the coordinator sees who has voted, and the names only when they ask" with test_tabs {
+test "the coordinator sees who has voted" with test_tabs {
   play(() => {
     studio = Studio()
     id = studio.voting_round()
@@ -55,9 +55,7 @@ test "the coordinator sees who has voted, and the names only when they ask" with
     studio.di.pick(id, 1)
     office = studio.cleo.open_round(id)
     expect office.texts(css(".turnout .status")) == ["Not yet", "Voted", "Not yet", "Voted"]
-    expect office.is_visible("2 votes in") and office.count(css(".caption strong")) == 0
-    office.click("Show who drew which")
-    expect office.texts(css(".caption strong")) == ["bo", "ann", "lea", "cy"]
+    expect office.is_visible("2 votes in")
     expect studio.ann.page(id).voter_ids.is_empty()
   })
 }
@@ -149,20 +147,6 @@ test "taking the wall down discards its votes, and refuses those from an old scr
     expect studio.bo.page(id).my_pick is none and studio.bo.page(other_id).my_pick == 4
     expect studio.ann.client.send(Server.voting.pick(old_wall, 3)) fails e
       and e.message == "The wall has changed since you saw it. Have another look."
-  })
-}
-
-test "a screen that's showing the vote doesn't show the names when the wall is taken down elsewhere"
-    with test_tabs {
-  play(() => {
-    studio = Studio()
-    id = studio.voting_round()
-    projector = studio.cleo.open_round(id)
-    studio.cleo.client.send(Server.voting.take_down(studio.cleo.seen(id)))
-    expect becomes_true(10s, () => projector.is_visible("Drawing"))
-    expect projector.count(css(".caption strong")) == 0
-    projector.click("Pin the sketches")
-    expect projector.texts(css(".caption strong")) == ["bo", "ann", "lea", "cy"]
   })
 }
 
