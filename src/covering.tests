@@ -1,5 +1,5 @@
 // A coordinator's screen may be in sight of the voters, so before the reveal it shows who drew
-// which only when it's asked. These are all the scenes of site/src/uncovering.stet, and
+// which only when it's asked. These are all the scenes of site/src/covering.stet, and
 // test/coming_back.mjs watches each frame in a real browser.
 import sim { always }
 import test_tabs { BrowserTab, css }
@@ -57,6 +57,22 @@ test "a screen that's showing the vote doesn't show the names when the wall is t
     expect names(projector) == []
     projector.click("Pin the sketches")
     expect names(projector) == ["bo", "ann", "lea", "cy"]
+  })
+}
+
+test "a desk that was open before the vote is covered after it" {
+  play(() => {
+    studio = Studio()
+    id = studio.pinned_round()
+    office = studio.cleo.open_round(id)
+    expect names(office) == ["bo", "ann", "lea", "cy"]
+    studio.open_voting(id)
+    expect becomes_true(10s, () => office.is_visible(switch))
+    stays_unsigned(
+      office,
+      () => studio.cleo.client.send(Server.voting.take_down(studio.cleo.seen(id))),
+    )
+    expect office.is_visible(covered)
   })
 }
 

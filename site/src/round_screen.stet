@@ -2,10 +2,12 @@
 import icons { Icon }
 import locale
 import ../../src/account
+import ../../src/contest { Stage }
 import ../../src/last_time
 import ../../src/people
 import ../../src/round_page { RoundPage }
 import ./ballot { Ballot }
+import ./covering
 import ./last_time_panel { WithLastTime }
 import ./layout { Shell }
 import ./own_sketch { HandInCard, has_part_in }
@@ -14,9 +16,23 @@ import ./revealed_wall { RevealedWall }
 import ./roster
 import ./round_menu { RoundMenu }
 import ./stage_badge { StageBadge }
-import ./uncovering
 import ./voting_desk { VotingDesk }
 import ../../src/rounds
+
+// What's under the heading. The two desks place "Last time" themselves. The views that are a `Main`
+// share one panel, so an enlarged reference stays open when one gives way to another.
+type Body = pinning_desk | voting_desk | revealed_wall | with_last_time(Main)
+type Main = covered_desk | hand_in_card | still_drawing | ballot
+
+table body_for(stage: Stage, is_mine_to_run: Bool, is_covered: Bool, has_part: Bool) -> Body {
+  :drawing  | true  | false | _     => :pinning_desk
+  :drawing  | true  | true  | _     => :with_last_time(:covered_desk)
+  :drawing  | false | _     | true  => :with_last_time(:hand_in_card)
+  :drawing  | false | _     | false => :with_last_time(:still_drawing)
+  :voting   | true  | _     | _     => :voting_desk
+  :voting   | false | _     | _     => :with_last_time(:ballot)
+  :revealed | _     | _     | _     => :revealed_wall
+}
 
 view RoundScreen(id: Text) at "/rounds/{id}" in Shell {
   live shown = await Server.last_time.with_page(id)
@@ -24,19 +40,7 @@ view RoundScreen(id: Text) at "/rounds/{id}" in Shell {
   live page = @shown.page
   live reference = @shown.reference
   live heading = @page.heading
-  live is_pinning = @heading.stage is :drawing and @page.is_mine_to_run
-
-  // The pinning desk shows who drew which. So if the round comes to that while this screen is open,
-  // the desk waits to be asked for, as it does after Back or a reload.
-  live desk = uncovering.names_asked_for()
-
-  task open_desk { @desk.set(@is_pinning and uncovering.is_fresh_visit()) }
-
-  task cover_desk {
-    run while not @is_pinning
-
-    @desk.set(false)
-  }
+  live cover = covering.pinning_cover(@heading.stage is :drawing and @page.is_mine_to_run)
 
   <title>"Week {@heading.week}: {@heading.brief.character}"</title>
   <header>
@@ -56,19 +60,16 @@ view RoundScreen(id: Text) at "/rounds/{id}" in Shell {
   if @me.role is :coordinator and not @page.is_mine_to_run and @heading.stage != :revealed {
     <UnattendedNotice page={@page}/>
   }
-  match (@heading.stage, @page.is_mine_to_run) {
-    (:drawing, true) if @desk.is_on => <PinningDesk page={@page} reference={@reference}/>
-    (:voting, true) => <VotingDesk page={@page} reference={@reference}/>
-    (:revealed, _) => <RevealedWall page={@page}/>
-    else => <WithLastTime reference={@reference}>
-      if @is_pinning {
-        <CoveredDesk on.uncover={@desk.set(true)}/>
-      } else if @heading.stage is :voting {
-        <Ballot page={@page}/>
-      } else if has_part_in(@page) {
-        <HandInCard page={@page}/>
-      } else {
-        <StillDrawing/>
+  match body_for(@heading.stage, @page.is_mine_to_run, @cover.is_covered, has_part_in(@page)) {
+    :pinning_desk => <PinningDesk page={@page} reference={@reference}/>
+    :voting_desk => <VotingDesk page={@page} reference={@reference}/>
+    :revealed_wall => <RevealedWall page={@page}/>
+    :with_last_time(main) => <WithLastTime reference={@reference}>
+      match main {
+        :covered_desk => <CoveredDesk on.uncover={@cover.uncover()}/>
+        :hand_in_card => <HandInCard page={@page}/>
+        :still_drawing => <StillDrawing/>
+        :ballot => <Ballot page={@page}/>
       }
     </WithLastTime>
   }

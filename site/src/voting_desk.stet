@@ -6,14 +6,14 @@ import ../../src/last_time { Reference }
 import ../../src/people
 import ../../src/round_page { RoundPage }
 import ../../src/voting
+import ./covering
 import ./last_time_panel { LastTimePanel }
 import ./roster
 import ./sketch_card { Signature, SketchCard }
-import ./uncovering
 
 pub view VotingDesk(page: RoundPage, reference: Reference?) {
   // The coordinator's screen may be in sight of the voters, or on the projector for the reveal.
-  live names = uncovering.names_asked_for()
+  live names = covering.names_asked_for()
   live decision = calls.deciding_on(page.version)
 
   action take_down() {

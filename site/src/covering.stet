@@ -1,6 +1,24 @@
 // A coordinator's screen may be in sight of the voters. So before the reveal, it shows who drew
-// which only when it's asked, and coming back to a round isn't asking.
+// which only when it's asked, and coming back to a round isn't asking. This file decides that, for
+// the pinning desk and for the switch during the vote. src/covering.tests has its scenes.
 import router
+
+// The pinning desk shows who drew which, so it's open at once only on a fresh visit. If the round
+// comes to be pinned while its screen is showing, the desk waits to be asked for.
+pub helper pinning_cover(is_pinning: Bool) {
+  live names = names_asked_for()
+  pub live is_covered = not @names.is_on
+
+  pub fn uncover() { @names.set(true) }
+
+  task open_on_fresh_visit { @names.set(is_pinning and is_fresh_visit()) }
+
+  task cover_between_pinnings {
+    run while not is_pinning
+
+    @names.set(false)
+  }
+}
 
 // Whether the names have been asked for since this screen was last come back to.
 pub helper names_asked_for() {
@@ -26,7 +44,7 @@ pub helper names_asked_for() {
 }
 
 // Whether the screen that's showing was reached by a link, or by an address that's new to this tab.
-pub fn is_fresh_visit() -> Bool {
+fn is_fresh_visit() -> Bool {
   match router.arrival {
     // While the next screen loads, the last one may start over.
     :pushed | :replaced => router.url == router.shown_url()
