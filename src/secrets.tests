@@ -1,5 +1,12 @@
-// Each of these plays a scene twice, changing only a secret. The outsiders then call every route,
-// including any that's added later, and it fails if they're sent anything different.
+// Each of these plays a scene twice, changing only a secret, and fails if an outsider is sent
+// anything different. After the scene, two_worlds has the outsiders call each route that it can
+// make up arguments for, including any that's added later, apart from those under `except`. In the
+// scene, `try_the_rest` has each who is signed in make the other calls.
+//
+// A run still warns that no arguments were found for hand_ins/hand_in, hand_ins/withdraw,
+// pictures/attach and seasons/start_next, in the scenes where each such call is refused as invalid,
+// as a hand-in is during the vote. The refusal that `try_the_rest` gets is compared, but no other
+// arguments are tried. If a warning names any other route, add it to `try_the_rest`.
 import calls { Edit, Seen }
 import server/scenarios
 import server/scenarios { anonymous, Reply }
@@ -179,12 +186,23 @@ test "while the wall is being pinned, nobody else can tell what's on it, but tha
   )
 }
 
-// The test can't make up these calls' arguments by itself.
+// two_worlds can't make up these calls' arguments by itself.
 fn try_the_rest(outsider: Colleague, id: Str, lead_id: Str) {
   _ = outsider.client.post_call(attaching(id, lead_id))
   _ = outsider.client.post_call(handing_in(id))
-  own_id = outsider.page(id).own.waiting_picture_id else "none"
+  page = outsider.page(id)
+  own_id = page.own.waiting_picture_id else "none"
   _ = outsider.client.post_call(Server.hand_ins.withdraw(id, own_id))
+  guess = HandInToPin { owner_id: lead_id, picture_id: own_id }
+  _ = outsider.client.post_call(Server.vetting.pin(id, guess, none))
+  _ = outsider.client.post_call(Server.vetting.pin_all(id, [copy guess]))
+  _ = outsider.client.post_call(Server.vetting.send_back(id, lead_id, own_id, "Mine now"))
+
+  // The round's own coordinator would succeed, and so discard a secret pick.
+  if not page.is_mine_to_run {
+    _ = outsider.client.post_call(Server.voting.take_down(Seen.of(page.version)))
+  }
+
   _ = outsider.client.post_call(Server.rounds.start(waving, lead_id))
   _ = outsider.client.post_call(Server.seasons.start_next(Seen.of(1)))
   _ = outsider.client.post_call(Server.people.withdraw(lead_id))
