@@ -1,12 +1,12 @@
 import server/access_test { Customer }
 import server/request_search
 import server/scenarios
-import ./account { joined, signed_in }
+import ./account { joined }
 import ./hand_ins
 import ./main { play }
 import ./people { id_of }
 import ./pictures { Choice }
-import ./studio { attaching, Colleague, handing_in, hired, waving }
+import ./studio { attaching, first_coordinator, handing_in, hired, waving }
 import ./vetting
 import ./vetting { HandInToPin }
 import ./voting
@@ -43,12 +43,12 @@ const only_for_coordinators = """
 // This is called for each of two names, on one server. It leaves a round at each stage.
 fn set_up_users(name: Str) -> Customer {
   (artist, other, lead) = (hired(name), hired("other-{name}"), hired("lead-{name}", :designer))
-  (signed_out, coordinator) = (joined("old-{name}"), signed_in("admin"))
+  (signed_out, runner) = (joined("old-{name}"), first_coordinator())
+  coordinator = copy runner.client
   expect signed_out.post("/_calls/sign_out", "").status() == 204
   coordinator.send(Server.people.invite("typo-{name}", "typo-{name}@example.com", :artist))
   coordinator.send(Server.people.withdraw(id_of(coordinator, "typo-{name}")))
   choice = Choice { at: Moment.epoch(), shown_picture_id: "an-earlier-one" }
-  runner = Colleague { client: coordinator, id: id_of(coordinator, "admin") }
   mistake = coordinator.send(Server.rounds.start(waving, lead.id))
   coordinator.send(Server.rounds.delete(runner.seen(mistake)))
   for stage in contest.Stage.all {
@@ -69,7 +69,7 @@ fn set_up_users(name: Str) -> Customer {
     }))
 
     if stage is :drawing { continue }
-    coordinator.send(Server.voting.open(runner.seen(id), left_out: [artist.waiting_id(id)]))
+    runner.open_voting(id)
     artist.pick(id, 2)
     if stage is :revealed {
       coordinator.send(Server.voting.show_results(artist.seen(id)))

@@ -2,7 +2,6 @@ import test_tabs { css }
 import server/scenarios
 import ./main { play }
 import ./studio { attaching, Studio }
-import ./voting
 
 with scenarios, test_tabs
 
@@ -31,7 +30,7 @@ test "a character's portrait is the lead's picture, from a round that has been r
     (first, second, cleo) = (studio.pinned_round(), studio.pinned_round(), copy studio.cleo)
     for id in [copy first, second] {
       for artist_id in [studio.bo.id, studio.lea.id] { cleo.client.send(attaching(id, artist_id)) }
-      cleo.client.send(Server.voting.open(cleo.seen(id)))
+      studio.open_voting(id)
     }
 
     studio.show_results(first)

@@ -52,7 +52,7 @@ test "a screen that's showing the vote doesn't show the names when the wall is t
     studio = Studio()
     id = studio.voting_round()
     projector = studio.cleo.open_round(id)
-    studio.cleo.client.send(Server.voting.take_down(studio.cleo.seen(id)))
+    studio.take_down(id)
     expect becomes_true(10s, () => projector.is_visible("Drawing"))
     expect names(projector) == []
     projector.click("Pin the sketches")
@@ -68,10 +68,7 @@ test "a desk that was open before the vote is covered after it" {
     expect names(office) == ["bo", "ann", "lea", "cy"]
     studio.open_voting(id)
     expect becomes_true(10s, () => office.is_visible(switch))
-    stays_unsigned(
-      office,
-      () => studio.cleo.client.send(Server.voting.take_down(studio.cleo.seen(id))),
-    )
+    stays_unsigned(office, () => studio.take_down(id))
     expect office.is_visible(covered)
   })
 }
@@ -131,7 +128,7 @@ test "Back doesn't show the old desk in mid-vote, on a slow connection or with n
     office.click("Pin the sketches")
     expect names(office) == ["bo", "ann", "lea", "cy"]
     office.click("Rounds")
-    cora.client.send(Server.voting.open(cora.seen(id)))
+    cora.open_voting(id)
     expect becomes_true(10s, () => office.is_visible("Follow the vote"))
 
     if is_offline {
@@ -155,7 +152,7 @@ test "a desk stays covered after a reload or Back, until it's asked for" {
     id = studio.voting_round()
     (cora, projector) = (cora_joins(id), studio.cleo.open_round(id))
     if way is :back_to_the_vote { projector.click("Standings") }
-    cora.client.send(Server.voting.take_down(cora.seen(id)))
+    cora.take_down(id)
     wait(1s)
     expect projector.is_visible(covered) == (way != :back_to_the_vote)
     if way is :back { projector.click("Standings") }
@@ -259,7 +256,7 @@ test "after Back, Forward or a reload, no name shows until it's asked for" (
           has_asked = false
         }
         :move_on if studio.cleo.page(id).heading.stage is :drawing => studio.open_voting(id)
-        :move_on => studio.cleo.client.send(Server.voting.take_down(studio.cleo.seen(id)))
+        :move_on => studio.take_down(id)
         :cut_off => {
           tab.set_network(:offline, optional: true)
           is_offline = true

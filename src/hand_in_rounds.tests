@@ -4,11 +4,9 @@ import server/scenarios
 import server/scenarios { becomes_true, kill, start }
 import ./hand_ins
 import ./main { play }
-import ./people
 import ./rounds
 import ./standings
 import ./studio { Colleague, own_badges, signed_png, Studio }
-import ./voting
 
 with scenarios
 
@@ -71,7 +69,7 @@ test "hand-ins are left out only once the coordinator has been told of each" wit
     expect cy.badges(id) == ["Not pinned"] and cy.open_round(id).count(css(".pick")) == 3
     expect cy.hand_in(id) fails e and e.message.starts_with("Voting has opened")
 
-    cleo.client.send(Server.voting.take_down(cleo.seen(id)))
+    studio.take_down(id)
     expect cy.badges(id) == ["Waiting"] and cleo.waiting(id) == ["cy", "di"]
     studio.open_voting(id)
     di.pick(id, 1)
@@ -133,7 +131,7 @@ test "a reason goes for good when voting opens, and deleting a round discards it
 
     address = "/pictures/{id}/{cy.waiting_id(id)}"
     studio.open_voting(id)
-    cleo.client.send(Server.voting.take_down(cleo.seen(id)))
+    studio.take_down(id)
     expect di.page(id).own.reason is none and di.page(other_id).own.reason == "It's signed"
     cleo.client.send(Server.rounds.delete(cleo.seen(id)))
     expect cy.client.get(address).status() == 404 and cleo.waiting(other_id) == ["cy"]
@@ -148,7 +146,7 @@ test "a hand-in whose owner can't be pinned is marked, and keeps them from runni
     Studio { cleo, ann, bo, cy, .. } = copy studio
     id = studio.start_round()
     _ = (ann.hand_in(id), bo.hand_in(id), cy.hand_in(id))
-    _ = cleo.client.send(Server.people.set_disabled(bo.id, true))
+    studio.disable(bo)
     studio.give_role(ann, :coordinator)
     office = cleo.open_round(id)
     expect office.texts(css(".hand-in:has(.badge.danger) strong")) == ["ann", "bo"]

@@ -13,7 +13,6 @@ import ./roles { Role }
 import ./state { database }
 import ./studio { Colleague, hired, Studio }
 import ./pinning
-import ./voting
 import ./standings
 
 with scenarios
@@ -40,19 +39,10 @@ test "a coordinator who is removed can't come back by a spare address" {
   play(() => {
     (cleo, cy) = (hired("cleo", :coordinator), hired("cy", :coordinator))
     spare_link = invite(cy, "spare", :coordinator)
-    if is_disabled {
-      _ = cleo.client.send(Server.people.set_disabled(cy.id, true))
-    } else {
-      _ = cleo.client.send(Server.people.set_role(cy.id, :artist))
-    }
+    if is_disabled { _ = cleo.disable(cy) } else { _ = cleo.give_role(cy, :artist) }
 
     expect not link_works(spare_link)
   })
-}
-
-// Returns how many invitations they're told have ended.
-fn disable(coordinator: Colleague, other: Colleague) -> Int {
-  coordinator.client.send(Server.people.set_disabled(other.id, true))
 }
 
 fn role_of(name: Str) -> Role { signed_in(name).send(Server.account.me()).role }
@@ -102,7 +92,7 @@ test "only a new invitation lets someone in once theirs has ended" {
     if asks_first { old_links.extend(links_on_asking("dee")) }
     expect old_links.size == if asks_first { 2 } else { 1 }
 
-    expect disable(cleo, cy) == 1
+    expect cleo.disable(cy) == 1
     expect links_on_asking("dee") == []
     _ = cleo.client.send(Server.people.set_disabled(cy.id, false))
     _ = cleo.client.send(Server.people.set_disabled(dee_id, false))
@@ -136,12 +126,12 @@ test "someone whose invitation has ended keeps their sketch and its points" {
     studio.pin(id, studio.bo, 2)
     cleo.client.send(Server.pinning.pin(id, gus_id, 4))
 
-    expect cleo.client.send(Server.people.set_role(cora.id, :artist)) == 1
+    expect cleo.give_role(cora, :artist) == 1
     expect not link_works(link) and cleo.wall(id) == ["1 lea", "2 bo", "4 gus"]
     expect cleo.client.send(Server.people.withdraw(gus_id)) fails e
       and e.message == "They're already part of a round, so disable their account instead."
 
-    cleo.client.send(Server.voting.open(cleo.seen(id)))
+    studio.open_voting(id)
     studio.ann.pick(id, 4)
     studio.show_results(id)
     expect cleo.client.send(Server.standings.get(none)).rows
@@ -160,7 +150,7 @@ test "an invitation belongs to whoever sent it last" {
   play(() => {
     (cleo, cy) = (hired("cleo", :coordinator), hired("cy", :coordinator))
     (from_cy, from_cleo) = (invite(cy, "hal"), invite(cleo, "hal"))
-    expect disable(cleo, cy) == 0
+    expect cleo.disable(cy) == 0
     expect not link_works(from_cy) and link_works(from_cleo)
   })
 }
@@ -171,7 +161,7 @@ test "an invitation ends even while its invitee is disabled" {
     link = invite(cy, "dee", :coordinator)
     dee_id = id_of(cleo.client, "dee")
     _ = cleo.client.send(Server.people.set_disabled(dee_id, true))
-    expect disable(cleo, cy) == 1
+    expect cleo.disable(cy) == 1
     _ = cleo.client.send(Server.people.set_disabled(dee_id, false))
     expect links_on_asking("dee") == [] and not link_works(link)
     expect link_works(invite(cleo, "dee", :coordinator)) and role_of("dee") is :coordinator
@@ -200,7 +190,7 @@ test "an invitation whose sender is unknown is untouched, until it's sent again"
     kill()
     start(["FORGET_SENDERS=1"])
     elis = invite(cy, "eli")
-    expect disable(cleo, cy) == 1
+    expect cleo.disable(cy) == 1
     expect link_works(dees) and not link_works(elis)
   })
 }

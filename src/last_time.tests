@@ -4,7 +4,6 @@ import server/scenarios
 import server/scenarios { anonymous, becomes_true, kill, start }
 import ./contest { Brief }
 import ./main { play }
-import ./people
 import ./rounds
 import ./seasons
 import ./standings
@@ -67,7 +66,7 @@ test "the reference may be from an ended season, by another lead who has left" w
       cleo.send(Server.rounds.start(Brief { character: "Pip", pose: "Asleep" }, max.id)),
       1,
     )
-    _ = cleo.send(Server.people.set_disabled(max.id, true))
+    studio.disable(max)
     cleo.send(Server.seasons.start_next(Seen.of(1)))
     kill()
     start([])

@@ -10,7 +10,6 @@ import ./round_page { RoundPage }
 import ./rounds
 import ./studio { attaching, Colleague, hired, Studio, waving }
 import ./vetting
-import ./voting
 
 with scenarios
 
@@ -152,7 +151,7 @@ test "nobody else can tell when the wall changes, or how often it has" {
     }
 
     for it in [copy id, copy plain_id] {
-      if is_opened { cleo.client.send(Server.voting.open(cleo.seen(it))) }
+      if is_opened { studio.open_voting(it) }
     }
 
     expect studio.di.page(id).version.revision == studio.di.page(plain_id).version.revision

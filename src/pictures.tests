@@ -6,7 +6,6 @@ import ./main { play }
 import ./studio {
   attaching, chosen_in, plain_jpeg, plain_png, png_chunk, shaded, signed_png, Studio,
 }
-import ./voting
 
 with scenarios
 
@@ -239,7 +238,7 @@ test "a scan that's sent by a script doesn't tell the voters its author either" 
     studio = Studio()
     id = studio.pinned_round()
     studio.cleo.client.send(attaching(id, studio.lea.id))
-    studio.cleo.client.send(Server.voting.open(studio.cleo.seen(id)))
+    studio.open_voting(id)
     reply = studio.ann.client.get(address_of(studio, id, 2))
     expect reply.status() == 200 and not reply.bytes().contains("Lea Designer")
   })
@@ -321,7 +320,7 @@ test "a picture is shown to the studio only once voting opens, and under no name
     address = address_of(studio, id, 2)
     expect studio.ann.client.get(address).status() == 404
 
-    studio.cleo.client.send(Server.voting.open(studio.cleo.seen(id)))
+    studio.open_voting(id)
     kill()
     start([])
     reply = studio.ann.client.get(address)
@@ -372,7 +371,7 @@ test "the light table turns through the pictures, and has the lead's on top only
       studio.cleo.client.send(attaching(id, artist))
     }
 
-    studio.cleo.client.send(Server.voting.open(studio.cleo.seen(id)))
+    studio.open_voting(id)
     office = studio.cleo.open_round(id)
     office.click("Enlarge sketch 1")
     office.click("Next sketch")
@@ -425,7 +424,7 @@ test "a revealed round is shown by the lead's picture, and on an artist's page b
       studio.cleo.client.send(attaching(id, artist))
     }
 
-    studio.cleo.client.send(Server.voting.open(studio.cleo.seen(id)))
+    studio.open_voting(id)
     studio.show_results(id)
     tab = studio.ann.client.open_tab("/")
     expect tab.attribute(css(".tile img"), "src") == address_of(studio, id, 2)

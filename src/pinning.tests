@@ -53,7 +53,7 @@ test "only the artists and the round's lead have sketches, and one each" {
     (studio, other_designer) = (Studio(), hired("max", :designer))
     id = studio.pinned_round()
     expect studio.pin(id, studio.ann, 9) fails e and e.message == "Their sketch is already up."
-    _ = studio.cleo.client.send(Server.people.set_disabled(studio.di.id, true))
+    studio.disable(studio.di)
     for outsider in [copy studio.cleo, copy studio.di, other_designer] {
       expect studio.pin(id, outsider, 9) fails e and e.message.starts_with("Only the artists")
     }
@@ -65,7 +65,7 @@ test "someone who has run a round can't be given a sketch in it, even as an arti
     (studio, cora) = (Studio(), hired("cora", :coordinator))
     (id, other_id) = (studio.pinned_round(), studio.start_round("Moss"))
     cora.client.send(Server.rounds.help_run(id))
-    _ = studio.cleo.client.send(Server.people.set_role(cora.id, :artist))
+    studio.give_role(cora, :artist)
     expect studio.pin(id, cora, 9) fails e and e.message.starts_with("Only the artists")
     expect studio.cleo.client.send(attaching(id, cora.id)) fails e
       and e.message.starts_with("Only the artists")

@@ -71,8 +71,8 @@ test "a reveal is final, and lasts through a restart" {
     expect studio.di.pick(id, 3) fails e and e.message == over
     expect studio.bo.pick(id, 3) fails e and e.message == over
     expect studio.pin(id, studio.di, 5) fails e and e.message == over
-    expect cleo.client.send(Server.voting.open(cleo.seen(id))) fails e and e.message == over
-    expect cleo.client.send(Server.voting.take_down(cleo.seen(id))) fails e and e.message == over
+    expect studio.open_voting(id) fails e and e.message == over
+    expect studio.take_down(id) fails e and e.message == over
     expect cleo.client.send(Server.rounds.delete(cleo.seen(id))) fails e and e.message == over
     expect before is not none and cleo.page(id).results == before
   })

@@ -3,13 +3,11 @@ import server/scenarios { kill, start }
 import ./account { signed_in }
 import ./invitations { invite, link_works }
 import ./main { play }
-import ./studio { Colleague, hired, Studio }
+import ./studio { Colleague, first_coordinator, hired, Studio, waving }
 import ./home
 import ./voting
 
 with scenarios
-
-const waving = Brief { character: "Pip", pose: "Waving" }
 
 test "a coordinator starts a round, and the artists see what to draw" with test_tabs {
   play(() => {
@@ -39,7 +37,7 @@ test "only a coordinator starts a round, and its lead has to be a designer who h
     Studio { cleo, lea, ann, .. } = Studio()
     expect lea.client.send(Server.rounds.start(waving, lea.id)) fails e
       and e.message == "Only a coordinator can do that."
-    _ = cleo.client.send(Server.people.set_disabled(lea.id, true))
+    _ = cleo.disable(lea)
     for lead_id in [ann.id, cleo.id, lea.id, "nobody"] {
       expect cleo.client.send(Server.rounds.start(waving, lead_id)) fails e and e.field == "lead_id"
     }
@@ -142,11 +140,11 @@ test "a round whose coordinator has left says so, until another joins it" with t
     studio = Studio()
     (id, ann) = (studio.voting_round(), copy studio.ann)
     usual_ballot = studio.bo.open_round(id).screen()
-    _ = studio.cleo.client.send(Server.people.set_role(ann.id, :coordinator))
+    studio.give_role(ann, :coordinator)
     anns = ann.open_round(id)
     expect notices(anns) == []
 
-    _ = ann.client.send(Server.people.set_disabled(studio.cleo.id, true))
+    _ = ann.disable(studio.cleo)
     expect scenarios.becomes_true(5s, () => notices(anns) == [nobody_runs_it, way_out])
     expect not anns.is_visible("Help run this round")
     expect ann.wall(id) == ["1 ?", "2 ann", "3 ?", "4 ?"]
@@ -170,24 +168,24 @@ test "the notice needs an unrevealed round whose coordinators are all disabled o
     with test_tabs {
   stage = each(Stage.all)
   play(() => {
-    (studio, cora, admin) = (Studio(), hired("cora", :coordinator), signed_in("admin"))
+    (studio, cora, admin) = (Studio(), hired("cora", :coordinator), first_coordinator())
     id = if stage is :drawing { studio.pinned_round() } else { studio.voting_round() }
     cora.client.send(Server.rounds.help_run(id))
     if stage is :revealed { studio.show_results(id) }
-    _ = admin.send(Server.people.set_role(studio.lea.id, :coordinator))
-    (admins, leas) = (admin.open_tab("/rounds/{id}"), studio.lea.open_round(id))
+    _ = admin.give_role(studio.lea, :coordinator)
+    (admins, leas) = (admin.open_round(id), studio.lea.open_round(id))
 
-    _ = admin.send(Server.people.set_disabled(studio.cleo.id, true))
+    _ = admin.disable(studio.cleo)
     scenarios.wait(5s)
     expect notices(admins) == [] and notices(leas) == []
 
-    _ = admin.send(Server.people.set_role(cora.id, :designer))
+    _ = admin.give_role(cora, :designer)
     scenarios.wait(5s)
     expect notices(admins) == if stage is :revealed { [] } else { [nobody_runs_it] }
     expect notices(leas) == if stage is :revealed { [] } else { [nobody_runs_it, way_out] }
     expect notices(cora.open_round(id)) == []
 
-    _ = admin.send(Server.people.set_role(cora.id, :coordinator))
+    _ = admin.give_role(cora, :coordinator)
     scenarios.wait(5s)
     expect notices(admins) == [] and notices(leas) == []
   })

@@ -66,7 +66,7 @@ fn play_week(studio: Studio, week: Week, index: Int) {
     }
   }
 
-  cleo.client.send(Server.voting.open(cleo.seen(id)))
+  studio.open_voting(id)
   for attempt in week.tries {
     picking = Server.voting.pick(cleo.seen(id), number_for(attempt.artist, index))
     reply = studio.colleague(attempt.voter).client.post_call(picking)
@@ -74,8 +74,8 @@ fn play_week(studio: Studio, week: Week, index: Int) {
   }
 
   if week.ending is :taken_down_and_revealed {
-    cleo.client.send(Server.voting.take_down(cleo.seen(id)))
-    cleo.client.send(Server.voting.open(cleo.seen(id)))
+    studio.take_down(id)
+    studio.open_voting(id)
   }
 
   if week.ending != :left_open { studio.show_results(id) }

@@ -73,7 +73,7 @@ test "taking the wall down doesn't give away who drew which" {
   set_time_limit(10m)
   swap_in_secret(each(Swap.all), (studio, id, outsiders) => {
     open_and_vote(studio, id, outsiders)
-    studio.cleo.client.send(Server.voting.take_down(studio.cleo.seen(id)))
+    studio.take_down(id)
   })
 }
 
@@ -137,7 +137,7 @@ fn pin_scans(coordinator: Colleague, id: Str, artists: [Colleague]) -> Reply {
 
 // Each outsider tries to pick every sketch, since a refusal could give one away too.
 fn open_and_vote(studio: Studio, id: Str, outsiders: [Colleague]) {
-  studio.cleo.client.send(Server.voting.open(studio.cleo.seen(id)))
+  studio.open_voting(id)
   for outsider in outsiders {
     page = outsider.page(id)
     expect page.wall.size == 4

@@ -2,7 +2,6 @@ import calls { Edit, Seen }
 import test_tabs { css }
 import server/scenarios
 import ./main { play }
-import ./people
 import ./studio { Studio, hired, waving }
 import ./roles { Role }
 import ./rounds
@@ -53,8 +52,8 @@ test "someone who has left keeps their points" {
     studio = Studio()
     studio.play_season()
     before = studio.bo.client.send(Server.standings.get(none))
-    _ = studio.cleo.client.send(Server.people.set_disabled(studio.ann.id, true))
-    _ = studio.cleo.client.send(Server.people.set_role(studio.cy.id, :designer))
+    studio.disable(studio.ann)
+    studio.give_role(studio.cy, :designer)
     expect studio.bo.client.send(Server.standings.get(none)) == before
   })
 }
@@ -102,7 +101,7 @@ test "a newcomer's vote counts whatever their later role, and an ended season ca
     (id, cleo) = (studio.voting_round(), copy studio.cleo)
     ed = hired("ed")
     ed.pick(id, 3)
-    _ = cleo.client.send(Server.people.set_role(ed.id, later_role))
+    studio.give_role(ed, later_role)
     studio.show_results(id)
     cleo.client.send(Server.seasons.start_next(Seen.of(1)))
     _ = cleo.client.send(Server.rounds.reword(id, Edit.of(waving, contest.Brief {

@@ -1,11 +1,13 @@
-// The cast of the scenes, and the steps that bring a round to each stage.
+// The cast of the scenes, and the steps that bring a round to each stage. A step that's called on
+// the Studio is Cleo's. Send a call by hand only if a scene needs its reply, or other arguments.
 import calls { ExportCall, Seen }
 import crc
 import test_tabs { BrowserTab, css }
 import server/scenarios
 import server/scenarios { TestClient }
+import ./account { signed_in }
 import ./contest { Brief, Reason }
-import ./people { invited }
+import ./people { id_of, invited }
 import ./roles { Role }
 import ./round_page { RoundPage }
 import ./rounds { Version }
@@ -33,6 +35,12 @@ pub data Studio {
 pub fn hired(name: Str, role: Role = :artist) -> Colleague {
   (client, id) = invited(name, role)
   Colleague { client, id }
+}
+
+// The coordinator that the server starts with.
+pub fn first_coordinator() -> Colleague {
+  client = signed_in("admin")
+  Colleague { id: id_of(client, "admin"), client }
 }
 
 pub fn Studio.new() -> Studio {
@@ -93,22 +101,44 @@ pub fn Colleague.wall(self, round_id: Str) -> List<Text> {
 // The same round, open for voting.
 pub fn Studio.voting_round(self, character: Str = "Pip") -> Text {
   id = @pinned_round(character)
-  @cleo.client.send(Server.voting.open(@cleo.seen(id)))
+  @open_voting(id)
   id
 }
 
-// Cleo opens the vote, and agrees to leave out whatever is waiting.
-pub fn Studio.open_voting(self, round_id: Str) {
-  left_out = @shown(round_id).map(it => copy it.picture_id)
-  @cleo.client.send(Server.voting.open(@cleo.seen(round_id), left_out: left_out))
+// They agree to leave out whatever is waiting.
+pub fn Colleague.open_voting(self, round_id: Str) {
+  page = @page(round_id)
+  left_out = page.waiting.map(it => copy it.picture_id)
+  @client.send(Server.voting.open(Seen.of(page.version), left_out: left_out))
 }
 
-pub fn Colleague.pick(self, round_id: Str, number: Int) {
-  @client.send(Server.voting.pick(@seen(round_id), number))
+pub fn Colleague.take_down(self, round_id: Str) {
+  @client.send(Server.voting.take_down(@seen(round_id)))
 }
+
+// These two return how many of that person's invitations have ended.
+pub fn Colleague.give_role(self, person: Colleague, role: Role) -> Int {
+  @client.send(Server.people.set_role(person.id, role))
+}
+
+pub fn Colleague.disable(self, person: Colleague) -> Int {
+  @client.send(Server.people.set_disabled(person.id, true))
+}
+
+pub fn Studio.open_voting(self, round_id: Str) { @cleo.open_voting(round_id) }
+
+pub fn Studio.take_down(self, round_id: Str) { @cleo.take_down(round_id) }
 
 pub fn Studio.show_results(self, round_id: Str) {
   @cleo.client.send(Server.voting.show_results(@cleo.seen(round_id)))
+}
+
+pub fn Studio.give_role(self, person: Colleague, role: Role) { _ = @cleo.give_role(person, role) }
+
+pub fn Studio.disable(self, person: Colleague) { _ = @cleo.disable(person) }
+
+pub fn Colleague.pick(self, round_id: Str, number: Int) {
+  @client.send(Server.voting.pick(@seen(round_id), number))
 }
 
 // Plays a whole round. `picks` are Ann's, Bo's, Cy's and Di's, where 0 is no vote.
@@ -212,10 +242,6 @@ pub fn Colleague.badges(self, round_id: Str) -> List<Text> {
   expect own_badges(tab) == on_page
   tab.close()
   on_page
-}
-
-pub fn Studio.give_role(self, person: Colleague, role: Role) {
-  _ = @cleo.client.send(Server.people.set_role(person.id, role))
 }
 
 // Three revealed rounds, and a fourth that has votes but mustn't count yet. The points are:

@@ -117,7 +117,7 @@ test "someone who can no longer be pinned isn't, even from a screen that didn't 
     (id, cleo) = (studio.start_round(), copy studio.cleo)
     for artist in [copy studio.ann, copy studio.bo, copy studio.cy] { _ = artist.hand_in(id) }
     shown = studio.shown(id)
-    _ = cleo.client.send(Server.people.set_disabled(studio.bo.id, true))
+    studio.disable(studio.bo)
     studio.give_role(studio.ann, :designer)
     expect cleo.client.send(Server.vetting.pin(id, shown[each(0, 1)], none)) fails e
       and e.message.starts_with("Only the artists")
@@ -133,7 +133,7 @@ test "a disabled artist's sketch can be given a scan while it's up, but not thei
     (id, cleo, bo) = (studio.start_round(), copy studio.cleo, copy studio.bo)
     studio.pin(id, bo, 3)
     chosen = HandInToPin { owner_id: bo.id, picture_id: bo.hand_in(id, 1) }
-    _ = cleo.client.send(Server.people.set_disabled(bo.id, true))
+    studio.disable(bo)
     refusal = "Only the artists and this round's lead can have a sketch on the wall."
     expect cleo.client.send(Server.vetting.pin(id, chosen, none)) fails e and e.message == refusal
 
@@ -169,9 +169,7 @@ test "with several things wrong, a scan and a hand-in each get their own answer"
     cleo.client.send(attaching(id, bo.id, shaded(1), number: 3))
     choice = chosen_in(if is_overtaken { -1h } else { 1h })
     chosen = HandInToPin { owner_id: bo.id, picture_id: bo.hand_in(id), choice }
-    if is_disabled {
-      _ = cleo.client.send(Server.people.set_disabled(bo.id, true))
-    }
+    if is_disabled { studio.disable(bo) }
 
     expect refusal_of(studio, Server.vetting.pin(id, chosen, number)) == for_hand_in
     expect refusal_of(studio, attaching(id, bo.id, shaded(2), number, choice)) == for_scan

@@ -3,7 +3,6 @@ import server/scenarios
 import server/scenarios { becomes_true, wait }
 import ./main { play }
 import ./studio { hired, stop_following, Studio }
-import ./people
 import ./pinning
 
 with scenarios
@@ -17,7 +16,7 @@ test "voting opens once the lead's sketch and two others are up" with test_tabs 
     expect office.is_visible("Pin the lead designer's sketch first.")
     office.click("Pin lea's sketch")
     expect office.is_disabled("Open voting")
-    expect studio.cleo.client.send(Server.voting.open(studio.cleo.seen(id))) fails e
+    expect studio.open_voting(id) fails e
       and e.message == "Pin at least two artists' sketches first."
     office.click("Pin bo's sketch")
     expect desk.is_visible("Pencils out")
@@ -70,7 +69,7 @@ test "the coordinator and the designer never vote, even if they're made artists"
     expect cora.pick(id, 3) fails e and e.message == "Coordinators don't vote."
 
     for insider in [copy studio.cleo, copy studio.lea] {
-      _ = cora.client.send(Server.people.set_role(insider.id, :artist))
+      _ = cora.give_role(insider, :artist)
       expect insider.pick(id, 1) fails e and e.message.starts_with("You know this round's answer")
     }
 
@@ -84,7 +83,7 @@ test "someone who has drawn or voted doesn't get the answer by becoming a coordi
     id = studio.voting_round()
     studio.di.pick(id, 1)
     for player in [copy studio.ann, copy studio.di] {
-      _ = studio.cleo.client.send(Server.people.set_role(player.id, :coordinator))
+      studio.give_role(player, :coordinator)
       expect not player.page(id).may_help and player.wall(id).has("3 ?")
       expect player.client.send(Server.rounds.help_run(id)) fails e
         and e.message == "You've drawn or voted in this round, so you can't run it."
@@ -97,11 +96,11 @@ test "a discarded vote or an unpinned sketch no longer keeps someone from runnin
     studio = Studio()
     (id, cleo) = (studio.voting_round(), copy studio.cleo)
     studio.di.pick(id, 1)
-    cleo.client.send(Server.voting.take_down(cleo.seen(id)))
+    studio.take_down(id)
     cleo.client.send(Server.pinning.unpin(id, studio.ann.id))
     cleo.client.send(Server.pinning.unpin(id, studio.lea.id))
     for player in [copy studio.ann, copy studio.di, copy studio.bo, copy studio.lea] {
-      _ = cleo.client.send(Server.people.set_role(player.id, :coordinator))
+      studio.give_role(player, :coordinator)
     }
 
     joining = Server.rounds.help_run(id)
@@ -293,7 +292,7 @@ test "a vote from a device whose clock is fast can be changed, by the page or a 
     expect di.page(id).my_pick == 3
 
     // Its time goes with the wall, or with the reveal.
-    studio.cleo.client.send(Server.voting.take_down(studio.cleo.seen(id)))
+    studio.take_down(id)
     studio.open_voting(id)
     di.client.send(Server.voting.pick(di.seen(id), 4, pressed_at: Clock.now()))
     expect scenarios.stored_rows("press_times").size == 1
