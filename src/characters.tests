@@ -35,8 +35,7 @@ test "a character's portrait is the lead's picture, from a round that has been r
 
     studio.show_results(first)
     tab = studio.ann.client.open_tab("/characters")
-    expect tab.attribute(css(".portrait img"), "src")
-      == "/pictures/{first}/{cleo.page(first).wall[2].picture_id else ""}"
+    expect tab.attribute(css(".portrait img"), "src") == studio.pinned_address(first, studio.lea)
     expect tab.is_visible("Nobody has passed for the lead yet.")
   })
 }

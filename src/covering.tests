@@ -6,7 +6,7 @@ import test_tabs { BrowserTab, css }
 import server/scenarios
 import server/scenarios { becomes_true, wait }
 import ./main { play }
-import ./studio { Colleague, hired, Studio }
+import ./studio { Colleague, hired, picture_address, Studio }
 import ./pinning
 import ./rounds
 import ./voting
@@ -82,7 +82,7 @@ test "a covered desk hides the hand-ins, and an open one enlarges them" {
     expect office.count(css(".hand-in")) == 0 and office.count(css("main img")) == 0
     office.click("Pin the sketches")
     office.click("Enlarge ann's hand-in")
-    expect office.attribute(css(".layers img"), "src") == "/pictures/{id}/{picture_id}"
+    expect office.attribute(css(".layers img"), "src") == picture_address(id, picture_id)
   })
 }
 

@@ -6,11 +6,10 @@ import ./hand_ins
 import ./main { play }
 import ./rounds
 import ./standings
-import ./studio { Colleague, own_badges, signed_png, Studio }
+import ./studio { choose, Colleague, own_badges, picture_address, signed_png, Studio }
 
 with scenarios
 
-// The ticket's case 1.
 test "a round is played from hand-ins alone, across a restart" with test_tabs {
   play(() => {
     studio = Studio()
@@ -23,7 +22,7 @@ test "a round is played from hand-ins alone, across a restart" with test_tabs {
     for i, owner in owners {
       expect owner.badges(id) == ["Waiting"]
       expect owner.open_round(id).attribute(css("main img"), "src")
-        == "/pictures/{id}/{picture_ids[i]}"
+        == picture_address(id, picture_ids[i])
     }
 
     expect cy.badges(id) == ["Nothing handed in"] and cleo.wall(id) == []
@@ -51,7 +50,6 @@ fn standings_of(viewer: Colleague) -> List<Text> {
   viewer.client.send(Server.standings.get(none)).rows.map(it => "{it.person.name} {it.points}")
 }
 
-// The ticket's case 5.
 test "hand-ins are left out only once the coordinator has been told of each" with test_tabs {
   play(() => {
     studio = Studio()
@@ -75,9 +73,7 @@ test "hand-ins are left out only once the coordinator has been told of each" wit
     di.pick(id, 1)
     studio.show_results(id)
     for viewer in [copy cleo, copy cy, copy di, copy studio.ann] {
-      for it in [copy cys, copy dis] {
-        expect viewer.client.get("/pictures/{id}/{it}").status() == 404
-      }
+      for it in [copy cys, copy dis] { expect viewer.fetch(id, it).status() == 404 }
     }
 
     expect standings_of(cy) == ["di 1", "ann 0", "bo 0"]
@@ -110,8 +106,7 @@ test "an upload that arrives once voting has opened is refused, and its owner is
     id = studio.pinned_round()
     phone = studio.di.open_round(id)
     phone.set_network(:late_request(5s), only: "hand_ins/hand_in")
-    phone.add_file("late.png", "image/png", signed_png)
-    phone.type("Hand in a picture", "late.png")
+    choose(phone, "Hand in a picture", "late.png", signed_png)
     scenarios.wait(1s)
     studio.open_voting(id)
     expect becomes_true(20s, () => phone.has_text(css("body"), "Voting has opened"))
@@ -129,7 +124,7 @@ test "a reason goes for good when voting opens, and deleting a round discards it
       studio.send_back(it, di)
     }
 
-    address = "/pictures/{id}/{cy.waiting_id(id)}"
+    address = picture_address(id, cy.waiting_id(id))
     studio.open_voting(id)
     studio.take_down(id)
     expect di.page(id).own.reason is none and di.page(other_id).own.reason == "It's signed"
@@ -138,7 +133,6 @@ test "a reason goes for good when voting opens, and deleting a round discards it
   })
 }
 
-// The ticket's case 6.
 test "a hand-in whose owner can't be pinned is marked, and keeps them from running the round"
     with test_tabs {
   play(() => {

@@ -5,8 +5,8 @@ import server/scenarios { anonymous, becomes_true, kill, start }
 import ./main { play }
 import ./rounds
 import ./studio {
-  attaching, chosen_in, handing_in, hired, own_badges, plain_jpeg, plain_png, shaded, signed_png,
-  Studio,
+  attaching, choose, chosen_in, handing_in, hired, own_badges, picture_address, plain_jpeg,
+  plain_png, shaded, signed_png, Studio,
 }
 
 with scenarios
@@ -18,7 +18,7 @@ test "a hand-in waits off the wall without its metadata, for its owner and the r
     ann.client.send(handing_in(id, signed_png))
     kill()
     start([])
-    address = "/pictures/{id}/{ann.waiting_id(id)}"
+    address = picture_address(id, ann.waiting_id(id))
     for insider in [copy ann, copy studio.cleo] {
       expect insider.client.get(address).bytes() == plain_png()
     }
@@ -55,7 +55,7 @@ test "a hand-in can be replaced, and then withdrawn whatever its owner's role ha
     studio = Studio()
     (id, ann) = (studio.start_round(), copy studio.ann)
     (first, second) = (ann.hand_in(id, 1), ann.hand_in(id, 2))
-    expect ann.client.get("/pictures/{id}/{first}").status() == 404
+    expect ann.fetch(id, first).status() == 404
     expect ann.client.send(Server.hand_ins.withdraw(id, first)) fails e
       and e.message == "That picture is no longer waiting. Have another look."
     for other in [copy studio.bo, copy studio.cleo] {
@@ -63,10 +63,10 @@ test "a hand-in can be replaced, and then withdrawn whatever its owner's role ha
     }
 
     studio.give_role(ann, each(:artist, :designer, :coordinator))
-    expect ann.client.get("/pictures/{id}/{second}").bytes() == shaded(2)
+    expect ann.fetch(id, second).bytes() == shaded(2)
     ann.client.send(Server.hand_ins.withdraw(id, second))
     expect studio.cleo.waiting(id) == [] and ann.page(id).own.waiting_picture_id is none
-    expect studio.cleo.client.get("/pictures/{id}/{second}").status() == 404
+    expect studio.cleo.fetch(id, second).status() == 404
   })
 }
 
@@ -91,7 +91,7 @@ test "of several hand-ins that arrive together, the one that was chosen last sta
     choices = order.map(turn => chosen_in(1ms * turn))
     simulate(only: [], () => {
       _ = tasks.map_index(3, i => ann.client.send(handing_in(id, shaded(order[i]), choices[i])))
-      expect ann.client.get("/pictures/{id}/{ann.waiting_id(id)}").bytes() == shaded(2)
+      expect ann.fetch(id, ann.waiting_id(id)).bytes() == shaded(2)
     })
   })
 }
@@ -125,11 +125,6 @@ test "nobody hands in, replaces or withdraws once voting has opened" {
 
 // ## On the page
 
-fn choose(tab: BrowserTab, button: Str, file_name: Str, bytes: [u8]) {
-  tab.add_file(file_name, "image/png", bytes)
-  tab.type(button, file_name)
-}
-
 test "an artist hands in from a phone, replaces the picture and withdraws it" with test_tabs {
   set_time_limit(2m)
   play(() => {
@@ -141,7 +136,7 @@ test "an artist hands in from a phone, replaces the picture and withdraws it" wi
     phone.resize(390, 800)
     choose(phone, "Hand in a picture", "by-lea.png", signed_png)
     expect becomes_true(10s, () => own_badges(phone) == ["Waiting"])
-    first = "/pictures/{id}/{ann.waiting_id(id)}"
+    first = picture_address(id, ann.waiting_id(id))
     expect phone.attribute(css(".own-pictures img"), "src") == first
     expect not phone.overflows_horizontally(css("html")) and ann.badges(id) == ["Waiting"]
     reply = ann.client.get(first)
@@ -176,9 +171,9 @@ test "the picture that's handed in last stays, even if the first is held up" wit
     studio = Studio()
     (id, ann) = (studio.start_round(), copy studio.ann)
     (desk, phone) = (ann.open_round(id), ann.client.open_tab("/rounds/{id}", browser: "phone"))
-    choose(desk, "Hand in a picture", "right.jpg", plain_jpeg)
+    choose(desk, "Hand in a picture", "misnamed.png", plain_jpeg)  // Only its bytes matter.
     expect becomes_true(10s, () => phone.is_visible("Replace"))
-    right = ann.client.get("/pictures/{id}/{ann.waiting_id(id)}").bytes()
+    right = ann.fetch(id, ann.waiting_id(id)).bytes()
 
     desk.set_network(:late_request(5s), only: "hand_ins/hand_in")
     choose(desk, "Replace", "wrong.png", signed_png)
@@ -186,11 +181,10 @@ test "the picture that's handed in last stays, even if the first is held up" wit
     expect desk.is_disabled("Withdraw")
     choose(if is_other_device { phone } else { desk }, "Replace", "right.jpg", plain_jpeg)
     scenarios.wait(30s)
-    expect ann.client.get("/pictures/{id}/{ann.waiting_id(id)}").bytes() == right
+    expect ann.fetch(id, ann.waiting_id(id)).bytes() == right
   })
 }
 
-// The ticket's case 8.
 test "a coordinator's scan leaves a hand-in waiting, and its owner can't get the scan"
     with test_tabs {
   set_time_limit(2m)
@@ -204,8 +198,8 @@ test "a coordinator's scan leaves a hand-in waiting, and its owner can't get the
 
     cleo.client.send(attaching(id, di.id, number: 5))
     expect becomes_true(10s, () => own_badges(desk) == ["Pinned", "Waiting"])
-    expect desk.attribute(css(".own-pictures img"), "src") == "/pictures/{id}/{a}"
-    scan = "/pictures/{id}/{cleo.page(id).wall[4].picture_id else ""}"
+    expect desk.attribute(css(".own-pictures img"), "src") == picture_address(id, a)
+    scan = studio.pinned_address(id, di)
     expect cleo.client.get(scan).status() == 200 and di.client.get(scan).status() == 404
     expect studio.ann.badges(id) == ["Pinned"]
     studio.open_voting(id)

@@ -119,20 +119,17 @@ fn shown_of(screen: [HandInToPin], owner: Colleague) -> HandInToPin {
     else HandInToPin { owner_id: owner.id, picture_id: "" }
 }
 
-fn fetched(viewer: Colleague, id: Str, picture_id: Text?) -> List<u8>? {
-  picture_id.map(it => copy viewer.client.get("/pictures/{id}/{it}").bytes())
-}
-
 fn check_place(cleo: Colleague, owner: Colleague, id: Str, place: Place) {
   (own, desk) = (owner.page(id).own, cleo.page(id))
-  expect fetched(owner, id, own.waiting_picture_id) == place.waiting.map(shaded)
+  expect own.waiting_picture_id.map(it => copy owner.fetch(id, it).bytes())
+    == place.waiting.map(shaded)
   expect desk.waiting.first_where(it => it.owner.id == owner.id)?.picture_id
     == own.waiting_picture_id
   expect (own.reason is not none) == place.is_sent_back
   expect own.is_pinned == (place.wall != :nothing)
   pinned_id = desk.wall.first_where(it => it.artist?.id == owner.id)?.picture_id
   expect own.pinned_picture_id == if place.wall is :handed_in(_) { pinned_id } else { none }
-  expect fetched(cleo, id, pinned_id) == match place.wall {
+  expect pinned_id.map(it => copy cleo.fetch(id, it).bytes()) == match place.wall {
     :nothing => none
     :scan(picture) | :handed_in(picture) => some(shaded(picture))
   }

@@ -46,7 +46,7 @@ fn reference_of(viewer: Colleague, id: Str) -> Reference? {
 // The bytes of the picture that they're shown for reference.
 fn picture_for(viewer: Colleague, id: Str) -> List<u8>? {
   reference = try reference_of(viewer, id)
-  copy viewer.client.get("/pictures/{reference.heading.id}/{reference.picture_id}").bytes()
+  copy viewer.fetch(reference.heading.id, reference.picture_id).bytes()
 }
 
 test "a round whose lead drew on paper is passed over, and so is another character's" {

@@ -119,7 +119,7 @@ test "neither a picture's address nor its headers say when it came" {
     for _ in 0..12 {
       cleo.client.send(attaching(id, studio.bo.id))
       picture_id = cleo.page(id).wall[0].picture_id else panic("it was just attached")
-      reply = cleo.client.get("/pictures/{id}/{picture_id}")
+      reply = cleo.fetch(id, picture_id)
       (etag, sent_at) = (reply.header("etag"), reply.header("date"))
       other_headers.add(
         reply.header_text.replace("etag: {etag}", "").replace("date: {sent_at}", "")

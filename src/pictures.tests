@@ -4,15 +4,13 @@ import server/scenarios
 import server/scenarios { anonymous, becomes_true, kill, start }
 import ./main { play }
 import ./studio {
-  attaching, chosen_in, plain_jpeg, plain_png, png_chunk, shaded, signed_png, Studio,
+  attaching, choose, chosen_in, plain_jpeg, plain_png, png_chunk, png_header_size, shaded,
+  signed_png, Studio,
 }
 
 with scenarios
 
-fn address_of(studio: Studio, round_id: Str, position: Int) -> Text {
-  id = studio.cleo.page(round_id).wall[position].picture_id else panic("it has no picture")
-  "/pictures/{round_id}/{id}"
-}
+fn scan_button(artist: Str) -> Text { "Choose a picture of {artist}'s sketch" }
 
 test "a scan that's dropped on an artist is pinned, without its metadata" with test_tabs {
   play(() => {
@@ -26,7 +24,7 @@ test "a scan that's dropped on an artist is pinned, without its metadata" with t
     office.add_file("by-lea.png", "image/png", signed_png)
     office.drop_files("Number for lea", ["by-lea.png"])
     expect becomes_true(10s, () => office.texts(css(".caption strong")) == ["lea"])
-    address = address_of(studio, id, 0)
+    address = studio.pinned_address(id, studio.lea)
     expect office.attribute(css(".sketch img"), "src") == address
     reply = studio.cleo.client.get(address)
     expect reply.header("content-type") == "image/jpeg"
@@ -66,7 +64,7 @@ test "however a sketch is pinned, a typed number is used or else refused" with t
     match way {
       :pin_button => office.click("Pin bo's sketch")
       :drop => office.drop_files("Number for bo", ["photo.png"])
-      :picture_button => office.type("Choose a picture of bo's sketch", "photo.png")
+      :picture_button => office.type(scan_button("bo"), "photo.png")
     }
 
     if refusal is some(message) {
@@ -97,12 +95,12 @@ test "a slow upload doesn't undo what the coordinator did after it" with test_ta
     office = studio.cleo.open_round(id)
     office.add_file("wrong.png", "image/png", signed_png)
     office.add_file("right.jpg", "image/jpeg", plain_jpeg)
-    office.type("Choose a picture of lea's sketch", "right.jpg")
+    office.type(scan_button("lea"), "right.jpg")
     expect becomes_true(10s, () => office.count(css(".sketch img")) == 1)
-    right = studio.cleo.client.get(address_of(studio, id, 2)).bytes()
+    right = studio.pinned_picture(id, studio.lea)
 
     office.set_network(:late_request(5s), only: "pictures/attach")
-    office.type("Choose a picture of lea's sketch", "wrong.png")
+    office.type(scan_button("lea"), "wrong.png")
     scenarios.wait(1s)
     office.set_network(:ok)
     if is_unpinned {
@@ -111,9 +109,9 @@ test "a slow upload doesn't undo what the coordinator did after it" with test_ta
       scenarios.wait(20s)
       expect studio.cleo.wall(id) == ["1 bo", "2 ann", "4 cy"]
     } else {
-      office.type("Choose a picture of lea's sketch", "right.jpg")
+      office.type(scan_button("lea"), "right.jpg")
       scenarios.wait(20s)
-      expect studio.cleo.client.get(address_of(studio, id, 2)).bytes() == right
+      expect studio.pinned_picture(id, studio.lea) == right
     }
   })
 }
@@ -131,9 +129,9 @@ test "the picture that's chosen last stays, whatever holds up the first" with te
     id = studio.pinned_round()
     (office, phone) =
       (studio.cleo.open_round(id), studio.cleo.client.open_tab("/rounds/{id}", browser: "phone"))
-    choose(office, "bo", "right.jpg", plain_jpeg)
+    choose(office, scan_button("bo"), "right.jpg", plain_jpeg)
     expect becomes_true(10s, () => office.count(css(".sketch img")) == 1)
-    right = studio.cleo.client.get(address_of(studio, id, 0)).bytes()
+    right = studio.pinned_picture(id, studio.bo)
 
     hold_up_a_picture(office, holdup)
     if place is :after_reload {
@@ -141,24 +139,20 @@ test "the picture that's chosen last stays, whatever holds up the first" with te
       office.click("Pin the sketches")
     }
 
-    choose(if place is :other_device { phone } else { office }, "ann", "right.jpg", plain_jpeg)
+    choose(
+      if place is :other_device { phone } else { office },
+      scan_button("ann"),
+      "right.jpg",
+      plain_jpeg,
+    )
     scenarios.wait(1s)
     if holdup is :failed_and_tried_again and place != :after_reload {
       office.click(css(".uploads button", text: "Try again"))
     }
 
     scenarios.wait(3m)
-    expect studio.cleo.client.get(address_of(studio, id, 1)).bytes() == right
+    expect studio.pinned_picture(id, studio.ann) == right
   })
-}
-
-fn choose(tab: BrowserTab, artist: Str, file_name: Str, bytes: [u8]) {
-  tab.add_file(
-    file_name,
-    if file_name.ends_with(".png") { "image/png" } else { "image/jpeg" },
-    bytes,
-  )
-  tab.type("Choose a picture of {artist}'s sketch", file_name)
 }
 
 fn hold_up_a_picture(tab: BrowserTab, holdup: Holdup) {
@@ -169,7 +163,7 @@ fn hold_up_a_picture(tab: BrowserTab, holdup: Holdup) {
     :failed_and_tried_again => tab.set_network(:offline)
   }
 
-  choose(tab, "ann", "wrong.png", signed_png)
+  choose(tab, scan_button("ann"), "wrong.png", signed_png)
   scenarios.wait(1s)
   if holdup is :given_up_on { tab.set_network(:offline) }
   if holdup is :given_up_on | :failed_and_tried_again {
@@ -191,7 +185,7 @@ test "of several pictures that arrive together, the one that was chosen last sta
       })
 
       expect cleo.page(id).wall.size == 1
-      expect cleo.client.get(address_of(studio, id, 0)).bytes() == shaded(2)
+      expect studio.pinned_picture(id, studio.ann) == shaded(2)
     })
   })
 }
@@ -203,12 +197,12 @@ test "a picture from a device whose clock is fast can be replaced, by the page o
     (id, cleo) = (studio.start_round(), copy studio.cleo)
     cleo.client.send(attaching(id, studio.ann.id, choice: chosen_in(24h)))
     cleo.client.send(attaching(id, studio.ann.id, shaded(1)))
-    expect cleo.client.get(address_of(studio, id, 0)).bytes() == shaded(1)
+    expect studio.pinned_picture(id, studio.ann) == shaded(1)
 
     cleo.client.send(attaching(id, studio.ann.id, choice: chosen_in(24h)))
-    first = address_of(studio, id, 0)
-    choose(cleo.open_round(id), "ann", "right.jpg", plain_jpeg)
-    expect becomes_true(10s, () => address_of(studio, id, 0) != first)
+    first = studio.pinned_address(id, studio.ann)
+    choose(cleo.open_round(id), scan_button("ann"), "right.jpg", plain_jpeg)
+    expect becomes_true(10s, () => studio.pinned_address(id, studio.ann) != first)
   })
 }
 
@@ -227,7 +221,7 @@ test "if the picture that's chosen last is refused, the coordinator is told" wit
     studio = Studio()
     office = studio.cleo.open_round(studio.pinned_round())
     hold_up_a_picture(office, :slow_request)
-    choose(office, "ann", "notes.png", "not a picture")
+    choose(office, scan_button("ann"), "notes.png", "not a picture")
     scenarios.wait(20s)
     expect office.has_text(css(".uploads"), "can't be read as a picture")
   })
@@ -239,7 +233,7 @@ test "a scan that's sent by a script doesn't tell the voters its author either" 
     id = studio.pinned_round()
     studio.cleo.client.send(attaching(id, studio.lea.id))
     studio.open_voting(id)
-    reply = studio.ann.client.get(address_of(studio, id, 2))
+    reply = studio.ann.client.get(studio.pinned_address(id, studio.lea))
     expect reply.status() == 200 and not reply.bytes().contains("Lea Designer")
   })
 }
@@ -272,8 +266,10 @@ table PngChunk | code: Str {
 // Gives a picture, and the same picture with the note in it.
 fn with_note(hiding: Hiding, note: [u8]) -> (List<u8>, List<u8>) {
   match hiding {
-    :png_chunk(name, is_after_pixels) =>
-      inserted(plain_png(), png_chunk(name.code, note), if is_after_pixels { -12 } else { 33 })
+    :png_chunk(name, is_after_pixels) => {
+      offset = if is_after_pixels { -png_chunk("IEND", []).size } else { png_header_size }
+      inserted(plain_png(), png_chunk(name.code, note), offset)
+    }
     :jpeg_segment(kind, is_after_pixels) =>
       inserted(plain_jpeg, jpeg_segment(0xe0 + kind, note), if is_after_pixels { -2 } else { 2 })
     :jpeg_comment(is_after_pixels) =>
@@ -305,7 +301,7 @@ test "a picture is sent with all its pixels and nothing else, whatever was writt
     studio = Studio()
     id = studio.start_round()
     studio.cleo.client.send(attaching(id, studio.lea.id, signed))
-    expect studio.cleo.client.get(address_of(studio, id, 0)).bytes() == plain
+    expect studio.pinned_picture(id, studio.lea) == plain
   })
 }
 
@@ -317,7 +313,7 @@ test "a picture is shown to the studio only once voting opens, and under no name
     id = studio.pinned_round()
     studio.cleo.client.send(attaching(id, studio.lea.id))
     expect studio.cleo.wall(id) == ["1 bo", "2 ann", "3 lea", "4 cy"]
-    address = address_of(studio, id, 2)
+    address = studio.pinned_address(id, studio.lea)
     expect studio.ann.client.get(address).status() == 404
 
     studio.open_voting(id)
@@ -336,7 +332,7 @@ test "a picture stays with its artist through a shuffle, and goes when it's repl
     studio = Studio()
     (id, cleo) = (studio.pinned_round(), copy studio.cleo)
     cleo.client.send(attaching(id, studio.lea.id))
-    address = address_of(studio, id, 2)
+    address = studio.pinned_address(id, studio.lea)
     cleo.client.send(Server.pinning.shuffle(id))
     expect cleo.page(id).wall.all(it => (it.picture_id is not none) == (it.artist?.name == "lea"))
     expect cleo.client.get(address).status() == 200
@@ -383,8 +379,8 @@ test "the light table turns through the pictures, and has the lead's on top only
     desk = studio.ann.open_round(id)
     desk.click("Enlarge sketch 4")
     expect desk.texts(css(".light-table h2")) == ["No. 4 by cy"]
-    expect desk.attribute(css(".layers > img"), "src") == address_of(studio, id, 3)
-    expect desk.attribute(css(".overlay img"), "src") == address_of(studio, id, 2)
+    expect desk.attribute(css(".layers > img"), "src") == studio.pinned_address(id, studio.cy)
+    expect desk.attribute(css(".overlay img"), "src") == studio.pinned_address(id, studio.lea)
   })
 }
 
@@ -407,7 +403,7 @@ test "the light table marks one's own sketch, skips paper, and doesn't lay the l
     studio.show_results(id)
     expect becomes_true(10s, () => desk.is_visible("No. 3 was lea's"))
     desk.click("Enlarge sketch 1")
-    expect desk.attribute(css(".overlay img"), "src") == address_of(studio, id, 2)
+    expect desk.attribute(css(".overlay img"), "src") == studio.pinned_address(id, studio.lea)
     expect desk.value(slider) == "60" and desk.is_enabled(slider)
     desk.click("Next sketch")
     expect desk.texts(title) == ["No. 3 by lea"]
@@ -427,8 +423,8 @@ test "a revealed round is shown by the lead's picture, and on an artist's page b
     studio.open_voting(id)
     studio.show_results(id)
     tab = studio.ann.client.open_tab("/")
-    expect tab.attribute(css(".tile img"), "src") == address_of(studio, id, 2)
+    expect tab.attribute(css(".tile img"), "src") == studio.pinned_address(id, studio.lea)
     tab.visit("/artists/{studio.bo.id}")
-    expect tab.attribute(css(".tile img"), "src") == address_of(studio, id, 0)
+    expect tab.attribute(css(".tile img"), "src") == studio.pinned_address(id, studio.bo)
   })
 }

@@ -21,7 +21,8 @@ import ./round_page { RoundPage }
 import ./rounds
 import ./seasons
 import ./studio {
-  attaching, Colleague, handing_in, hired, png_chunk, shaded, signed_png, Studio, waving,
+  attaching, Colleague, handing_in, hired, picture_address, shaded, signed_png, Studio, waving,
+  with_shade,
 }
 import ./vetting
 import ./vetting { HandInToPin }
@@ -127,9 +128,7 @@ fn swap_in_secret(swap: Swap, go_on: concurrent fn(Studio, Str, [Colleague])) {
 // The first three have scans, which differ, and the last is on paper. Each number is drawn.
 fn pin_scans(coordinator: Colleague, id: Str, artists: [Colleague]) -> Reply {
   for i, artist in artists[..3] {
-    clear_shade = png_chunk("tRNS", [0, u8(i)])
-    scan = concat([signed_png[..33], clear_shade, signed_png[33..]])
-    coordinator.client.send(attaching(id, artist.id, scan))
+    coordinator.client.send(attaching(id, artist.id, with_shade(signed_png, i)))
   }
 
   coordinator.client.post_call(Server.pinning.pin(id, artists[3].id, none))
@@ -152,7 +151,7 @@ fn open_and_vote(studio: Studio, id: Str, outsiders: [Colleague]) {
 // They ask for each picture at its true address, even if they haven't been told it.
 fn fetch_pictures(outsider: Colleague, id: Str, coordinators_page: RoundPage) {
   for picture_id in coordinators_page.wall.filter_map(it => copy it.picture_id) {
-    status = outsider.client.get("/pictures/{id}/{picture_id}").status()
+    status = outsider.fetch(id, picture_id).status()
     expect status == if coordinators_page.heading.stage is :voting { 200 } else { 404 }
   }
 }
@@ -248,7 +247,6 @@ test "only a coordinator can tell what someone's email address is" {
 
 // ## Hand-ins
 
-// The ticket's case 2, which then goes on to a vote that leaves her picture out.
 test "nobody else can tell that someone has handed in, been sent back or been left out" {
   set_time_limit(10m)
   is_opened = each(false, true)
@@ -281,9 +279,9 @@ test "nobody else can tell that someone has handed in, been sent back or been le
       picture_id = anns_page.text_at("own.waiting_picture_id")
       expect picture_id.size == 32
       chosen = HandInToPin { owner_id: ann.id, picture_id }
-      expect anonymous().get("/pictures/{id}/{picture_id}").status() == 401
+      expect anonymous().get(picture_address(id, picture_id)).status() == 401
       for outsider in outsiders {
-        expect outsider.client.get("/pictures/{id}/{picture_id}").status() == 404
+        expect outsider.fetch(id, picture_id).status() == 404
         for call in [
           Server.hand_ins.withdraw(id, picture_id),
           Server.vetting.pin(id, chosen, none),

@@ -4,7 +4,7 @@ import calls { ExportCall, Seen }
 import crc
 import test_tabs { BrowserTab, css }
 import server/scenarios
-import server/scenarios { TestClient }
+import server/scenarios { Reply, TestClient }
 import ./account { signed_in }
 import ./contest { Brief, Reason }
 import ./people { id_of, invited }
@@ -155,8 +155,14 @@ pub fn Studio.played_round(self, character: Str, picks: [Int]) -> Text {
 // A tiny picture, whose metadata says that its author is "Lea Designer".
 pub const signed_png: [u8] = embed "../test/signed_sketch.png"
 
-// That picture, without the chunk that has its author.
-pub fn plain_png() -> List<u8> { concat([signed_png[..33], signed_png[64..]]) }
+// A PNG begins with a signature of 8 bytes and a header chunk of 25. Any other chunk may go next.
+pub const png_header_size = 8 + 25
+
+// That picture, without the chunk after its header, which has its author.
+pub fn plain_png() -> List<u8> {
+  author_size = png_chunk("tEXt", "Author\u{0}Lea Designer").size
+  concat([signed_png[..png_header_size], signed_png[png_header_size + author_size..]])
+}
 
 pub const plain_jpeg: [u8] = embed "../test/plain_sketch.jpg"
 
@@ -168,9 +174,37 @@ pub fn png_chunk(name: Str, body: [u8]) -> List<u8> {
   chunk
 }
 
-// A picture that can be told from the others.
-pub fn shaded(shade: Int) -> List<u8> {
-  concat([plain_png()[..33], png_chunk("tRNS", [0, u8(shade)]), plain_png()[33..]])
+// Marks one gray as transparent. The server keeps that, so the picture can be told from the others.
+pub fn with_shade(png: [u8], shade: Int) -> List<u8> {
+  concat([png[..png_header_size], png_chunk("tRNS", [0, u8(shade)]), png[png_header_size..]])
+}
+
+pub fn shaded(shade: Int) -> List<u8> { with_shade(plain_png(), shade) }
+
+pub fn picture_address(round_id: Str, picture_id: Str) -> Text {
+  "/pictures/{round_id}/{picture_id}"
+}
+
+pub fn Colleague.fetch(self, round_id: Str, picture_id: Str) -> Reply {
+  @client.get(picture_address(round_id, picture_id))
+}
+
+// The address of their sketch's picture on the wall.
+pub fn Studio.pinned_address(self, round_id: Str, artist: Colleague) -> Text {
+  wall = @cleo.page(round_id).wall
+  id = wall.first_where(it => it.artist?.id == artist.id)?.picture_id else panic("they have none")
+  picture_address(round_id, id)
+}
+
+pub fn Studio.pinned_picture(self, round_id: Str, artist: Colleague) -> List<u8> {
+  copy @cleo.client.get(@pinned_address(round_id, artist)).bytes()
+}
+
+// Presses a button that opens the file chooser, and chooses this file.
+pub fn choose(tab: BrowserTab, button: Str, file_name: Str, bytes: [u8]) {
+  content_type = if file_name.ends_with(".png") { "image/png" } else { "image/jpeg" }
+  tab.add_file(file_name, content_type, bytes)
+  tab.type(button, file_name)
 }
 
 pub fn chosen_in(offset: Duration, shown_picture_id: Text? = none) -> Choice {

@@ -7,17 +7,9 @@ import ./hand_ins
 import ./main { play }
 import ./people
 import ./pinning
-import ./studio {
-  attaching, chosen_in, Colleague, handing_in, hired, shaded, stop_following, Studio,
-}
+import ./studio { attaching, chosen_in, handing_in, hired, shaded, stop_following, Studio }
 
 with scenarios
-
-// The bytes of their sketch's picture on the wall.
-fn pinned_picture(studio: Studio, id: Str, artist: Colleague) -> List<u8> {
-  picture_id = studio.cleo.page(id).wall.first_where(it => it.artist?.id == artist.id)?.picture_id
-  copy studio.cleo.client.get("/pictures/{id}/{picture_id else "none"}").bytes()
-}
 
 test "a hand-in is pinned under a typed number, and a later one keeps that number" {
   play(() => {
@@ -29,16 +21,16 @@ test "a hand-in is pinned under a typed number, and a later one keeps that numbe
     studio.pin_hand_in(id, ann, 7)
     expect cleo.wall(id) == ["3 lea", "7 ann"] and cleo.waiting(id) == []
     expect ann.wall(id) == [] and ann.page(id).own.pinned_picture_id == a
-    expect ann.client.get("/pictures/{id}/{a}").bytes() == shaded(1)
-    expect studio.bo.client.get("/pictures/{id}/{a}").status() == 404
+    expect ann.fetch(id, a).bytes() == shaded(1)
+    expect studio.bo.fetch(id, a).status() == 404
 
     _ = ann.hand_in(id, 2)
     expect studio.pin_hand_in(id, ann, 8) fails e and e.message == "Their sketch is already up."
     _ = studio.lea.hand_in(id, 3)
     cleo.client.send(Server.vetting.pin_all(id, studio.shown(id)))
     expect cleo.wall(id) == ["3 lea", "7 ann"]
-    expect pinned_picture(studio, id, ann) == shaded(2)
-    expect pinned_picture(studio, id, studio.lea) == shaded(3)
+    expect studio.pinned_picture(id, ann) == shaded(2)
+    expect studio.pinned_picture(id, studio.lea) == shaded(3)
   })
 }
 
@@ -105,8 +97,8 @@ test "a pin that races with a replacement and a withdrawal puts up just the pict
 
       expect are_done[2] and not (are_done[0] and are_done[1])
       expect cleo.wall(id).size == Int(are_done[0])
-      if are_done[0] { expect pinned_picture(studio, id, ann) == shaded(1) }
-      expect ann.client.get("/pictures/{id}/{ann.waiting_id(id)}").bytes() == shaded(2)
+      if are_done[0] { expect studio.pinned_picture(id, ann) == shaded(1) }
+      expect ann.fetch(id, ann.waiting_id(id)).bytes() == shaded(2)
     })
   })
 }
@@ -138,7 +130,7 @@ test "a disabled artist's sketch can be given a scan while it's up, but not thei
     expect cleo.client.send(Server.vetting.pin(id, chosen, none)) fails e and e.message == refusal
 
     cleo.client.send(attaching(id, bo.id, shaded(2)))
-    expect cleo.wall(id) == ["3 bo"] and pinned_picture(studio, id, bo) == shaded(2)
+    expect cleo.wall(id) == ["3 bo"] and studio.pinned_picture(id, bo) == shaded(2)
     expect cleo.waiting(id) == ["bo"]
 
     cleo.client.send(Server.pinning.unpin(id, bo.id))
@@ -174,12 +166,11 @@ test "with several things wrong, a scan and a hand-in each get their own answer"
     expect refusal_of(studio, Server.vetting.pin(id, chosen, number)) == for_hand_in
     expect refusal_of(studio, attaching(id, bo.id, shaded(2), number, choice)) == for_scan
     is_replaced = for_scan == "" and not is_overtaken
-    expect pinned_picture(studio, id, bo) == shaded(if is_replaced { 2 } else { 1 })
+    expect studio.pinned_picture(id, bo) == shaded(if is_replaced { 2 } else { 1 })
     expect cleo.wall(id) == ["3 bo"] and cleo.waiting(id) == ["bo"]
   })
 }
 
-// The ticket's case 7.
 test "hand-ins are pinned only while the wall has room" {
   set_time_limit(2m)
   play(() => {
@@ -205,7 +196,7 @@ test "hand-ins are pinned only while the wall has room" {
     // A picture for someone who's already up needs no room.
     _ = studio.ann.hand_in(id, 1)
     cleo.client.send(Server.vetting.pin_all(id, studio.shown(id)[..1]))
-    expect pinned_picture(studio, id, studio.ann) == shaded(1)
+    expect studio.pinned_picture(id, studio.ann) == shaded(1)
   })
 }
 
@@ -217,14 +208,14 @@ test "pinning a hand-in counts as choosing its picture then" {
     before_the_pin = chosen_in(-1s)
     studio.pin_hand_in(id, ann)
     cleo.client.send(attaching(id, ann.id, shaded(2), choice: before_the_pin))
-    expect pinned_picture(studio, id, ann) == shaded(1)
+    expect studio.pinned_picture(id, ann) == shaded(1)
     cleo.client.send(attaching(id, ann.id, shaded(3), choice: chosen_in(1s)))
-    expect pinned_picture(studio, id, ann) == shaded(3)
+    expect studio.pinned_picture(id, ann) == shaded(3)
 
     late = HandInToPin { owner_id: ann.id, picture_id: ann.hand_in(id, 4), choice: before_the_pin }
     expect cleo.client.send(Server.vetting.pin(id, late, none)) fails e
       and e.message == "ann's sketch has a newer picture. Have another look."
-    expect pinned_picture(studio, id, ann) == shaded(3) and cleo.waiting(id) == ["ann"]
+    expect studio.pinned_picture(id, ann) == shaded(3) and cleo.waiting(id) == ["ann"]
   })
 }
 
@@ -241,7 +232,7 @@ test "an unpinned hand-in waits again unless a newer one is waiting, and a scan 
     studio.pin_hand_in(id, ann)
     b = ann.hand_in(id, 1)
     cleo.client.send(unpinning)
-    expect ann.waiting_id(id) == b and ann.client.get("/pictures/{id}/{a}").status() == 404
+    expect ann.waiting_id(id) == b and ann.fetch(id, a).status() == 404
 
     studio.pin(id, ann, 7)
     expect ann.waiting_id(id) == b
@@ -265,7 +256,7 @@ test "a reason stays while an earlier picture waits again, and a still earlier c
     studio.pin_hand_in(id, ann)
     b = ann.hand_in(id, 1)
     studio.send_back(id, ann)
-    expect studio.cleo.client.get("/pictures/{id}/{b}").status() == 404
+    expect studio.cleo.fetch(id, b).status() == 404
     studio.cleo.client.send(Server.pinning.unpin(id, ann.id))
     ann.client.send(handing_in(id, shaded(2), early))
     expect ann.waiting_id(id) == a and ann.page(id).own.reason == "It's signed"
@@ -276,7 +267,6 @@ test "a reason stays while an earlier picture waits again, and a still earlier c
 
 fn tray(tab: BrowserTab) -> List<Text> { tab.texts(css(".hand-in strong")) }
 
-// The ticket's case 3.
 test "a desk that's out of date pins and sends back only what it showed, and then catches up"
     with test_tabs {
   play(() => {
@@ -301,7 +291,7 @@ test "a desk that's out of date pins and sends back only what it showed, and the
     expect tray(office) == ["ann", "bo"]
     office.click("Pin all")
     expect office.texts(css(".caption strong")).sorted() == ["ann", "bo"] and tray(office) == ["cy"]
-    expect pinned_picture(studio, id, ann) == shaded(2)
+    expect studio.pinned_picture(id, ann) == shaded(2)
   })
 }
 
@@ -318,7 +308,6 @@ test "pinning one that has been withdrawn says so, though it leaves the desk" wi
   })
 }
 
-// The ticket's case 4.
 test "someone who's pinned hands in again, is sent back, and is pinned under the same number"
     with test_tabs {
   play(() => {
@@ -342,12 +331,12 @@ test "someone who's pinned hands in again, is sent back, and is pinned under the
     office.click("Send it back")
     expect becomes_true(10s, () => desk.texts(css(".reason")) == ["It's signed"])
     expect ann.badges(id) == ["Pinned", "Sent back"] and tray(office) == []
-    expect cleo.wall(id) == ["7 ann"] and pinned_picture(studio, id, ann) == shaded(1)
+    expect cleo.wall(id) == ["7 ann"] and studio.pinned_picture(id, ann) == shaded(1)
 
     c = ann.hand_in(id, 3)
     expect becomes_true(10s, () => desk.count(css(".reason")) == 0 and tray(office) == ["ann"])
     office.click("Pin ann's hand-in")
-    expect cleo.wall(id) == ["7 ann"] and pinned_picture(studio, id, ann) == shaded(3)
+    expect cleo.wall(id) == ["7 ann"] and studio.pinned_picture(id, ann) == shaded(3)
     office.click("Unpin ann's sketch")
     expect ann.badges(id) == ["Waiting"] and ann.waiting_id(id) == c and tray(office) == ["ann"]
   })
