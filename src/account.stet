@@ -31,7 +31,8 @@ export mutation rename(user: User, edit db: State, change: Edit<UserName>) -> Us
   name
 }
 
-// Sketches are recorded by name, so two alike would put one artist's points in another's hands.
+// Sketches are saved by id, but a coordinator pins them by name. With two names alike, one artist's
+// sketch and its points could go to the other.
 pub fn set_name(edit db: State, user_id: Str, name: UserName) {
   if db.name_of(user_id) != name { names.check_readable(name, "name") }
   if holder_of(db, name) is some(id) and id != user_id {

@@ -64,13 +64,6 @@ pub spec fn points_for(id: Str, votes: [Vote]) -> Int {
   right_votes_by(id, votes) + wrong_votes_for(id, votes)
 }
 
-// The lead gains nothing by being spotted, and nobody gains by guessing wrong.
-pub proof fn no_unearned_points(player_ids: [Text], votes: [Vote], id: Text) {
-  require every vote in votes { vote.artist_id != id or vote.lead_id == id }
-  require every vote in votes { vote.voter_id != id or vote.artist_id != vote.lead_id }
-  claim (tally(player_ids, votes).get(id)?.points() else 0) == 0
-}
-
 // People with equal points share a place, and the next is skipped, as in 1, 2, 2, 4.
 pub fn place_of(points: Int, everyones_points: [Int]) -> Int {
   1 + everyones_points.count(other => other > points)

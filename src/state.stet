@@ -176,8 +176,12 @@ pub fn State.put_vote(
   @press_times.put((round_id, voter_id), pressed_at)
 }
 
-pub fn State.clear_votes(edit self, round_id: Str) { _ = @votes.remove_range(:under(round_id)) }
+pub fn State.clear_votes(edit self, round_id: Str) {
+  _ = @votes.remove_range(:under(round_id))
+  @clear_press_times(round_id)
+}
 
+// A reveal keeps the votes, which can no longer change, and so need no times.
 pub fn State.clear_press_times(edit self, round_id: Str) {
   _ = @press_times.remove_range(:under(round_id))
 }

@@ -75,7 +75,6 @@ export mutation take_down(user: User, edit db: State, seen: Seen<Version>) {
   id = seen.value.round_id
   round = round_being_voted_on(db, user, seen)
   db.clear_votes(id)
-  db.clear_press_times(id)
   move_to(edit db, id, round, :drawing)
 }
 

@@ -1,4 +1,5 @@
-// What a round's coordinator sees during the vote: the signed wall, and who is still to vote.
+// What a round's coordinator sees during the vote: who is still to vote, and the wall, which is
+// unsigned until they ask for the names.
 import avatar { Avatar }
 import calls
 import widgets/dialog
