@@ -21,7 +21,7 @@ pub fn Choice.came_before(self, other: Stamp) -> Bool {
 }
 
 // Whose sketch a picture is for. If that isn't up yet, it gets `number`, or one drawn by `seed`.
-pub data Placing { artist_id: Text, choice: Choice?, number: SketchNumber?, seed: Int }
+pub data Placing { artist_id: Text, choice: Choice?, number: Int?, seed: Int }
 
 // A picture is overtaken if its sketch already has one that was chosen later.
 pub type Placed = on_the_wall | overtaken

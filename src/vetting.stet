@@ -68,7 +68,7 @@ fn put_up(
   user: User,
   round_id: Str,
   chosen: HandInToPin,
-  wanted: SketchNumber?,
+  wanted: Int?,
   seed: Int,
 ) {
   // What goes up is the very picture that was named, from a coordinator of the round.
