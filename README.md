@@ -1,162 +1,203 @@
 # Spot the Lead
 
-A cartoon studio's weekly contest in drawing on model. The artists and their lead designer all draw
-one pose, a coordinator pins the sketches up unsigned, and each artist picks the one that they think
-is the lead's. A right pick scores for the voter, and a wrong one for the artist who fooled them.
+Spot the Lead is a web app for a cartoon studio whose artists have to draw each character just as its
+lead designer does. It makes a weekly contest of that. The artists and the lead all draw the same pose,
+and a coordinator pins the sketches up unsigned. Each artist then picks the one that they think is the
+lead's. A right pick scores a point for the voter, and a wrong one scores for the artist who fooled them.
 
-People hand in their own pictures, which a coordinator pins or sends back. Sketches can also be the
-coordinator's scans, or just numbers for paper on a real wall. While a round is under way, "Last time"
-shows how the lead last drew its character. After the reveal, a light table lays the lead's drawing
-over anyone else's. Each season has standings, and shows which characters each artist imitates best.
-NOTES.md has the rules.
+The points add up to a season's standings, which also show the characters that each artist imitates
+best. NOTES.md has the detailed rules.
 
-## Starting it
-It's written in Stet, and needs Node 22.15 or later to run this way or to be tested.
+## Playing your first week
+The app is written in Stet, and needs Node 22.15 or later to run this way or to be tested. This command
+starts an empty server, which saves what you do in the folder data/:
 
-    ADMIN_EMAIL=you@example.com ADMIN_PASSWORD=a-long-password stet run --watch
-    stet prove && stet test --scripts
+    ADMIN_EMAIL=cleo@example.com ADMIN_PASSWORD=a-long-password stet run
 
-Open http://127.0.0.1:8081 and sign in, as the first coordinator. Under People, invite the lead
-designer and at least two artists. With no mail settings, their links are printed in the terminal.
-Then start a round.
+You can play all the parts yourself, in one browser. No mail is set up, so each invitation's link is
+printed in the terminal.
 
-Coordinators are trusted. They see the answers to the rounds that they run, can invite anyone, and
-can demote or disable each other. That ends the invitations that the other has sent, unless they've been
-accepted, so look under People for any account of theirs that's already in.
+1. **Sign in.** Open http://127.0.0.1:8080, and sign in with that address and password. You're now Cleo,
+   the first coordinator, and the app calls you "Coordinator" until you rename yourself.
+2. **Invite the studio.** Under "People", invite Lea at lea@example.com as a lead designer. Then invite
+   Ann, Bo and Cy as artists, at ann@example.com, bo@example.com and cy@example.com.
+3. **Set the pose.** Under "Rounds", press "Start a round". Enter Pip as the character and Waving as the
+   pose, and press "Start the round". This opens the desk, where you record who drew which sketch.
+4. **Pin the sketches.** Suppose that Ann, Lea and Bo have drawn on paper, and Cy hasn't drawn. Under
+   "Still to pin", enter 1 beside Ann and press her "Pin". Pin Lea as 2 and Bo as 3 in the same way.
+   Then press "Open voting".
+5. **Vote.** Open Ann's link from the terminal, set a password, press "Sign in with it" and sign in as
+   her. Press the round's "Spot the lead" button, and then "Pick No. 2". Do the same as Bo, who picks
+   No. 1, and as Cy, who picks No. 3.
+6. **Reveal.** Sign out, and sign in as Cleo again. Press "Follow the vote", "Reveal" and "Reveal now".
+   Everyone can now see who drew each sketch, and who picked it.
+7. **Open "Standings".** Ann spotted the lead and fooled Bo, and Bo fooled Cy, so it shows these figures:
 
-People rename themselves, and no two may have the same name. A new name, for a person or a character,
-can't be blank, or hold a line break, U+FFFC, U+2800 or an invisible character that sets the direction
-of text. That doesn't catch every look-alike. Letters from different alphabets, such as the Latin and
-the Cyrillic o, count as different, and a font may draw some other character as nothing. Names that were
-saved earlier stay as they are. So if two on the desk look the same, tell them apart by their addresses
-under People, and have one renamed before pinning.
+   | Place | Artist | Imitates best | Spotted | Fooled | Points |
+   |-|-|-|-|-|-|
+   | 1 | Ann | Pip | 1 of 1 | 1 | 2 |
+   | 2 | Bo | Pip | 0 of 1 | 1 | 1 |
+   | 3 | Cy | – | 0 of 1 | 0 | 0 |
+
+Sketches can be pictures as well as paper. A coordinator can drop a scan on its artist's name. People
+can also hand in their own picture on the round's page, where it waits for a coordinator to pin it or
+send it back. After the reveal, enlarging a sketch lays the lead's drawing over it. When a character comes
+round again, "Last time" shows how the lead drew it before.
 
 ## What's proved
-The numbers are those of the rules in NOTES.md. The proofs share three limits:
-- They take Stet's store and sign-in on trust.
-- They're about the server. What the page sends it, and how the page draws its replies, are only tested.
-- A sketch's artist is whoever it's saved under. That a scan or a paper sketch is saved under the
-  person whom the coordinator chose is only tested.
+`stet prove` shows that the following hold for every input. The numbers are those of the rules in
+NOTES.md. The proofs are about the server, and take Stet's store and sign-in on trust. In them, a sketch's
+artist is whoever it's saved under.
 
-For every change to what's saved, including any kind that's added later
-(src/rules.stet and src/invariants.stet):
-- Only an artist casts or changes a vote, only their own, and only while voting is open. A round's
-  lead and its coordinators never vote in it, even if their role changes (3, 4).
+**No change to what's saved can break these,** even a kind of change that's added later (src/rules.stet
+and src/invariants.stet).
+- Only an artist casts or changes a vote, only their own, and only while voting is open. A round's lead
+  and its coordinators never vote in it, even if their role changes (3, 4).
 - A vote is for a sketch on the wall that isn't the voter's. Taking the wall down discards the votes (2).
 - A round's coordinators never have a sketch in it. Neither they nor its lead get a point from it (11).
-- A round's lead can't join its coordinators, and nor can anyone who has a sketch, a vote or a waiting
-  or left-out hand-in in it at the time. One that has been removed doesn't count.
-- No artist has two sketches in a round. No two can have one number, since that's a sketch's key (7).
-- Only a round's coordinators change its wall, and not during the vote. Only they open it, take it
-  down, reveal it or delete it. Voting opens only with the lead's sketch and two others (8, 9).
-- Once a round is revealed, it can't be deleted, and its sketches, its votes, its lead and its season
-  never change (10).
-- A change that ends an invitation changes no round, sketch or vote, and so no point (13).
-- Only its owner or a coordinator of its round changes a hand-in, and nobody does during the vote.
-  Nobody hands in for someone else, and none is kept once its round is revealed or deleted (17).
-- A handed-in picture is on the wall only under its owner's name (15). That every hand-in is recorded
-  as one is only tested.
+- A round's lead can't join its coordinators. Nor can anyone who has a sketch, a vote or a waiting or
+  left-out hand-in in it at the time.
+- In a round, no two sketches have the same artist or the same number (7).
+- Only a round's coordinators change its wall, and not during the vote. Only they open the vote, take the
+  wall down, reveal the round or delete it. Voting opens only with the lead's sketch and two others (8, 9).
+- A revealed round can't be deleted, and its sketches, votes, lead and season never change (10).
+- A change that ends an invitation changes no round, sketch or vote (12).
+- Only its owner or a coordinator of its round changes a hand-in, and nobody does during the vote. Nobody
+  hands in for someone else, and no hand-in is kept once its round is revealed or deleted (16).
+- A picture that's recorded as handed in is on the wall only under its owner's name (14).
 
-For pinning hand-ins (src/vetting.stet and src/voting.stet):
-- Only a coordinator of the round pins one, and what goes up is the very picture that they asked for,
-  under its owner's name. The owner keeps any number that they had, and nobody else's sketch changes
-  (15). That "Pin all" pins all or none is only tested.
-- Voting doesn't open unless the coordinator has agreed to leave out each picture that's waiting.
-
-For invitations (src/people.stet and src/invitations.stet):
-- Disabling someone, or giving them any role but coordinator, marks as ended every invitation that's
-  saved as theirs, and changes no other. Enabling or promoting them changes none. Saving the right
-  sender, and counting those that ended, are only tested.
-
-For what people are shown (src/access.stet, src/round_page.stet and src/privacy.stet):
-- Until voting opens, the wall is empty and its pictures are refused, except to the round's
-  coordinators, and a handed-in one to its owner. After that, everyone gets every sketch once, under its
-  true number. That its picture then loads is only tested.
+**People are sent only what they may know of a round** (src/access.stet, src/round_page.stet and
+src/privacy.stet).
+- Until voting opens, only the round's coordinators are sent its wall or its pictures, though a picture
+  that was handed in also goes to its owner. After that, everyone gets every sketch once, under its true
+  number.
 - A picture that's off the wall is sent only to its owner and the round's coordinators, and nobody else's
-  page mentions it (14). That the coordinators' page lists every one, under its owner's name, is only
-  tested.
-- Before the reveal, the wall tells someone who doesn't run the round which sketch is theirs, if they
-  have one, and names no other. Its coordinators get all the names, as everyone does afterward (1).
+  page mentions it (13).
+- Before the reveal, the wall tells someone who doesn't run the round which sketch is theirs, and names no
+  other. Its coordinators get all the names, as everyone does afterward (1).
 - Before the reveal, a round's page has no results, and doesn't depend on which sketch anyone else has
   picked (6). It does say how many have voted, and tells the round's coordinators who.
-- For someone who doesn't run the round, that page also doesn't depend on who drew the other sketches,
-  on what anyone else has waiting or has had sent back, or on whether the other pictures were handed in
-  or scanned (1, 14, 16). That they can't tell when or how often the wall changes, or when something is
-  sent back, is only tested.
+- For someone who doesn't run the round, that page also doesn't depend on who drew the other sketches, on
+  what anyone else has waiting or has had sent back, or on whether the other pictures were handed in or
+  scanned (1, 13, 15).
 
-For "Last time" (src/last_time.stet and src/privacy.stet):
-- The reference is the picture of the lead's own sketch in the latest earlier revealed round of the same
-  character that has one. It comes with that round's true season, week, pose and lead (18). Which names
-  count as the same character is only tested.
-- A round has a reference whenever there's such a picture, unless it has been revealed itself.
-- The reference is the same for everyone, whatever has been pinned, handed in or picked in any round
-  that's under way (1). It changes nothing else on the round's page.
-- It's from a round in which nobody can vote (19). That it's drawn apart from the wall, with no number,
-  is only tested.
-
-For votes and points (src/voting.stet, src/scoring.stet, src/results.stet, src/standings.stet and
-src/imitation.stet):
-- A week's results and a season's standings count each saved vote once, and only from revealed
-  rounds. It gives one point to the voter if it's right, and otherwise to the artist of the sketch
-  with that number. Each person is listed once, and nobody with a point is left out (5, 6).
-- The week-by-week points are counted in the same way. So are any points or places that the first
-  screen or an artist's page shows, but which leaders and sketches those list is only tested.
-- The standings are in order of points, and equal points share a place.
-- A vote that's accepted is saved as it was given, and one from a screen that shows an earlier wall is
-  refused. The check of who may vote for which sketch passes every fair vote, but that such a vote is
-  then accepted is only tested.
+**Votes are saved and counted as they were given** (src/voting.stet, src/scoring.stet, src/results.stet,
+src/standings.stet and src/imitation.stet).
+- The check of who may vote for which sketch passes every fair vote. A vote that's accepted is saved as it
+  was given, and one from a screen that shows an earlier wall is refused.
 - An accepted vote is saved with the time that it was pressed, and never replaces one whose time is
-  later (22). That the page sends every press, with its true time, is only tested.
-- Of a list of shares of colleagues fooled, "Imitates best" takes the highest, with any ties, and never
-  one of zero. Counting each artist's shares, and showing the result beside their name, are only tested.
+  later (20).
+- A week's results and a season's standings count each saved vote once, and only from revealed rounds. A
+  right vote gives one point to its voter, and a wrong one to the artist of the sketch with that number.
+  Each person is listed once, and nobody with a point is left out (5, 6).
+- The week-by-week points are counted in the same way. So are any points or places on the first screen or
+  on an artist's page.
+- The standings are in order of points, and equal points share a place.
+- Given the shares of colleagues that an artist has fooled, "Imitates best" takes the highest, with any
+  ties, and never a share of zero.
 
-## What's checked at run time
-- The store tests the rules for mutations again at each change, and saves nothing if one fails. For
-  rule 7, that's the unique index on each round's artists, in src/state.stet.
-- Rule 12 is checked at each change, and isn't proved. Nothing is saved that would leave an invitation
-  standing whose sender isn't an enabled coordinator, or that's done by someone whose invitation has
-  ended, such as choosing a password.
-- The proofs about all the rows start from an empty server. Rows that an earlier release saved are
-  tested when this one first starts on them, by `State.invariants` and that index, and it doesn't
-  start if they fail.
+**A hand-in is pinned or left out only as a coordinator decided** (src/vetting.stet and src/voting.stet).
+- Only a coordinator of the round pins one, and what goes up is the very picture that they asked for, under
+  its owner's name. The owner keeps any number that they had, and nobody else's sketch changes (14).
+- Voting doesn't open unless the coordinator has agreed to leave out each picture that's waiting.
+
+**"Last time" shows the right picture** (src/last_time.stet and src/privacy.stet).
+- It's the picture of the lead's own sketch in the latest earlier revealed round of the same character that
+  has one, so nobody can vote for it. It comes with that round's true season, week, pose and lead (17).
+- A round that hasn't been revealed has it whenever there's such a picture.
+- It's the same for everyone, whatever has been pinned, handed in or picked in any round that's under way,
+  and it changes nothing else on the round's page (1).
+
+**Removing a coordinator ends their invitations** (src/people.stet and src/invitations.stet). Disabling
+someone, or giving them any role but coordinator, marks as ended every invitation that's saved as theirs,
+and changes no other. Enabling or promoting them changes none.
+
+## What's checked as it runs
+The store tests the rules for changes again each time, and saves nothing if one fails. It also checks the
+first half of rule 12, which isn't proved. So nothing is saved that would leave an invitation standing
+whose sender isn't an enabled coordinator, or that's done by someone whose invitation has ended.
+
+The proofs about all the rows start from an empty server. Rows that an earlier release saved are tested
+when this one first starts on them, and it doesn't start if they fail.
 
 ## What's only tested
-- That no other route or refusal gives away who drew which, anyone's pick or a hand-in. Those
-  tables are private to src/state.stet and its parts, and src/secrets.tests plays each scene twice with
-  only the secret changed, and compares what outsiders are sent. It covers scans, hand-ins, drawn and
-  shuffled numbers, and a wall that's being pinned, voted on or taken down, with the lead and another
-  coordinator among the outsiders, and a later round of the same character. Timing isn't compared.
-- Who may hand in, and what replacing, withdrawing, sending back and unpinning do to a hand-in and its
-  reason. src/hand_ins_model.tests compares generated runs of those steps with a plain model.
-- That drawn numbers and shuffles are random, whoever joins or leaves during the pinning, and that a
-  picture doesn't say when it was uploaded.
-- That a coordinator's screen that's left open, as on a projector, doesn't start to show the names by
-  itself before the reveal, nor after Back, Forward or a reload (21). src/covering.tests draws runs of
-  those, and test/coming_back.mjs watches each frame in Chromium. This is about what's on the screen: a
-  coordinator's browser is still sent the names.
-- That a picture goes to the person and the round that it was chosen for, or else its chooser is told
-  (20). test/open_chooser.mjs changes the round under each kind of open file chooser, in Chromium only.
-- That a vote ends as the last sketch pressed, on a bad network and across two screens (22). If two
-  devices' clocks disagree, and neither screen was showing the other's vote, the faster clock can win.
-- Which new names are refused, and that those already saved keep working.
-- That a fair pin is accepted and saved with the artist and number that were given, who is listed with
-  no points, and a season's totals. src/season_model.tests compares generated seasons with a plain count.
-- Which links work after invitations, removals, resets, late mail and restarts.
-  src/invitations_model.tests compares generated runs of those with a plain model.
-- That the picture chosen last stays. A scene can't slow the redrawing, so test/slow_redraw.mjs does
-  that in Chromium. If two devices' clocks disagree, and neither screen was showing the other's picture,
-  the one with the faster clock can win.
-- Everything on the page, the accounts, the pictures and the seasons, and that a visitor sees nothing.
-  The scenes include old screens, lost replies, races and restarts.
-- That a picture's file doesn't name its artist. The page redraws each as a JPEG 1600 pixels long,
-  and the server keeps only a file's pixels, however it's sent. A script's files keep their format and
-  their size, so it should send them all alike. Browsers write JPEGs a little differently, which isn't
-  hidden from someone who takes the files apart, since the server doesn't redraw them.
+`stet test --scripts` runs the tests. Most are scenes, which play the real page against the real server,
+and include old screens, lost replies, races and restarts. They're all that checks the following.
+
+- **The page.** Nothing is proved of what it sends or how it draws a reply. That includes sending every
+  press of a ballot with its true time (20), and drawing "Last time" apart from the wall (17). The scripts
+  in test/ use Chromium, and no other browser has been tried.
+- **The covered desk.** A coordinator's screen doesn't start to show the names by itself, nor after Back,
+  Forward or a reload (19). Their browser is still sent the names.
+- **Pinning.** A fair pin is accepted, and saved with the artist and the number that were given. Drawn
+  numbers and shuffles are random, and only a round's coordinators can tell when or how often its wall
+  changes (15).
+- **Pictures.** A picture goes to the person and the round that it was chosen for (18), the one that was
+  chosen last stays, and it then loads. Its file doesn't say who made it or when, since the page redraws it
+  as a JPEG and the server keeps only its pixels.
+- **Hand-ins.** The tests cover who may hand in, that each is recorded as a hand-in and listed for the
+  coordinators, and that "Pin all" pins all or none. src/hand_ins_model.tests compares generated runs of
+  replacing, withdrawing, sending back and unpinning with a plain model.
+- **The rest of the scoring.** A fair vote is accepted. src/season_model.tests compares who is listed with
+  no points, a season's totals and each artist's shares with a plain count. Other scenes check which leaders
+  and sketches a screen lists, and whose name is beside "Imitates best".
+- **Accounts, names and seasons.** A visitor sees nothing, and each role is refused the routes that aren't
+  for it. The tests cover which names are refused or count as the same, and that an invitation is saved with
+  its sender and counted when it ends. src/invitations_model.tests compares which links work with a plain
+  model.
+- **Secrets on the other routes.** No other reply or refusal gives away who drew which, anyone's pick, a
+  hand-in or its sending back. src/secrets.tests plays each scene twice with only the secret changed, and
+  compares what outsiders are sent.
+
+That last test has gaps. It doesn't compare timing, and leaves out a call that's meant to tell, such as a
+reveal. Where handing in, withdrawing, adding a scan or ending the season can only be refused as invalid, it
+compares one refusal for each outsider who is signed in, and tries no other arguments. A run warns of those
+four routes.
+
+## Known limits
+**People**
+- Coordinators are trusted. They can demote or disable each other, and one who knows an answer can invite a
+  spare address and vote with it at once. Accounts that they've already let in outlast their removal.
+- A vote still counts after its voter is disabled or given another role. Only taking the wall down drops it,
+  along with all the others.
+- Two names can look alike, as with a Latin and a Cyrillic A, or a character that a font draws as nothing.
+  Tell them apart by their addresses under People, and have one renamed before pinning.
+- A mistyped address can't be mended once its invitee is in a revealed round. Their name and points stay
+  with that account.
+- Inviting an address again under another name renames its invitee, with no warning.
+- If an invitee is disabled and enabled again, People says "Invited", but no link works until they're
+  invited again.
+
+**Pictures**
+- An SVG is refused, even though the browser can read it.
+- A redrawn picture is meant to be 1600 pixels long, but some sizes come out at 1601. That can mark an artist
+  who always draws at one size, and so can the way that their browser writes a JPEG.
+- A file from a script keeps its format and size, which can mark whoever sends it. The server doesn't check
+  that it has any pixels.
+- A scan replaces a pinned hand-in for good, without asking, and its owner still sees "Pinned".
+- A failed upload is listed on other rounds' pages too, and "Try again" there sends it to its own round.
+
+**Screens**
+- A stale link to a round opens its desk. So "Follow the vote" shows who drew which if the wall has just been
+  taken down.
+- A number or a reason that a coordinator was typing can stay on the screen during the vote, after "You had
+  typed". A reason may give a name away.
+- The desk says "Everyone's sketch is up." if the lead's is up and the list of people hasn't loaded yet.
+- "Week by week" can be blank for a long season on a tablet.
+
+**What's saved**
+- A wrong name on a sketch can't be mended after the reveal.
+- If two devices' clocks disagree, and neither was showing the other's picture or vote, the faster clock can
+  win. A picture that loses is dropped with no message.
+- Data from an early release keeps its gaps. A script's scan may still have its author in its metadata, and
+  an invitation has no recorded sender until it's sent again, so it outlasts that sender's removal.
 
 ## The code
-src/ is the server: start at contest.stet, state.stet, rules.stet and access.stet. terms.stet has the
-words that the claims use. site/ is the page, with a file for each screen. The .tests files are the
-tests, and src/studio.tests has their cast. The scripts in test/ drive the built server in Chromium.
+src/ is the server. Start at contest.stet, state.stet, rules.stet and access.stet, and see terms.stet for
+the words that the claims use. site/ is the page, with a file for each screen, and share/ has what both
+need. The .tests files are the tests, and src/studio.tests has their cast. src/first_week.tests plays the
+example above. While you work, `stet run --watch` serves the page at http://127.0.0.1:8081 and follows your
+edits.
 
 The page uses Stet's look, data_table, zoomable, uploads, combobox, dialog, menus, toasts and tooltips.
 It leaves extra/sortable, since a sketch's number has to match the paper or be random, and not follow
