@@ -66,7 +66,7 @@ and src/invariants.stet).
   hands in for someone else, and no hand-in is kept once its round is revealed or deleted (16).
 - A picture that's recorded as handed in is on the wall only under its owner's name (14).
 
-**People are sent only what they may know of a round** (src/access.stet, src/round_page.stet and
+**A round's page and its pictures keep these secrets** (src/access.stet, src/round_page.stet and
 src/privacy.stet).
 - Until voting opens, only the round's coordinators are sent its wall or its pictures, though a picture
   that was handed in also goes to its owner. After that, everyone gets every sketch once, under its true
