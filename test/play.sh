@@ -5,6 +5,6 @@
 cd "$(dirname "$0")/.." || exit
 # This Chromium leaves nothing writing to its profile once it's killed.
 if REAL_CHROME=$(command -v "${CHROME:-${CHROME_PATH:-chromium}}"); then
-  export REAL_CHROME CHROME="$PWD/test/support/chromium.sh"
+  export REAL_CHROME CHROME="$PWD/dev/chromium.sh"
 fi
 exec node "$STET_ROOT/web/browser/screenshots.mjs" --skip-without-chromium "$PROGRAM" tmp/frames.png
